@@ -88,11 +88,14 @@ pub table Place  | title: Str        | neighborhood: Neighborhood | x: F64 | y: 
   lighthouse     | "Lighthouse"      | :gull_point                | 902.0  | 605.0  | 500
 }
 
-// These are where a crew can stand by.
-pub const posts: List<Place> = [
-  :quarry, :sawmill, :mill_lane, :oxley_cross, :guildhall, :barley_end, :net_lofts,
-  :beacon, :campus, :linden, :union_street, :east_mall, :cannery, :pear_tree,
+// Each crew starts its shift at a station of its own.
+pub const stations: List<Place> = [
+  :quarry, :larch_green, :market, :barley_end, :campus, :customs, :observatory, :long_acre,
 ]
+
+// A crew can stand by at any station, or at one of a few other corners.
+pub const posts: List<Place> =
+  stations + [:fairground, :mill_lane, :west_circle, :west_quay, :stadium, :east_mall, :cider_press]
 
 pub const hospitals: List<Place> = [:st_brides, :county_general]
 

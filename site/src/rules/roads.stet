@@ -9,9 +9,9 @@ pub type Drive = Int where 0 <= it <= 86_400
 
 // A road's speed is in the map's units a minute.
 pub table Grade | speed: F64 {
-  highway       | 42.0
-  street        | 30.0
-  lane          | 27.0
+  highway       | 33.0
+  street        | 21.0
+  lane          | 25.0
 }
 
 // The road over the dam isn't one of these. It never closes, so every place can always be reached.
@@ -24,10 +24,9 @@ pub table Bridge | title: Str      | west: Place | east: Place {
 // A road joins two neighboring places, and can be driven either way.
 pub data Road { from: Place, to: Place, grade: Grade, seconds: Drive, bridge: Bridge? }
 
-pub const all: List<Road> = through(:highway, [
-  :dairy, :oxley_cross, :fairground, :weavers, :mill_lane, :boathouse,
-])
-  + through(:highway, [:boathouse, :campus, :stadium, :pine_hollow, :observatory])
+pub const all: List<Road> = through(:highway, [:dairy, :oxley_cross, :fairground, :weavers])
+  + through(:highway, [:weavers, :mill_lane, :boathouse, :campus, :stadium])
+  + through(:highway, [:stadium, :pine_hollow, :observatory])
   + through(:highway, [:granary, :barley_end, :net_lofts, :west_quay, :east_quay, :cannery])
   + through(:highway, [:cannery, :cider_press, :pear_tree, :long_acre])
   + through(:highway, [:sawmill, :fairground, :tollhouse, :west_circle, :barley_end])

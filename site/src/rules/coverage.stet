@@ -1,0 +1,48 @@
+// Who is within a timely response, and who isn't.
+import ./county { Place }
+import ./crew { Crew }
+import ./network { Network, Position }
+
+// A response is timely if the drive takes no more than eight minutes.
+pub const timely_seconds = 480
+
+// This is the rule, said as plainly as it can be. A resident is covered if some crew that's on
+// standby could drive there in eight minutes.
+pub spec fn has_help(network: Network, crews: [Crew], place: Place) -> Bool {
+  any crew in crews {
+    crew.duty is :standby and network.seconds(crew.position, place) <= 8 * 60
+  }
+}
+
+pub fn is_covered(network: Network, crews: [Crew], place: Place) -> Bool {
+  claim result == has_help(network, crews, place)
+
+  crews.any(crew => crew.is_free() and network.seconds(crew.position, place) <= timely_seconds)
+}
+
+// Returns the number of residents who are covered. The sum goes over places and not over crews, so
+// nobody is counted twice.
+pub fn covered(network: Network, crews: [Crew]) -> Int {
+  claim result
+    == Place.all.sum(place => if has_help(network, crews, place) { place.residents } else { 0 })
+  claim 0 <= result <= Place.all.sum(place => place.residents)
+  claim if every crew in crews { crew.duty is not :standby } { result == 0 }
+
+  Place.all.sum(place => if is_covered(network, crews, place) { place.residents } else { 0 })
+}
+
+// A crew that's busy adds nobody to the count, and nor does one that's parked beside a free crew.
+pub proof fn adds_nobody(network: Network, crews: [Crew], extra: Crew, place: Place) {
+  require extra.duty is not :standby
+    or any crew in crews { crew.duty is :standby and crew.position == extra.position }
+  claim has_help(network, crews + [extra], place) == has_help(network, crews, place)
+}
+
+// Returns the free crew that could get to a place soonest, and how many seconds that would take.
+pub fn nearest_help(network: Network, crews: [Crew], place: Place) -> (Crew, Int)? {
+  claim (result is some((_, seconds)) and seconds <= 8 * 60) == has_help(network, crews, place)
+
+  nearest =
+    try crews.filter(crew => crew.is_free()).min_by(crew => network.seconds(crew.position, place))
+  (nearest, network.seconds(nearest.position, place))
+}
