@@ -1,0 +1,74 @@
+// Which crew goes to which call.
+import ./calls { Call, Urgency }
+import ./crew { Crew, Duty }
+import ./network { Network }
+
+// A crew is only diverted if it would beat the nearest free crew by more than this many seconds.
+const diversion_margin = 120
+
+pub spec fn is_more_urgent(a: Urgency, b: Urgency) -> Bool {
+  (a == :critical and b != :critical) or (a == :urgent and b == :routine)
+}
+
+// These are the only ways in which dispatching may change what a crew is doing. In particular, one
+// that's with a patient is left alone.
+pub spec fn is_fair(was: Duty, now: Duty) -> Bool {
+  now == was
+    or (now is :responding(call) and match was {
+      :standby => true
+      :responding(first) => is_more_urgent(call.urgency, first.urgency)
+      else => false
+    })
+}
+
+// Returns the seconds that count against a crew when one is chosen for this call, or none if the
+// crew can't be sent at all.
+fn handicap(crew: Crew, call: Call) -> Int? {
+  match crew.duty {
+    :standby => 0
+    :responding(first) if call.outranks(first) => diversion_margin
+    else => none
+  }
+}
+
+// Returns the position in `crews` of the one to send. A free crew wins a tie.
+fn choose(network: Network, crews: [Crew], call: Call) -> Int? {
+  claim if result is some(i) {
+    0 <= i < crews.size and is_fair(crews[i].duty, :responding(call))
+  }
+
+  claim if any crew in crews { crew.duty is :standby } { result is not none }
+
+  var chosen: Int? = none, best = (0, 0)
+  for i, crew in crews {
+    extra = handicap(crew, call) else continue
+    cost = (network.seconds(crew.position, call.place) + extra, extra)
+    if chosen is none or cost < best { (chosen, best) = (i, cost) }
+  }
+
+  chosen
+}
+
+// Sends a crew to each open call that has none, most urgent first and then oldest first. A call
+// that loses its crew comes later in that order, so it gets another at once if one is free.
+pub fn assign(network: Network, edit crews: [Crew], open_calls: [Call]) {
+  claim every i in 0..crews.size { is_fair(old crews[i].duty, crews[i].duty) }
+
+  for call in in_order(open_calls) {
+    if crews.any(crew => crew.is_responding_to(call)) { continue }
+    if choose(network, crews, call) is some(i) { crews[i].duty = :responding(call) }
+  }
+}
+
+// A call's turn depends only on its urgency and on when it came in, so a diversion can't send it to
+// the back of the queue.
+pub fn in_order(calls: [Call]) -> List<Call> {
+  claim is_permutation(result, calls)
+  claim every i in 1..result.size {
+    (ahead, behind) = (result[i - 1], result[i])
+    is_more_urgent(ahead.urgency, behind.urgency)
+      or (ahead.urgency == behind.urgency and ahead.received_at <= behind.received_at)
+  }
+
+  calls.sorted_by(call => (-call.urgency.rank, call.received_at))
+}

@@ -1,0 +1,50 @@
+import ./county { Place }
+
+const open_roads = Network()
+
+fn call_at(number: Int, place: Place, urgency: Urgency) -> Call {
+  Call { number, place, urgency, received_at: number * 60 }
+}
+
+fn on_duty(number: Int, place: Place, duty: Duty) -> Crew { Crew { ..Crew(number, place), duty } }
+
+// Returns the number of the call that each crew ends up with, or 0.
+fn assigned(take crews: List<Crew>, calls: [Call]) -> List<Int> {
+  assign(open_roads, edit crews, calls)
+  crews.map(crew => crew.duty.call()?.number else 0)
+}
+
+test "the nearest free crew takes the call, and only that one" {
+  crews = [Crew(1, :quarry), Crew(2, :market), Crew(3, :campus)]
+  expect assigned(crews, [call_at(1, :guildhall, :routine)]) == [0, 1, 0]
+}
+
+test "the last free crew goes to the most urgent call, and then to the oldest" {
+  calls = [call_at(3, :dairy, :urgent), call_at(1, :market, :routine), call_at(2, :dunes, :urgent)]
+  expect assigned([Crew(1, :market)], calls) == [2]
+}
+
+test "a crew is diverted only to a more urgent call" (first: Urgency, second: Urgency) {
+  calls = [call_at(1, :dairy, first), call_at(2, :market, second)]
+  is_diverted = Int(second) > Int(first)
+  expect assigned([on_duty(1, :market, :responding(calls[0]))], calls)
+    == [if is_diverted { 2 } else { 1 }]
+}
+
+test "a call that loses its crew gets the next free one at once" {
+  calls = [call_at(1, :dairy, :routine), call_at(2, :market, :critical)]
+  expect assigned([on_duty(1, :market, :responding(calls[0])), Crew(2, :quarry)], calls) == [2, 1]
+}
+
+test "a crew isn't diverted when a free one is nearly as close" {
+  calls = [call_at(1, :dairy, :routine), call_at(2, :market, :critical)]
+  expect assigned([on_duty(1, :cathedral, :responding(calls[0])), Crew(2, :guildhall)], calls)
+    == [1, 2]
+}
+
+test "a crew that's with a patient isn't sent anywhere else" {
+  patient = call_at(1, :market, :routine)
+  duty: Duty =
+    each(:treating(patient, 60), :transporting(patient, :st_brides), :handing_over(patient, 60))
+  expect assigned([on_duty(1, :market, duty)], [call_at(2, :market, :critical)]) == [1]
+}
