@@ -1,0 +1,70 @@
+// What a crew does when it's left to itself: it drives, treats, hands over, restocks and returns.
+import ./calls { Call }
+import ./county { Place }
+import ./crew { Crew, Duty }
+import ./network { Network, Position }
+
+const restocking_seconds = 360
+
+// Returns where the crew is driving to, or none if its duty keeps it where it is.
+pub fn destination(crew: Crew) -> Place? {
+  match crew.duty {
+    :standby => crew.post
+    :responding(call) => call.place
+    :transporting(_, hospital) => hospital
+    else => none
+  }
+}
+
+// Work never gives a crew a new call, and never takes one away before the crew has got there.
+pub spec fn follows(was: Duty, now: Duty) -> Bool {
+  match was {
+    :responding(call) => now == was or (now is :treating(patient, _) and patient == call)
+    else => now is not :responding(_)
+  }
+}
+
+// Moves every crew on by the one step that ends at `now`.
+pub fn advance(network: Network, edit crews: [Crew], now: Int) {
+  claim every i in 0..crews.size { follows(old crews[i].duty, crews[i].duty) }
+
+  for i in 0..crews.size {
+    if destination(crews[i]) is some(goal) {
+      crews[i].position = network.step(crews[i].position, goal)
+    }
+
+    duty = next_duty(network, crews[i], now)
+    if duty is :standby and not crews[i].is_free() {
+      crews[i].post = post_to_return_to(network, crews, crews[i])
+    }
+
+    crews[i].duty = duty
+  }
+}
+
+fn next_duty(network: Network, crew: Crew, now: Int) -> Duty {
+  claim follows(crew.duty, result)
+
+  match crew.duty {
+    :responding(call) if crew.position.is_at(call.place) => :treating(call, now + call.treatment)
+    :treating(call, until) if now >= until => after_treating(network, crew.position, call)
+    :transporting(call, hospital) if crew.position.is_at(hospital) =>
+      :handing_over(call, now + (call.handover else panic("only some patients are taken in")))
+    :handing_over(_, until) if now >= until => :restocking(now + restocking_seconds)
+    :restocking(until) | :resting(until) if now >= until => :standby
+    else => crew.duty
+  }
+}
+
+fn after_treating(network: Network, position: Position, call: Call) -> Duty {
+  if call.handover is none { return :standby }
+  :transporting(call, network.nearest(position, county.hospitals) else panic("there's a hospital"))
+}
+
+// A crew that comes free goes back to its post. If another has moved up to that meanwhile, it goes
+// to the nearest post that's nobody's.
+fn post_to_return_to(network: Network, crews: [Crew], crew: Crew) -> Place {
+  if not crews.any(other => other.is_free() and other.post == crew.post) { return crew.post }
+  vacant = county.posts.filter(post => not crews.any(other => other.post == post))
+  network.nearest(crew.position, vacant) else panic("there are more posts than crews")
+}

@@ -1,0 +1,37 @@
+const open_roads = Network()
+
+// Returns each time at which the first crew's duty changes during an hour and a half.
+fn changes(edit crews: List<Crew>) -> List<Int> {
+  var times = List<Int>()
+  for now in 10..=5400 by 10 {
+    before = copy crews[0].duty
+    advance(open_roads, edit crews, now)
+    if crews[0].duty != before { times.push(now) }
+  }
+
+  times
+}
+
+fn sent_to_guildhall(handover: Int?) -> Crew {
+  call = Call { number: 1, place: :guildhall, urgency: :urgent, received_at: 0, handover }
+  Crew { ..Crew(1, :market), duty: :responding(call) }
+}
+
+// Market Square is 210 seconds from Guildhall, which is 240 from St. Bride's.
+test "a crew drives, treats, takes the patient in, waits, restocks and goes back to its post" {
+  var crews: List<Crew> = [sent_to_guildhall(handover: 900)]
+  expect changes(edit crews) == [210, 210 + 600, 810 + 240, 1050 + 900, 1950 + 360]
+  expect crews == [Crew(1, :market)]
+}
+
+test "a crew is free as soon as it has treated a patient who can stay at home" {
+  var crews: List<Crew> = [sent_to_guildhall(handover: none)]
+  expect changes(edit crews) == [210, 810]
+}
+
+// From Guildhall it's 420 seconds to West Quay, 460 to West Circle and 470 to Mill Lane.
+test "a crew whose post has been taken goes to the nearest one that's vacant" {
+  var crews: List<Crew> = [sent_to_guildhall(handover: none), Crew(2, :market)]
+  _ = changes(edit crews)
+  expect crews == [Crew(1, :west_quay), Crew(2, :market)]
+}
