@@ -1,0 +1,122 @@
+// One shift at the dispatch desk. Every time here is in seconds, and counts from its start.
+import ./calls { Call }
+import ./crew { Crew, Duty }
+import ./demand
+import ./dispatch { is_more_urgent }
+import ./network { Network }
+import ./roads { Bridge, step_seconds }
+import ./work
+
+pub const length = 6 * 3600
+pub const busy_length = 3600
+
+// The journal has one of these for each time that a crew's duty changed.
+pub data Change { at: Int, crew: Int, was: Duty, duty: Duty }
+
+pub type Shift {
+  pub readonly day: Int,
+  pub readonly crews: List<Crew>,
+  pub readonly calls: List<Call>,
+  pub readonly now: Int = 0,
+  pub readonly network: Network = Network(),
+  pub readonly busy_until: Int = 0,
+  // This has the time at which help arrived, by the call's number.
+  pub readonly reached: Map<Int, Int> = Map(),
+  pub readonly journal: List<Change> = [],
+}
+  // Whatever happens in a shift, a crew is diverted only to a more urgent call.
+  claim every method {
+    @crews.size == (old self).crews.size
+      and every i in 0..@crews.size { keeps_faith((old self).crews[i].duty, @crews[i].duty) }
+  }
+  // No call is ever dropped or rewritten, so each keeps the time at which it came in.
+  claim every method { (old self).calls.is_prefix_of(@calls) }
+
+// A crew that's driving to a call stays with it unless it gets a more urgent one. A crew that's
+// with a patient isn't sent to any.
+spec fn keeps_faith(was: Duty, now: Duty) -> Bool {
+  match was {
+    :responding(first) => match now {
+      :responding(call) | :treating(call, _) =>
+        call == first or is_more_urgent(call.urgency, first.urgency)
+      else => false
+    }
+    :treating(_, _) | :transporting(_, _) | :handing_over(_, _) => now is not :responding(_)
+    else => true
+  }
+}
+
+// `calls` are those that are waiting as the shift begins. They're numbered from 1.
+pub fn Shift.new(
+  day: Int,
+  take calls: List<Call> = [],
+  take crews: List<Crew> = crew.at_stations(),
+) -> Shift {
+  var shift = Shift { day, crews, calls }
+  shift.send_crews()
+  shift
+}
+
+pub fn Shift.is_over(self) -> Bool { @now >= length }
+
+pub fn Shift.is_busy(self) -> Bool { @now < @busy_until }
+
+// Returns the calls that no crew has reached yet.
+pub fn Shift.open_calls(self) -> List<Call> { @calls.filter(call => not @reached.has(call.number)) }
+
+// A call waits from when it came in until a crew gets there, however many are sent on the way.
+pub fn Shift.waited(self, call: Call) -> Int {
+  (@reached.get(call.number) else @now) - call.received_at
+}
+
+pub fn Shift.step(edit self) {
+  // Each open call's wait grows with the clock, even if its crew is diverted in this step.
+  claim every call in old @calls {
+    if not (old @reached).has(call.number) {
+      @waited(call) == (old self).waited(call) + (@now - old @now)
+    }
+  }
+
+  if @is_over() { return }
+  if demand.call_at(@day, @now, @is_busy(), @calls.size + 1) is some(call) { @calls.push(call) }
+  @send_crews()
+  @now += step_seconds
+  @move_crews()
+}
+
+fn Shift.send_crews(edit self) {
+  before = copy @crews
+  dispatch.assign(@network, edit @crews, @open_calls())
+  @journal.append(changes(before, @crews, @now))
+}
+
+fn Shift.move_crews(edit self) {
+  before = copy @crews
+  work.advance(@network, edit @crews, @now)
+  for change in changes(before, @crews, @now) {
+    if change.duty is :treating(call, _) { @reached[call.number] = @now }
+    @journal.push(change)
+  }
+}
+
+fn changes(before: [Crew], after: [Crew], at: Int) -> List<Change> {
+  var found = List<Change>()
+  for i, crew in after {
+    if crew.duty != before[i].duty {
+      found.push(Change { at, crew: crew.number, was: before[i].duty, duty: crew.duty })
+    }
+  }
+
+  found
+}
+
+// Closes a bridge that's open, or opens one that's closed.
+pub fn Shift.toggle(edit self, bridge: Bridge) {
+  if @is_over() { return }
+  @network = Network(Bridge.all.filter(other => @network.closed.has(other) != (other == bridge)))
+}
+
+pub fn Shift.start_busy_hour(edit self) {
+  if @is_over() or @is_busy() { return }
+  @busy_until = @now + busy_length
+}

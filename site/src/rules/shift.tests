@@ -1,0 +1,75 @@
+import ./calls { Urgency }
+import ./county { Place }
+
+fn run_until(edit shift: Shift, time: Int) {
+  while shift.now < time { shift.step() }
+}
+
+fn call_at(number: Int, place: Place, urgency: Urgency) -> Call {
+  Call { number, place, urgency, received_at: 0 }
+}
+
+// Finds the first day whose first call has this urgency and comes in the first two minutes.
+fn day_opening_with(urgency: Urgency) -> Int {
+  for day in 1..1000 {
+    first = [20, 40, 60].filter_map(now => demand.call_at(day, now, false, 1)).first()
+    if first?.urgency == urgency { return day }
+  }
+
+  panic("no day opens that way")
+}
+
+test "a call that loses its crew is timed from when it first came in" {
+  fall = call_at(1, :lighthouse, :routine)
+  var shift = Shift(day_opening_with(:critical), [fall], [Crew(1, :quarry)])
+  expect shift.crews[0].duty == :responding(fall)
+
+  run_until(edit shift, 120)
+  expect shift.crews[0].duty == :responding(shift.calls[1])
+  expect shift.open_calls()[0] == fall and shift.waited(fall) == 120
+}
+
+test "a call's wait stops when the crew gets there" {
+  fall = call_at(1, :guildhall, :critical)
+  var shift = Shift(1, [fall])
+  run_until(edit shift, 600)
+  expect shift.waited(fall) == 210 and not shift.open_calls().has(fall)
+}
+
+test "with every bridge closed, a crew goes around by the dam" {
+  var shift = Shift(1, [call_at(1, :union_street, :critical)], [Crew(1, :market)])
+  for bridge in Bridge.all { shift.toggle(bridge) }
+  var has_crossed_dam = false
+  while not shift.reached.has(1) {
+    shift.step()
+    if shift.crews[0].position.is_at(:east_dam) { has_crossed_dam = true }
+  }
+
+  expect has_crossed_dam
+}
+
+test "a bridge that's toggled twice is open again" {
+  var shift = Shift(1)
+  for bridge in [Bridge.harbor, Bridge.mill, Bridge.harbor] { shift.toggle(bridge) }
+  expect shift.network.closed == [:mill]
+}
+
+test "a busy hour lasts an hour, even if it's asked for twice" {
+  var shift = Shift(1)
+  shift.start_busy_hour()
+  run_until(edit shift, 3590)
+  shift.start_busy_hour()
+  expect shift.is_busy()
+  shift.step()
+  expect not shift.is_busy()
+}
+
+test "nothing changes once the shift is over" {
+  var shift = Shift(1)
+  run_until(edit shift, length)
+  ended = copy shift
+  shift.step()
+  shift.toggle(:mill)
+  shift.start_busy_hour()
+  expect shift == ended
+}
