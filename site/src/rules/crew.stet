@@ -1,4 +1,5 @@
 // An ambulance and its crew. Every time here is in seconds, and counts from the start of the shift.
+import ./breaks { Break }
 import ./calls { Call }
 import ./county { Place }
 import ./network { Position }
@@ -13,14 +14,27 @@ pub type Duty =
   | restocking(until: Int)
   | resting(until: Int)
 
-pub data Crew { key number: Int, post: Place, position: Position, duty: Duty = :standby }
+pub data Crew {
+  key number: Int,
+  post: Place,
+  position: Position,
+  duty: Duty = :standby,
+  breaks: List<Break> = [],
+  // This is how many seconds the crew has been free and parked at its post.
+  parked_for: Int = 0,
+  // This is true from when a standby move is ordered until the crew settles or gets a call.
+  is_moving_up: Bool = false,
+}
 
 pub fn Crew.new(number: Int, post: Place) -> Crew {
   Crew { number, post, position: Position.at(post) }
 }
 
 pub fn at_stations() -> List<Crew> {
-  List.filled_by(county.stations.size, i => Crew(i + 1, county.stations[i]))
+  List.filled_by(county.stations.size, i => Crew {
+    ..Crew(i + 1, county.stations[i]),
+    breaks: breaks.roster(i + 1),
+  })
 }
 
 pub fn Crew.is_free(self) -> Bool { @duty is :standby }
@@ -35,4 +49,18 @@ pub fn Duty.call(self) -> Call? {
 
 pub fn Crew.is_responding_to(self, call: Call) -> Bool {
   @duty is :responding(own) and own.number == call.number
+}
+
+// A crew that's resting loses its break.
+pub fn Crew.send_to(edit self, call: Call, now: Int) {
+  claim @duty == :responding(call)
+
+  if @duty is :resting(until) {
+    for edit rest in @breaks {
+      if rest.outcome == :taken(until - breaks.length) { rest.outcome = :lost(:called_off, now) }
+    }
+  }
+
+  @duty = :responding(call)
+  @is_moving_up = false
 }

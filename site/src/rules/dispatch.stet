@@ -6,6 +6,9 @@ import ./network { Network }
 // A crew is only diverted if it would beat the nearest free crew by more than this many seconds.
 const diversion_margin = 120
 
+// A break is only called off for a critical call, and only if that saves more than this.
+const break_margin = 240
+
 pub spec fn is_more_urgent(a: Urgency, b: Urgency) -> Bool {
   (a == :critical and b != :critical) or (a == :urgent and b == :routine)
 }
@@ -16,6 +19,7 @@ pub spec fn is_fair(was: Duty, now: Duty) -> Bool {
   now == was
     or (now is :responding(call) and match was {
       :standby => true
+      :resting(_) => call.urgency == :critical
       :responding(first) => is_more_urgent(call.urgency, first.urgency)
       else => false
     })
@@ -27,6 +31,7 @@ fn handicap(crew: Crew, call: Call) -> Int? {
   match crew.duty {
     :standby => 0
     :responding(first) if call.outranks(first) => diversion_margin
+    :resting(_) if call.urgency == :critical => break_margin
     else => none
   }
 }
@@ -51,12 +56,12 @@ fn choose(network: Network, crews: [Crew], call: Call) -> Int? {
 
 // Sends a crew to each open call that has none, most urgent first and then oldest first. A call
 // that loses its crew comes later in that order, so it gets another at once if one is free.
-pub fn assign(network: Network, edit crews: [Crew], open_calls: [Call]) {
+pub fn assign(network: Network, edit crews: [Crew], open_calls: [Call], now: Int) {
   claim every i in 0..crews.size { is_fair(old crews[i].duty, crews[i].duty) }
 
   for call in in_order(open_calls) {
     if crews.any(crew => crew.is_responding_to(call)) { continue }
-    if choose(network, crews, call) is some(i) { crews[i].duty = :responding(call) }
+    if choose(network, crews, call) is some(i) { crews[i].send_to(call, now) }
   }
 }
 

@@ -1,3 +1,4 @@
+import ./breaks { Break }
 import ./county { Place }
 
 const open_roads = Network()
@@ -10,7 +11,7 @@ fn on_duty(number: Int, place: Place, duty: Duty) -> Crew { Crew { ..Crew(number
 
 // Returns the number of the call that each crew ends up with, or 0.
 fn assigned(take crews: List<Crew>, calls: [Call]) -> List<Int> {
-  assign(open_roads, edit crews, calls)
+  assign(open_roads, edit crews, calls, 0)
   crews.map(crew => crew.duty.call()?.number else 0)
 }
 
@@ -47,4 +48,20 @@ test "a crew that's with a patient isn't sent anywhere else" {
   duty: Duty =
     each(:treating(patient, 60), :transporting(patient, :st_brides), :handing_over(patient, 60))
   expect assigned([on_duty(1, :market, duty)], [call_at(2, :market, :critical)]) == [1]
+}
+
+test "a break is called off only for a critical call, and is then lost" (urgency: Urgency) {
+  rests: List<Break> = [
+    Break { opens: 0, outcome: :taken(0) },
+    Break { opens: 9000, outcome: :taken(9000) },
+  ]
+  var crews: List<Crew> = [Crew { ..on_duty(1, :market, :resting(9900)), breaks: rests }]
+  assign(open_roads, edit crews, [call_at(1, :market, urgency)], 9300)
+  expect crews[0].breaks.map(rest => rest.outcome)
+    == [:taken(0), if urgency == :critical { :lost(:called_off, 9300) } else { :taken(9000) }]
+}
+
+test "a break isn't called off when a free crew is nearly as close" {
+  crews = [on_duty(1, :market, :resting(900)), Crew(2, :guildhall)]
+  expect assigned(crews, [call_at(1, :market, :critical)]) == [0, 1]
 }

@@ -86,7 +86,7 @@ pub fn Shift.step(edit self) {
 
 fn Shift.send_crews(edit self) {
   before = copy @crews
-  dispatch.assign(@network, edit @crews, @open_calls())
+  dispatch.assign(@network, edit @crews, @open_calls(), @now)
   @journal.append(changes(before, @crews, @now))
 }
 

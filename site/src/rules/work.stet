@@ -1,8 +1,10 @@
-// What a crew does when it's left to itself: it drives, treats, hands over, restocks and returns.
+// What a crew does when it's left to itself: it drives, treats, hands over, restocks and rests.
+import ./breaks
 import ./calls { Call }
 import ./county { Place }
 import ./crew { Crew, Duty }
 import ./network { Network, Position }
+import ./roads { step_seconds }
 
 const restocking_seconds = 360
 
@@ -29,6 +31,8 @@ pub fn advance(network: Network, edit crews: [Crew], now: Int) {
   claim every i in 0..crews.size { follows(old crews[i].duty, crews[i].duty) }
 
   for i in 0..crews.size {
+    is_parked = crews[i].is_free() and crews[i].position.is_at(crews[i].post)
+    crews[i].parked_for = if is_parked { crews[i].parked_for + step_seconds } else { 0 }
     if destination(crews[i]) is some(goal) {
       crews[i].position = network.step(crews[i].position, goal)
     }
@@ -39,6 +43,22 @@ pub fn advance(network: Network, edit crews: [Crew], now: Int) {
     }
 
     crews[i].duty = duty
+    keep_breaks(edit crews[i], now)
+  }
+}
+
+// Starts a break that's due if the crew has settled, and writes it off if its window has closed.
+fn keep_breaks(edit crew: Crew, now: Int) {
+  claim crew.duty == old crew.duty or (old crew.duty is :standby and crew.duty is :resting(_))
+
+  is_settled = crew.is_free() and crew.parked_for >= breaks.settling
+  if is_settled { crew.is_moving_up = false }
+  due = crew.breaks.find_where(rest => rest.is_due(now)) else return
+  if is_settled {
+    crew.breaks[due].outcome = :taken(now)
+    crew.duty = :resting(now + breaks.length)
+  } else if now >= crew.breaks[due].closes() {
+    crew.breaks[due].outcome = :lost(if crew.is_moving_up { :to_move } else { :to_calls }, now)
   }
 }
 

@@ -1,3 +1,5 @@
+import ./breaks { Break }
+
 const open_roads = Network()
 
 // Returns each time at which the first crew's duty changes during an hour and a half.
@@ -21,7 +23,7 @@ fn sent_to_guildhall(handover: Int?) -> Crew {
 test "a crew drives, treats, takes the patient in, waits, restocks and goes back to its post" {
   var crews: List<Crew> = [sent_to_guildhall(handover: 900)]
   expect changes(edit crews) == [210, 210 + 600, 810 + 240, 1050 + 900, 1950 + 360]
-  expect crews == [Crew(1, :market)]
+  expect crews[0].position.is_at(:market)
 }
 
 test "a crew is free as soon as it has treated a patient who can stay at home" {
@@ -33,5 +35,33 @@ test "a crew is free as soon as it has treated a patient who can stay at home" {
 test "a crew whose post has been taken goes to the nearest one that's vacant" {
   var crews: List<Crew> = [sent_to_guildhall(handover: none), Crew(2, :market)]
   _ = changes(edit crews)
-  expect crews == [Crew(1, :west_quay), Crew(2, :market)]
+  expect crews[0].position.is_at(:west_quay) and crews[1].position.is_at(:market)
+}
+
+test "a crew at its post takes its break as the window opens, for a quarter of an hour" {
+  var crews: List<Crew> = [Crew { ..Crew(1, :market), breaks: [Break { opens: 600 }] }]
+  expect changes(edit crews) == [600, 1500]
+  expect crews[0].breaks[0].outcome == :taken(600)
+}
+
+test "a crew that's on a call takes its break late, once it's back and has settled" {
+  var crews: List<Crew> = [
+    Crew { ..sent_to_guildhall(handover: none), breaks: [Break { opens: 0 }] },
+  ]
+  expect changes(edit crews) == [210, 810, 810 + 210 + 300, 1320 + 900]
+}
+
+test "a break is lost if a call outlasts its window" {
+  var crews: List<Crew> = [
+    Crew { ..sent_to_guildhall(handover: 1800), breaks: [Break { opens: 0 }] },
+  ]
+  _ = changes(edit crews)
+  expect crews[0].breaks[0].outcome == :lost(:to_calls, 2700)
+}
+
+test "a break is lost to a standby move if that outlasts its window" {
+  mover = Crew { ..Crew(1, :market), post: :quarry, is_moving_up: true }
+  var crews: List<Crew> = [Crew { ..mover, breaks: [Break { opens: 300 - 2700 }] }]
+  _ = changes(edit crews)
+  expect crews[0].breaks[0].outcome == :lost(:to_move, 300)
 }

@@ -1,0 +1,30 @@
+// Each crew is owed two breaks in a shift, and each break has a window in which it has to start.
+
+pub const length = 15 * 60
+pub const window = 45 * 60
+
+// A crew only starts a break once it has been parked at its post for this long. So one that has
+// just moved up gives some cover first.
+pub const settling = 5 * 60
+
+pub table Loss | reason: Str {
+  to_calls     | "Busy with a call"
+  to_move      | "On a standby move"
+  called_off   | "Called off for a critical call"
+}
+
+pub type Outcome = ahead | taken(at: Int) | lost(Loss, at: Int)
+
+pub data Break { opens: Int, outcome: Outcome = :ahead }
+
+pub fn Break.closes(self) -> Int { @opens + window }
+
+pub fn Break.is_due(self, now: Int) -> Bool { @outcome is :ahead and now >= @opens }
+
+pub fn Break.is_lost(self) -> Bool { @outcome is :lost(_, _) }
+
+// The windows are staggered, so that on a quiet day only one crew rests at a time.
+pub fn roster(crew_number: Int) -> List<Break> {
+  first = 45 * 60 + (crew_number - 1) * length
+  [Break { opens: first }, Break { opens: first + 150 * 60 }]
+}
