@@ -5,6 +5,7 @@ import ./demand
 import ./dispatch { is_more_urgent }
 import ./network { Network }
 import ./roads { Bridge, step_seconds }
+import ./standby { Move, covered_on_arrival }
 import ./work
 
 pub const length = 6 * 3600
@@ -108,6 +109,25 @@ fn changes(before: [Crew], after: [Crew], at: Int) -> List<Change> {
   }
 
   found
+}
+
+// Orders moves that were proposed. They're tested again, in case a crew has been called away or a
+// bridge has closed since. Returns false if they no longer help.
+pub fn Shift.accept(edit self, moves: [Move]) -> Bool {
+  claim if result {
+    covered_on_arrival(@network, @crews) > covered_on_arrival(@network, old @crews)
+  } else {
+    identical(self, old self)
+  }
+
+  if @is_over() or standby.propose(@network, @crews, moves) is none { return false }
+  @crews = standby.ordered(@crews, moves)
+  true
+}
+
+// Orders a move of the dispatcher's own, which may be a bad one. Only a free crew obeys.
+pub fn Shift.order(edit self, move: Move) {
+  if not @is_over() { @crews = standby.ordered(@crews, [move]) }
 }
 
 // Closes a bridge that's open, or opens one that's closed.

@@ -73,3 +73,15 @@ test "nothing changes once the shift is over" {
   shift.start_busy_hour()
   expect shift == ended
 }
+
+test "a move can't be accepted twice, or once its crew has taken a call" {
+  moves = [Move { crew: 1, to: :market }]
+  var shift = Shift(1, [], [Crew(1, :quarry)])
+  expect shift.accept(moves) and shift.crews[0].post == :market
+  expect not shift.accept(moves)
+
+  var busy = Shift(1, [call_at(1, :dairy, :routine)], [Crew(1, :quarry)])
+  expect not busy.accept(moves)
+  busy.order(moves[0])
+  expect busy.crews[0].post == :quarry
+}

@@ -1,0 +1,89 @@
+// Standby moves, and the test that a set of them has to pass before it can be proposed.
+import ./county { Place }
+import ./coverage { covered }
+import ./crew { Crew }
+import ./network { Network, Position }
+
+pub data Move { crew: Int, to: Place }
+
+// Returns the crews once these moves have been ordered. Nobody has driven anywhere yet.
+pub fn ordered(crews: [Crew], moves: [Move]) -> List<Crew> {
+  claim result.size == crews.size
+  claim every i, crew in crews {
+    result[i].duty == crew.duty
+      and result[i].position == crew.position
+      and (result[i].post == crew.post
+        or (crew.duty is :standby and moves.has(Move { crew: crew.number, to: result[i].post })))
+  }
+
+  crews.map(crew => with_orders(crew, moves))
+}
+
+fn with_orders(crew: Crew, moves: [Move]) -> Crew {
+  move = moves.first_where(move => move.crew == crew.number) else return crew
+  if not crew.is_free() or move.to == crew.post { return crew }
+  Crew { ..crew, post: move.to, is_moving_up: true, parked_for: 0 }
+}
+
+// Returns the crews once each free one has got to its post.
+pub fn arrived(crews: [Crew]) -> List<Crew> {
+  claim result.size == crews.size
+  claim every i, crew in crews {
+    result[i].duty == crew.duty
+      and (crew.duty is not :standby or result[i].position == Position.at(crew.post))
+  }
+
+  crews.map(crew => if crew.is_free() {
+    Crew { ..crew, position: Position.at(crew.post) }
+  } else {
+    crew
+  })
+}
+
+// Returns how many residents will be covered once the free crews are all at their posts.
+pub fn covered_on_arrival(network: Network, crews: [Crew]) -> Int {
+  covered(network, arrived(crews))
+}
+
+// Only `propose` can make one of these. `before` and `after` count the residents who'll be covered
+// once the driving is done, without the moves and with them.
+pub type Proposal {
+  pub readonly moves: List<Move>,
+  pub readonly before: Int,
+  pub readonly after: Int,
+}
+  claim @after > @before
+
+pub fn Proposal.gain(self) -> Int { @after - @before }
+
+// Completing the moves has to cover more residents than are covered now, and more than would be if
+// the crews carried on to the posts that they already have.
+pub spec fn increases_coverage(network: Network, crews: [Crew], moves: [Move]) -> Bool {
+  after = covered_on_arrival(network, ordered(crews, moves))
+  after > covered(network, crews) and after > covered_on_arrival(network, crews)
+}
+
+pub spec fn are_free(crews: [Crew], moves: [Move]) -> Bool {
+  every move in moves {
+    any crew in crews { crew.number == move.crew and crew.duty is :standby }
+  }
+}
+
+pub fn propose(network: Network, crews: [Crew], moves: [Move]) -> Proposal? {
+  claim (result is not none)
+    == (are_free(crews, moves) and increases_coverage(network, crews, moves))
+  claim if result is some(proposal) {
+    proposal.moves == moves
+      and proposal.before == covered_on_arrival(network, crews)
+      and proposal.after == covered_on_arrival(network, ordered(crews, moves))
+  }
+
+  if not moves.all(move => crews.any(crew => crew.number == move.crew and crew.is_free())) {
+    return none
+  }
+
+  before = covered_on_arrival(network, crews)
+  after = covered_on_arrival(network, ordered(crews, moves))
+  if after <= before or after <= covered(network, crews) { return none }
+  Proposal { moves: copy moves, before, after }
+}
