@@ -1,0 +1,124 @@
+// The search for standby moves that are worth proposing. It's a heuristic, and each idea that it
+// has still has to pass `standby.propose`.
+import ./breaks
+import ./county { Place }
+import ./coverage
+import ./crew { Crew }
+import ./network { Network }
+import ./standby { Move, Proposal }
+
+const most_suggestions = 3
+
+// A move isn't worth a crew's trouble for fewer residents than this.
+const least_gain = 1000
+
+// A gap tends to close by itself within this many seconds, so a move is worth its gain times what's
+// left of them when it's complete.
+const horizon = 40 * 60
+
+// A second crew is only disturbed if that finishes the job this many seconds sooner.
+const relay_margin = 180
+
+// `seconds` is the longest of its drives. If it's a relay of two crews, `alone` is the drive that
+// the first would have had by itself.
+data Idea { moves: List<Move>, target: Place, gain: Int, seconds: Int, alone: Int? = none }
+
+fn Idea.worth(self) -> Int { @gain * (horizon - @seconds) }
+
+pub data Suggestion { key target: Place, proposal: Proposal, seconds: Int, alone: Int? }
+
+// Returns the best few ways to improve coverage, best first. They're alternatives, each for a
+// different post.
+pub fn suggestions(network: Network, crews: [Crew], now: Int) -> List<Suggestion> {
+  claim every suggestion in result {
+    standby.increases_coverage(network, crews, suggestion.proposal.moves)
+      and standby.are_free(crews, suggestion.proposal.moves)
+  }
+
+  var found = List<Suggestion>()
+  for idea in ideas(network, crews).sorted_by(idea => -idea.worth()) {
+    if found.size == most_suggestions { break }
+    if found.any(other => other.target == idea.target) { continue }
+    if is_too_late(network, crews, idea, now) { continue }
+    proposal = standby.propose(network, crews, idea.moves) else continue
+    found.push(Suggestion {
+      target: idea.target,
+      proposal,
+      seconds: idea.seconds,
+      alone: idea.alone,
+    })
+  }
+
+  found
+}
+
+fn ideas(network: Network, crews: [Crew]) -> List<Idea> {
+  var found = List<Idea>()
+  for crew in crews {
+    if not crew.is_free() { continue }
+    for (target, gain) in gains(network, crews, crew) {
+      if gain < least_gain { continue }
+      idea = quickest_way(network, crews, crew, target, gain)
+      if idea.worth() > 0 { found.push(idea) }
+    }
+  }
+
+  found
+}
+
+// Returns each post, and the change in residents covered if this free crew stood by there.
+pub fn gains(network: Network, crews: [Crew], crew: Crew) -> List<(Place, Int)> {
+  others = standby.arrived(crews.filter(other => other.number != crew.number))
+  exposed = Place.all.filter(place => not coverage.is_covered(network, others, place))
+  held = residents_near(network, crew.post, exposed)
+  county.posts.map(post => (post, residents_near(network, post, exposed) - held))
+}
+
+fn residents_near(network: Network, post: Place, places: [Place]) -> Int {
+  places.sum(place => if network.between(post, place) <= coverage.timely_seconds {
+    place.residents
+  } else {
+    0
+  })
+}
+
+// The crew can drive all the way. Or it can take over a second crew's post while that one drives
+// on, which leaves the same posts filled.
+fn quickest_way(network: Network, crews: [Crew], crew: Crew, target: Place, gain: Int) -> Idea {
+  alone = network.seconds(crew.position, target)
+  var best = Idea { moves: [Move { crew: crew.number, to: target }], target, gain, seconds: alone }
+  for partner in crews {
+    if not partner.is_free() or partner.post == crew.post { continue }
+    seconds =
+      max(network.seconds(crew.position, partner.post), network.seconds(partner.position, target))
+    if seconds <= alone - relay_margin and seconds < best.seconds {
+      moves: List<Move> = [
+        Move { crew: partner.number, to: target },
+        Move { crew: crew.number, to: partner.post },
+      ]
+      best = Idea { moves, target, gain, seconds, alone }
+    }
+  }
+
+  best
+}
+
+// There's no point in covering for a crew whose break will be over before the move is.
+fn is_too_late(network: Network, crews: [Crew], idea: Idea, now: Int) -> Bool {
+  by_then = crews.map(crew => match crew.duty {
+    :resting(until) if until <= now + idea.seconds => Crew { ..crew, duty: :standby }
+    else => crew
+  })
+
+  standby.propose(network, by_then, idea.moves) is none
+}
+
+pub type BreakCost = delayed | lost
+
+// Says what driving to a post would do to a crew's next break.
+pub fn break_cost(network: Network, crew: Crew, post: Place, now: Int) -> BreakCost? {
+  rest = try crew.breaks.first_where(rest => rest.outcome is :ahead)
+  settled_at = now + network.seconds(crew.position, post) + breaks.settling
+  if settled_at > rest.closes() { return :lost }
+  if settled_at > rest.opens { :delayed } else { none }
+}
