@@ -1,5 +1,5 @@
-// Wendle County, which is invented. The River Wendle runs from a reservoir in the north to the sea,
-// and splits it in two.
+// Wendle County, an invented island. The River Wendle runs from a reservoir in the north to the
+// sea, and splits it in two.
 
 pub type Bank = west | east
 

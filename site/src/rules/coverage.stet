@@ -46,3 +46,10 @@ pub fn nearest_help(network: Network, crews: [Crew], place: Place) -> (Crew, Int
     try crews.filter(crew => crew.is_free()).min_by(crew => network.seconds(crew.position, place))
   (nearest, network.seconds(nearest.position, place))
 }
+
+// Returns the places that are beyond a timely response.
+pub fn gaps(network: Network, crews: [Crew]) -> List<Place> {
+  claim every place in Place.all { result.has(place) == not has_help(network, crews, place) }
+
+  Place.all.filter(place => not is_covered(network, crews, place))
+}
