@@ -25,6 +25,17 @@ table Complaint  | title: Str         | urgency: Urgency | weight: F64 | needs_h
 const complaint_weights: List<F64> = Complaint.all.map(complaint => complaint.weight)
 const place_weights: List<F64> = Place.all.map(place => F64(place.residents))
 
+// Every shift begins with this call, so that there's a gap to think about from the start.
+pub const opening_call = Call {
+  number: 1,
+  place: :guildhall,
+  urgency: :urgent,
+  received_at: 0,
+  complaint: "Chest pain",
+  treatment: 720,
+  handover: 900,
+}
+
 // Returns the call that comes in at this step of this day, if any. It doesn't depend on what the
 // crews are doing, and a busy hour only adds calls to those that would have come anyway.
 pub fn call_at(day: Int, now: Int, is_busy: Bool, number: Int) -> Call? {

@@ -1,0 +1,43 @@
+// The bar along the top, with the clock and its controls.
+import icons { Icon }
+import ../rules/shift
+import ../words
+import ./state { Speed }
+
+pub view TopBar() {
+  <header class="top">
+    <div class="brand">
+      <Icon name={icons.ambulance}/>
+      <hgroup>
+        <h1>"Ambulance Coverage Gaps"</h1><p>"Wendle County, day {state.today.day}"</p>
+      </hgroup>
+    </div>
+    <ClockControls/>
+    <div class="elapsed" style.width="{F64(state.today.now) * 100.0 / F64(shift.length)}%"></div>
+  </header>
+}
+
+view ClockControls() {
+  <div class="row clock-controls">
+    <time class="clock">{words.clock(state.today.now)}</time>
+    <button
+      class="run"
+      class.primary={not state.is_running}
+      disabled={state.today.is_over()}
+      on.click={state.toggle_clock()}
+    >
+      if state.is_running {
+        <Icon name={icons.pause}/>"Pause"
+      } else {
+        <Icon name={icons.play}/>"Run"
+      }
+    </button>
+    <div class="segmented" role="group" aria-label="Speed">
+      for speed in Speed.all {
+        <button aria-pressed={speed == state.speed} on.click={state.set_speed(speed)}>
+          {speed.title}
+        </button>
+      }
+    </div>
+  </div>
+}

@@ -1,0 +1,34 @@
+text { font-weight: 800; text-anchor: middle }
+
+.hospital rect { fill: #e8eef7; stroke: var(--night); stroke-width: 2 }
+.hospital path { stroke: #1d4ed8; stroke-width: 2.6 }
+
+.call path { fill: var(--tone); stroke: var(--night); stroke-width: 2 }
+.call text { fill: var(--night); font-size: 14px }
+.ripple { fill: none; stroke: var(--tone); stroke-width: 2; opacity: .5 }
+
+.route {
+  fill: none;
+  stroke: #fff;
+  stroke-width: 3;
+  stroke-dasharray: 0 7;
+  stroke-linecap: round;
+}
+
+/* A free crew is filled in, and a busy one is hollow. */
+.ambulance { transition: transform var(--glide, 0s) linear }
+.ambulance .body { fill: var(--night); stroke: var(--tone); stroke-width: 2.5 }
+.ambulance text { fill: var(--tone); font-size: 15px }
+.ambulance .halo { fill: var(--tone); opacity: 0 }
+.ambulance.free .body { fill: var(--tone); stroke: var(--night) }
+.ambulance.free text { fill: var(--night) }
+.ambulance.free .halo, .ambulance.responding .halo { opacity: .22 }
+
+@media (prefers-reduced-motion: no-preference) {
+  .ripple { animation: ripple 1.8s ease-out infinite }
+}
+
+@keyframes ripple {
+  from { transform: scale(.3); opacity: 1 }
+  to { transform: scale(1.4); opacity: 0 }
+}

@@ -1,0 +1,66 @@
+// What stands on the map or moves over it: hospitals, calls, ambulances and their routes.
+import ../rules/calls { Call }
+import ../rules/county { Place }
+import ../rules/crew { Crew }
+import ../rules/network { Network, Position }
+import ../rules/work
+import ../words
+import ./geometry { Point }
+import ./land
+
+pub view Hospitals() {
+  for place in county.hospitals {
+    <g class="hospital" transform="translate({place.x} {place.y})">
+      <rect x="-10" y="-10" width="20" height="20" rx="4"/>
+      <path d="M-4 -5V5M4 -5V5M-4 0H4"/>
+    </g>
+  }
+}
+
+// Each call is a pin, with an exclamation mark for each degree of urgency.
+pub view Calls(calls: [Call]) {
+  for call in calls {
+    <g
+      class="call {call.urgency.name}"
+      data-call={call.number}
+      transform="translate({call.place.x} {call.place.y})"
+    >
+      <circle class="ripple" r="24"/>
+      <path d="M0 -4C-5 -12 -12 -17 -12 -26a12 12 0 0 1 24 0C12 -17 5 -12 0 -4Z"/>
+      <text y="-21">{"!".repeat(call.urgency.rank)}</text>
+    </g>
+  }
+}
+
+pub fn route_path(network: Network, from: Position, to: Place) -> Text {
+  network.route(from, to).map(leg => land.road_ahead(leg).path()).join("")
+}
+
+pub view Routes(network: Network, crews: [Crew]) {
+  for crew in crews {
+    goal = work.destination(crew) else continue
+    <path class="route {words.status_of(crew).name}" d={route_path(network, crew.position, goal)}/>
+  }
+}
+
+// Ambulances that are in the same spot line up side by side, and none hides a hospital's sign.
+pub fn parking_spot(crews: [Crew], crew: Crew) -> Point {
+  spot = land.road_ahead(crew.position).start
+  ahead = crews.count(other => other.number < crew.number and other.position == crew.position)
+  is_at_hospital = county.hospitals.any(place => crew.position.is_at(place))
+  Point { ..spot, x: spot.x + F64(ahead + if is_at_hospital { 1 } else { 0 }) * 27.0 }
+}
+
+pub view Ambulance(crew: Crew, spot: Point, ...g) {
+  <g
+    class="ambulance {words.status_of(crew).name}"
+    class.free={crew.is_free()}
+    data-crew={crew.number}
+    style.transform="translate({spot.x.round_to(1)}px, {spot.y.round_to(1)}px)"
+    ...
+  >
+    <circle class="halo" r="19"/>
+    <circle class="body" r="13"/>
+    <text y="5">"{crew.number}"</text>
+  </g>
+}

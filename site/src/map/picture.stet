@@ -1,0 +1,45 @@
+// The whole map, at one moment of a shift.
+import extra/zoomable { Zoomable }
+import ../rules/calls { Call }
+import ../rules/coverage
+import ../rules/crew { Crew }
+import ../rules/network { Network }
+import ./ground
+import ./land
+import ./markers
+import ./shading { Band }
+
+// `calls` are those that nobody has reached yet.
+pub view CountyMap(network: Network, crews: [Crew], calls: [Call]) {
+  live gaps = coverage.gaps(network, crews)
+
+  <figure class="map">
+    <Zoomable label="Map of Wendle County" fills most={4.0}>
+      <svg viewBox="-10 -10 {land.width + 20} {land.height + 20}">
+        <ground.Land gaps={@gaps}/>
+        <ground.Roads network={network} crews={crews}/>
+        <markers.Routes network={network} crews={crews}/>
+        <ground.Names gaps={@gaps}/>
+        <markers.Hospitals/>
+        <markers.Calls calls={calls}/>
+        for crew in crews {
+          <markers.Ambulance crew={crew} spot={markers.parking_spot(crews, crew)}/>
+        }
+      </svg>
+    </Zoomable>
+    <Legend/>
+  </figure>
+}
+
+view Legend() {
+  <figcaption>
+    <span class="scale">
+      "Minutes from a free crew"
+      for band in Band.all { <span class="swatch {band.name}">{band.title}</span> }
+    </span>
+    <span><i class="hatched"></i>"Gap"</span>
+    <span><i class="dot"></i>"{land.residents_per_dot} residents"</span>
+    <span><i class="crew free"></i>"Free crew"</span>
+    <span><i class="crew"></i>"Busy crew"</span>
+  </figcaption>
+}
