@@ -7,7 +7,7 @@
   color-scheme: dark;
   --panel: #0e1726;
   --night: #0a111c;
-  --sea: #0a1b2e;
+  --sea: #071525;
   --water: #103050;
 
   /* Timely is cool and late is warm, so that the two differ without red against green. */
@@ -24,6 +24,8 @@ body { background: var(--night) }
   --card: #142033;
   --popover: #142033;
   --muted: #1a2940;
+  --secondary: #1d2d46;
+  --accent: #243754;
   --border: #22324b;
   --muted-foreground: #9aabc3;
 
@@ -47,3 +49,30 @@ body { background: var(--night) }
 .critical { --tone: #ff6b81 }
 .urgent { --tone: #fdba74 }
 .routine { --tone: #d5deeb }
+
+/* These are shared by the panels. */
+.panel { display: grid; align-content: start; gap: .5rem; padding: .75rem; font-size: .85rem }
+.panel + .panel { border-top: 1px solid var(--border) }
+.panel p { margin: 0 }
+.panel h2 { display: flex; justify-content: space-between; align-items: baseline; margin: 0; font-size: .9rem }
+.panel h2 small { color: var(--muted-foreground); font-weight: 400 }
+.rows, .rows > li { margin: 0; padding: 0; list-style: none }
+.lines { display: grid; flex: 1; min-width: 0; line-height: 1.25; text-align: start }
+.lines b { font-weight: 600 }
+.lines small { color: var(--muted-foreground); font-size: .76rem }
+
+/* This is a crew's number, as it looks on the map. */
+.disc {
+  display: inline-grid;
+  flex: none;
+  place-items: center;
+  width: 1.6rem;
+  height: 1.6rem;
+  border: 2px solid var(--tone);
+  border-radius: 50%;
+  color: var(--tone);
+  font-weight: 800;
+  line-height: 1;
+}
+
+.disc.free { background: var(--tone); color: var(--night) }

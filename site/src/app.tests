@@ -32,3 +32,25 @@ test "an ambulance drives from its station to the call, whose pin then goes" {
   expect tab.attribute(medic, "style")?.contains("translate(398px, 398px)") == true
   expect tab.count(css("[data-call='1']")) == 0
 }
+
+// Old Town is 3,400 + 4,200 + 3,800 + 2,800, and Chandlers Row is Ropewalk's 2,900.
+test "the panels agree with the map as the shift begins" {
+  tab = open_tab("/")
+  expect tab.texts(css(".covered")) == ["83.4%"] and tab.is_visible("17,100 are beyond that, in")
+  expect tab.texts(css(".exposures li")) == ["Old Town 14,200", "Ropewalk 2,900"]
+  expect tab.is_visible("7 of 8 free")
+  expect tab.texts(css("[data-row='1'] .lines *")) == ["Standing by", "Quarry Gate"]
+  expect tab.texts(css("[data-row='3'] .lines *")) == ["Responding", "To Guildhall, 4 min"]
+  expect tab.texts(css(".open-call .lines *"))
+    == ["Urgent: Chest pain", "Guildhall, Medic 3 in 4 min"]
+}
+
+test "a call's wait grows until its crew is on scene" {
+  tab = open_tab("/")
+  tab.click("Run")
+  wait(1500ms)
+  expect tab.texts(css(".open-call time")) == ["2:10"]
+  wait(1s)
+  expect tab.is_visible("Nobody is waiting.")
+  expect tab.texts(css("[data-row='3'] .lines *")) == ["On scene", "Guildhall"]
+}

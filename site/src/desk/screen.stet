@@ -1,6 +1,9 @@
 // The screen on which a shift is worked.
 import ../map/picture { CountyMap }
 import ../rules/roads { step_seconds }
+import ./calls_panel { CallsPanel }
+import ./coverage_panel { CoveragePanel }
+import ./crews_panel { CrewsPanel }
 import ./state
 
 pub view Desk() {
@@ -8,10 +11,16 @@ pub view Desk() {
   live glide = F64(step_seconds) / state.speed.rate
 
   <div class="desk" style.--glide="{@glide}s">
-    <CountyMap
-      network={state.today.network}
-      crews={state.today.crews}
-      calls={state.today.open_calls()}
-    />
+    <aside class="roster"><CrewsPanel/><CallsPanel/></aside>
+    <div class="stage">
+      <CountyMap
+        network={state.today.network}
+        crews={state.today.crews}
+        calls={state.today.open_calls()}
+      />
+    </div>
+    <aside class="advice">
+      <CoveragePanel network={state.today.network} crews={state.today.crews}/>
+    </aside>
   </div>
 }

@@ -1,5 +1,4 @@
 // The shift that's being worked, and its clock.
-import ../rules/coverage
 import ../rules/demand
 import ../rules/roads { step_seconds }
 import ../rules/shift { Shift }
@@ -14,8 +13,6 @@ pub table Speed | title: Str | rate: F64 {
 pub var today = Shift(1, [demand.opening_call])
 pub var speed = Speed.steady
 pub var is_running = false
-
-pub live gaps = coverage.gaps(@today.network, @today.crews)
 
 pub fn toggle_clock() { @is_running = not @is_running and not @today.is_over() }
 

@@ -13,7 +13,7 @@
 }
 
 .brand { display: flex; align-items: center; gap: .7rem }
-.brand > :global(svg) { width: 1.8rem; height: 1.8rem; color: var(--quick) }
+.brand > :global(svg) { width: 1.8rem; height: 1.8rem; background: var(--quick); color: var(--night) }
 h1 { font-size: 1rem; line-height: 1.2 }
 hgroup p { margin: 0; font-size: .78rem; font-weight: 400 }
 

@@ -2,10 +2,10 @@
 .shallows { stroke-width: 34; opacity: .35 }
 .shore { stroke-width: 12 }
 .district { fill: var(--tint); stroke: var(--tint); stroke-width: .6 }
-.tint-0 { --tint: #141f30 }
-.tint-1 { --tint: #182538 }
-.tint-2 { --tint: #111b2a }
-.tint-3 { --tint: #1b293c }
+.tint-0 { --tint: #1a2836 }
+.tint-1 { --tint: #1e2e3d }
+.tint-2 { --tint: #172431 }
+.tint-3 { --tint: #213242 }
 
 .river { fill: none; stroke: var(--water); stroke-width: 19; stroke-linecap: round }
 .reservoir { fill: var(--water) }

@@ -1,5 +1,5 @@
 // Who is within a timely response, and who isn't.
-import ./county { Place }
+import ./county { Neighborhood, Place }
 import ./crew { Crew }
 import ./network { Network, Position }
 
@@ -52,4 +52,18 @@ pub fn gaps(network: Network, crews: [Crew]) -> List<Place> {
   claim every place in Place.all { result.has(place) == not has_help(network, crews, place) }
 
   Place.all.filter(place => not is_covered(network, crews, place))
+}
+
+pub data Exposure { key neighborhood: Neighborhood, residents: Int }
+
+pub fn exposed_in(neighborhood: Neighborhood, gaps: [Place]) -> Int {
+  gaps.sum(place => if place.neighborhood == neighborhood { place.residents } else { 0 })
+}
+
+// Returns each neighborhood that has residents in these gaps, worst first.
+pub fn exposures(gaps: [Place]) -> List<Exposure> {
+  Neighborhood.all
+    .map(neighborhood => Exposure { neighborhood, residents: exposed_in(neighborhood, gaps) })
+    .filter(exposure => exposure.residents > 0)
+    .sorted_by(exposure => -exposure.residents)
 }

@@ -70,6 +70,11 @@ pub fn Shift.waited(self, call: Call) -> Int {
   (@reached.get(call.number) else @now) - call.received_at
 }
 
+// Returns each time that a crew was taken off this call.
+pub fn Shift.diversions(self, call: Call) -> List<Change> {
+  @journal.filter(change => change.was == :responding(call) and change.duty is :responding(_))
+}
+
 pub fn Shift.step(edit self) {
   // Each open call's wait grows with the clock, even if its crew is diverted in this step.
   claim every call in old @calls {

@@ -27,6 +27,7 @@ test "a call that loses its crew is timed from when it first came in" {
   run_until(edit shift, 120)
   expect shift.crews[0].duty == :responding(shift.calls[1])
   expect shift.open_calls()[0] == fall and shift.waited(fall) == 120
+  expect shift.diversions(fall).map(change => change.at) == [shift.calls[1].received_at]
 }
 
 test "a call's wait stops when the crew gets there" {

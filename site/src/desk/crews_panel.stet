@@ -1,0 +1,43 @@
+// What each crew is doing.
+import ../rules/crew { Crew }
+import ../rules/network { Network }
+import ../rules/work
+import ../words
+import ./state
+
+pub view CrewsPanel() {
+  live crews = state.today.crews
+
+  <section class="panel" aria-label="Crews">
+    <h2>"Crews " <small>"{@crews.count(crew => crew.is_free())} of {@crews.size} free"</small></h2>
+    <ul class="rows">
+      for crew in @crews {
+        <li><CrewRow crew={crew} network={state.today.network} now={state.today.now}/></li>
+      }
+    </ul>
+  </section>
+}
+
+view CrewRow(crew: Crew, network: Network, now: Int) {
+  live status = words.status_of(crew)
+
+  <div class="crew {@status.name}" data-row={crew.number}>
+    <span class="disc" class.free={crew.is_free()}>"{crew.number}"</span>
+    <span class="lines">
+      <b>{@status.title}</b>
+      <small>{whereabouts(crew, network, now)}</small>
+    </span>
+    if crew.breaks.any(rest => rest.is_due(now)) { <span class="due">"Break due"</span> }
+  </div>
+}
+
+fn whereabouts(crew: Crew, network: Network, now: Int) -> Text {
+  here = crew.position.ahead.title
+  if crew.duty is :resting(until) | :restocking(until) {
+    return "{here}, until {words.clock(until)}"
+  }
+
+  goal = work.destination(crew) else return here
+  if crew.position.is_at(goal) { return here }
+  "To {goal.title}, {words.minutes(network.seconds(crew.position, goal))}"
+}
