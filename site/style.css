@@ -56,7 +56,7 @@ body { background: var(--night) }
 .panel p { margin: 0 }
 .panel h2 { display: flex; justify-content: space-between; align-items: baseline; margin: 0; font-size: .9rem }
 .panel h2 small { color: var(--muted-foreground); font-weight: 400 }
-.rows, .rows > li { margin: 0; padding: 0; list-style: none }
+:where(.rows, .rows > li) { margin: 0; padding: 0; list-style: none }
 .lines { display: grid; flex: 1; min-width: 0; line-height: 1.25; text-align: start }
 .lines b { font-weight: 600 }
 .lines small { color: var(--muted-foreground); font-size: .76rem }

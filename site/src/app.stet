@@ -1,3 +1,4 @@
+import widgets/toasts
 import ./desk/screen { Desk }
 import ./desk/top_bar { TopBar }
 
@@ -5,5 +6,6 @@ view Page() {
   <div class="console dark">
     <TopBar/>
     <main><Desk/></main>
+    <toasts.ToastList/>
   </div>
 }

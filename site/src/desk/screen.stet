@@ -4,6 +4,7 @@ import ../rules/roads { step_seconds }
 import ./calls_panel { CallsPanel }
 import ./coverage_panel { CoveragePanel }
 import ./crews_panel { CrewsPanel }
+import ./moves_panel { MovesPanel }
 import ./state
 
 pub view Desk() {
@@ -17,10 +18,12 @@ pub view Desk() {
         network={state.today.network}
         crews={state.today.crews}
         calls={state.today.open_calls()}
+        preview={state.preview}
       />
     </div>
     <aside class="advice">
       <CoveragePanel network={state.today.network} crews={state.today.crews}/>
+      <MovesPanel/>
     </aside>
   </div>
 }

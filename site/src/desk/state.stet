@@ -1,7 +1,14 @@
-// The shift that's being worked, and its clock.
+// The shift that's being worked, its clock, and what the dispatcher can do to it.
+import widgets/toasts
+import ../rules/advice
+import ../rules/county { Place }
 import ../rules/demand
 import ../rules/roads { step_seconds }
 import ../rules/shift { Shift }
+import ../rules/standby { Effect, Move }
+
+// The clock stops for a move that would cover this many more residents.
+const big_gain = 8000
 
 // A speed's rate is the number of the county's seconds that pass in a real one.
 pub table Speed | title: Str | rate: F64 {
@@ -10,16 +17,67 @@ pub table Speed | title: Str | rate: F64 {
   fast          | "600×"     | 600.0
 }
 
+// A clock that's held has stopped by itself, and starts again once the dispatcher has decided.
+pub type Pace = paused | running | held
+
 pub var today = Shift(1, [demand.opening_call])
 pub var speed = Speed.steady
-pub var is_running = false
+pub var pace = Pace.held
+pub var stops_for_moves = true
+var pointed_at: Place? = none
 
-pub fn toggle_clock() { @is_running = not @is_running and not @today.is_over() }
+pub live suggestions = if @today.is_over() {
+  []
+} else {
+  advice.suggestions(@today.network, @today.crews, @today.now)
+}
+
+// The map shows the proposal that's pointed at. While the clock is held it falls back on the best
+// one, but draws only its arrows, which leave the gap itself in plain view.
+pub live preview = choose_preview()
+
+fn choose_preview() -> Effect {
+  if @suggestions.first_where(it => it.target == @pointed_at) is some(shown) {
+    return standby.effect_of(@today.network, @today.crews, shown.proposal.moves)
+  }
+
+  if @pace == :held and @suggestions.first() is some(best) {
+    return Effect { moves: best.proposal.moves }
+  }
+
+  Effect {}
+}
+
+pub fn point_at(target: Place?) { @pointed_at = target }
+
+pub fn accept(moves: [Move]) {
+  if @today.accept(moves) {
+    after_deciding()
+  } else {
+    toasts.show("That move would no longer help.")
+  }
+}
+
+fn after_deciding() {
+  @pointed_at = none
+  if @pace == :held and not has_big_move() { @pace = :running }
+}
+
+fn has_big_move() -> Bool { @suggestions.any(it => it.proposal.gain() >= big_gain) }
+
+pub fn set_stops_for_moves(is_on: Bool) {
+  @stops_for_moves = is_on
+  if @pace == :held and not is_on { @pace = :running }
+}
+
+pub fn toggle_clock() {
+  @pace = if @pace == :running or @today.is_over() { :paused } else { :running }
+}
 
 pub fn set_speed(chosen: Speed) { @speed = chosen }
 
 task run_clock {
-  run while @is_running
+  run while @pace == :running
 
   var last_frame = await Window.next_frame(), owed = 0.0
   loop {
@@ -28,14 +86,22 @@ task run_clock {
     // A hidden tab gets no frames, so a long gap counts as a short one.
     owed += min(frame - last_frame, 250.0) / 1000.0 * @speed.rate
     last_frame = frame
-    while owed >= F64(step_seconds) and @is_running {
+    while owed >= F64(step_seconds) and @pace == :running {
       owed -= F64(step_seconds)
       step()
     }
   }
 }
 
+// The clock is only held as a crew comes or goes, so a move that was turned down doesn't hold it
+// again on the next step.
 fn step() {
+  were_free = @today.crews.map(crew => crew.is_free())
   @today.step()
-  if @today.is_over() { @is_running = false }
+  has_changed = @today.crews.map(crew => crew.is_free()) != were_free
+  if @today.is_over() {
+    @pace = :paused
+  } else if @stops_for_moves and has_changed and has_big_move() {
+    @pace = :held
+  }
 }

@@ -22,11 +22,11 @@ view ClockControls() {
     <time class="clock">{words.clock(state.today.now)}</time>
     <button
       class="run"
-      class.primary={not state.is_running}
+      class.primary={state.pace != :running}
       disabled={state.today.is_over()}
       on.click={state.toggle_clock()}
     >
-      if state.is_running {
+      if state.pace == :running {
         <Icon name={icons.pause}/>"Pause"
       } else {
         <Icon name={icons.play}/>"Run"

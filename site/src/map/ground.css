@@ -6,12 +6,15 @@
 .tint-1 { --tint: #1e2e3d }
 .tint-2 { --tint: #172431 }
 .tint-3 { --tint: #213242 }
+.district.gained { --tint: #17625e }
+.district.lost { --tint: #54461f }
 
 .river { fill: none; stroke: var(--water); stroke-width: 19; stroke-linecap: round }
 .reservoir { fill: var(--water) }
 
 .gap { fill: url(#hatch); opacity: 0; transition: opacity .5s }
 .gap.open { opacity: 1 }
+.gap.open.faint { opacity: .35 }
 .hatch-ground { fill: var(--far); opacity: .14 }
 .hatch-line { fill: var(--far); opacity: .26 }
 
@@ -25,7 +28,7 @@
 
 .name {
   fill: #aab8cd;
-  font-size: 12px;
+  font-size: 13px;
   font-weight: 700;
   letter-spacing: .06em;
   text-anchor: middle;

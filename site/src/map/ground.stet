@@ -3,6 +3,7 @@ import ../rules/county { Bank, Neighborhood, Place }
 import ../rules/crew { Crew }
 import ../rules/network { Network }
 import ../rules/roads { Grade }
+import ../rules/standby { Effect }
 import ./land
 import ./shading { Band }
 
@@ -10,7 +11,7 @@ const casings: List<Text> =
   Grade.all.map(grade => land.roads_path(roads.all.filter(road => road.grade == grade)))
 
 // `gaps` are the places that are beyond a timely response.
-pub view Land(gaps: [Place]) {
+pub view Land(gaps: [Place], preview: Effect) {
   <defs>
     <clipPath id="county"><path d={land.outline}/></clipPath>
     for bank in Bank.all {
@@ -30,7 +31,7 @@ pub view Land(gaps: [Place]) {
   <path class="shallows" d={land.outline}/>
   <path class="shore" d={land.outline}/>
   <g clip-path="url(#county)">
-    for bank in Bank.all { <Districts bank={bank} gaps={gaps}/> }
+    for bank in Bank.all { <Districts bank={bank} gaps={gaps} preview={preview}/> }
   </g>
   <path class="river" clip-path="url(#county)" d={land.river}/>
   <path class="reservoir" d={land.reservoir}/>
@@ -39,17 +40,24 @@ pub view Land(gaps: [Place]) {
   }
 }
 
-view Districts(bank: Bank, gaps: [Place]) {
+view Districts(bank: Bank, gaps: [Place], preview: Effect) {
   live places = Place.all.filter(place => place.neighborhood.bank == bank)
 
   <g clip-path="url(#bank-{Int(bank)})">
     for place in @places {
-      <path class="district tint-{Int(place.neighborhood) % 4}" d={land.district(place)}/>
+      <path
+        class="district tint-{Int(place.neighborhood) % 4}"
+        class.gained={preview.gained.has(place)}
+        class.lost={preview.lost.has(place)}
+        data-place={place.title}
+        d={land.district(place)}
+      />
     }
     for place in @places {
       <path
         class="gap"
         class.open={gaps.has(place)}
+        class.faint={preview.gained.has(place)}
         data-place={place.title}
         d={land.district(place)}
       />

@@ -109,7 +109,7 @@ pub table label_at(neighborhood: Neighborhood) -> (Int, Int) {
   :larchwood     => (372, 50)
   :millbrook     => (385, 212)
   :oxley         => (100, 305)
-  :old_town      => (402, 362)
+  :old_town      => (385, 296)
   :westgate      => (210, 345)
   :barley_flats  => (165, 455)
   :ropewalk      => (372, 510)

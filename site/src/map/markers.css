@@ -15,6 +15,11 @@ text { font-weight: 800; text-anchor: middle }
   stroke-linecap: round;
 }
 
+.arrow, .arrow-edge { fill: none; stroke-linecap: round }
+.arrow { stroke: #fff; stroke-width: 4.5 }
+.arrow-edge { stroke: var(--night); stroke-width: 9 }
+.arrowhead { fill: #fff; stroke: var(--night) }
+
 /* A free crew is filled in, and a busy one is hollow. */
 .ambulance { transition: transform var(--glide, 0s) linear }
 .ambulance .body { fill: var(--night); stroke: var(--tone); stroke-width: 2.5 }

@@ -3,6 +3,7 @@ import ../rules/calls { Call }
 import ../rules/county { Place }
 import ../rules/crew { Crew }
 import ../rules/network { Network, Position }
+import ../rules/standby { Move }
 import ../rules/work
 import ../words
 import ./geometry { Point }
@@ -32,7 +33,7 @@ pub view Calls(calls: [Call]) {
   }
 }
 
-pub fn route_path(network: Network, from: Position, to: Place) -> Text {
+fn route_path(network: Network, from: Position, to: Place) -> Text {
   network.route(from, to).map(leg => land.road_ahead(leg).path()).join("")
 }
 
@@ -40,6 +41,26 @@ pub view Routes(network: Network, crews: [Crew]) {
   for crew in crews {
     goal = work.destination(crew) else continue
     <path class="route {words.status_of(crew).name}" d={route_path(network, crew.position, goal)}/>
+  }
+}
+
+// Each move is an arrow along the roads that its crew would take.
+pub view Arrows(network: Network, crews: [Crew], moves: [Move]) {
+  <marker
+    id="arrowhead"
+    viewBox="-10 -6 12 12"
+    refX="8"
+    markerWidth="4.5"
+    markerHeight="4.5"
+    orient="auto"
+  >
+    <path class="arrowhead" d="M-9 -5L1 0L-9 5Z"/>
+  </marker>
+  for move in moves key move.crew {
+    crew = crews.first_where(crew => crew.number == move.crew) else continue
+    path = route_path(network, crew.position, move.to)
+    <path class="arrow-edge" d={path}/>
+    <path class="arrow" d={path} marker-end="url(#arrowhead)"/>
   }
 }
 

@@ -4,21 +4,23 @@ import ../rules/calls { Call }
 import ../rules/coverage
 import ../rules/crew { Crew }
 import ../rules/network { Network }
+import ../rules/standby { Effect }
 import ./ground
 import ./land
 import ./markers
 import ./shading { Band }
 
-// `calls` are those that nobody has reached yet.
-pub view CountyMap(network: Network, crews: [Crew], calls: [Call]) {
+// `calls` are those that nobody has reached yet, and `preview` has moves that are being considered.
+pub view CountyMap(network: Network, crews: [Crew], calls: [Call], preview: Effect = Effect {}) {
   live gaps = coverage.gaps(network, crews)
 
   <figure class="map">
     <Zoomable label="Map of Wendle County" fills most={4.0}>
       <svg viewBox="-10 -10 {land.width + 20} {land.height + 20}">
-        <ground.Land gaps={@gaps}/>
+        <ground.Land gaps={@gaps} preview={preview}/>
         <ground.Roads network={network} crews={crews}/>
         <markers.Routes network={network} crews={crews}/>
+        <markers.Arrows network={network} crews={crews} moves={preview.moves}/>
         <ground.Names gaps={@gaps}/>
         <markers.Hospitals/>
         <markers.Calls calls={calls}/>
@@ -38,6 +40,8 @@ view Legend() {
       for band in Band.all { <span class="swatch {band.name}">{band.title}</span> }
     </span>
     <span><i class="hatched"></i>"Gap"</span>
+    <span><i class="gained"></i>"Gain"</span>
+    <span><i class="lost"></i>"Loss"</span>
     <span><i class="dot"></i>"{land.residents_per_dot} residents"</span>
     <span><i class="crew free"></i>"Free crew"</span>
     <span><i class="crew"></i>"Busy crew"</span>

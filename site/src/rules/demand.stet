@@ -10,6 +10,9 @@ const busy_calls_an_hour = 9.0
 // In a busy hour the hospitals are full too, and keep each crew this many seconds longer.
 const busy_delay = 600
 
+// This was chosen so that the first days are lively ones.
+const seed_offset = 15
+
 table Complaint  | title: Str         | urgency: Urgency | weight: F64 | needs_hospital: F64 {
   cardiac_arrest | "Cardiac arrest"   | :critical        | 2.0         | 0.9
   choking        | "Choking"          | :critical        | 1.0         | 0.6
@@ -41,7 +44,7 @@ pub const opening_call = Call {
 pub fn call_at(day: Int, now: Int, is_busy: Bool, number: Int) -> Call? {
   claim if result is some(call) { call.number == number and call.received_at == now }
 
-  var rng = random.stream(day, now)
+  var rng = random.stream(day + seed_offset, now)
   rate = if is_busy { busy_calls_an_hour } else { calls_an_hour }
   if rng.float() >= rate * F64(step_seconds) / 3600.0 { return none }
 

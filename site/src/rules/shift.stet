@@ -62,6 +62,10 @@ pub fn Shift.is_over(self) -> Bool { @now >= length }
 
 pub fn Shift.is_busy(self) -> Bool { @now < @busy_until }
 
+pub fn Shift.crew(self, number: Int) -> read Crew {
+  @crews.first_where(crew => crew.number == number) else panic("there's no such crew")
+}
+
 // Returns the calls that no crew has reached yet.
 pub fn Shift.open_calls(self) -> List<Call> { @calls.filter(call => not @reached.has(call.number)) }
 

@@ -87,3 +87,16 @@ pub fn propose(network: Network, crews: [Crew], moves: [Move]) -> Proposal? {
   if after <= before or after <= covered(network, crews) { return none }
   Proposal { moves: copy moves, before, after }
 }
+
+// These are the places that some moves would bring within reach, and those that they'd put beyond.
+pub data Effect { moves: List<Move> = [], gained: List<Place> = [], lost: List<Place> = [] }
+
+pub fn effect_of(network: Network, crews: [Crew], moves: [Move]) -> Effect {
+  before = coverage.gaps(network, arrived(crews))
+  after = coverage.gaps(network, arrived(ordered(crews, moves)))
+  Effect {
+    moves: copy moves,
+    gained: before.filter(place => not after.has(place)),
+    lost: after.filter(place => not before.has(place)),
+  }
+}

@@ -1,0 +1,110 @@
+// The standby moves that the page proposes.
+import ../rules/advice { Suggestion }
+import ../rules/county { Place }
+import ../rules/coverage
+import ../rules/standby { Move }
+import ../words
+import ./state
+
+pub view MovesPanel() {
+  <section class="panel" aria-label="Proposed moves" tabindex="-1">
+    <h2>
+      "Proposed moves"
+      <label>
+        "Stop for big ones"
+        <input
+          type="checkbox"
+          role="switch"
+          checked={state.stops_for_moves}
+          on.change={state.set_stops_for_moves(checked)}
+        />
+      </label>
+    </h2>
+    <div class="prompt" class.held={state.pace == :held}>
+      <p role="status">{prompt()}</p>
+      if state.pace == :held {
+        <button class="small" on.click={state.toggle_clock()}>"Not now"</button>
+      }
+    </div>
+    for suggestion in state.suggestions { <MoveCard suggestion={suggestion}/> }
+  </section>
+}
+
+fn prompt() -> Text {
+  if state.today.is_over() { return "The shift is over." }
+  if state.pace == :held { return "The clock is waiting for you." }
+  if not state.suggestions.is_empty() { return "Pick one. Point at it to see it on the map." }
+  if state.today.crews.any(crew => crew.is_free()) {
+    "No move would help much just now."
+  } else {
+    "No crew is free to move."
+  }
+}
+
+view MoveCard(suggestion: Suggestion) {
+  live proposal = suggestion.proposal
+  live effect = standby.effect_of(state.today.network, state.today.crews, @proposal.moves)
+
+  <article
+    class="move"
+    class.shown={state.preview.moves == @proposal.moves}
+    on.pointerenter={state.point_at(suggestion.target)}
+    on.pointerleave={state.point_at(none)}
+    on.focusin={state.point_at(suggestion.target)}
+    on.focusout={state.point_at(none)}
+  >
+    <header>
+      <span class="lines">
+        <b class="gain">"{words.signed(@proposal.gain())} residents"</b>
+        <small class="outcome">
+          "{words.percent(@proposal.before)} → {words.percent(@proposal.after)} once done"
+        </small>
+      </span>
+      <button
+        class="small"
+        aria-label="Accept the move to {suggestion.target.title}"
+        on.click={accept(event, @proposal.moves)}
+      >
+        "Accept"
+      </button>
+    </header>
+    for move in @proposal.moves key move.crew { <Leg move={move}/> }
+    <p class="effect">
+      "Gains in {neighborhoods(@effect.gained)}."
+      if not @effect.lost.is_empty() { " Losses in {neighborhoods(@effect.lost)}." }
+    </p>
+    if suggestion.alone is some(alone) {
+      <p class="relay">
+        "Two crews spare {words.medic(@proposal.moves[1].crew)} a {words.minutes(alone)} drive."
+      </p>
+    }
+  </article>
+}
+
+// Another card takes this one's place at once, and a double click mustn't accept that too.
+fn accept(click: PointerEvent, moves: [Move]) {
+  if click.click_count < 2 { state.accept(moves) }
+}
+
+view Leg(move: Move) {
+  live crew = state.today.crew(move.crew)
+  live network = state.today.network
+
+  <p class="leg ready">
+    <span class="disc free">"{move.crew}"</span>
+    <span class="way">"{@crew.post.title} → " <b>{move.to.title}</b></span>
+    <time>{words.minutes(@network.seconds(@crew.position, move.to))}</time>
+  </p>
+  match advice.break_cost(@network, @crew, move.to, state.today.now) {
+    some(:lost) => <p class="cost">"{words.medic(move.crew)} would lose its break."</p>
+    some(:delayed) => <p class="cost">"{words.medic(move.crew)} would get its break late."</p>
+    none => {}
+  }
+}
+
+// Names the two neighborhoods that have the most residents in these places.
+fn neighborhoods(places: [Place]) -> Text {
+  names = coverage.exposures(places).map(exposure => exposure.neighborhood.title)
+  if names.size <= 2 { return names.join(" and ") }
+  "{names[0]}, {names[1]} and {names.size - 2} more"
+}

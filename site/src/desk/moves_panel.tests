@@ -1,0 +1,69 @@
+import test_tabs { BrowserTab, css, open_tab, wait }
+
+with test_tabs
+
+const relay = "Accept the move to Market Square"
+const held = "The clock is waiting for you."
+
+fn crew_row(tab: BrowserTab, number: Int) -> List<Text> {
+  tab.texts(css("[data-row='{number}'] .lines *"))
+}
+
+test "each proposal says what it gains, who drives where and for how long" {
+  tab = open_tab("/")
+  expect tab.texts(css(".gain")) == ["+14,200 residents", "+13,500 residents", "+7,500 residents"]
+  expect tab.texts(css(".outcome"))[1] == "83.4% → 96.5% once done"
+  expect tab.texts(css(".way")) == [
+    "Larch Green → Mill Lane",
+    "Campus Gate → Market Square",
+    "Observatory → Campus Gate",
+    "Barley End → West Circle",
+  ]
+  expect tab.texts(css(".leg time")) == ["8 min", "12 min", "10 min", "3 min"]
+  expect tab.texts(css(".effect"))[1]
+    == "Gains in Old Town and Ropewalk. Losses in Eastfield, Juniper Hills and 1 more."
+  expect tab.texts(css(".relay")) == ["Two crews spare Medic 7 a 22 min drive."]
+}
+
+test "pointing at a proposal shows its routes, and what it covers and exposes" {
+  tab = open_tab("/")
+  expect tab.count(css(".arrow")) == 1
+  tab.hover(relay)
+  expect tab.count(css(".arrow")) == 2 and tab.count(css(".district.gained")) == 5
+  expect tab.count(css(".district.lost[data-place='Observatory']")) == 1
+  expect tab.count(css(".district.lost[data-place='Campus Gate']")) == 0
+}
+
+test "an accepted move brings the coverage that it promised" {
+  tab = open_tab("/")
+  expect tab.is_visible(held) and tab.texts(css(".outcome"))[2] == "83.4% → 90.7% once done"
+  tab.click("Accept the move to West Circle")
+  expect crew_row(tab, 4) == ["Moving up", "To West Circle, 3 min"]
+  if tab.is_visible(held) { tab.click("Not now") }
+  wait(2100ms)
+  expect crew_row(tab, 4) == ["Standing by", "West Circle"]
+  expect tab.texts(css(".covered")) == ["90.7%"]
+}
+
+test "accepting a relay sends both crews, and starts the clock" {
+  tab = open_tab("/")
+  tab.click(relay)
+  expect crew_row(tab, 5) == ["Moving up", "To Market Square, 12 min"]
+  expect crew_row(tab, 7) == ["Moving up", "To Campus Gate, 10 min"]
+  expect tab.is_visible("Pause") and not tab.is_visible(held)
+}
+
+test "a double click doesn't accept the card that slides under it" {
+  tab = open_tab("/")
+  tab.double_click("Accept the move to West Circle")
+  expect tab.count(css(".crew.moving")) == 1
+}
+
+test "the clock waits again when the next call opens a big gap, unless it's told not to" {
+  stops = each(true, false)
+  tab = open_tab("/")
+  tab.click(if stops { "Not now" } else { "Stop for big ones" })
+  wait(6100ms)
+  expect tab.is_visible(held) == stops
+  expect tab.texts(css(".clock")) == [if stops { "14:07" } else { "14:09" }]
+}
