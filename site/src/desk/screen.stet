@@ -5,7 +5,9 @@ import ./calls_panel { CallsPanel }
 import ./coverage_panel { CoveragePanel }
 import ./crews_panel { CrewsPanel }
 import ./moves_panel { MovesPanel }
+import ./radio { Radio }
 import ./state
+import ./trouble_bar { TroubleBar }
 
 pub view Desk() {
   // An ambulance glides from one step to the next, in the time that a step takes.
@@ -14,12 +16,14 @@ pub view Desk() {
   <div class="desk" style.--glide="{@glide}s">
     <aside class="roster"><CrewsPanel/><CallsPanel/></aside>
     <div class="stage">
+      <TroubleBar/>
       <CountyMap
         network={state.today.network}
         crews={state.today.crews}
         calls={state.today.open_calls()}
         preview={state.preview}
       />
+      <Radio/>
     </div>
     <aside class="advice">
       <CoveragePanel network={state.today.network} crews={state.today.crews}/>

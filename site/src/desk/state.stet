@@ -3,7 +3,7 @@ import widgets/toasts
 import ../rules/advice
 import ../rules/county { Place }
 import ../rules/demand
-import ../rules/roads { step_seconds }
+import ../rules/roads { Bridge, step_seconds }
 import ../rules/shift { Shift }
 import ../rules/standby { Effect, Move }
 
@@ -65,6 +65,17 @@ fn after_deciding() {
 
 fn has_big_move() -> Bool { @suggestions.any(it => it.proposal.gain() >= big_gain) }
 
+pub fn toggle_bridge(bridge: Bridge) {
+  @today.toggle(bridge)
+  hold_for_big_move()
+}
+
+pub fn start_busy_hour() { @today.start_busy_hour() }
+
+fn hold_for_big_move() {
+  if @pace == :running and @stops_for_moves and has_big_move() { @pace = :held }
+}
+
 pub fn set_stops_for_moves(is_on: Bool) {
   @stops_for_moves = is_on
   if @pace == :held and not is_on { @pace = :running }
@@ -98,10 +109,6 @@ task run_clock {
 fn step() {
   were_free = @today.crews.map(crew => crew.is_free())
   @today.step()
-  has_changed = @today.crews.map(crew => crew.is_free()) != were_free
-  if @today.is_over() {
-    @pace = :paused
-  } else if @stops_for_moves and has_changed and has_big_move() {
-    @pace = :held
-  }
+  if @today.crews.map(crew => crew.is_free()) != were_free { hold_for_big_move() }
+  if @today.is_over() { @pace = :paused }
 }

@@ -3,6 +3,7 @@ import ../rules/calls { Call }
 import ../rules/county { Place }
 import ../rules/crew { Crew }
 import ../rules/network { Network, Position }
+import ../rules/roads { Bridge }
 import ../rules/standby { Move }
 import ../rules/work
 import ../words
@@ -14,6 +15,24 @@ pub view Hospitals() {
     <g class="hospital" transform="translate({place.x} {place.y})">
       <rect x="-10" y="-10" width="20" height="20" rx="4"/>
       <path d="M-4 -5V5M4 -5V5M-4 0H4"/>
+    </g>
+  }
+}
+
+pub view Bridges(closed: [Bridge]) {
+  for bridge in Bridge.all {
+    (west, east) = (land.point_of(bridge.west), land.point_of(bridge.east))
+    middle = west.toward(east, 0.5)
+    is_closed = closed.has(bridge)
+    <g class="bridge" class.closed={is_closed} transform="translate({middle.x} {middle.y})">
+      <path class="parapet" d="M-19 -10l4 4h30l4 -4M-19 10l4 -4h30l4 4"/>
+      if is_closed {
+        <circle r="10"/>
+        <path class="bar" d="M-6 0h12"/>
+      }
+      <text y="25">
+        if is_closed { "{bridge.title} closed" } else { {bridge.title} }
+      </text>
     </g>
   }
 }

@@ -19,6 +19,7 @@ pub view CountyMap(network: Network, crews: [Crew], calls: [Call], preview: Effe
       <svg viewBox="-10 -10 {land.width + 20} {land.height + 20}">
         <ground.Land gaps={@gaps} preview={preview}/>
         <ground.Roads network={network} crews={crews}/>
+        <markers.Bridges closed={network.closed}/>
         <markers.Routes network={network} crews={crews}/>
         <markers.Arrows network={network} crews={crews} moves={preview.moves}/>
         <ground.Names gaps={@gaps}/>

@@ -1,0 +1,36 @@
+import test_tabs { css, open_tab, wait }
+
+with test_tabs
+
+// By Mill Bridge the drive is 150 + 190 + 220 + 220 seconds, and by Harbor Bridge it's 1,630.
+test "a crew goes around a closed bridge, and takes it again when it reopens" {
+  tab = open_tab("/")
+  drive = css("[data-row='5'] small")
+  tab.click("Accept the move to Market Square")
+  tab.click("Pause")
+  tab.click("Close Market Bridge")
+  expect tab.texts(css(".bridge.closed text")) == ["Market Bridge closed"]
+  expect tab.texts(drive) == ["To Market Square, 13 min"]
+  tab.click("Close Mill Bridge")
+  expect tab.texts(drive) == ["To Market Square, 28 min"]
+  tab.click("Reopen Market Bridge")
+  expect tab.texts(drive) == ["To Market Square, 12 min"]
+}
+
+test "a proposal is withdrawn once the bridges that it needs are closed" {
+  tab = open_tab("/")
+  expect tab.is_visible("Campus Gate → Market Square") and tab.is_visible("12 min")
+  for name in ["Mill", "Market", "Harbor"] { tab.click("Close {name} Bridge") }
+  expect not tab.is_visible("Campus Gate → Market Square")
+}
+
+test "a busy hour can't be started again until it's over" {
+  tab = open_tab("/")
+  tab.set_frame_rate(4)
+  tab.click("Start a busy hour")
+  expect tab.is_disabled("Busy until 15:00")
+  tab.click("600×")
+  tab.click("Stop for big ones")
+  wait(7s)
+  expect not tab.is_disabled("Start a busy hour")
+}
