@@ -76,3 +76,5 @@ body { background: var(--night) }
 }
 
 .disc.free { background: var(--tone); color: var(--night) }
+
+.floating-panel[role=tooltip] { border: 1px solid #3b5175; background: var(--popover); color: var(--foreground) }

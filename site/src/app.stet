@@ -1,4 +1,5 @@
 import widgets/toasts
+import widgets/tooltips
 import ./desk/screen { Desk }
 import ./desk/top_bar { TopBar }
 
@@ -6,6 +7,7 @@ view Page() {
   <div class="console dark">
     <TopBar/>
     <main><Desk/></main>
+    <tooltips.Tooltips/>
     <toasts.ToastList/>
   </div>
 }

@@ -54,3 +54,10 @@ test "a call's wait grows until its crew is on scene" {
   expect tab.is_visible("Nobody is waiting.")
   expect tab.texts(css("[data-row='3'] .lines *")) == ["On scene", "Guildhall"]
 }
+
+// From Barley End it's 170 seconds to West Circle, 220 to Brewery Yard and 240 to Guildhall.
+test "a place's tooltip names the nearest free crew, and not the busy one that's nearer" {
+  tab = open_tab("/")
+  expect tab.attribute(css(".place[data-place='Guildhall']"), "data-tip")
+    == "Guildhall, Old Town: 3,800 residents. Medic 4 is 10:30 away."
+}

@@ -1,4 +1,4 @@
-// What each crew is doing.
+// What each crew is doing. A free one can be picked for a standby move.
 import ../rules/crew { Crew }
 import ../rules/network { Network }
 import ../rules/work
@@ -21,14 +21,20 @@ pub view CrewsPanel() {
 view CrewRow(crew: Crew, network: Network, now: Int) {
   live status = words.status_of(crew)
 
-  <div class="crew {@status.name}" data-row={crew.number}>
+  <button
+    class="plain crew {@status.name}"
+    data-row={crew.number}
+    aria-pressed={state.picked == crew.number}
+    disabled={not state.can_pick(crew.number)}
+    on.click={state.pick(crew.number)}
+  >
     <span class="disc" class.free={crew.is_free()}>"{crew.number}"</span>
     <span class="lines">
       <b>{@status.title}</b>
       <small>{whereabouts(crew, network, now)}</small>
     </span>
     if crew.breaks.any(rest => rest.is_due(now)) { <span class="due">"Break due"</span> }
-  </div>
+  </button>
 }
 
 fn whereabouts(crew: Crew, network: Network, now: Int) -> Text {

@@ -48,10 +48,10 @@ view MoveCard(suggestion: Suggestion) {
   <article
     class="move"
     class.shown={state.preview.moves == @proposal.moves}
-    on.pointerenter={state.point_at(suggestion.target)}
-    on.pointerleave={state.point_at(none)}
-    on.focusin={state.point_at(suggestion.target)}
-    on.focusout={state.point_at(none)}
+    on.pointerenter={state.point_at_proposal(suggestion.target)}
+    on.pointerleave={state.point_at_proposal(none)}
+    on.focusin={state.point_at_proposal(suggestion.target)}
+    on.focusout={state.point_at_proposal(none)}
   >
     <header>
       <span class="lines">

@@ -3,3 +3,4 @@
 aside { overflow-y: auto; background: var(--panel); scrollbar-width: thin }
 .roster { border-right: 1px solid var(--border) }
 .advice { border-left: 1px solid var(--border) }
+.stage :global(.ambulance.free) { cursor: pointer }

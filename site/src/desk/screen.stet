@@ -5,6 +5,7 @@ import ./calls_panel { CallsPanel }
 import ./coverage_panel { CoveragePanel }
 import ./crews_panel { CrewsPanel }
 import ./moves_panel { MovesPanel }
+import ./own_move { Instructions, PostChoices }
 import ./radio { Radio }
 import ./state
 import ./trouble_bar { TroubleBar }
@@ -16,13 +17,20 @@ pub view Desk() {
   <div class="desk" style.--glide="{@glide}s">
     <aside class="roster"><CrewsPanel/><CallsPanel/></aside>
     <div class="stage">
-      <TroubleBar/>
+      if state.picked is some(number) {
+        <Instructions crew={state.today.crew(number)}/>
+      } else {
+        <TroubleBar/>
+      }
       <CountyMap
         network={state.today.network}
         crews={state.today.crews}
         calls={state.today.open_calls()}
         preview={state.preview}
-      />
+        on.pick={state.pick(value)}
+      >
+        if state.picked is some(number) { <PostChoices crew={state.today.crew(number)}/> }
+      </CountyMap>
       <Radio/>
     </div>
     <aside class="advice">

@@ -24,7 +24,14 @@ pub var today = Shift(1, [demand.opening_call])
 pub var speed = Speed.steady
 pub var pace = Pace.held
 pub var stops_for_moves = true
-var pointed_at: Place? = none
+
+// This is the crew for which a post is being picked. The clock waits meanwhile, so it stays free.
+pub var picked: Int? = none
+
+// These are the target of the proposal, and the post on the map, that have the pointer or the
+// focus.
+var pointed_proposal: Place? = none
+var pointed_post: Place? = none
 
 pub live suggestions = if @today.is_over() {
   []
@@ -37,8 +44,13 @@ pub live suggestions = if @today.is_over() {
 pub live preview = choose_preview()
 
 fn choose_preview() -> Effect {
-  if @suggestions.first_where(it => it.target == @pointed_at) is some(shown) {
+  if @suggestions.first_where(it => it.target == @pointed_proposal) is some(shown) {
     return standby.effect_of(@today.network, @today.crews, shown.proposal.moves)
+  }
+
+  if @picked is some(crew) {
+    post = @pointed_post else return Effect {}
+    return standby.effect_of(@today.network, @today.crews, [Move { crew, to: post }])
   }
 
   if @pace == :held and @suggestions.first() is some(best) {
@@ -48,7 +60,23 @@ fn choose_preview() -> Effect {
   Effect {}
 }
 
-pub fn point_at(target: Place?) { @pointed_at = target }
+pub fn point_at_proposal(target: Place?) { @pointed_proposal = target }
+
+pub fn point_at_post(post: Place?) { @pointed_post = post }
+
+pub fn can_pick(crew: Int) -> Bool { @today.crew(crew).is_free() and not @today.is_over() }
+
+// Picking the same crew again lets it go.
+pub fn pick(crew: Int?) {
+  @picked = if crew is some(number) and can_pick(number) and crew != @picked { crew } else { none }
+  @pointed_post = none
+}
+
+pub fn send_picked(post: Place) {
+  crew = @picked else return
+  @today.order(Move { crew, to: post })
+  after_deciding()
+}
 
 pub fn accept(moves: [Move]) {
   if @today.accept(moves) {
@@ -59,7 +87,8 @@ pub fn accept(moves: [Move]) {
 }
 
 fn after_deciding() {
-  @pointed_at = none
+  pick(none)
+  @pointed_proposal = none
   if @pace == :held and not has_big_move() { @pace = :running }
 }
 
@@ -82,13 +111,14 @@ pub fn set_stops_for_moves(is_on: Bool) {
 }
 
 pub fn toggle_clock() {
+  pick(none)
   @pace = if @pace == :running or @today.is_over() { :paused } else { :running }
 }
 
 pub fn set_speed(chosen: Speed) { @speed = chosen }
 
 task run_clock {
-  run while @pace == :running
+  run while @pace == :running and @picked is none
 
   var last_frame = await Window.next_frame(), owed = 0.0
   loop {

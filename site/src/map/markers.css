@@ -3,12 +3,17 @@ text { font-weight: 800; text-anchor: middle }
 .hospital rect { fill: #e8eef7; stroke: var(--night); stroke-width: 2 }
 .hospital path { stroke: #1d4ed8; stroke-width: 2.6 }
 
+.place circle { fill: transparent }
+.place:hover circle { fill: #ffffff14 }
+.post { fill: var(--night); stroke: #e8eef7; stroke-width: 1.6 }
+
 .parapet { fill: none; stroke: #8394ad; stroke-width: 1.5 }
 .bridge circle { fill: #e11d48; stroke: #fff; stroke-width: 1.5 }
 .bridge .bar { stroke: #fff; stroke-width: 4 }
 .bridge text { fill: #8fb4dc; font-size: 12px; font-style: italic; font-weight: 400; paint-order: stroke; stroke: var(--night); stroke-width: 3 }
 .bridge.closed text { fill: #fff; font-weight: 700 }
 
+.call { pointer-events: none }
 .call path { fill: var(--tone); stroke: var(--night); stroke-width: 2 }
 .call text { fill: var(--night); font-size: 14px }
 .ripple { fill: none; stroke: var(--tone); stroke-width: 2; opacity: .5 }

@@ -1,6 +1,7 @@
 // What stands on the map or moves over it: hospitals, calls, ambulances and their routes.
 import ../rules/calls { Call }
 import ../rules/county { Place }
+import ../rules/coverage
 import ../rules/crew { Crew }
 import ../rules/network { Network, Position }
 import ../rules/roads { Bridge }
@@ -17,6 +18,28 @@ pub view Hospitals() {
       <path d="M-4 -5V5M4 -5V5M-4 0H4"/>
     </g>
   }
+}
+
+// Each place has a tooltip, and each post a diamond.
+pub view Places(network: Network, crews: [Crew]) {
+  for place in Place.all {
+    <g
+      class="place"
+      transform="translate({place.x} {place.y})"
+      data-place={place.title}
+      data-tip={tip(network, crews, place)}
+    >
+      <circle r="22"/>
+      if county.posts.has(place) { <path class="post" d="M0 -7L7 0L0 7L-7 0Z"/> }
+    </g>
+  }
+}
+
+fn tip(network: Network, crews: [Crew], place: Place) -> Text {
+  about = "{place.title}, {place.neighborhood.title}: {place.residents.with_commas()} residents."
+  (crew, seconds) =
+    coverage.nearest_help(network, crews, place) else return "{about} No crew is free."
+  "{about} {words.medic(crew.number)} is {words.stopwatch(seconds)} away."
 }
 
 pub view Bridges(closed: [Bridge]) {

@@ -14,7 +14,7 @@ figcaption {
   display: flex;
   flex-wrap: wrap;
   justify-content: center;
-  gap: .25rem 1.1rem;
+  gap: .25rem .85rem;
   margin: 0;
   padding: 0 .75rem .45rem;
   color: var(--muted-foreground);
@@ -30,3 +30,4 @@ i { width: .8rem; height: .8rem }
 .crew.free { border: 0; background: var(--quick) }
 .gained { background: #5eead466 }
 .lost { background: #fbbf2455 }
+.post { width: .5rem; height: .5rem; border: 1.5px solid #e8eef7; rotate: 45deg }

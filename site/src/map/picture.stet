@@ -11,7 +11,15 @@ import ./markers
 import ./shading { Band }
 
 // `calls` are those that nobody has reached yet, and `preview` has moves that are being considered.
-pub view CountyMap(network: Network, crews: [Crew], calls: [Call], preview: Effect = Effect {}) {
+// `on.pick` gets the number of a crew that's clicked, and the children are drawn on top.
+pub view CountyMap(
+  network: Network,
+  crews: [Crew],
+  calls: [Call],
+  preview: Effect = Effect {},
+  on.pick: Int,
+  children: view() = view() {},
+) {
   live gaps = coverage.gaps(network, crews)
 
   <figure class="map">
@@ -24,10 +32,16 @@ pub view CountyMap(network: Network, crews: [Crew], calls: [Call], preview: Effe
         <markers.Arrows network={network} crews={crews} moves={preview.moves}/>
         <ground.Names gaps={@gaps}/>
         <markers.Hospitals/>
+        <markers.Places network={network} crews={crews}/>
         <markers.Calls calls={calls}/>
         for crew in crews {
-          <markers.Ambulance crew={crew} spot={markers.parking_spot(crews, crew)}/>
+          <markers.Ambulance
+            crew={crew}
+            spot={markers.parking_spot(crews, crew)}
+            on.click={on.pick(crew.number)}
+          />
         }
+        children()
       </svg>
     </Zoomable>
     <Legend/>
@@ -44,7 +58,8 @@ view Legend() {
     <span><i class="gained"></i>"Gain"</span>
     <span><i class="lost"></i>"Loss"</span>
     <span><i class="dot"></i>"{land.residents_per_dot} residents"</span>
-    <span><i class="crew free"></i>"Free crew"</span>
-    <span><i class="crew"></i>"Busy crew"</span>
+    <span><i class="post"></i>"Post"</span>
+    <span><i class="crew free"></i>"Free"</span>
+    <span><i class="crew"></i>"Busy"</span>
   </figcaption>
 }

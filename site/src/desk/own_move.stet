@@ -1,0 +1,53 @@
+// A standby move of the dispatcher's own. She picks a free crew, and then a post on the map.
+import ../map/land
+import ../rules/advice
+import ../rules/county { Place }
+import ../rules/crew { Crew }
+import ../words
+import ./state
+
+pub view Instructions(crew: Crew) {
+  <div class="instructions">
+    <p role="status">
+      "Pick a post for {words.medic(crew.number)}. Each shows the residents gained or lost."
+    </p>
+    <button class="small" on.click={state.pick(none)}>"Cancel"</button>
+  </div>
+}
+
+pub view PostChoices(crew: Crew) {
+  <circle
+    class="picked"
+    cx={land.road_ahead(crew.position).start.x}
+    cy={land.road_ahead(crew.position).start.y}
+    r="20"
+  />
+  for (post, gain) in advice.gains(state.today.network, state.today.crews, crew) key post {
+    if post != crew.post { <PostChoice crew={crew} post={post} gain={gain}/> }
+  }
+}
+
+view PostChoice(crew: Crew, post: Place, gain: Int) {
+  live drive = words.minutes(state.today.network.seconds(crew.position, post))
+
+  <g
+    class="choice"
+    class.better={gain > 0}
+    transform="translate({post.x} {post.y})"
+    role="button"
+    tabindex="0"
+    aria-label="Send to {post.title}: {words.signed(gain)} residents, {@drive}"
+    on.click={state.send_picked(post)}
+    on.keydown.enter={state.send_picked(post)}
+    on.keydown.space.prevent={state.send_picked(post)}
+    on.pointerenter={state.point_at_post(post)}
+    on.pointerleave={state.point_at_post(none)}
+    on.focusin={state.point_at_post(post)}
+    on.focusout={state.point_at_post(none)}
+  >
+    <circle r="15"/>
+    <rect x="-34" y="-52" width="68" height="35" rx="6"/>
+    <text class="change" y="-36">{words.signed(gain)}</text>
+    <text y="-22">{@drive}</text>
+  </g>
+}

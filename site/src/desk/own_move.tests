@@ -1,0 +1,58 @@
+import test_tabs { css, open_tab, wait }
+
+with test_tabs
+
+const to_market = "Send to Market Square: +13,500 residents, 22 min"
+
+test "a crew that's picked on the map is sent to the post that's clicked" {
+  tab = open_tab("/")
+  tab.resize(1366, 768)
+  expect tab.bounding_box(css("[data-crew='7']")).width > 0.0
+  tab.click(css("[data-crew='7']"))
+  expect tab.count(css(".choice")) == 14
+  tab.hover(css(".choice[aria-label^='Send to Market'] rect"))
+  expect tab.count(css(".arrow")) == 1 and tab.count(css(".district.gained")) == 5
+  tab.click(css(".choice[aria-label^='Send to Market'] rect"))
+  expect tab.texts(css("[data-row='7'] small")) == ["To Market Square, 22 min"]
+  expect tab.count(css(".choice")) == 0
+}
+
+test "a move can be ordered with the keyboard" {
+  tab = open_tab("/")
+  tab.press_in(css("[data-row='7']"), "enter")
+  tab.press_in(to_market, "enter")
+  expect tab.texts(css("[data-row='7'] b")) == ["Moving up"]
+}
+
+// Medic 4 alone covers 11,100 residents, and Brewery Yard's 2,300 too while Medic 3 is away. Medic
+// 1 already covers all around Quarry Gate.
+test "a move that would lose coverage says so" {
+  tab = open_tab("/")
+  tab.click(css("[data-row='4']"))
+  expect tab.texts(css(".choice[aria-label^='Send to Quarry'] .change")) == ["−13,400"]
+}
+
+test "a busy crew can't be picked" {
+  tab = open_tab("/")
+  expect tab.is_disabled(css("[data-row='3']"))
+  tab.click(css("[data-crew='3']"))
+  expect tab.count(css(".choice")) == 0
+}
+
+test "the clock waits while a post is being picked, and goes on when that's canceled" {
+  tab = open_tab("/")
+  tab.click("Run")
+  tab.click(css("[data-row='7']"))
+  wait(2s)
+  expect tab.texts(css(".clock")) == ["14:00"]
+  tab.click(each("Cancel", css("[data-row='7']")))
+  wait(1s)
+  expect tab.texts(css(".clock")) == ["14:01"] and tab.count(css(".crew.moving")) == 0
+}
+
+test "accepting a proposal abandons a move that was half made" {
+  tab = open_tab("/")
+  tab.click(css("[data-row='7']"))
+  tab.click("Accept the move to Mill Lane")
+  expect tab.count(css(".choice")) == 0 and tab.count(css(".crew.moving")) == 1
+}
