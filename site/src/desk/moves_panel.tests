@@ -63,7 +63,7 @@ test "the clock waits again when the next call opens a big gap, unless it's told
   stops = each(true, false)
   tab = open_tab("/")
   tab.click(if stops { "Not now" } else { "Stop for big ones" })
-  wait(6100ms)
+  wait(10100ms)
   expect tab.is_visible(held) == stops
-  expect tab.texts(css(".clock")) == [if stops { "14:07" } else { "14:09" }]
+  expect tab.texts(css(".clock")) == [if stops { "14:12" } else { "14:15" }]
 }

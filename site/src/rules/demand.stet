@@ -5,13 +5,13 @@ import ./county { Place }
 import ./roads { step_seconds }
 
 const calls_an_hour = 3.6
-const busy_calls_an_hour = 9.0
+const busy_calls_an_hour = 7.2
 
 // In a busy hour the hospitals are full too, and keep each crew this many seconds longer.
 const busy_delay = 600
 
-// This was chosen so that the first days are lively ones.
-const seed_offset = 15
+// This was chosen so that the first day is lively without being overwhelming.
+const seed_offset = 16
 
 table Complaint  | title: Str         | urgency: Urgency | weight: F64 | needs_hospital: F64 {
   cardiac_arrest | "Cardiac arrest"   | :critical        | 2.0         | 0.9
@@ -63,7 +63,7 @@ pub fn call_at(day: Int, now: Int, is_busy: Bool, number: Int) -> Call? {
   }
 }
 
-test "a busy hour keeps the usual calls, and brings two and a half times as many" {
+test "a busy hour keeps the usual calls, and brings twice as many" {
   var usual = 0, busy = 0
   for now in 0..200 * 3600 by step_seconds {
     (quiet_call, busy_call) = (call_at(1, now, false, 1), call_at(1, now, true, 1))
@@ -74,5 +74,5 @@ test "a busy hour keeps the usual calls, and brings two and a half times as many
     }
   }
 
-  expect 650 < usual < 790 and 1680 < busy < 1920
+  expect 650 < usual < 790 and 1340 < busy < 1540
 }
