@@ -31,13 +31,13 @@ view CrewRow(crew: Crew, network: Network, now: Int) {
     <span class="disc" class.free={crew.is_free()}>"{crew.number}"</span>
     <span class="lines">
       <b>{@status.title}</b>
-      <small>{whereabouts(crew, network, now)}</small>
+      <small>{whereabouts(crew, network)}</small>
     </span>
     if crew.breaks.any(rest => rest.is_due(now)) { <span class="due">"Break due"</span> }
   </button>
 }
 
-fn whereabouts(crew: Crew, network: Network, now: Int) -> Text {
+fn whereabouts(crew: Crew, network: Network) -> Text {
   here = crew.position.ahead.title
   if crew.duty is :resting(until) | :restocking(until) {
     return "{here}, until {words.clock(until)}"

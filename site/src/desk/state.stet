@@ -2,9 +2,8 @@
 import widgets/toasts
 import ../rules/advice
 import ../rules/county { Place }
-import ../rules/demand
+import ../rules/rerun
 import ../rules/roads { Bridge, step_seconds }
-import ../rules/shift { Shift }
 import ../rules/standby { Effect, Move }
 
 // The clock stops for a move that would cover this many more residents.
@@ -20,7 +19,7 @@ pub table Speed | title: Str | rate: F64 {
 // A clock that's held has stopped by itself, and starts again once the dispatcher has decided.
 pub type Pace = paused | running | held
 
-pub var today = Shift(1, [demand.opening_call])
+pub var today = rerun.opening(1)
 pub var speed = Speed.steady
 pub var pace = Pace.held
 pub var stops_for_moves = true
@@ -74,7 +73,7 @@ pub fn pick(crew: Int?) {
 
 pub fn send_picked(post: Place) {
   crew = @picked else return
-  @today.order(Move { crew, to: post })
+  @today.obey(:moves([Move { crew, to: post }]))
   after_deciding()
 }
 
@@ -95,11 +94,11 @@ fn after_deciding() {
 fn has_big_move() -> Bool { @suggestions.any(it => it.proposal.gain() >= big_gain) }
 
 pub fn toggle_bridge(bridge: Bridge) {
-  @today.toggle(bridge)
+  @today.obey(:toggle(bridge))
   hold_for_big_move()
 }
 
-pub fn start_busy_hour() { @today.start_busy_hour() }
+pub fn start_busy_hour() { @today.obey(:busy_hour) }
 
 fn hold_for_big_move() {
   if @pace == :running and @stops_for_moves and has_big_move() { @pace = :held }

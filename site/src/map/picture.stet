@@ -38,6 +38,7 @@ pub view CountyMap(
           <markers.Ambulance
             crew={crew}
             spot={markers.parking_spot(crews, crew)}
+            role="presentation"
             on.click={on.pick(crew.number)}
           />
         }

@@ -37,6 +37,10 @@ pub fn Network.new(closed: [Bridge] = []) -> Network {
   Network { closed: copy closed, ways }
 }
 
+pub fn Network.toggled(self, bridge: Bridge) -> Network {
+  Network(Bridge.all.filter(other => @closed.has(other) != (other == bridge)))
+}
+
 // This is one round of the Floyd-Warshall algorithm.
 fn take_shortcuts(edit ways: [Way], via: Place) {
   for from in Place.all {

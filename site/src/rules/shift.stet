@@ -14,6 +14,9 @@ pub const busy_length = 3600
 // The journal has one of these for each time that a crew's duty changed.
 pub data Change { at: Int, crew: Int, was: Duty, duty: Duty }
 
+// These are the things that the dispatcher can do. Toggling a bridge closes it or reopens it.
+pub type Order = moves(List<Move>) | toggle(Bridge) | busy_hour
+
 pub type Shift {
   pub readonly day: Int,
   pub readonly crews: List<Crew>,
@@ -24,6 +27,8 @@ pub type Shift {
   // This has the time at which help arrived, by the call's number.
   pub readonly reached: Map<Int, Int> = Map(),
   pub readonly journal: List<Change> = [],
+  // This has each order that was obeyed, with its time, which is enough to run the shift again.
+  pub readonly orders: List<(Int, Order)> = [],
 }
   // Whatever happens in a shift, a crew is diverted only to a more urgent call.
   claim every method {
@@ -130,22 +135,18 @@ pub fn Shift.accept(edit self, moves: [Move]) -> Bool {
   }
 
   if @is_over() or standby.propose(@network, @crews, moves) is none { return false }
-  @crews = standby.ordered(@crews, moves)
+  @obey(:moves(copy moves))
   true
 }
 
-// Orders a move of the dispatcher's own, which may be a bad one. Only a free crew obeys.
-pub fn Shift.order(edit self, move: Move) {
-  if not @is_over() { @crews = standby.ordered(@crews, [move]) }
-}
+// Moves that are given here are the dispatcher's own, and may be bad ones. Only a free crew goes.
+pub fn Shift.obey(edit self, order: Order) {
+  if @is_over() or (order is :busy_hour and @is_busy()) { return }
+  match order {
+    :moves(moves) => @crews = standby.ordered(@crews, moves)
+    :toggle(bridge) => @network = @network.toggled(bridge)
+    :busy_hour => @busy_until = @now + busy_length
+  }
 
-// Closes a bridge that's open, or opens one that's closed.
-pub fn Shift.toggle(edit self, bridge: Bridge) {
-  if @is_over() { return }
-  @network = Network(Bridge.all.filter(other => @network.closed.has(other) != (other == bridge)))
-}
-
-pub fn Shift.start_busy_hour(edit self) {
-  if @is_over() or @is_busy() { return }
-  @busy_until = @now + busy_length
+  @orders.push((@now, order))
 }

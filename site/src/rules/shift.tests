@@ -39,7 +39,7 @@ test "a call's wait stops when the crew gets there" {
 
 test "with every bridge closed, a crew goes around by the dam" {
   var shift = Shift(1, [call_at(1, :union_street, :critical)], [Crew(1, :market)])
-  for bridge in Bridge.all { shift.toggle(bridge) }
+  for bridge in Bridge.all { shift.obey(:toggle(bridge)) }
   var has_crossed_dam = false
   while not shift.reached.has(1) {
     shift.step()
@@ -51,15 +51,15 @@ test "with every bridge closed, a crew goes around by the dam" {
 
 test "a bridge that's toggled twice is open again" {
   var shift = Shift(1)
-  for bridge in [Bridge.harbor, Bridge.mill, Bridge.harbor] { shift.toggle(bridge) }
+  for bridge in [Bridge.harbor, Bridge.mill, Bridge.harbor] { shift.obey(:toggle(bridge)) }
   expect shift.network.closed == [:mill]
 }
 
 test "a busy hour lasts an hour, even if it's asked for twice" {
   var shift = Shift(1)
-  shift.start_busy_hour()
+  shift.obey(:busy_hour)
   run_until(edit shift, 3590)
-  shift.start_busy_hour()
+  shift.obey(:busy_hour)
   expect shift.is_busy()
   shift.step()
   expect not shift.is_busy()
@@ -70,8 +70,8 @@ test "nothing changes once the shift is over" {
   run_until(edit shift, length)
   ended = copy shift
   shift.step()
-  shift.toggle(:mill)
-  shift.start_busy_hour()
+  shift.obey(:toggle(:mill))
+  shift.obey(:busy_hour)
   expect shift == ended
 }
 
@@ -83,6 +83,6 @@ test "a move can't be accepted twice, or once its crew has taken a call" {
 
   var busy = Shift(1, [call_at(1, :dairy, :routine)], [Crew(1, :quarry)])
   expect not busy.accept(moves)
-  busy.order(moves[0])
+  busy.obey(:moves(moves))
   expect busy.crews[0].post == :quarry
 }

@@ -1,0 +1,64 @@
+// Runs a shift again from its orders, either as it was worked or with other standby moves. The
+// calls, the closed bridges and the busy hours are the same each time.
+import ./advice
+import ./calls { Call }
+import ./county { Place }
+import ./coverage
+import ./crew { Crew }
+import ./demand
+import ./roads { Bridge }
+import ./shift { Shift }
+
+pub table Policy | title: Str {
+  as_worked      | "Your moves"
+  no_moves       | "No moves"
+  top_proposal   | "Every top proposal"
+}
+
+// This is the county at the start of one minute.
+pub data Frame {
+  crews: List<Crew>,
+  calls: List<Call>,
+  closed: List<Bridge>,
+  is_busy: Bool,
+  gaps: List<Place>,
+  covered: Int,
+}
+
+// `shift` is how it ended, and there's a frame for each minute that it began.
+pub data Run { policy: Policy, shift: Shift, frames: List<Frame> }
+
+pub fn opening(day: Int) -> Shift { Shift(day, [demand.opening_call]) }
+
+pub fn rerun(worked: Shift, policy: Policy) -> Run {
+  var again = opening(worked.day), frames = List<Frame>()
+  loop {
+    for (at, order) in worked.orders {
+      if at == again.now and (policy == :as_worked or order is not :moves(_)) { again.obey(order) }
+    }
+
+    if again.now >= worked.now { return Run { policy, shift: again, frames } }
+    if again.now % 60 == 0 {
+      if policy == :top_proposal { accept_best(edit again) }
+      frames.push(frame_of(again))
+    }
+
+    again.step()
+  }
+}
+
+fn accept_best(edit shift: Shift) {
+  best = advice.suggestions(shift.network, shift.crews, shift.now).first() else return
+  _ = shift.accept(best.proposal.moves)
+}
+
+fn frame_of(shift: Shift) -> Frame {
+  Frame {
+    crews: shift.crews,
+    calls: shift.open_calls(),
+    closed: shift.network.closed,
+    is_busy: shift.is_busy(),
+    gaps: coverage.gaps(shift.network, shift.crews),
+    covered: coverage.covered(shift.network, shift.crews),
+  }
+}

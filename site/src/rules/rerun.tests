@@ -1,0 +1,52 @@
+import ./standby { Move }
+
+type Action = accept | toggle(Bridge) | busy_hour | send(crew: u8, post: u8)
+
+// Works a shift, in which each action is followed by a wait of up to 255 steps.
+fn worked(day: Int, actions: [(Action, u8)]) -> Shift {
+  var shift = opening(day)
+  for (action, steps) in actions {
+    match action {
+      :accept => accept_best(edit shift)
+      :toggle(bridge) => shift.obey(:toggle(bridge))
+      :busy_hour => shift.obey(:busy_hour)
+      :send(crew, post) => {
+        to = county.posts[Int(post) % county.posts.size]
+        shift.obey(:moves([Move { crew: Int(crew) % 8 + 1, to }]))
+      }
+    }
+
+    for _ in 0..steps { shift.step() }
+  }
+
+  shift
+}
+
+test "a shift that's run again ends as it did, and any policy meets the same calls" (
+  day: u8,
+  actions: [(Action, u8); 8],
+) {
+  set_time_limit(120s)
+  shift = worked(Int(day), actions)
+  expect rerun(shift, :as_worked).shift == shift
+
+  unmoved = rerun(shift, :no_moves).shift
+  expect unmoved.calls == shift.calls and unmoved.network == shift.network
+  expect unmoved.orders.all(((_, order)) => order is not :moves(_))
+}
+
+test "there's a frame for each minute that has begun" {
+  counts =
+    [0, 1, 6, 7].map(steps => rerun(worked(1, [(:accept, u8(steps))]), :as_worked).frames.size)
+  expect counts == [0, 1, 1, 2]
+}
+
+test "over whole shifts, taking the top proposal covers more than never moving does" {
+  set_time_limit(120s)
+  var shift = opening(each(1..=5))
+  while not shift.is_over() { shift.step() }
+  (unmoved, advised) = (rerun(shift, :no_moves), rerun(shift, :top_proposal))
+  expect advised.shift.calls == unmoved.shift.calls
+  expect advised.frames.sum(frame => frame.covered) > unmoved.frames.sum(frame => frame.covered)
+  expect advised.shift.crews.all(crew => crew.breaks.all(rest => rest.outcome is not :ahead))
+}
