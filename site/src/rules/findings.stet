@@ -1,0 +1,117 @@
+// What a review finds in a shift. Coverage is sampled at the start of each minute.
+import ./breaks { Loss }
+import ./calls { Call }
+import ./county { Neighborhood }
+import ./coverage
+import ./rerun { Frame, Policy, Run }
+import ./shift { Shift }
+
+// These are the minutes from `from` up to `to`, through which something had one value.
+pub data Spell<T> { from: Int, to: Int, value: T }
+
+// Takes a value for each minute, and joins those in a row that are equal.
+pub fn spells<T: Equal + Copy>(values: [T]) -> List<Spell<T>> {
+  var found = List<Spell<T>>()
+  for minute, value in values {
+    if minute == 0 or value != values[minute - 1] {
+      found.push(Spell { from: minute, to: minute, value })
+    }
+
+    found[found.size - 1].to += 1
+  }
+
+  found
+}
+
+// Returns how many of a neighborhood's residents were beyond a timely response in each minute.
+pub fn exposure(frames: [Frame], neighborhood: Neighborhood) -> List<Int> {
+  frames.map(frame => coverage.exposed_in(neighborhood, frame.gaps))
+}
+
+// A gap lasts for as long as any of a neighborhood's residents are exposed. Its times are in
+// minutes.
+pub data Gap {
+  neighborhood: Neighborhood,
+  from: Int,
+  to: Int,
+  worst_minute: Int,
+  most_exposed: Int,
+  resident_minutes: Int,
+}
+
+pub fn gaps(frames: [Frame]) -> List<Gap> {
+  Neighborhood.all.flat_map(neighborhood => gaps_in(neighborhood, exposure(frames, neighborhood)))
+}
+
+fn gaps_in(neighborhood: Neighborhood, exposed: [Int]) -> List<Gap> {
+  var found = List<Gap>()
+  for spell in spells(exposed.map(residents => residents > 0)) {
+    if not spell.value { continue }
+    during = exposed[spell.from..spell.to]
+    most_exposed = during.max() else panic("a spell isn't empty")
+    worst_minute = spell.from + (during.find(most_exposed) else panic("the largest is there"))
+    found.push(Gap {
+      neighborhood,
+      from: spell.from,
+      to: spell.to,
+      worst_minute,
+      most_exposed,
+      resident_minutes: during.sum(),
+    })
+  }
+
+  found
+}
+
+pub data LostBreak { crew: Int, due_at: Int, lost_at: Int, loss: Loss }
+
+pub fn lost_breaks(shift: Shift) -> List<LostBreak> {
+  var found = List<LostBreak>()
+  for crew in shift.crews {
+    for rest in crew.breaks {
+      if rest.outcome is :lost(loss, lost_at) {
+        found.push(LostBreak { crew: crew.number, due_at: rest.opens, lost_at, loss })
+      }
+    }
+  }
+
+  found
+}
+
+// `average` and `lowest` are residents covered. A call is `judged` once it has been reached or has
+// waited too long, and `moves` counts each crew of a relay.
+pub data Score {
+  policy: Policy,
+  average: Int,
+  lowest: Int,
+  timely: Int,
+  judged: Int,
+  moves: Int,
+  breaks_lost: Int,
+}
+
+pub fn score(run: Run) -> Score {
+  require not run.frames.is_empty()
+
+  covered = run.frames.map(frame => frame.covered)
+  timely = run.shift.calls.count(call => is_timely(run.shift, call) == true)
+  Score {
+    policy: run.policy,
+    average: covered.sum() / covered.size,
+    lowest: covered.min() else panic("there's a frame"),
+    timely,
+    judged: run.shift.calls.count(call => is_timely(run.shift, call) is not none),
+    moves: run.shift.orders.sum(((_, order)) => if order is :moves(moves) {
+      moves.size
+    } else {
+      0
+    }),
+    breaks_lost: lost_breaks(run.shift).size,
+  }
+}
+
+// Says whether help came within eight minutes of a call, or none if it's too soon to tell.
+pub fn is_timely(shift: Shift, call: Call) -> Bool? {
+  if shift.waited(call) > coverage.timely_seconds { return false }
+  if shift.reached.has(call.number) { true } else { none }
+}
