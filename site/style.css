@@ -35,6 +35,8 @@ body { background: var(--night) }
   background: var(--night);
 }
 
+.console .screen { height: 100%; padding: 0 }
+
 .quick { --band: var(--quick) }
 .timely { --band: var(--timely) }
 .late { --band: var(--late) }

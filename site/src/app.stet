@@ -1,12 +1,22 @@
+import widgets/tabs
 import widgets/toasts
 import widgets/tooltips
-import ./desk/screen { Desk }
+import ./desk/desk { Desk }
+import ./state
 import ./desk/top_bar { TopBar }
+import ./review/review { Review }
 
 view Page() {
   <div class="console dark">
     <TopBar/>
-    <main><Desk/></main>
+    <main>
+      <tabs.Panel id="screens" class="screen">
+        match state.screen {
+          :desk => <Desk/>
+          :review => <Review/>
+        }
+      </tabs.Panel>
+    </main>
     <tooltips.Tooltips/>
     <toasts.ToastList/>
   </div>

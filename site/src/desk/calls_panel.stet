@@ -3,7 +3,7 @@ import ../rules/calls { Call }
 import ../rules/dispatch
 import ../rules/shift { Shift }
 import ../words
-import ./state
+import ../state
 
 pub view CallsPanel() {
   live open = dispatch.in_order(state.today.open_calls())

@@ -3,7 +3,7 @@ import ../rules/crew { Crew }
 import ../rules/network { Network }
 import ../rules/work
 import ../words
-import ./state
+import ../state
 
 pub view CrewsPanel() {
   live crews = state.today.crews

@@ -4,7 +4,7 @@ import ../rules/county { Place }
 import ../rules/coverage
 import ../rules/standby { Move }
 import ../words
-import ./state
+import ../state
 
 pub view MovesPanel() {
   <section class="panel" aria-label="Proposed moves" tabindex="-1">

@@ -4,7 +4,7 @@ import ../rules/advice
 import ../rules/county { Place }
 import ../rules/crew { Crew }
 import ../words
-import ./state
+import ../state
 
 pub view Instructions(crew: Crew) {
   <div class="instructions">

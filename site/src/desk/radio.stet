@@ -1,7 +1,7 @@
 // The latest few things that the crews have reported.
 import ../rules/shift { Change }
 import ../words
-import ./state
+import ../state
 
 const lines_shown = 3
 

@@ -1,8 +1,9 @@
 // The bar along the top, with the clock and its controls.
 import icons { Icon }
+import widgets/tabs
 import ../rules/shift
 import ../words
-import ./state { Speed }
+import ../state { Screen, Speed }
 
 pub view TopBar() {
   <header class="top">
@@ -12,6 +13,15 @@ pub view TopBar() {
         <h1>"Ambulance Coverage Gaps"</h1><p>"Wendle County, day {state.today.day}"</p>
       </hgroup>
     </div>
+    <tabs.Tabs
+      id="screens"
+      aria-label="Screens"
+      items={Screen.all}
+      selected={state.screen}
+      on.select={state.show(value)}
+    >
+      view label(screen) { {screen.title} }
+    </tabs.Tabs>
     <ClockControls/>
     <div class="elapsed" style.width="{F64(state.today.now) * 100.0 / F64(shift.length)}%"></div>
   </header>

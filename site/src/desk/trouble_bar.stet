@@ -3,7 +3,7 @@ import icons { Icon }
 import ../rules/roads { Bridge }
 import ../rules/shift
 import ../words
-import ./state
+import ../state
 
 pub view TroubleBar() {
   live is_over = state.today.is_over()

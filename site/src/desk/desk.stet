@@ -7,7 +7,7 @@ import ./crews_panel { CrewsPanel }
 import ./moves_panel { MovesPanel }
 import ./own_move { Instructions, PostChoices }
 import ./radio { Radio }
-import ./state
+import ../state
 import ./trouble_bar { TroubleBar }
 
 pub view Desk() {

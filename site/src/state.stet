@@ -1,10 +1,10 @@
 // The shift that's being worked, its clock, and what the dispatcher can do to it.
 import widgets/toasts
-import ../rules/advice
-import ../rules/county { Place }
-import ../rules/rerun
-import ../rules/roads { Bridge, step_seconds }
-import ../rules/standby { Effect, Move }
+import ./rules/advice
+import ./rules/county { Place }
+import ./rules/rerun
+import ./rules/roads { Bridge, step_seconds }
+import ./rules/standby { Effect, Move }
 
 // The clock stops for a move that would cover this many more residents.
 const big_gain = 8000
@@ -19,7 +19,13 @@ pub table Speed | title: Str | rate: F64 {
 // A clock that's held has stopped by itself, and starts again once the dispatcher has decided.
 pub type Pace = paused | running | held
 
+pub table Screen | title: Str {
+  desk           | "Dispatch"
+  review         | "Review"
+}
+
 pub var today = rerun.opening(1)
+pub var screen = Screen.desk
 pub var speed = Speed.steady
 pub var pace = Pace.held
 pub var stops_for_moves = true
@@ -86,8 +92,7 @@ pub fn accept(moves: [Move]) {
 }
 
 fn after_deciding() {
-  pick(none)
-  @pointed_proposal = none
+  let_go()
   if @pace == :held and not has_big_move() { @pace = :running }
 }
 
@@ -110,8 +115,21 @@ pub fn set_stops_for_moves(is_on: Bool) {
 }
 
 pub fn toggle_clock() {
-  pick(none)
-  @pace = if @pace == :running or @today.is_over() { :paused } else { :running }
+  if @today.is_over() { return }
+  show(:desk)
+  @pace = if @pace == :running { :paused } else { :running }
+}
+
+// The clock never runs behind the review.
+pub fn show(chosen: Screen) {
+  let_go()
+  @screen = chosen
+  if chosen == :review and @pace == :running { @pace = :paused }
+}
+
+// Forgets whatever was picked or pointed at.
+fn let_go() {
+  (@picked, @pointed_proposal, @pointed_post) = (none, none, none)
 }
 
 pub fn set_speed(chosen: Speed) { @speed = chosen }
@@ -139,5 +157,5 @@ fn step() {
   were_free = @today.crews.map(crew => crew.is_free())
   @today.step()
   if @today.crews.map(crew => crew.is_free()) != were_free { hold_for_big_move() }
-  if @today.is_over() { @pace = :paused }
+  if @today.is_over() { show(:review) }
 }

@@ -1,0 +1,4 @@
+.replay { display: grid; grid-template: auto minmax(0, 1fr) auto / minmax(0, 1fr); border-left: 1px solid var(--border); background: var(--panel) }
+label { display: flex; align-items: center; gap: 1rem; padding: .6rem .9rem; color: var(--muted-foreground); white-space: nowrap }
+time { color: var(--foreground); font-size: 1.15rem; font-weight: 700; font-variant-numeric: tabular-nums }
+input { flex: 1; min-width: 0 }

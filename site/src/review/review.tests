@@ -1,0 +1,62 @@
+import test_tabs { BrowserTab, css, open_tab, wait }
+
+with test_tabs
+
+test "there's nothing to review before the clock has run" {
+  tab = open_tab("/")
+  tab.click("Review")
+  expect tab.has_text(css(".empty"), "nothing to review yet")
+}
+
+// Accepts the three-minute move to West Circle, and opens the review just after 14:09. Those
+// ten minutes cover 86,300 residents, then 85,200, then 87,100, and then 93,800 seven times.
+pub fn review_of_one_move() -> BrowserTab {
+  tab = open_tab("/")
+  tab.click("Accept the move to West Circle")
+  tab.click("Stop for big ones")
+  wait(6300ms)
+  tab.click("Review")
+  tab
+}
+
+test "the review sets the shift beside the same one with no moves" {
+  tab = review_of_one_move()
+  expect tab.is_visible("The shift up to 14:09")
+  expect tab.texts(css(".scores tbody tr:nth-child(2) td"))
+    == ["No moves", "83.4%", "83.4%", "1 of 1", "0", "0"]
+  expect tab.texts(css(".scores tbody tr:nth-child(1) td"))
+    == ["Your moves", "88.5%", "82.3%", "1 of 1", "1", "0"]
+}
+
+test "the replay shows the county as it was" {
+  tab = review_of_one_move()
+  tab.type("Replay", "0")
+  expect tab.texts(css(".covered")) == ["83.4%"] and tab.count(css(".call")) == 1
+  tab.type("Replay", "5")
+  expect tab.texts(css(".replay time")) == ["14:05"]
+  expect tab.texts(css(".covered")) == ["90.7%"] and tab.count(css(".call")) == 0
+}
+
+test "reviewing pauses the clock, and running it goes back to the desk" {
+  tab = review_of_one_move()
+  wait(5s)
+  expect tab.texts(css(".clock")) == ["14:09"]
+  tab.click("Run")
+  expect tab.count(css(".desk")) == 1
+}
+
+test "the review opens by itself when the shift ends, and nothing more can be ordered" {
+  set_time_limit(120s)
+  tab = open_tab("/")
+  tab.set_frame_rate(4)
+  tab.click("600×")
+  tab.click("Stop for big ones")
+  wait(40s)
+  expect tab.texts(css(".clock")) == ["20:00"]
+    and tab.texts(css(".report h2")) == ["The shift is over"]
+  tab.click("Dispatch")
+  expect tab.is_disabled("Run")
+    and tab.is_disabled("Close Mill Bridge")
+    and tab.is_disabled("Start a busy hour")
+  expect tab.count(css(".move")) == 0 and tab.count(css(".crew:enabled")) == 0
+}
