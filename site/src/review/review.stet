@@ -6,6 +6,7 @@ import ../rules/shift { Shift }
 import ../words
 import ./replay { Replay }
 import ./scores { Scores }
+import ./timeline { Timeline }
 
 pub view Review() {
   if state.today.now == 0 {
@@ -36,6 +37,7 @@ view Report(shift: Shift) {
         </h2>
       </header>
       <Scores scores={@runs.map(findings.score)}/>
+      <Timeline runs={@runs} minute={edit @minute}/>
     </div>
     <Replay frames={@runs[0].frames} minute={edit @minute}/>
   </div>

@@ -60,3 +60,48 @@ test "the review opens by itself when the shift ends, and nothing more can be or
     and tab.is_disabled("Start a busy hour")
   expect tab.count(css(".move")) == 0 and tab.count(css(".crew:enabled")) == 0
 }
+
+test "the chart draws each run from its own coverage" {
+  tab = review_of_one_move()
+  expect tab.attribute(css(".curve.as_worked"), "d") == "M0 16.5H1V17.6H2V15.8H3V9.3H10"
+  expect tab.attribute(css(".curve.no_moves"), "d") == "M0 16.5H10"
+}
+
+// Medic 4 has left Oyster Hard behind by 14:01 and Windmill by 14:02, and reaches Ropewalk at
+// 14:03.
+test "the timeline shows when each neighborhood was exposed, and when each crew was driving" {
+  tab = review_of_one_move()
+  minutes = ["Old Town", "Ropewalk", "Saltmarsh", "Barley Flats", "Foundry"].flat_map(
+    name => tab.texts(css("[data-lane='{name}'] .figure"))
+  )
+  expect minutes == ["10 min", "3 min", "9 min", "8 min", "0 min"]
+  expect tab.attribute(css("[data-lane='Barley Flats'] rect"), "x") == "2"
+  expect tab.attribute(css("[data-lane='Medic 4'] .moving"), "width") == "3"
+  expect tab.attribute(css("[data-lane='Medic 3'] .treating"), "x") == "4"
+}
+
+test "the timeline shows how long a bridge was shut" {
+  tab = open_tab("/")
+  tab.click("Close Harbor Bridge")
+  tab.click("Run")
+  wait(2300ms)
+  tab.click("Reopen Harbor Bridge")
+  if tab.is_visible("Not now") { tab.click("Not now") }
+  wait(2s)
+  tab.click("Review")
+  expect tab.texts(css("[data-lane='Harbor Bridge shut'] .figure")) == ["4 min"]
+  expect tab.count(css(".trouble")) == 1
+}
+
+test "dragging along the timeline moves the replay, but not past the present" {
+  tab = review_of_one_move()
+  scrubber = css(".scrubber")
+  minute_width = tab.bounding_box(scrubber).width / 30.0
+  tab.point_at(scrubber, minute_width * 4.5, 20.0)
+  tab.pointer_down()
+  expect tab.texts(css(".replay time")) == ["14:04"]
+  tab.point_at(scrubber, minute_width * 25.0, 20.0)
+  tab.pointer_up()
+  tab.point_at(scrubber, 1.0, 20.0)
+  expect tab.texts(css(".replay time")) == ["14:09"]
+}
