@@ -19,7 +19,7 @@
 
 body { background: var(--night) }
 
-.console {
+:root, .console {
   --background: var(--night);
   --card: #142033;
   --popover: #142033;
@@ -28,7 +28,9 @@ body { background: var(--night) }
   --accent: #243754;
   --border: #22324b;
   --muted-foreground: #9aabc3;
+}
 
+.console {
   display: grid;
   grid-template: auto minmax(0, 1fr) / minmax(0, 1fr);
   height: 100dvh;

@@ -1,12 +1,21 @@
 // The screen on which a shift is reviewed, whether or not it's over.
+import widgets/tabs
 import ../state
 import ../rules/findings
 import ../rules/rerun { Policy, Run }
 import ../rules/shift { Shift }
 import ../words
+import ./lists { BreakList, CallList, GapList }
 import ./replay { Replay }
 import ./scores { Scores }
 import ./timeline { Timeline }
+
+table Part | title: Str {
+  timeline | "Timeline"
+  gaps     | "Gaps"
+  breaks   | "Lost breaks"
+  calls    | "Calls"
+}
 
 pub view Review() {
   if state.today.now == 0 {
@@ -24,6 +33,9 @@ view Report(shift: Shift) {
   // The dispatcher's own run comes first.
   live runs = Policy.all.map(policy => rerun.rerun(shift, policy))
   var minute = worst_minute(@runs[0])
+  var part = Part.timeline
+
+  fn seek(to: Int) { @minute = min(to, @runs[0].frames.size - 1) }
 
   <div class="review">
     <div class="report">
@@ -37,7 +49,25 @@ view Report(shift: Shift) {
         </h2>
       </header>
       <Scores scores={@runs.map(findings.score)}/>
-      <Timeline runs={@runs} minute={edit @minute}/>
+      <section>
+        <tabs.Tabs
+          id="parts"
+          aria-label="Parts of the review"
+          items={Part.all}
+          selected={@part}
+          on.select={@part = value}
+        >
+          view label(item) { {item.title} }
+        </tabs.Tabs>
+        <tabs.Panel id="parts" class="part">
+          match @part {
+            :timeline => <Timeline runs={@runs} minute={edit @minute}/>
+            :gaps => <GapList run={@runs[0]} on.seek={seek(value)}/>
+            :breaks => <BreakList run={@runs[0]} on.seek={seek(value)}/>
+            :calls => <CallList run={@runs[0]} on.seek={seek(value)}/>
+          }
+        </tabs.Panel>
+      </section>
     </div>
     <Replay frames={@runs[0].frames} minute={edit @minute}/>
   </div>

@@ -1,4 +1,4 @@
-import test_tabs { BrowserTab, css, open_tab, wait }
+import test_tabs { BrowserTab, css, in_row, open_tab, role, wait }
 
 with test_tabs
 
@@ -10,7 +10,7 @@ test "there's nothing to review before the clock has run" {
 
 // Accepts the three-minute move to West Circle, and opens the review just after 14:09. Those
 // ten minutes cover 86,300 residents, then 85,200, then 87,100, and then 93,800 seven times.
-pub fn review_of_one_move() -> BrowserTab {
+fn review_of_one_move() -> BrowserTab {
   tab = open_tab("/")
   tab.click("Accept the move to West Circle")
   tab.click("Stop for big ones")
@@ -45,13 +45,18 @@ test "reviewing pauses the clock, and running it goes back to the desk" {
   expect tab.count(css(".desk")) == 1
 }
 
-test "the review opens by itself when the shift ends, and nothing more can be ordered" {
-  set_time_limit(120s)
+fn whole_shift() -> BrowserTab {
   tab = open_tab("/")
   tab.set_frame_rate(4)
   tab.click("600×")
   tab.click("Stop for big ones")
   wait(40s)
+  tab
+}
+
+test "the review opens by itself when the shift ends, and nothing more can be ordered" {
+  set_time_limit(120s)
+  tab = whole_shift()
   expect tab.texts(css(".clock")) == ["20:00"]
     and tab.texts(css(".report h2")) == ["The shift is over"]
   tab.click("Dispatch")
@@ -104,4 +109,45 @@ test "dragging along the timeline moves the replay, but not past the present" {
   tab.pointer_up()
   tab.point_at(scrubber, 1.0, 20.0)
   expect tab.texts(css(".replay time")) == ["14:09"]
+}
+
+// Old Town has 14,200 exposed for two minutes, 11,400 for one and 7,600 for seven.
+test "the worst gap is listed first, and its button replays it" {
+  tab = review_of_one_move()
+  tab.click(role(:tab, "Gaps"))
+  expect tab.texts(css(".part tbody tr:nth-child(1) td"))
+    == ["Old Town", "14:00", "10", "14,200", "93,000", "14:00"]
+  expect tab.texts(css(".part tbody td:nth-child(1)"))
+    == ["Old Town", "Saltmarsh", "Ropewalk", "Barley Flats"]
+  tab.click(in_row("Saltmarsh", "Replay 14:02"))
+  expect tab.texts(css(".replay time")) == ["14:02"] and tab.texts(css(".covered")) == ["84.2%"]
+}
+
+test "the lists of breaks and calls show a quiet start" {
+  tab = review_of_one_move()
+  tab.click("Lost breaks")
+  expect tab.is_visible("No crew has lost a break.")
+  tab.click(role(:tab, "Calls"))
+  expect tab.texts(css(".part tbody td"))
+    == ["Urgent: Chest pain", "Guildhall", "3:30", "", "14:00"]
+}
+
+// On day 1 with no moves, Medic 3 is out until after its window closes at 16:00. The
+// ninth call loses two crews to more urgent ones.
+test "a whole shift's lost breaks and diversions are listed, and agree with the timeline" {
+  set_time_limit(120s)
+  tab = whole_shift()
+  expect tab.texts(css(".lane.tall .figure"))
+    == ["", "", "1 lost", "1 lost", "", "1 lost", "", "1 lost"]
+  expect tab.attribute(css("[data-lane='Medic 3'] .missed"), "x") == "75"
+  expect tab.attribute(css("[data-lane='Medic 3'] .missed"), "width") == "45"
+  tab.click("Lost breaks")
+  expect tab.texts(css(".part tbody td:first-child"))
+    == ["Medic 3", "Medic 4", "Medic 8", "Medic 6"]
+  expect tab.texts(css(".part tbody tr:first-child td"))
+    == ["Medic 3", "15:15", "Out on a call", "16:00"]
+  expect tab.texts(css(".scores tbody tr:first-child td:last-child")) == ["4"]
+  tab.click(role(:tab, "Calls"))
+  expect tab.texts(css(".part tbody tr:nth-child(9) :is(.danger, .note)"))
+    == ["40:40", "Medic 4 diverted at 15:14. Medic 8 diverted at 15:30"]
 }

@@ -8,7 +8,7 @@ pub const window = 45 * 60
 pub const settling = 5 * 60
 
 pub table Loss | reason: Str {
-  to_calls     | "Busy with a call"
+  to_calls     | "Out on a call"
   to_move      | "On a standby move"
   called_off   | "Called off for a critical call"
 }

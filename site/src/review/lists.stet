@@ -1,0 +1,152 @@
+// The review's three lists. Each row has a button that moves the replay to a minute.
+import fields
+import icons { Icon }
+import extra/data_table { Column, column }
+import ../rules/calls { Call }
+import ../rules/findings { Gap, LostBreak }
+import ../rules/rerun { Run }
+import ../rules/shift { Shift }
+import ../words
+
+data GapRow { neighborhood: Text, from: Int, minutes: Int, most: Int, total: Int, worst: Int }
+GapRow is fields.Fields
+
+fn gap_row(gap: Gap) -> GapRow {
+  GapRow {
+    neighborhood: gap.neighborhood.title,
+    from: gap.from * 60,
+    minutes: gap.to - gap.from,
+    most: gap.most_exposed,
+    total: gap.resident_minutes,
+    worst: gap.worst_minute * 60,
+  }
+}
+
+const gap_columns: List<Column> = [
+  column("neighborhood", "Neighborhood"),
+  column("from", "Opened"),
+  column("minutes", "Minutes", numeric: true),
+  column("most", "Most exposed", numeric: true),
+  column("total", "Resident-minutes", numeric: true),
+  column("worst", "Worst at"),
+]
+
+pub view GapList(run: Run, on.seek: Int) {
+  live rows = findings.gaps(run.frames).map(gap_row)
+  live table = data_table.table(
+    @rows,
+    row => "{row.neighborhood} {row.from}",
+    gap_columns,
+    default_sort: "-total",
+  )
+
+  <data_table.Table table={@table} label="Gaps" empty="Everyone has been covered all along.">
+    view cell(row, field) {
+      match field {
+        "from" => "{words.clock(row.from)}"
+        "most" => "{row.most.with_commas()}"
+        "total" => "{row.total.with_commas()}"
+        "worst" => <ReplayButton at={row.worst} on.seek={on.seek(value)}/>
+        else => "{@table.cell_text(row, field)}"
+      }
+    }
+  </data_table.Table>
+  <data_table.Footer table={@table}/>
+}
+
+data BreakRow { crew: Text, due: Int, reason: Text, lost: Int }
+BreakRow is fields.Fields
+
+fn break_row(lost: LostBreak) -> BreakRow {
+  BreakRow {
+    crew: words.medic(lost.crew),
+    due: lost.due_at,
+    reason: lost.loss.reason,
+    lost: lost.lost_at,
+  }
+}
+
+const break_columns: List<Column> = [
+  column("crew", "Crew"), column("due", "Due from"), column("reason", "Why it was lost"),
+  column("lost", "Lost at"),
+]
+
+pub view BreakList(run: Run, on.seek: Int) {
+  live rows = findings.lost_breaks(run.shift).map(break_row)
+  live table =
+    data_table.table(@rows, row => "{row.crew} {row.due}", break_columns, default_sort: "lost")
+
+  <data_table.Table table={@table} label="Lost breaks" empty="No crew has lost a break.">
+    view cell(row, field) {
+      match field {
+        "due" => "{words.clock(row.due)}"
+        "lost" => <ReplayButton at={row.lost} on.seek={on.seek(value)}/>
+        else => "{@table.cell_text(row, field)}"
+      }
+    }
+  </data_table.Table>
+}
+
+data CallRow {
+  call: Text,
+  place: Text,
+  waited: Int,
+  is_late: Bool,
+  note: Text,
+  received: Int,
+  number: Int,
+}
+
+CallRow is fields.Fields
+
+fn call_row(shift: Shift, call: Call) -> CallRow {
+  var notes: List<Text> = shift.diversions(call)
+    .map(change => "{words.medic(change.crew)} diverted at {words.clock(change.at)}")
+  if not shift.reached.has(call.number) { notes.push("Still waiting") }
+  CallRow {
+    call: "{call.urgency.title}: {call.complaint}",
+    place: call.place.title,
+    waited: shift.waited(call),
+    is_late: findings.is_timely(shift, call) == false,
+    note: notes.join(". "),
+    received: call.received_at,
+    number: call.number,
+  }
+}
+
+const call_columns: List<Column> = [
+  column("call", "Call"),
+  column("place", "Place"),
+  column("waited", "Waited", numeric: true),
+  column("note", "Notes"),
+  column("received", "Came in"),
+]
+
+pub view CallList(run: Run, on.seek: Int) {
+  live rows = run.shift.calls.map(call => call_row(run.shift, call))
+  live table =
+    data_table.table(@rows, row => "{row.number}", call_columns, default_sort: "received")
+
+  <data_table.Table table={@table} label="Calls">
+    view cell(row, field) {
+      match field {
+        "waited" => <span class.danger={row.is_late}>{words.stopwatch(row.waited)}</span>
+        "note" => <span class="note">{row.note}</span>
+        "received" => <ReplayButton at={row.received} on.seek={on.seek(value)}/>
+        else => "{@table.cell_text(row, field)}"
+      }
+    }
+  </data_table.Table>
+  <data_table.Footer table={@table}/>
+}
+
+// `at` is in seconds, and `on.seek` gets the first whole minute from then on.
+view ReplayButton(at: Int, on.seek: Int) {
+  <button
+    class="small ghost"
+    aria-label="Replay {words.clock(at)}"
+    on.click={on.seek(at.ceil_div(60))}
+  >
+    <Icon name={icons.map}/>{words.clock(at)}
+  </button>
+}
