@@ -4,10 +4,11 @@ import widgets/tooltips
 import ./desk/desk { Desk }
 import ./state
 import ./desk/top_bar { TopBar }
+import ./help
 import ./review/review { Review }
 
 view Page() {
-  <div class="console dark">
+  <div class="console dark" on.keydown={help.press(event)}>
     <TopBar/>
     <main>
       <tabs.Panel id="screens" class="screen">
@@ -17,6 +18,7 @@ view Page() {
         }
       </tabs.Panel>
     </main>
+    <help.Help/>
     <tooltips.Tooltips/>
     <toasts.ToastList/>
   </div>

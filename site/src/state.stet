@@ -91,6 +91,10 @@ pub fn accept(moves: [Move]) {
   }
 }
 
+pub fn accept_best() {
+  if @screen == :desk and @suggestions.first() is some(best) { accept(best.proposal.moves) }
+}
+
 fn after_deciding() {
   let_go()
   if @pace == :held and not has_big_move() { @pace = :running }
@@ -120,11 +124,15 @@ pub fn toggle_clock() {
   @pace = if @pace == :running { :paused } else { :running }
 }
 
+pub fn pause() {
+  if @pace == :running { @pace = :paused }
+}
+
 // The clock never runs behind the review.
 pub fn show(chosen: Screen) {
   let_go()
   @screen = chosen
-  if chosen == :review and @pace == :running { @pace = :paused }
+  if chosen == :review { pause() }
 }
 
 // Forgets whatever was picked or pointed at.

@@ -1,6 +1,7 @@
 // The bar along the top, with the clock and its controls.
 import icons { Icon }
 import widgets/tabs
+import ../help
 import ../rules/shift
 import ../words
 import ../state { Screen, Speed }
@@ -23,6 +24,9 @@ pub view TopBar() {
       view label(screen) { {screen.title} }
     </tabs.Tabs>
     <ClockControls/>
+    <button class="ghost icon" aria-label="Help" data-tip="How it works" on.click={help.open()}>
+      <Icon name={icons.circle_help}/>
+    </button>
     <div class="elapsed" style.width="{F64(state.today.now) * 100.0 / F64(shift.length)}%"></div>
   </header>
 }

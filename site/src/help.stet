@@ -1,0 +1,70 @@
+// How to play, and the keyboard's shortcuts.
+import widgets/dialog
+import widgets/shortcuts { Command }
+import ./state
+
+type Shortcut = toggle_clock | accept_best | cancel | switch_screen | help
+
+const commands: List<Command<Shortcut>> = [
+  Command { id: :toggle_clock, label: "Run or pause the clock", keys: "p" },
+  Command { id: :accept_best, label: "Accept the top proposal", keys: "a" },
+  Command { id: :cancel, label: "Cancel a move of your own", keys: "escape" },
+  Command { id: :switch_screen, label: "Open or leave the review", keys: "r" },
+  Command { id: :help, label: "Show this help", keys: "?" },
+]
+
+var listener = shortcuts.Listener()
+var is_open = false
+
+pub fn open() {
+  state.pause()
+  @is_open = true
+}
+
+pub fn press(key: KeyEvent) {
+  if key.repeat { return }
+  shortcut = @listener.press(key, commands) else return
+  match shortcut {
+    :toggle_clock => state.toggle_clock()
+    :accept_best => state.accept_best()
+    :cancel => state.pick(none)
+    :switch_screen => state.show(if state.screen == :desk { :review } else { :desk })
+    :help => open()
+  }
+}
+
+pub view Help() {
+  if @is_open {
+    <dialog.Dialog class="help" aria-label="How it works" on.close={@is_open = false}>
+      <h2>"How it works"</h2>
+      <p>
+        "You're the dispatcher for eight ambulances, from 14:00 to 20:00. Calls get crews by themselves. "
+        "Your job is to move the free crews so that people stay within eight minutes of help."
+      </p>
+      <ul>
+        <li>
+          <b>"Accept a proposed move."</b>
+          " Each one covers more people once it's done. For a move of your own, click a free crew and then a post."
+        </li>
+        <li>
+          <b>"Only free crews count."</b>
+          " One that's on a call, at a hospital, restocking or on a break covers nobody."
+        </li>
+        <li>
+          <b>"Urgency comes first."</b>
+          " A crew on its way to a call is diverted only to a more urgent one, and the first call's clock keeps running."
+        </li>
+        <li>
+          <b>"Moves can cost breaks."</b>
+          " Each crew is owed two. It has to be parked for five minutes to start one, and loses it after 45."
+        </li>
+        <li>
+          <b>"Then review."</b>
+          " See the gaps and lost breaks, and how the same day would have gone with other moves."
+        </li>
+      </ul>
+      <shortcuts.Sheet commands={commands}/>
+      <footer><button class="primary" on.click={@is_open = false}>"Close"</button></footer>
+    </dialog.Dialog>
+  }
+}

@@ -1,0 +1,36 @@
+import test_tabs { css, open_tab, wait }
+
+with test_tabs
+
+test "the help pauses the clock, and keys do nothing behind it" {
+  tab = open_tab("/")
+  tab.click("Run")
+  tab.click("Help")
+  tab.press("a")
+  wait(3s)
+  tab.click("Close")
+  expect tab.count(css("dialog")) == 0
+  expect tab.texts(css(".clock")) == ["14:00"] and tab.count(css(".crew.moving")) == 0
+}
+
+test "each shortcut does what the help says" {
+  tab = open_tab("/")
+  tab.press("p")
+  expect tab.is_visible("Pause")
+  tab.press("p")
+  tab.click(css("[data-row='1']"))
+  tab.press("escape")
+  expect tab.count(css(".choice")) == 0
+  tab.press("a")
+  expect tab.texts(css("[data-row='2'] small")) == ["To Mill Lane, 8 min"]
+  tab.press("r")
+  expect tab.count(css(".desk")) == 0
+  tab.press("?")
+  expect tab.count(css("dialog")) == 1
+}
+
+test "a proposal can't be accepted unseen from the review" {
+  tab = open_tab("/")
+  for key in ["r", "a", "r"] { tab.press(key) }
+  expect tab.count(css(".desk")) == 1 and tab.count(css(".crew.moving")) == 0
+}
