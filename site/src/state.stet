@@ -1,4 +1,5 @@
 // The shift that's being worked, its clock, and what the dispatcher can do to it.
+import widgets/dialog
 import widgets/toasts
 import ./rules/advice
 import ./rules/county { Place }
@@ -141,6 +142,24 @@ fn let_go() {
 }
 
 pub fn set_speed(chosen: Speed) { @speed = chosen }
+
+pub action start_day(day: Int) {
+  skip if running
+
+  if not @today.is_over() {
+    is_sure = await dialog.confirm(
+      "Abandon this shift?",
+      detail: "It isn't over, and its review will be lost.",
+      accept: "Abandon it",
+      is_destructive: true,
+    )
+    if not is_sure { return }
+  }
+
+  @today = rerun.opening(day)
+  @pace = :held
+  show(:desk)
+}
 
 task run_clock {
   run while @pace == :running and @picked is none

@@ -16,7 +16,7 @@ pub view TroubleBar() {
         class="small"
         class.on={is_closed}
         disabled={@is_over}
-        on.click={state.toggle_bridge(bridge)}
+        on.click={if is_single(event) { state.toggle_bridge(bridge) }}
       >
         <Icon name={icons.construction}/>
         if is_closed { "Reopen {bridge.title}" } else { "Close {bridge.title}" }
@@ -26,7 +26,7 @@ pub view TroubleBar() {
       class="small"
       class.on={@is_busy}
       disabled={@is_over or @is_busy}
-      on.click={state.start_busy_hour()}
+      on.click={if is_single(event) { state.start_busy_hour() }}
     >
       <Icon name={icons.siren}/>
       if @is_busy {
@@ -37,3 +37,7 @@ pub view TroubleBar() {
     </button>
   </div>
 }
+
+// These buttons appear where those that start a new day were, so the second half of a double click
+// can land on one. It would also reopen a bridge that the first half had closed.
+fn is_single(click: PointerEvent) -> Bool { click.click_count < 2 }

@@ -34,3 +34,9 @@ test "a busy hour can't be started again until it's over" {
   wait(7s)
   expect not tab.is_disabled("Start a busy hour")
 }
+
+test "a double click closes a bridge, and doesn't reopen it" {
+  tab = open_tab("/")
+  tab.double_click("Close Mill Bridge")
+  expect tab.is_visible("Reopen Mill Bridge")
+}

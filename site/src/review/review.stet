@@ -47,6 +47,10 @@ view Report(shift: Shift) {
             "The shift up to {words.clock(shift.now)}"
           }
         </h2>
+        <button on.click={state.start_day(shift.day)}>"Try this day again"</button>
+        <button class.primary={shift.is_over()} on.click={state.start_day(shift.day + 1)}>
+          "Start day {shift.day + 1}"
+        </button>
       </header>
       <Scores scores={@runs.map(findings.score)}/>
       <section>

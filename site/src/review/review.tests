@@ -151,3 +151,23 @@ test "a whole shift's lost breaks and diversions are listed, and agree with the 
   expect tab.texts(css(".part tbody tr:nth-child(9) :is(.danger, .note)"))
     == ["40:40", "Medic 4 diverted at 15:14. Medic 8 diverted at 15:30"]
 }
+
+test "a shift that isn't over is only abandoned if she's sure" {
+  tab = review_of_one_move()
+  tab.click("Try this day again")
+  tab.press("escape")
+  expect tab.is_visible("The shift up to 14:09")
+  tab.click("Try this day again")
+  tab.click("Abandon it")
+  expect tab.is_visible("Wendle County, day 1") and tab.texts(css(".clock")) == ["14:00"]
+  expect tab.texts(css("[data-row='4'] small")) == ["Barley End"]
+}
+
+test "the next day starts without a question once the shift is over" {
+  set_time_limit(120s)
+  tab = whole_shift()
+  tab.click("Start day 2")
+  wait(2s)
+  expect tab.is_visible("Wendle County, day 2") and tab.texts(css(".clock")) == ["14:00"]
+  expect tab.count(css(".move")) == 3
+}
