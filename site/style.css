@@ -82,3 +82,7 @@ body { background: var(--night) }
 .disc.free { background: var(--tone); color: var(--night) }
 
 .floating-panel[role=tooltip] { border: 1px solid #3b5175; background: var(--popover); color: var(--foreground) }
+
+@media (max-width: 1050px) {
+  .console { display: block; height: auto; min-height: 100dvh }
+}

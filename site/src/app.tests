@@ -61,3 +61,14 @@ test "a place's tooltip names the nearest free crew, and not the busy one that's
   expect tab.attribute(css(".place[data-place='Guildhall']"), "data-tip")
     == "Guildhall, Old Town: 3,800 residents. Medic 4 is 10:30 away."
 }
+
+test "both screens fit a phone, a tablet and a laptop" {
+  tab = open_tab("/")
+  tab.resize(each(360, 820, 1280), 720)
+  expect not tab.overflows_horizontally(css("html"))
+  tab.click("Run")
+  wait(2s)
+  tab.click("Review")
+  expect not tab.overflows_horizontally(css("html"))
+    and not tab.overflows_horizontally(css(".report"))
+}

@@ -9,3 +9,9 @@
 .exposed b { color: var(--foreground) }
 .exposures { display: flex; flex-wrap: wrap; gap: .25rem; margin: .3rem 0 0; padding: 0; list-style: none }
 .exposures li { margin: 0; padding: 0 .45rem; border-radius: 4px; background: #3a1626; color: #ffc2cd; font-size: .76rem; line-height: 1.3rem }
+
+@media (max-width: 640px) {
+  .covered { min-width: 5.4rem; font-size: 1.8rem }
+  .exposed { height: 3.3rem }
+  .exposures { flex-wrap: nowrap; white-space: nowrap }
+}

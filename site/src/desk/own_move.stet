@@ -11,7 +11,7 @@ pub view Instructions(crew: Crew) {
     <p role="status">
       "Pick a post for {words.medic(crew.number)}. Each shows the residents gained or lost."
     </p>
-    <button class="small" on.click={state.pick(none)}>"Cancel"</button>
+    <button class="small" autofocus on.click={state.pick(none)}>"Cancel"</button>
   </div>
 }
 

@@ -41,9 +41,9 @@ view ClockControls() {
       on.click={state.toggle_clock()}
     >
       if state.pace == :running {
-        <Icon name={icons.pause}/>"Pause"
+        <Icon name={icons.pause}/><span>"Pause"</span>
       } else {
-        <Icon name={icons.play}/>"Run"
+        <Icon name={icons.play}/><span>"Run"</span>
       }
     </button>
     <div class="segmented" role="group" aria-label="Speed">

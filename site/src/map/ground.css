@@ -40,3 +40,8 @@
 }
 
 .name.exposed { fill: #ffd0d8; stroke: #3a1120 }
+
+@container (max-width: 560px) {
+  .name { font-size: 18px; letter-spacing: 0; text-transform: none }
+  .road { stroke-width: 4.5 }
+}

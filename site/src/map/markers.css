@@ -48,3 +48,8 @@ text { font-weight: 800; text-anchor: middle }
   from { transform: scale(.3); opacity: 1 }
   to { transform: scale(1.4); opacity: 0 }
 }
+
+/* A small map keeps its markers large enough to read and to tap. */
+@container (max-width: 560px) {
+  .ambulance > *, .call > :not(.ripple), .hospital > *, .post { scale: 1.5 }
+}

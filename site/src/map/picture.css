@@ -2,6 +2,7 @@
   display: grid;
   grid-template: minmax(0, 1fr) auto / minmax(0, 1fr);
   min-height: 0;
+  container-type: inline-size;
   margin: 0;
   background: var(--sea);
   user-select: none;

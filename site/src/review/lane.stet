@@ -18,7 +18,7 @@ expect Axis(200).ticks() == [0, 60, 120, 180]
 // The children are drawn in a box that's one unit high, and a unit wide for each minute.
 pub view Lane(label: Str, figure: Str, axis: Axis, children: view(), ...div) {
   <div class="lane" data-lane={label} ...>
-    <span>{label}</span>
+    <span class="label">{label}</span>
     <svg viewBox="0 0 {axis.span} 1" preserveAspectRatio="none" aria-hidden="true">children()</svg>
     <span class="figure">{figure}</span>
   </div>

@@ -2,3 +2,7 @@
 label { display: flex; align-items: center; gap: 1rem; padding: .6rem .9rem; color: var(--muted-foreground); white-space: nowrap }
 time { color: var(--foreground); font-size: 1.15rem; font-weight: 700; font-variant-numeric: tabular-nums }
 input { flex: 1; min-width: 0 }
+
+@media (max-width: 1050px) {
+  .replay { grid-template-rows: auto min(88vw, 62dvh) auto; border-left: 0 }
+}

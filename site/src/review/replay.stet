@@ -15,6 +15,7 @@ pub view Replay(frames: [Frame], edit minute: Int) {
       <span>"Replay " <time>{words.clock(@minute * 60)}</time></span>
       <input
         type="range"
+        id="replay"
         aria-label="Replay"
         aria-valuetext={words.clock(@minute * 60)}
         min="0"

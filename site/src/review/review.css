@@ -5,3 +5,9 @@ h2 { flex: 1; margin: 0; font-size: 1.25rem; white-space: nowrap }
 .report :global(h3) { margin: 0 0 .4rem; font-size: .95rem }
 .empty { max-width: 32rem; margin: 4rem auto }
 .part { padding-top: .75rem }
+
+@media (max-width: 1050px) {
+  .review { display: block; height: auto }
+  .report { padding: 1rem .75rem }
+  h2 { flex-basis: 12rem }
+}

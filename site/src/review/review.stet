@@ -35,7 +35,11 @@ view Report(shift: Shift) {
   var minute = worst_minute(@runs[0])
   var part = Part.timeline
 
-  fn seek(to: Int) { @minute = min(to, @runs[0].frames.size - 1) }
+  // On a phone the replay is further down the page, and the focus brings it into view.
+  fn seek(to: Int) {
+    @minute = min(to, @runs[0].frames.size - 1)
+    Window.focus("replay")
+  }
 
   <div class="review">
     <div class="report">

@@ -25,3 +25,8 @@
 
 .scrubber { position: absolute; inset: 1.8rem var(--figures) 0 var(--labels); cursor: col-resize; touch-action: pan-y; user-select: none }
 .cursor { position: absolute; inset-block: 0; border-left: 1px solid #ffffffb0 }
+
+@media (max-width: 640px) {
+  .timeline { --labels: 5.6rem; --figures: 3.2rem }
+  .ticks span:nth-child(even) { display: none }
+}
