@@ -56,7 +56,7 @@ pub view Help() {
         </li>
         <li>
           <b>"Moves can cost breaks."</b>
-          " Each crew is owed two. It has to be parked for five minutes to start one, and loses it after 45."
+          " Each crew is owed two. It has to be parked for five minutes to start one, and loses it if it can't start within 45."
         </li>
         <li>
           <b>"Then review."</b>

@@ -19,5 +19,11 @@ time { color: var(--muted-foreground) }
 
 .effect, .relay, .cost { font-size: .76rem; line-height: 1.3 }
 .effect { color: var(--muted-foreground) }
+
+/* These are the colors in which the map shows them. */
+.effect span::before { display: inline-block; width: .6rem; height: .6rem; margin-right: .3rem; content: "" }
+.gains::before { background: #1f8079 }
+.losses::before { background: #806a2a }
+
 .relay { color: #93d4ff }
 .cost { color: #c4a7ff }

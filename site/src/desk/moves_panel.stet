@@ -70,8 +70,10 @@ view MoveCard(suggestion: Suggestion) {
     </header>
     for move in @proposal.moves key move.crew { <Leg move={move}/> }
     <p class="effect">
-      "Gains in {neighborhoods(@effect.gained)}."
-      if not @effect.lost.is_empty() { " Losses in {neighborhoods(@effect.lost)}." }
+      <span class="gains">"Gains in {neighborhoods(@effect.gained)}."</span>
+      if not @effect.lost.is_empty() {
+        " " <span class="losses">"Losses in {neighborhoods(@effect.lost)}."</span>
+      }
     </p>
     if suggestion.alone is some(alone) {
       <p class="relay">

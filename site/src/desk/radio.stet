@@ -15,6 +15,11 @@ pub view Radio() {
         " {words.medic(@journal[i].crew)} {report(@journal[i])}."
       </li>
     }
+    if state.today.now == 0 {
+      <li class="briefing">
+        "You're the dispatcher, and the red area has just lost its nearest help. Accept a proposed move, or click a free crew to move it yourself."
+      </li>
+    }
   </ol>
 }
 

@@ -3,6 +3,7 @@ import ../rules/calls { Call }
 
 test "the radio's newest report comes first" with test_tabs {
   tab = open_tab("/")
+  expect tab.count(css(".briefing")) == 1
   tab.click("Run")
   wait(2500ms)
   expect tab.texts(css(".radio li")) == [

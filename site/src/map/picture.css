@@ -29,6 +29,4 @@ i { width: .8rem; height: .8rem }
 .dot { width: 4px; height: 4px; background: #8394ad }
 .crew { border: 2px solid var(--muted-foreground); border-radius: 50% }
 .crew.free { border: 0; background: var(--quick) }
-.gained { background: #5eead466 }
-.lost { background: #fbbf2455 }
 .post { width: .5rem; height: .5rem; border: 1.5px solid #e8eef7; rotate: 45deg }

@@ -56,8 +56,6 @@ view Legend() {
       for band in Band.all { <span class="swatch {band.name}">{band.title}</span> }
     </span>
     <span><i class="hatched"></i>"Gap"</span>
-    <span><i class="gained"></i>"Gain"</span>
-    <span><i class="lost"></i>"Loss"</span>
     <span><i class="dot"></i>"{land.residents_per_dot} residents"</span>
     <span><i class="post"></i>"Post"</span>
     <span><i class="crew free"></i>"Free"</span>
