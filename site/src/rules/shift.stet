@@ -33,21 +33,22 @@ pub type Shift {
   // Whatever happens in a shift, a crew is diverted only to a more urgent call.
   claim every method {
     @crews.size == (old self).crews.size
-      and every i in 0..@crews.size { keeps_faith((old self).crews[i].duty, @crews[i].duty) }
+      and every i in 0..@crews.size { keeps_faith((old self).crews[i].duty, @crews[i].duty, @now) }
   }
   // No call is ever dropped or rewritten, so each keeps the time at which it came in.
   claim every method { (old self).calls.is_prefix_of(@calls) }
 
 // A crew that's driving to a call stays with it unless it gets a more urgent one. A crew that's
-// with a patient isn't sent to any.
-spec fn keeps_faith(was: Duty, now: Duty) -> Bool {
+// with a patient isn't sent to any, unless it has just finished with one who can stay at home.
+spec fn keeps_faith(was: Duty, duty: Duty, now: Int) -> Bool {
   match was {
-    :responding(first) => match now {
-      :responding(call) | :treating(call, _) =>
-        call == first or is_more_urgent(call.urgency, first.urgency)
+    :responding(first) => match duty {
+      :responding(call) => call == first or is_more_urgent(call.urgency, first.urgency)
+      :treating(call, _) => call == first
       else => false
     }
-    :treating(_, _) | :transporting(_, _) | :handing_over(_, _) => now is not :responding(_)
+    :treating(call, until) => duty is not :responding(_) or (now >= until and call.handover is none)
+    :transporting(_, _) | :handing_over(_, _) => duty is not :responding(_)
     else => true
   }
 }
@@ -93,19 +94,28 @@ pub fn Shift.step(edit self) {
   }
 
   if @is_over() { return }
-  if demand.call_at(@day, @now, @is_busy(), @calls.size + 1) is some(call) { @calls.push(call) }
-  @send_crews()
   @now += step_seconds
   @move_crews()
+  if demand.call_at(@day, @now, @is_busy(), @calls.size + 1) is some(call) { @calls.push(call) }
+
+  // This comes last, so that a crew that's needed for a waiting call is never shown as free.
+  @send_crews()
 }
 
 fn Shift.send_crews(edit self) {
+  claim identical(self, Shift { ..old self, crews: @crews, journal: @journal })
+  claim every i in 0..@crews.size { dispatch.is_fair(old @crews[i].duty, @crews[i].duty) }
+
   before = copy @crews
   dispatch.assign(@network, edit @crews, @open_calls(), @now)
   @journal.append(changes(before, @crews, @now))
 }
 
 fn Shift.move_crews(edit self) {
+  claim @now == old @now and @calls == old @calls
+  claim every i in 0..@crews.size { work.follows(old @crews[i].duty, @crews[i].duty, @now) }
+  claim every number, at in @reached { (old @reached).has(number) or at == @now }
+
   before = copy @crews
   work.advance(@network, edit @crews, @now)
   for change in changes(before, @crews, @now) {

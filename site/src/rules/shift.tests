@@ -86,3 +86,31 @@ test "a move can't be accepted twice, or once its crew has taken a call" {
   busy.obey(:moves(moves))
   expect busy.crews[0].post == :quarry
 }
+
+// This checks the rules from outside, on each step of a day that's far too busy.
+test "through a hard shift, no call waits while a crew is free, and none has two crews" {
+  set_time_limit(120s)
+  var shift = Shift(each(1..=4)), diversions = 0
+  while not shift.is_over() {
+    shift.obey(:busy_hour)
+    if shift.now % 1500 == 0 { shift.obey(:toggle(Bridge.all[shift.now / 1500 % 3])) }
+    before = copy shift.crews
+    shift.step()
+    for call in shift.open_calls() {
+      sent = shift.crews.count(crew => crew.duty.call() == call)
+      expect sent == 1 or (sent == 0 and not shift.crews.any(crew => crew.is_free()))
+    }
+
+    for i, crew in shift.crews {
+      if before[i].duty is :responding(first)
+          and crew.duty.call() is some(second)
+          and second != first {
+        diversions += 1
+        expect Int(second.urgency) > Int(first.urgency) and shift.open_calls().has(first)
+        expect shift.waited(first) == shift.now - first.received_at
+      }
+    }
+  }
+
+  expect diversions > 0 and diversions == shift.calls.sum(call => shift.diversions(call).size)
+}

@@ -18,17 +18,22 @@ pub fn destination(crew: Crew) -> Place? {
   }
 }
 
-// Work never gives a crew a new call, and never takes one away before the crew has got there.
-pub spec fn follows(was: Duty, now: Duty) -> Bool {
-  match was {
-    :responding(call) => now == was or (now is :treating(patient, _) and patient == call)
-    else => now is not :responding(_)
+// Work never gives a crew a new call, and never takes one away before the crew has got there. Nor
+// does it free a crew that still has a patient.
+pub spec fn follows(was: Duty, duty: Duty, now: Int) -> Bool {
+  duty == was or match was {
+    :responding(call) => duty is :treating(patient, _) and patient == call
+    :treating(call, until) =>
+      now >= until and (duty is :transporting(_, _) or (duty is :standby and call.handover is none))
+    :transporting(_, _) => duty is :handing_over(_, _)
+    :handing_over(_, _) => duty is :restocking(_)
+    else => duty is :standby | :resting(_)
   }
 }
 
 // Moves every crew on by the one step that ends at `now`.
 pub fn advance(network: Network, edit crews: [Crew], now: Int) {
-  claim every i in 0..crews.size { follows(old crews[i].duty, crews[i].duty) }
+  claim every i in 0..crews.size { follows(old crews[i].duty, crews[i].duty, now) }
 
   for i in 0..crews.size {
     is_parked = crews[i].is_free() and crews[i].position.is_at(crews[i].post)
@@ -49,7 +54,8 @@ pub fn advance(network: Network, edit crews: [Crew], now: Int) {
 
 // Starts a break that's due if the crew has settled, and writes it off if its window has closed.
 fn keep_breaks(edit crew: Crew, now: Int) {
-  claim crew.duty == old crew.duty or (old crew.duty is :standby and crew.duty is :resting(_))
+  claim crew.duty == old crew.duty
+    or (old crew.duty is :standby and old crew.parked_for > 0 and crew.duty is :resting(_))
 
   is_settled = crew.is_free() and crew.parked_for >= breaks.settling
   if is_settled { crew.is_moving_up = false }
@@ -63,7 +69,7 @@ fn keep_breaks(edit crew: Crew, now: Int) {
 }
 
 fn next_duty(network: Network, crew: Crew, now: Int) -> Duty {
-  claim follows(crew.duty, result)
+  claim follows(crew.duty, result, now)
 
   match crew.duty {
     :responding(call) if crew.position.is_at(call.place) => :treating(call, now + call.treatment)
