@@ -19,15 +19,16 @@
 
 body { background: var(--night) }
 
+/* These tint the look's dark grays blue. The light values are only used on paper. */
 :root, .console {
-  --background: var(--night);
-  --card: #142033;
-  --popover: #142033;
-  --muted: #1a2940;
-  --secondary: #1d2d46;
-  --accent: #243754;
-  --border: #22324b;
-  --muted-foreground: #9aabc3;
+  --background: light-dark(#fff, #0a111c);
+  --card: light-dark(#fff, #142033);
+  --popover: light-dark(#fff, #142033);
+  --muted: light-dark(#f1f4f8, #1a2940);
+  --secondary: light-dark(#f1f4f8, #1d2d46);
+  --accent: light-dark(#e8edf4, #1f304a);
+  --border: light-dark(#d8dfe9, #22324b);
+  --muted-foreground: light-dark(#4b5a70, #9aabc3);
 }
 
 .console {

@@ -72,3 +72,10 @@ test "both screens fit a phone, a tablet and a laptop" {
   expect not tab.overflows_horizontally(css("html"))
     and not tab.overflows_horizontally(css(".report"))
 }
+
+test "no order of clicks and keys breaks the page" {
+  set_time_limit(180s)
+  tab = open_tab("/")
+  tab.set_frame_rate(4)
+  tab.run_random_steps(150)
+}

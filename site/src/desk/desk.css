@@ -17,3 +17,6 @@ aside { overflow-y: auto; background: var(--panel); scrollbar-width: thin }
   .desk { grid-template: "stage" auto "advice" auto "roster" auto / minmax(0, 1fr) }
   .roster { border-top: 1px solid var(--border) }
 }
+
+/* The labels of the posts need the room while one is being picked. */
+.stage:has(:global(.choice)) :global(.name) { opacity: .15 }

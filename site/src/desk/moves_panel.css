@@ -21,6 +21,7 @@ time { color: var(--muted-foreground) }
 .effect { color: var(--muted-foreground) }
 
 /* These are the colors in which the map shows them. */
+.effect span { display: block }
 .effect span::before { display: inline-block; width: .6rem; height: .6rem; margin-right: .3rem; content: "" }
 .gains::before { background: #1f8079 }
 .losses::before { background: #806a2a }

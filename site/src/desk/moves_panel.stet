@@ -7,7 +7,13 @@ import ../words
 import ../state
 
 pub view MovesPanel() {
-  <section class="panel" aria-label="Proposed moves" tabindex="-1">
+  // A card that's withdrawn from under the pointer never hears it leave, so the panel listens too.
+  <section
+    class="panel"
+    aria-label="Proposed moves"
+    tabindex="-1"
+    on.pointerleave={state.point_at_proposal(none)}
+  >
     <h2>
       "Proposed moves"
       <label>

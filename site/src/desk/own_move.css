@@ -11,6 +11,7 @@
 .choice .change { font-size: 15px; font-weight: 700 }
 .choice:is(:hover, :focus-visible) rect { fill: var(--tone) }
 .choice:is(:hover, :focus-visible) text { fill: var(--night) }
+.choice text.cost { fill: #c4a7ff; paint-order: stroke; stroke: var(--night); stroke-width: 4 }
 
 @container (max-width: 560px) {
   .choice > * { scale: 1.3 }

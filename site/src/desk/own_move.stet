@@ -29,6 +29,7 @@ pub view PostChoices(crew: Crew) {
 
 view PostChoice(crew: Crew, post: Place, gain: Int) {
   live drive = words.minutes(state.today.network.seconds(crew.position, post))
+  live loses_break = advice.break_cost(state.today.network, crew, post, state.today.now) == :lost
 
   <g
     class="choice"
@@ -36,7 +37,7 @@ view PostChoice(crew: Crew, post: Place, gain: Int) {
     transform="translate({post.x} {post.y})"
     role="button"
     tabindex="0"
-    aria-label="Send to {post.title}: {words.signed(gain)} residents, {@drive}"
+    aria-label="Send to {post.title}: {words.signed(gain)} residents, {@drive}{if @loses_break { ", loses its break" } else { "" }}"
     on.click={state.send_picked(post)}
     on.keydown.enter={state.send_picked(post)}
     on.keydown.space.prevent={state.send_picked(post)}
@@ -49,5 +50,6 @@ view PostChoice(crew: Crew, post: Place, gain: Int) {
     <rect x="-34" y="-52" width="68" height="35" rx="6"/>
     <text class="change" y="-36">{words.signed(gain)}</text>
     <text y="-22">{@drive}</text>
+    if @loses_break { <text class="cost" y="-57">"loses its break"</text> }
   </g>
 }

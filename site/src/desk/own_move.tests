@@ -56,3 +56,18 @@ test "accepting a proposal abandons a move that was half made" {
   tab.click("Accept the move to Mill Lane")
   expect tab.count(css(".choice")) == 0 and tab.count(css(".crew.moving")) == 1
 }
+
+// Medic 1 has to settle by 15:30, so at 15:08 it can drive for 17 minutes.
+test "a post that's too far for the crew's break says so" {
+  tab = open_tab("/")
+  tab.set_frame_rate(4)
+  tab.click("600×")
+  tab.click("Stop for big ones")
+  wait(6800ms)
+  tab.click(css("[data-row='1']"))
+  expect tab.texts(css(".clock")) == ["15:08"]
+    and tab.texts(css("[data-row='1'] .due")) == ["Break due"]
+  expect tab.texts(css(".choice[aria-label^='Send to Market'] text"))[1..] == ["17 min"]
+  expect tab.texts(css(".choice[aria-label^='Send to Stadium'] text"))[1..]
+    == ["18 min", "loses its break"]
+}
