@@ -79,3 +79,28 @@ test "no order of clicks and keys breaks the page" {
   tab.set_frame_rate(4)
   tab.run_random_steps(150)
 }
+
+// Guildhall is at 398, 398, and is 10:30 from help. Medic 1 is at Quarry Gate, at 190, 160.
+test "the roads are shaded, and the gaps hatched, from where the free crews are" {
+  tab = open_tab("/")
+  bands =
+    ["quick", "timely", "late", "far"].map(band => tab.attribute(css(".road.{band}"), "d") else "")
+  expect bands.map(path => path.contains("398.0 398.0")) == [false, false, true, false]
+  expect bands.map(path => path.contains("190.0 160.0")) == [true, false, false, false]
+  expect tab.count(css(".gap.open")) == 5
+    and tab.count(css(".gap.open[data-place='Chandlers Row']")) == 1
+  expect tab.count(css(".homes.exposed")) == 5
+}
+
+// The routine call at Market Square comes in at 15:11, and loses Medic 4 at 15:14.
+test "a call that has lost its crew keeps its clock, and waits behind more urgent ones" {
+  tab = open_tab("/")
+  tab.set_frame_rate(4)
+  tab.click("600×")
+  tab.click("Stop for big ones")
+  wait(7800ms)
+  expect tab.texts(css(".clock")) == ["15:18"]
+  expect tab.texts(css(".open-call b")) == ["Urgent: Suspected stroke", "Routine: Back pain"]
+  expect tab.texts(css(".open-call time")) == ["4:00", "7:00"]
+  expect tab.texts(css(".routine .diverted")) == ["Medic 4 was diverted at 15:14"]
+}

@@ -67,3 +67,15 @@ test "the clock waits again when the next call opens a big gap, unless it's told
   expect tab.is_visible(held) == stops
   expect tab.texts(css(".clock")) == [if stops { "14:12" } else { "14:15" }]
 }
+
+// At 14:53 Medics 2, 5, 7 and 8 are proposed. Only Medic 2's break, at 15:00, is near enough to
+// suffer.
+test "a proposal says when it would make a crew's break late" {
+  tab = open_tab("/")
+  tab.set_frame_rate(4)
+  expect tab.count(css(".cost")) == 0
+  tab.click("600×")
+  tab.click("Stop for big ones")
+  wait(5300ms)
+  expect tab.texts(css(".cost")) == ["Medic 2 would get its break late."]
+}
