@@ -104,3 +104,15 @@ test "a call that has lost its crew keeps its clock, and waits behind more urgen
   expect tab.texts(css(".open-call time")) == ["4:00", "7:00"]
   expect tab.texts(css(".routine .diverted")) == ["Medic 4 was diverted at 15:14"]
 }
+
+fn runs_between(path: Text?, from: Str, to: Str) -> Bool {
+  path is some(drawn) and drawn.starts_with("M{from}") and drawn.ends_with(to)
+}
+
+// Medic 3 drives from Market Square to Guildhall, and Medic 2 is proposed from Larch Green to Mill
+// Lane.
+test "a route and an arrow each run from a crew to where it would go" {
+  tab = open_tab("/")
+  expect runs_between(tab.attribute(css(".route.responding"), "d"), "468.0 378.0", "398.0 398.0")
+  expect runs_between(tab.attribute(css(".arrow"), "d"), "390.0 72.0", "438.0 240.0")
+}

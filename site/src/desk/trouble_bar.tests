@@ -40,3 +40,10 @@ test "a double click closes a bridge, and doesn't reopen it" {
   tab.double_click("Close Mill Bridge")
   expect tab.is_visible("Reopen Mill Bridge")
 }
+
+test "closing a bridge holds the clock if there's a big move to consider" {
+  tab = open_tab("/")
+  tab.click("Run")
+  tab.click("Close Harbor Bridge")
+  expect tab.is_visible("The clock is waiting for you.")
+}

@@ -81,11 +81,13 @@ test "the timeline shows when each neighborhood was exposed, and when each crew 
   )
   expect minutes == ["10 min", "3 min", "9 min", "8 min", "0 min"]
   expect tab.attribute(css("[data-lane='Barley Flats'] rect"), "x") == "2"
+  expect tab.attribute(css("[data-lane='Old Town'] rect[x='0']"), "opacity") == "1"
+  expect tab.attribute(css("[data-lane='Old Town'] rect[x='3']"), "opacity") == "0.63"
   expect tab.attribute(css("[data-lane='Medic 4'] .moving"), "width") == "3"
   expect tab.attribute(css("[data-lane='Medic 3'] .treating"), "x") == "4"
 }
 
-test "the timeline shows how long a bridge was shut" {
+test "the timeline shows how long a bridge was shut, and so does the replay" {
   tab = open_tab("/")
   tab.click("Close Harbor Bridge")
   tab.click("Run")
@@ -96,6 +98,10 @@ test "the timeline shows how long a bridge was shut" {
   tab.click("Review")
   expect tab.texts(css("[data-lane='Harbor Bridge shut'] .figure")) == ["4 min"]
   expect tab.count(css(".trouble")) == 1
+  tab.type("Replay", "3")
+  expect tab.texts(css(".bridge.closed text")) == ["Harbor Bridge closed"]
+  tab.type("Replay", "4")
+  expect tab.count(css(".bridge.closed")) == 0
 }
 
 test "dragging along the timeline moves the replay, but not past the present" {
@@ -170,4 +176,16 @@ test "the next day starts without a question once the shift is over" {
   wait(2s)
   expect tab.is_visible("Wendle County, day 2") and tab.texts(css(".clock")) == ["14:00"]
   expect tab.count(css(".move")) == 3
+}
+
+test "an early review shows a busy hour that's under way, and a call that's still waiting" {
+  tab = open_tab("/")
+  tab.click("Start a busy hour")
+  tab.click("Run")
+  wait(1s)
+  tab.click("Review")
+  expect tab.texts(css("[data-lane='Busy hour'] .figure")) == ["2 min"]
+  expect tab.texts(css(".scores tbody tr:first-child td"))[3] == "0 of 0"
+  tab.click(role(:tab, "Calls"))
+  expect tab.texts(css(".part tbody tr:first-child .note")) == ["Still waiting"]
 }
