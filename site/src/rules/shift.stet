@@ -37,6 +37,14 @@ pub type Shift {
   }
   // No call is ever dropped or rewritten, so each keeps the time at which it came in.
   claim every method { (old self).calls.is_prefix_of(@calls) }
+  // A call's clock only stops when a crew is there treating the patient, and so not on a diversion.
+  claim every method {
+    every number, _ in @reached { (old self).reached.has(number) or is_treated(@crews, number) }
+  }
+
+spec fn is_treated(crews: [Crew], number: Int) -> Bool {
+  any crew in crews { crew.duty is :treating(call, _) and call.number == number }
+}
 
 // A crew that's driving to a call stays with it unless it gets a more urgent one. A crew that's
 // with a patient isn't sent to any, unless it has just finished with one who can stay at home.
@@ -77,6 +85,8 @@ pub fn Shift.open_calls(self) -> List<Call> { @calls.filter(call => not @reached
 
 // A call waits from when it came in until a crew gets there, however many are sent on the way.
 pub fn Shift.waited(self, call: Call) -> Int {
+  claim @reached.has(call.number) or result == @now - call.received_at
+
   (@reached.get(call.number) else @now) - call.received_at
 }
 
@@ -118,9 +128,11 @@ fn Shift.move_crews(edit self) {
 
   before = copy @crews
   work.advance(@network, edit @crews, @now)
-  for change in changes(before, @crews, @now) {
-    if change.duty is :treating(call, _) { @reached[call.number] = @now }
-    @journal.push(change)
+  @journal.append(changes(before, @crews, @now))
+  for crew in @crews {
+    if crew.duty is :treating(call, _) and not @reached.has(call.number) {
+      @reached[call.number] = @now
+    }
   }
 }
 
