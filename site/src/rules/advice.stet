@@ -25,7 +25,7 @@ data Idea { moves: List<Move>, target: Place, gain: Int, seconds: Int, alone: In
 
 fn Idea.worth(self) -> Int { @gain * (horizon - @seconds) }
 
-pub data Suggestion { key target: Place, proposal: Proposal, seconds: Int, alone: Int? }
+pub data Suggestion { key target: Place, proposal: Proposal, alone: Int? }
 
 // Returns the best few ways to improve coverage, best first. They're alternatives, each for a
 // different post.
@@ -41,12 +41,7 @@ pub fn suggestions(network: Network, crews: [Crew], now: Int) -> List<Suggestion
     if found.any(other => other.target == idea.target) { continue }
     if is_too_late(network, crews, idea, now) { continue }
     proposal = standby.propose(network, crews, idea.moves) else continue
-    found.push(Suggestion {
-      target: idea.target,
-      proposal,
-      seconds: idea.seconds,
-      alone: idea.alone,
-    })
+    found.push(Suggestion { target: idea.target, proposal, alone: idea.alone })
   }
 
   found

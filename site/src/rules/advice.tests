@@ -21,7 +21,6 @@ test "two crews make short moves to spare one a long drive" {
   relay = suggestions(open_roads, all_but(3, :restocking(60)), 0)[1]
   expect relay.proposal.moves == [Move { crew: 5, to: :market }, Move { crew: 7, to: :campus }]
   expect relay.proposal.gain() == 17_100 - 3600
-  expect relay.seconds == open_roads.between(:campus, :market)
   expect relay.alone == open_roads.between(:observatory, :market)
 }
 
@@ -53,11 +52,13 @@ test "driving a proposal out takes the time and brings the coverage that it prom
 
   for suggestion in suggestions(network, crews, 0) {
     moves = suggestion.proposal.moves
+    longest = moves.map(move => network.seconds(crews[move.crew - 1].position, move.to)).max()
+      else panic("it has a move")
     var driving = standby.ordered(crews, moves)
     for now in 10..=3600 by 10 {
       work.advance(network, edit driving, now)
       is_complete = moves.all(move => driving[move.crew - 1].position.is_at(move.to))
-      expect is_complete == (now >= suggestion.seconds)
+      expect is_complete == (now >= longest)
     }
 
     expect coverage.covered(network, driving) == suggestion.proposal.after

@@ -39,14 +39,6 @@ pub fn at_stations() -> List<Crew> {
 
 pub fn Crew.is_free(self) -> Bool { @duty is :standby }
 
-// Returns the call that the crew is driving to or looking after.
-pub fn Duty.call(self) -> Call? {
-  match self {
-    :responding(call) | :treating(call, _) | :transporting(call, _) | :handing_over(call, _) => call
-    :standby | :restocking(_) | :resting(_) => none
-  }
-}
-
 pub fn Crew.is_responding_to(self, call: Call) -> Bool {
   @duty is :responding(own) and own.number == call.number
 }

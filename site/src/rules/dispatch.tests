@@ -1,5 +1,6 @@
 import ./breaks { Break }
 import ./county { Place }
+import ./helpers { call_of }
 
 const open_roads = Network()
 
@@ -12,7 +13,7 @@ fn on_duty(number: Int, place: Place, duty: Duty) -> Crew { Crew { ..Crew(number
 // Returns the number of the call that each crew ends up with, or 0.
 fn assigned(take crews: List<Crew>, calls: [Call]) -> List<Int> {
   assign(open_roads, edit crews, calls, 0)
-  crews.map(crew => crew.duty.call()?.number else 0)
+  crews.map(crew => call_of(crew)?.number else 0)
 }
 
 test "the nearest free crew takes the call, and only that one" {

@@ -1,5 +1,6 @@
 import ./calls { Urgency }
 import ./county { Place }
+import ./helpers { call_of }
 
 fn run_until(edit shift: Shift, time: Int) {
   while shift.now < time { shift.step() }
@@ -97,13 +98,13 @@ test "through a hard shift, no call waits while a crew is free, and none has two
     before = copy shift.crews
     shift.step()
     for call in shift.open_calls() {
-      sent = shift.crews.count(crew => crew.duty.call() == call)
+      sent = shift.crews.count(crew => call_of(crew) == call)
       expect sent == 1 or (sent == 0 and not shift.crews.any(crew => crew.is_free()))
     }
 
     for i, crew in shift.crews {
       if before[i].duty is :responding(first)
-          and crew.duty.call() is some(second)
+          and call_of(crew) is some(second)
           and second != first {
         diversions += 1
         expect Int(second.urgency) > Int(first.urgency) and shift.open_calls().has(first)
