@@ -8,7 +8,7 @@ aside { overflow-y: auto; background: var(--panel); scrollbar-width: thin }
 /* On a tablet or a phone the page scrolls, with the map first and the proposals under it. */
 @media (max-width: 1050px) {
   .desk { grid-template: "stage stage" auto "advice roster" auto / minmax(0, 3fr) minmax(0, 2fr); height: auto }
-  .stage { grid-area: stage; grid-template-rows: auto min(88vw, 62dvh) auto; border-bottom: 1px solid var(--border) }
+  .stage { grid-area: stage; grid-template-rows: auto min(88vw, 50dvh) auto; border-bottom: 1px solid var(--border) }
   .advice { grid-area: advice; border-left: 0 }
   .roster { grid-area: roster; border-right: 0 }
 }

@@ -41,7 +41,7 @@ fn prompt() -> Text {
   if state.pace == :held { return "The clock is waiting for you." }
   if not state.suggestions.is_empty() { return "Pick one. Point at it to see it on the map." }
   if state.today.crews.any(crew => crew.is_free()) {
-    "No move would help much just now."
+    "No move is worth proposing just now."
   } else {
     "No crew is free to move."
   }
