@@ -43,11 +43,22 @@ one sent, and that no call waits while a crew is free, are only tested.
 
 **Every proposed standby move increases coverage once completed.**
 The search is a heuristic, and each of its ideas is checked before it's shown. It's proved that every
-proposal uses only free crews, and that with the free crews at their posts it covers more people than
-are covered now, and more than would be without it. Accepting checks again, and is proved either to
-increase that coverage or to change nothing. This supposes that nothing else changes during the drive,
-since a new call, a break or a closed bridge can still undo the gain. That the search finds good
-moves, and that crews arrive when it says, are only tested.
+proposal uses only free crews, and that it covers more people than are covered now, and more than
+would be without it. That holds at two moments: as its last crew arrives, while other free crews may
+still be on the road, and once they're all at their posts. A card's figures are for the second.
+Accepting checks again, and is proved either to increase that coverage or to change nothing.
+
+The rule holds as long as the same crews stay free, the bridges stay as they are, and you order no
+other move. So any of these can undo a gain, if it happens during the drive:
+- A free crew takes a call, or starts a break.
+- A crew comes free after a patient, restocking or a break. On day 1 with no moves, the top card at
+  14:35 sends Medic 2 to Mill Lane for +25,500. Medic 3 finishes restocking meanwhile, and as Medic 2
+  arrives 87,500 are covered, where 88,900 would have been without the move.
+- A bridge closes or reopens.
+- You accept or order another move.
+
+That the search finds good moves, and that crews arrive when it says, are only tested. Tests also
+drive out each minute's cards in running shifts, beside a copy of the shift without the move.
 
 Breaks, the review's figures and all that's drawn are only tested. Page tests read back the panels,
 the map, the chart and the lists. Most compare them with figures that were worked out separately, and

@@ -105,7 +105,7 @@ fn is_too_late(network: Network, crews: [Crew], idea: Idea, now: Int) -> Bool {
     else => crew
   })
 
-  standby.propose(network, by_then, idea.moves) is none
+  by_then != crews and standby.propose(network, by_then, idea.moves) is none
 }
 
 pub type BreakCost = delayed | lost

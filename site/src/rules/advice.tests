@@ -1,7 +1,10 @@
 import ./breaks { Break }
 import ./crew { Duty }
+import ./helpers { Action, worked }
 import ./network { Position }
+import ./rerun
 import ./roads { Bridge }
+import ./shift { Shift }
 import ./work
 
 const open_roads = Network()
@@ -64,4 +67,97 @@ test "driving a proposal out takes the time and brings the coverage that it prom
     expect coverage.covered(network, driving) == suggestion.proposal.after
     expect coverage.covered(network, driving) > coverage.covered(network, crews)
   }
+}
+
+fn unmoved_until(day: Int, time: Int) -> Shift {
+  var shift = rerun.opening(day)
+  while shift.now < time { shift.step() }
+  shift
+}
+
+fn covered_in(shift: Shift) -> Int { coverage.covered(shift.network, shift.crews) }
+
+fn who_is_free(shift: Shift) -> List<Bool> { shift.crews.map(crew => crew.is_free()) }
+
+// These are the residents covered when some moves were ordered, when their last crew arrived, and
+// at that same time in a shift without them. It's `undisturbed` if the same crews stayed free in
+// both.
+data Trial { at_first: Int, on_arrival: Int, without: Int, is_undisturbed: Bool }
+
+// Runs two copies of the shift on, with and without the moves. Returns none if the crews never get
+// there, because one is called away or the shift ends.
+fn try_out(shift: Shift, moves: [Move]) -> Trial? {
+  var moved = copy shift, unmoved = copy shift, is_undisturbed = true
+  moved.obey(:moves(copy moves))
+  while not moves.all(move => moved.crew(move.crew).position.is_at(move.to)) {
+    moved.step()
+    unmoved.step()
+    if moved.is_over() or not moves.all(move => moved.crew(move.crew).is_free()) { return none }
+    if who_is_free(moved) != who_is_free(shift) or who_is_free(unmoved) != who_is_free(shift) {
+      is_undisturbed = false
+    }
+  }
+
+  Trial {
+    at_first: covered_in(shift),
+    on_arrival: covered_in(moved),
+    without: covered_in(unmoved),
+    is_undisturbed,
+  }
+}
+
+// Tries out each card that's on show, and returns how many of them were undisturbed.
+fn check_cards(shift: Shift) -> Int {
+  var judged = 0
+  for card in suggestions(shift.network, shift.crews, shift.now) {
+    trial = try_out(shift, card.proposal.moves) else continue
+    if not trial.is_undisturbed { continue }
+    judged += 1
+    expect trial.on_arrival > trial.at_first and trial.on_arrival > trial.without
+  }
+
+  judged
+}
+
+test "all through a shift, each card covers more as it's completed, if the same crews stay free" {
+  set_time_limit(120s)
+  var shift = rerun.opening(each(1..=4)), judged = 0
+  takes_advice = each(false, true)
+  while not shift.is_over() {
+    if shift.now % 60 == 0 {
+      judged += check_cards(shift)
+      if takes_advice and suggestions(shift.network, shift.crews, shift.now).first() is some(best) {
+        expect shift.accept(best.proposal.moves)
+      }
+    }
+
+    shift.step()
+  }
+
+  expect judged >= 10
+}
+
+test "and so it does after any orders" (day: u8, actions: [(Action, u8); 8]) {
+  set_time_limit(120s)
+  for count in 1..=8 { _ = check_cards(worked(Int(day), actions[..count])) }
+}
+
+// At 17:33 on day 3 the move would pay once every crew is at its post, but not as Medic 8 gets
+// there.
+test "a move isn't proposed if another crew's drive leaves fewer covered as it's completed" {
+  var shift = unmoved_until(3, 3 * 3600 + 33 * 60)
+  moves: List<Move> = [Move { crew: 8, to: :east_mall }]
+  expect try_out(shift, moves)
+    == Trial { at_first: 60_400, on_arrival: 55_300, without: 59_500, is_undisturbed: true }
+  expect suggestions(shift.network, shift.crews, shift.now).all(it => it.proposal.moves != moves)
+  expect not shift.accept(moves)
+}
+
+// This is where the rule stops, and README.md quotes it. Medic 3 finishes restocking on the way.
+test "a crew that comes free during the drive can leave a move worse than none" {
+  shift = unmoved_until(1, 35 * 60)
+  best = suggestions(shift.network, shift.crews, shift.now)[0].proposal
+  expect best.moves == [Move { crew: 2, to: :mill_lane }] and best.gain() == 25_500
+  trial = try_out(shift, best.moves) else panic("Medic 2 gets there")
+  expect trial.on_arrival == 87_500 and trial.without == 88_900 and not trial.is_undisturbed
 }

@@ -1,26 +1,4 @@
-import ./standby { Move }
-
-type Action = accept | toggle(Bridge) | busy_hour | send(crew: u8, post: u8)
-
-// Works a shift, in which each action is followed by a wait of up to 255 steps.
-fn worked(day: Int, actions: [(Action, u8)]) -> Shift {
-  var shift = opening(day)
-  for (action, steps) in actions {
-    match action {
-      :accept => accept_best(edit shift)
-      :toggle(bridge) => shift.obey(:toggle(bridge))
-      :busy_hour => shift.obey(:busy_hour)
-      :send(crew, post) => {
-        to = county.posts[Int(post) % county.posts.size]
-        shift.obey(:moves([Move { crew: Int(crew) % 8 + 1, to }]))
-      }
-    }
-
-    for _ in 0..steps { shift.step() }
-  }
-
-  shift
-}
+import ./helpers { Action, worked }
 
 test "a shift that's run again ends as it did, and any policy meets the same calls" (
   day: u8,

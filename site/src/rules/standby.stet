@@ -3,6 +3,7 @@ import ./county { Place }
 import ./coverage { covered }
 import ./crew { Crew }
 import ./network { Network, Position }
+import ./roads { step_seconds }
 
 pub data Move { crew: Int, to: Place }
 
@@ -45,6 +46,26 @@ pub fn covered_on_arrival(network: Network, crews: [Crew]) -> Int {
   covered(network, arrived(crews))
 }
 
+// Returns the crews once each free one has driven toward its post for this many steps.
+pub fn driven(network: Network, crews: [Crew], steps: Int) -> List<Crew> {
+  crews.map(crew => if crew.is_free() {
+    Crew { ..crew, position: network.drive(crew.position, crew.post, steps) }
+  } else {
+    crew
+  })
+}
+
+// Moves are complete when the last of their crews arrives. Other crews may still be on the road.
+pub fn steps_to_complete(network: Network, crews: [Crew], moves: [Move]) -> Int {
+  var longest = 0
+  for move in moves {
+    crew = crews.first_where(crew => crew.number == move.crew) else continue
+    longest = max(longest, network.seconds(crew.position, move.to))
+  }
+
+  longest.ceil_div(step_seconds)
+}
+
 // Only `propose` can make one of these. `before` and `after` count the residents who'll be covered
 // once the driving is done, without the moves and with them.
 pub type Proposal {
@@ -56,11 +77,17 @@ pub type Proposal {
 
 pub fn Proposal.gain(self) -> Int { @after - @before }
 
-// Completing the moves has to cover more residents than are covered now, and more than would be if
-// the crews carried on to the posts that they already have.
+// The moves have to cover more residents than are covered now, and more than would be if the crews
+// carried on to the posts that they already have. That goes both for the moment at which the moves
+// are complete, and for when every other free crew has got to its post too.
 pub spec fn increases_coverage(network: Network, crews: [Crew], moves: [Move]) -> Bool {
-  after = covered_on_arrival(network, ordered(crews, moves))
-  after > covered(network, crews) and after > covered_on_arrival(network, crews)
+  steps = steps_to_complete(network, crews, moves)
+  completed = covered(network, driven(network, ordered(crews, moves), steps))
+  settled = covered_on_arrival(network, ordered(crews, moves))
+  completed > covered(network, crews)
+    and completed > covered(network, driven(network, crews, steps))
+    and settled > covered(network, crews)
+    and settled > covered_on_arrival(network, crews)
 }
 
 pub spec fn are_free(crews: [Crew], moves: [Move]) -> Bool {
@@ -82,9 +109,18 @@ pub fn propose(network: Network, crews: [Crew], moves: [Move]) -> Proposal? {
     return none
   }
 
+  moving = ordered(crews, moves)
+  at_present = covered(network, crews)
   before = covered_on_arrival(network, crews)
-  after = covered_on_arrival(network, ordered(crews, moves))
-  if after <= before or after <= covered(network, crews) { return none }
+  after = covered_on_arrival(network, moving)
+  if after <= before or after <= at_present { return none }
+
+  steps = steps_to_complete(network, crews, moves)
+  completed = covered(network, driven(network, moving, steps))
+  if completed <= at_present or completed <= covered(network, driven(network, crews, steps)) {
+    return none
+  }
+
   Proposal { moves: copy moves, before, after }
 }
 
