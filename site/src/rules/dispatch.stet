@@ -25,6 +25,10 @@ pub spec fn is_fair(was: Duty, now: Duty) -> Bool {
     })
 }
 
+pub spec fn stays_put(was: Crew, crew: Crew) -> Bool {
+  crew.position == was.position and crew.post == was.post
+}
+
 // Returns the seconds that count against a crew when one is chosen for this call, or none if the
 // crew can't be sent at all.
 fn handicap(crew: Crew, call: Call) -> Int? {
@@ -58,6 +62,7 @@ fn choose(network: Network, crews: [Crew], call: Call) -> Int? {
 // that loses its crew comes later in that order, so it gets another at once if one is free.
 pub fn assign(network: Network, edit crews: [Crew], open_calls: [Call], now: Int) {
   claim every i in 0..crews.size { is_fair(old crews[i].duty, crews[i].duty) }
+  claim every i in 0..crews.size { stays_put(old crews[i], crews[i]) }
 
   for call in in_order(open_calls) {
     if crews.any(crew => crew.is_responding_to(call)) { continue }

@@ -7,6 +7,7 @@ const no_way: Drive = 86_400
 
 // An ambulance is `driven` seconds past one place, and `remaining` seconds short of the next.
 pub data Position { behind: Place, ahead: Place, driven: Drive = 0, remaining: Drive = 0 }
+  where driven + remaining <= no_way
 
 pub fn Position.at(place: Place) -> Position { Position { behind: place, ahead: place } }
 
@@ -79,6 +80,8 @@ fn Network.facing(self, position: Position, goal: Place) -> Position {
 
 // Returns where an ambulance is after one step toward `goal`.
 pub fn Network.step(self, from: Position, goal: Place) -> Position {
+  claim never panics
+
   if from.is_at(goal) { return from }
   now = @facing(from, goal)
   if now.remaining <= step_seconds { return Position.at(now.ahead) }

@@ -61,6 +61,10 @@ spec fn keeps_faith(was: Duty, duty: Duty, now: Int) -> Bool {
   }
 }
 
+spec fn are_same_free(before: [Crew], after: [Crew]) -> Bool {
+  every i, crew in before { (after[i].duty is :standby) == (crew.duty is :standby) }
+}
+
 // `calls` are those that are waiting as the shift begins. They're numbered from 1.
 pub fn Shift.new(
   day: Int,
@@ -103,6 +107,11 @@ pub fn Shift.step(edit self) {
     }
   }
 
+  // If the same crews stay free, they drive on as a proposal supposes that they will.
+  claim if not (old self).is_over() and are_same_free(old @crews, @crews) {
+    @network == old @network and standby.carried_on(@network, old @crews, @crews)
+  }
+
   if @is_over() { return }
   @now += step_seconds
   @move_crews()
@@ -115,6 +124,7 @@ pub fn Shift.step(edit self) {
 fn Shift.send_crews(edit self) {
   claim identical(self, Shift { ..old self, crews: @crews, journal: @journal })
   claim every i in 0..@crews.size { dispatch.is_fair(old @crews[i].duty, @crews[i].duty) }
+  claim every i in 0..@crews.size { dispatch.stays_put(old @crews[i], @crews[i]) }
 
   before = copy @crews
   dispatch.assign(@network, edit @crews, @open_calls(), @now)
@@ -122,7 +132,8 @@ fn Shift.send_crews(edit self) {
 }
 
 fn Shift.move_crews(edit self) {
-  claim @now == old @now and @calls == old @calls
+  claim identical(self, Shift { ..old self, crews: @crews, journal: @journal, reached: @reached })
+  claim every i in 0..@crews.size { work.drives_on(@network, old @crews[i], @crews[i]) }
   claim every i in 0..@crews.size { work.follows(old @crews[i].duty, @crews[i].duty, @now) }
   claim every number, at in @reached { (old @reached).has(number) or at == @now }
 
@@ -150,8 +161,13 @@ fn changes(before: [Crew], after: [Crew], at: Int) -> List<Change> {
 // Orders moves that were proposed. They're tested again, in case a crew has been called away or a
 // bridge has closed since. Returns false if they no longer help.
 pub fn Shift.accept(edit self, moves: [Move]) -> Bool {
+  claim result
+    == (not (old self).is_over()
+      and standby.are_free(old @crews, moves)
+      and standby.increases_coverage(old @network, old @crews, moves))
   claim if result {
-    covered_on_arrival(@network, @crews) > covered_on_arrival(@network, old @crews)
+    @crews == standby.ordered(old @crews, moves)
+      and covered_on_arrival(@network, @crews) > covered_on_arrival(@network, old @crews)
   } else {
     identical(self, old self)
   }

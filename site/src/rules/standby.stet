@@ -17,6 +17,13 @@ pub fn ordered(crews: [Crew], moves: [Move]) -> List<Crew> {
         or (crew.duty is :standby and moves.has(Move { crew: crew.number, to: result[i].post })))
   }
 
+  // A free crew that has been given a move does take it up.
+  claim every i, crew in crews {
+    crew.duty is not :standby
+      or not moves.any(move => move.crew == crew.number)
+      or moves.has(Move { crew: crew.number, to: result[i].post })
+  }
+
   crews.map(crew => with_orders(crew, moves))
 }
 
@@ -48,11 +55,53 @@ pub fn covered_on_arrival(network: Network, crews: [Crew]) -> Int {
 
 // Returns the crews once each free one has driven toward its post for this many steps.
 pub fn driven(network: Network, crews: [Crew], steps: Int) -> List<Crew> {
+  claim result.size == crews.size
+  claim every i, crew in crews {
+    result[i].duty == crew.duty
+      and (crew.duty is not :standby
+        or result[i].position == network.stepped(crew.position, crew.post, steps))
+  }
+
   crews.map(crew => if crew.is_free() {
     Crew { ..crew, position: network.drive(crew.position, crew.post, steps) }
   } else {
     crew
   })
+}
+
+// In this step the same crews stayed free, and each of them drove on toward the same post.
+pub spec fn carried_on(network: Network, before: [Crew], after: [Crew]) -> Bool {
+  after.size == before.size and every i, crew in before {
+    (after[i].duty is :standby) == (crew.duty is :standby)
+      and (crew.duty is not :standby
+        or (after[i].post == crew.post
+          and after[i].position == network.step(crew.position, crew.post)))
+  }
+}
+
+// `history` has the crews at each step of a shift. For as long as they carry on, the coverage is
+// just what `driven` foresaw.
+pub proof fn goes_as_foreseen(network: Network, history: [List<Crew>], steps: Int) {
+  require 0 <= steps < history.size
+  require every i in 0..steps { carried_on(network, history[i], history[i + 1]) }
+  claim covered(network, history[steps]) == covered(network, driven(network, history[0], steps))
+
+  stays_on_course(network, history, steps)
+  coverage.only_free_positions_count(network, history[steps], driven(network, history[0], steps))
+}
+
+proof fn stays_on_course(network: Network, history: [List<Crew>], steps: Int) {
+  require 0 <= steps < history.size
+  require every i in 0..steps { carried_on(network, history[i], history[i + 1]) }
+  claim history[steps].size == history[0].size and every i, first in history[0] {
+    crew = history[steps][i]
+    (crew.duty is :standby) == (first.duty is :standby)
+      and (first.duty is not :standby
+        or (crew.post == first.post
+          and crew.position == network.stepped(first.position, first.post, steps)))
+  }
+
+  if steps > 0 { stays_on_course(network, history, steps - 1) }
 }
 
 // Moves are complete when the last of their crews arrives. Other crews may still be on the road.

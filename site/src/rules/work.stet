@@ -31,9 +31,20 @@ pub spec fn follows(was: Duty, duty: Duty, now: Int) -> Bool {
   }
 }
 
+// A crew gets one step nearer to its post, its call or its hospital, and otherwise stays put.
+pub spec fn drives_on(network: Network, was: Crew, crew: Crew) -> Bool {
+  match was.duty {
+    :standby => crew.position == network.step(was.position, was.post) and crew.post == was.post
+    :responding(call) => crew.position == network.step(was.position, call.place)
+    :transporting(_, hospital) => crew.position == network.step(was.position, hospital)
+    else => crew.position == was.position
+  }
+}
+
 // Moves every crew on by the one step that ends at `now`.
 pub fn advance(network: Network, edit crews: [Crew], now: Int) {
   claim every i in 0..crews.size { follows(old crews[i].duty, crews[i].duty, now) }
+  claim every i in 0..crews.size { drives_on(network, old crews[i], crews[i]) }
 
   for i in 0..crews.size {
     is_parked = crews[i].is_free() and crews[i].position.is_at(crews[i].post)
