@@ -2,10 +2,10 @@
 // has still has to pass `standby.propose`.
 import ./breaks
 import ./county { Place }
-import ./coverage
+import ./coverage { has_help }
 import ./crew { Crew }
-import ./network { Network }
-import ./standby { Move, Proposal }
+import ./network { Network, Position }
+import ./standby { Move, Proposal, covered_on_arrival }
 
 const most_suggestions = 3
 
@@ -61,11 +61,39 @@ fn ideas(network: Network, crews: [Crew]) -> List<Idea> {
   found
 }
 
-// Returns each post, and the change in residents covered if this free crew stood by there.
+// This is what moves gain by the plain rule, which counts the whole county with them and without.
+spec fn true_gain(network: Network, crews: [Crew], moves: [Move]) -> Int {
+  covered_on_arrival(network, standby.ordered(crews, moves)) - covered_on_arrival(network, crews)
+}
+
+spec fn is_free_member(crews: [Crew], crew: Crew) -> Bool {
+  crew.duty is :standby
+    and crews.has(crew)
+    and every other in crews { other.number != crew.number or other == crew }
+}
+
+// Returns each post, and the change in residents covered if this free crew stood by there. For
+// speed it only counts the places that no other crew will cover.
 pub fn gains(network: Network, crews: [Crew], crew: Crew) -> List<(Place, Int)> {
+  claim result.map(((post, _)) => post) == county.posts
+  claim if is_free_member(crews, crew) {
+    every (post, gain) in result {
+      gain == true_gain(network, crews, [Move { crew: crew.number, to: post }])
+    }
+  }
+
   others = standby.arrived(crews.filter(other => other.number != crew.number))
   exposed = Place.all.filter(place => not coverage.is_covered(network, others, place))
   held = residents_near(network, crew.post, exposed)
+  prove every post in county.posts {
+    if is_free_member(crews, crew) {
+      residents_near(network, post, exposed) - held
+        == true_gain(network, crews, [Move { crew: crew.number, to: post }])
+    }
+  } by {
+    counts_exactly(network, crews, crew, post)
+  }
+
   county.posts.map(post => (post, residents_near(network, post, exposed) - held))
 }
 
@@ -116,4 +144,78 @@ pub fn break_cost(network: Network, crew: Crew, post: Place, now: Int) -> BreakC
   settled_at = now + network.seconds(crew.position, post) + breaks.settling
   if settled_at > rest.closes() { return :lost }
   if settled_at > rest.opens { :delayed } else { none }
+}
+
+// With the crew at either post, the people covered are those whom the others cover, and those of
+// the rest who are near that post.
+proof fn counts_exactly(network: Network, crews: [Crew], crew: Crew, post: Place) {
+  require is_free_member(crews, crew)
+
+  spec others = standby.arrived(crews.filter(other => other.number != crew.number))
+  spec exposed = Place.all.filter(place => not coverage.is_covered(network, others, place))
+  spec moves = [Move { crew: crew.number, to: post }]
+  claim true_gain(network, crews, moves)
+    == residents_near(network, post, exposed) - residents_near(network, crew.post, exposed)
+
+  (before, after) = (standby.arrived(crews), standby.arrived(standby.ordered(crews, moves)))
+  prove every place in Place.all { adds_post(network, others, before, crew.post, place) }
+  prove every place in Place.all { adds_post(network, others, after, post, place) } by {
+    moved_helps(network, crews, crew, post, place)
+  }
+
+  adds_those_near(network, others, before, crew.post, Place.all)
+  adds_those_near(network, others, after, post, Place.all)
+}
+
+proof fn moved_helps(network: Network, crews: [Crew], crew: Crew, post: Place, place: Place) {
+  require is_free_member(crews, crew)
+
+  spec others = standby.arrived(crews.filter(other => other.number != crew.number))
+  spec after = standby.arrived(standby.ordered(crews, [Move { crew: crew.number, to: post }]))
+  claim adds_post(network, others, after, post, place)
+
+  prove every i, other in crews {
+    after[i].duty == other.duty
+      and (other.duty is not :standby
+        or after[i].position
+          == Position.at(if other.number == crew.number { post } else { other.post }))
+  }
+
+  prove has_help(network, others, place) == any other in crews {
+    other.number != crew.number
+      and other.duty is :standby
+      and network.between(other.post, place) <= 480
+  }
+}
+
+spec fn adds_post(
+  network: Network,
+  others: [Crew],
+  all: [Crew],
+  post: Place,
+  place: Place,
+) -> Bool {
+  has_help(network, all, place)
+    == (has_help(network, others, place) or network.between(post, place) <= 8 * 60)
+}
+
+proof fn adds_those_near(
+  network: Network,
+  others: [Crew],
+  all: [Crew],
+  post: Place,
+  places: [Place],
+) {
+  require every place in places { adds_post(network, others, all, post, place) }
+  claim places.sum(place => if has_help(network, all, place) { place.residents } else { 0 })
+    == places.sum(place => if has_help(network, others, place) { place.residents } else { 0 })
+      + residents_near(
+        network,
+        post,
+        places.filter(place => not coverage.is_covered(network, others, place)),
+      )
+
+  if places.size > 0 {
+    adds_those_near(network, others, all, post, places[..places.size - 1])
+  }
 }

@@ -30,7 +30,14 @@ pub fn Crew.new(number: Int, post: Place) -> Crew {
   Crew { number, post, position: Position.at(post) }
 }
 
+// A move names its crew by number, so no two may share one.
+pub fn are_numbered(crews: [Crew]) -> Bool {
+  every i, crew in crews { crew.number == i + 1 }
+}
+
 pub fn at_stations() -> List<Crew> {
+  claim are_numbered(result)
+
   List.filled_by(county.stations.size, i => Crew {
     ..Crew(i + 1, county.stations[i]),
     breaks: breaks.roster(i + 1),

@@ -26,7 +26,7 @@ pub spec fn is_fair(was: Duty, now: Duty) -> Bool {
 }
 
 pub spec fn stays_put(was: Crew, crew: Crew) -> Bool {
-  crew.position == was.position and crew.post == was.post
+  crew.number == was.number and crew.position == was.position and crew.post == was.post
 }
 
 // Returns the seconds that count against a crew when one is chosen for this call, or none if the

@@ -30,6 +30,7 @@ pub type Shift {
   // This has each order that was obeyed, with its time, which is enough to run the shift again.
   pub readonly orders: List<(Int, Order)> = [],
 }
+  claim crew.are_numbered(@crews)
   // Whatever happens in a shift, a crew is diverted only to a more urgent call.
   claim every method {
     @crews.size == (old self).crews.size
@@ -71,6 +72,8 @@ pub fn Shift.new(
   take calls: List<Call> = [],
   take crews: List<Crew> = crew.at_stations(),
 ) -> Shift {
+  require crew.are_numbered(crews)
+
   var shift = Shift { day, crews, calls }
   shift.send_crews()
   shift

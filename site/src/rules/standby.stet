@@ -177,6 +177,13 @@ pub fn propose(network: Network, crews: [Crew], moves: [Move]) -> Proposal? {
 pub data Effect { moves: List<Move> = [], gained: List<Place> = [], lost: List<Place> = [] }
 
 pub fn effect_of(network: Network, crews: [Crew], moves: [Move]) -> Effect {
+  claim every place in Place.all {
+    without = coverage.has_help(network, arrived(crews), place)
+    with_moves = coverage.has_help(network, arrived(ordered(crews, moves)), place)
+    result.gained.has(place) == (with_moves and not without)
+      and result.lost.has(place) == (without and not with_moves)
+  }
+
   before = coverage.gaps(network, arrived(crews))
   after = coverage.gaps(network, arrived(ordered(crews, moves)))
   Effect {

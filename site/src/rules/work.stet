@@ -33,7 +33,7 @@ pub spec fn follows(was: Duty, duty: Duty, now: Int) -> Bool {
 
 // A crew gets one step nearer to its post, its call or its hospital, and otherwise stays put.
 pub spec fn drives_on(network: Network, was: Crew, crew: Crew) -> Bool {
-  match was.duty {
+  crew.number == was.number and match was.duty {
     :standby => crew.position == network.step(was.position, was.post) and crew.post == was.post
     :responding(call) => crew.position == network.step(was.position, call.place)
     :transporting(_, hospital) => crew.position == network.step(was.position, hospital)
