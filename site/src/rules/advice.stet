@@ -3,9 +3,11 @@
 import ./breaks
 import ./county { Place }
 import ./coverage { has_help }
-import ./crew { Crew }
+import ./crew { Crew, are_numbered }
 import ./network { Network, Position }
 import ./standby { Move, Proposal, covered_on_arrival }
+
+part proofs/advice
 
 const most_suggestions = 3
 
@@ -35,6 +37,10 @@ pub fn suggestions(network: Network, crews: [Crew], now: Int) -> List<Suggestion
       and standby.are_free(crews, suggestion.proposal.moves)
   }
 
+  claim if are_numbered(crews) {
+    every suggestion in result { suggestion.proposal.gain() >= 1000 }
+  }
+
   var found = List<Suggestion>()
   for idea in ideas(network, crews).sorted_by(idea => -idea.worth()) {
     if found.size == most_suggestions { break }
@@ -48,6 +54,12 @@ pub fn suggestions(network: Network, crews: [Crew], now: Int) -> List<Suggestion
 }
 
 fn ideas(network: Network, crews: [Crew]) -> List<Idea> {
+  claim if are_numbered(crews) {
+    every idea in result {
+      idea.gain >= 1000 and idea.gain == true_gain(network, crews, idea.moves)
+    }
+  }
+
   var found = List<Idea>()
   for crew in crews {
     if not crew.is_free() { continue }
@@ -108,6 +120,12 @@ fn residents_near(network: Network, post: Place, places: [Place]) -> Int {
 // The crew can drive all the way. Or it can take over a second crew's post while that one drives
 // on, which leaves the same posts filled.
 fn quickest_way(network: Network, crews: [Crew], crew: Crew, target: Place, gain: Int) -> Idea {
+  claim result.gain == gain
+  claim if are_numbered(crews) and is_free_member(crews, crew) {
+    true_gain(network, crews, result.moves)
+      == true_gain(network, crews, [Move { crew: crew.number, to: target }])
+  }
+
   alone = network.seconds(crew.position, target)
   var best = Idea { moves: [Move { crew: crew.number, to: target }], target, gain, seconds: alone }
   for partner in crews {
@@ -119,6 +137,7 @@ fn quickest_way(network: Network, crews: [Crew], crew: Crew, target: Place, gain
         Move { crew: partner.number, to: target },
         Move { crew: crew.number, to: partner.post },
       ]
+      proof relay_gains_the_same(network, crews, crew, partner, target)
       best = Idea { moves, target, gain, seconds, alone }
     }
   }
@@ -144,78 +163,4 @@ pub fn break_cost(network: Network, crew: Crew, post: Place, now: Int) -> BreakC
   settled_at = now + network.seconds(crew.position, post) + breaks.settling
   if settled_at > rest.closes() { return :lost }
   if settled_at > rest.opens { :delayed } else { none }
-}
-
-// With the crew at either post, the people covered are those whom the others cover, and those of
-// the rest who are near that post.
-proof fn counts_exactly(network: Network, crews: [Crew], crew: Crew, post: Place) {
-  require is_free_member(crews, crew)
-
-  spec others = standby.arrived(crews.filter(other => other.number != crew.number))
-  spec exposed = Place.all.filter(place => not coverage.is_covered(network, others, place))
-  spec moves = [Move { crew: crew.number, to: post }]
-  claim true_gain(network, crews, moves)
-    == residents_near(network, post, exposed) - residents_near(network, crew.post, exposed)
-
-  (before, after) = (standby.arrived(crews), standby.arrived(standby.ordered(crews, moves)))
-  prove every place in Place.all { adds_post(network, others, before, crew.post, place) }
-  prove every place in Place.all { adds_post(network, others, after, post, place) } by {
-    moved_helps(network, crews, crew, post, place)
-  }
-
-  adds_those_near(network, others, before, crew.post, Place.all)
-  adds_those_near(network, others, after, post, Place.all)
-}
-
-proof fn moved_helps(network: Network, crews: [Crew], crew: Crew, post: Place, place: Place) {
-  require is_free_member(crews, crew)
-
-  spec others = standby.arrived(crews.filter(other => other.number != crew.number))
-  spec after = standby.arrived(standby.ordered(crews, [Move { crew: crew.number, to: post }]))
-  claim adds_post(network, others, after, post, place)
-
-  prove every i, other in crews {
-    after[i].duty == other.duty
-      and (other.duty is not :standby
-        or after[i].position
-          == Position.at(if other.number == crew.number { post } else { other.post }))
-  }
-
-  prove has_help(network, others, place) == any other in crews {
-    other.number != crew.number
-      and other.duty is :standby
-      and network.between(other.post, place) <= 480
-  }
-}
-
-spec fn adds_post(
-  network: Network,
-  others: [Crew],
-  all: [Crew],
-  post: Place,
-  place: Place,
-) -> Bool {
-  has_help(network, all, place)
-    == (has_help(network, others, place) or network.between(post, place) <= 8 * 60)
-}
-
-proof fn adds_those_near(
-  network: Network,
-  others: [Crew],
-  all: [Crew],
-  post: Place,
-  places: [Place],
-) {
-  require every place in places { adds_post(network, others, all, post, place) }
-  claim places.sum(place => if has_help(network, all, place) { place.residents } else { 0 })
-    == places.sum(place => if has_help(network, others, place) { place.residents } else { 0 })
-      + residents_near(
-        network,
-        post,
-        places.filter(place => not coverage.is_covered(network, others, place)),
-      )
-
-  if places.size > 0 {
-    adds_those_near(network, others, all, post, places[..places.size - 1])
-  }
 }

@@ -27,6 +27,14 @@ test "two crews make short moves to spare one a long drive" {
   expect relay.alone == open_roads.between(:observatory, :market)
 }
 
+test "a move is worth proposing for 1,000 residents, but not for 900" {
+  (from, to, gain) =
+    each((Place.fairground, Place.customs, 1000), (Place.customs, Place.west_quay, 900))
+  crew = Crew(1, from)
+  expect gains(open_roads, [crew], crew).has((to, gain))
+  expect ideas(open_roads, [crew]).any(idea => idea.target == to) == (gain == 1000)
+}
+
 test "nobody is sent to cover for a crew whose break is about to end" {
   expect not suggestions(open_roads, all_but(3, :resting(900)), 0).is_empty()
   expect suggestions(open_roads, all_but(3, :resting(900)), 800).is_empty()

@@ -38,6 +38,11 @@ pub proof fn adds_nobody(network: Network, crews: [Crew], extra: Crew, place: Pl
   claim has_help(network, crews + [extra], place) == has_help(network, crews, place)
 }
 
+pub proof fn same_help_same_count(network: Network, a: [Crew], b: [Crew]) {
+  require every place in Place.all { has_help(network, a, place) == has_help(network, b, place) }
+  claim covered(network, a) == covered(network, b)
+}
+
 // Coverage depends on nothing about the crews but where the free ones are.
 pub proof fn only_free_positions_count(network: Network, a: [Crew], b: [Crew]) {
   require a.size == b.size
@@ -48,7 +53,7 @@ pub proof fn only_free_positions_count(network: Network, a: [Crew], b: [Crew]) {
 
   claim covered(network, a) == covered(network, b)
 
-  prove every place in Place.all { has_help(network, a, place) == has_help(network, b, place) }
+  same_help_same_count(network, a, b)
 }
 
 // Returns the free crew that could get to a place soonest, and how many seconds that would take.
