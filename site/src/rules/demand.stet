@@ -63,6 +63,18 @@ pub fn call_at(day: Int, now: Int, is_busy: Bool, number: Int) -> Call? {
   }
 }
 
+test "a busy hour adds ten minutes at the hospital for each patient who's taken there" {
+  var taken_in = 0
+  for now in 0..20 * 3600 by step_seconds {
+    usual = call_at(1, now, false, 1) else continue
+    if usual.handover is not none { taken_in += 1 }
+    expect call_at(1, now, true, 1)
+      == Call { ..usual, handover: usual.handover.map(wait => wait + 10 * 60) }
+  }
+
+  expect taken_in > 20
+}
+
 test "a busy hour keeps the usual calls, and brings twice as many" {
   var usual = 0, busy = 0
   for now in 0..200 * 3600 by step_seconds {

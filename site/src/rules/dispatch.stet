@@ -29,6 +29,25 @@ pub spec fn stays_put(was: Crew, crew: Crew) -> Bool {
   crew.number == was.number and crew.position == was.position and crew.post == was.post
 }
 
+// The crew that's sent is at least as near as a free one that isn't. To be diverted it has to be
+// over two minutes nearer, and to lose its break over four.
+pub spec fn beats(network: Network, sent: Crew, free: Crew, call: Call) -> Bool {
+  lead = network.seconds(free.position, call.place) - network.seconds(sent.position, call.place)
+  match sent.duty {
+    :standby => lead >= 0
+    :responding(_) => lead > 2 * 60
+    else => lead > 4 * 60
+  }
+}
+
+// If a crew has been given a call, it beats every crew that was left free.
+pub spec fn was_best(network: Network, was: Crew, crew: Crew, crews: [Crew]) -> Bool {
+  crew.duty == was.duty
+    or (crew.duty is :responding(call) and every other in crews {
+      other.duty is not :standby or beats(network, was, other, call)
+    })
+}
+
 // Returns the seconds that count against a crew when one is chosen for this call, or none if the
 // crew can't be sent at all.
 fn handicap(crew: Crew, call: Call) -> Int? {
@@ -47,9 +66,24 @@ fn choose(network: Network, crews: [Crew], call: Call) -> Int? {
   }
 
   claim if any crew in crews { crew.duty is :standby } { result is not none }
+  claim if result is some(i) {
+    every other in crews {
+      other.duty is not :standby or beats(network, crews[i], other, call)
+    }
+  }
 
   var chosen: Int? = none, best = (0, 0)
   for i, crew in crews {
+    invariant if chosen is some(at) {
+      0 <= at < i
+        and handicap(crews[at], call) == best.1
+        and best.0 == network.seconds(crews[at].position, call.place) + best.1
+    }
+
+    invariant every other in crews[..i] {
+      other.duty is not :standby or (chosen is some(at) and beats(network, crews[at], other, call))
+    }
+
     extra = handicap(crew, call) else continue
     cost = (network.seconds(crew.position, call.place) + extra, extra)
     if chosen is none or cost < best { (chosen, best) = (i, cost) }
@@ -63,6 +97,7 @@ fn choose(network: Network, crews: [Crew], call: Call) -> Int? {
 pub fn assign(network: Network, edit crews: [Crew], open_calls: [Call], now: Int) {
   claim every i in 0..crews.size { is_fair(old crews[i].duty, crews[i].duty) }
   claim every i in 0..crews.size { stays_put(old crews[i], crews[i]) }
+  claim every i in 0..crews.size { was_best(network, old crews[i], crews[i], crews) }
 
   for call in in_order(open_calls) {
     if crews.any(crew => crew.is_responding_to(call)) { continue }

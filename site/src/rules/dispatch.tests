@@ -1,6 +1,7 @@
 import ./breaks { Break }
 import ./county { Place }
 import ./helpers { call_of }
+import ./network { Position }
 
 const open_roads = Network()
 
@@ -65,4 +66,17 @@ test "a break is called off only for a critical call, and is then lost" (urgency
 test "a break isn't called off when a free crew is nearly as close" {
   crews = [on_duty(1, :market, :resting(900)), Crew(2, :guildhall)]
   expect assigned(crews, [call_at(1, :market, :critical)]) == [0, 1]
+}
+
+// The busy crew is at the call, and the free one is on the bridge, this many seconds from it.
+fn is_taken_off(duty: Duty, lead: Int) -> Bool {
+  position = Position { behind: :union_street, ahead: :market, driven: 300 - lead, remaining: lead }
+  crews = [on_duty(1, :market, duty), Crew { ..Crew(2, :market), position }]
+  assigned(crews, [call_at(2, :market, :critical)])[0] == 2
+}
+
+test "a diversion has to save over two minutes, and calling off a break over four" {
+  driving: Duty = :responding(call_at(1, :dairy, :routine))
+  expect not is_taken_off(driving, 120) and is_taken_off(driving, 130)
+  expect not is_taken_off(:resting(900), 240) and is_taken_off(:resting(900), 250)
 }

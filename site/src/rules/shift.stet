@@ -128,6 +128,9 @@ fn Shift.send_crews(edit self) {
   claim identical(self, Shift { ..old self, crews: @crews, journal: @journal })
   claim every i in 0..@crews.size { dispatch.is_fair(old @crews[i].duty, @crews[i].duty) }
   claim every i in 0..@crews.size { dispatch.stays_put(old @crews[i], @crews[i]) }
+  claim every i in 0..@crews.size {
+    dispatch.was_best(@network, old @crews[i], @crews[i], @crews)
+  }
 
   before = copy @crews
   dispatch.assign(@network, edit @crews, @open_calls(), @now)

@@ -66,6 +66,20 @@ test "a busy hour lasts an hour, even if it's asked for twice" {
   expect not shift.is_busy()
 }
 
+test "a busy hour slows the handover of its own patients, and of none before or after" {
+  var usual = Shift(each(1..=3)), busy = copy usual
+  run_until(edit busy, 3600)
+  busy.obey(:busy_hour)
+  run_until(edit busy, length)
+  run_until(edit usual, length)
+  expect busy.calls.size > usual.calls.size
+  for call in usual.calls {
+    delay = if 3600 < call.received_at < 7200 { 10 * 60 } else { 0 }
+    same = busy.calls.first_where(it => it.received_at == call.received_at) else panic("it's kept")
+    expect same.handover == call.handover.map(wait => wait + delay)
+  }
+}
+
 test "nothing changes once the shift is over" {
   var shift = Shift(1)
   run_until(edit shift, length)
