@@ -3,7 +3,7 @@ import ./calls { Call }
 import ./crew { Crew, Duty }
 import ./demand
 import ./dispatch { is_more_urgent }
-import ./network { Network }
+import ./network { Network, Position }
 import ./roads { Bridge, step_seconds }
 import ./standby { Move, covered_on_arrival }
 import ./work
@@ -39,8 +39,31 @@ pub type Shift {
   // No call is ever dropped or rewritten, so each keeps the time at which it came in.
   claim every method { (old self).calls.is_prefix_of(@calls) }
   // A call's clock only stops when a crew is there treating the patient, and so not on a diversion.
+  // The time that's recorded is that very moment.
   claim every method {
-    every number, _ in @reached { (old self).reached.has(number) or is_treated(@crews, number) }
+    every number, at in @reached {
+      (old self).reached.has(number) or (at == @now and is_treated(@crews, number))
+    }
+  }
+  // An arrival that has been recorded is never changed or forgotten.
+  claim every method {
+    every number, at in (old self).reached { @reached.get(number) == at }
+  }
+  // A crew only treats a patient at the place of the call, whose clock has then stopped.
+  claim every crew in @crews {
+    if crew.duty is :treating(call, _) {
+      crew.position == Position.at(call.place) and @reached.has(call.number)
+    }
+  }
+  // Crews get anywhere only by driving, one step for each step of the clock.
+  claim every method {
+    every i, was in (old self).crews {
+      if @now == (old self).now {
+        @crews[i].position == was.position
+      } else {
+        @now == (old self).now + step_seconds and work.drives_on(@network, was, @crews[i])
+      }
+    }
   }
 
 spec fn is_treated(crews: [Crew], number: Int) -> Bool {
@@ -72,7 +95,7 @@ pub fn Shift.new(
   take calls: List<Call> = [],
   take crews: List<Crew> = crew.at_stations(),
 ) -> Shift {
-  require crew.are_numbered(crews)
+  require crew.are_numbered(crews) and crews.all(crew => crew.is_free())
 
   var shift = Shift { day, crews, calls }
   shift.send_crews()
@@ -93,6 +116,7 @@ pub fn Shift.open_calls(self) -> List<Call> { @calls.filter(call => not @reached
 // A call waits from when it came in until a crew gets there, however many are sent on the way.
 pub fn Shift.waited(self, call: Call) -> Int {
   claim @reached.has(call.number) or result == @now - call.received_at
+  claim if @reached.get(call.number) is some(at) { call.received_at + result == at }
 
   (@reached.get(call.number) else @now) - call.received_at
 }
@@ -103,6 +127,8 @@ pub fn Shift.diversions(self, call: Call) -> List<Change> {
 }
 
 pub fn Shift.step(edit self) {
+  claim (old self).is_over() or @now == old @now + step_seconds
+
   // Each open call's wait grows with the clock, even if its crew is diverted in this step.
   claim every call in old @calls {
     if not (old @reached).has(call.number) {
@@ -116,7 +142,6 @@ pub fn Shift.step(edit self) {
   }
 
   if @is_over() { return }
-  @now += step_seconds
   @move_crews()
   if demand.call_at(@day, @now, @is_busy(), @calls.size + 1) is some(call) { @calls.push(call) }
 
@@ -137,12 +162,22 @@ fn Shift.send_crews(edit self) {
   @journal.append(changes(before, @crews, @now))
 }
 
+// The clock moves on here too, since no crew may move without it.
 fn Shift.move_crews(edit self) {
-  claim identical(self, Shift { ..old self, crews: @crews, journal: @journal, reached: @reached })
+  claim identical(self, Shift {
+    ..old self,
+    now: @now,
+    crews: @crews,
+    journal: @journal,
+    reached: @reached,
+  })
+
+  claim @now == old @now + step_seconds
   claim every i in 0..@crews.size { work.drives_on(@network, old @crews[i], @crews[i]) }
   claim every i in 0..@crews.size { work.follows(old @crews[i].duty, @crews[i].duty, @now) }
   claim every number, at in @reached { (old @reached).has(number) or at == @now }
 
+  @now += step_seconds
   before = copy @crews
   work.advance(@network, edit @crews, @now)
   @journal.append(changes(before, @crews, @now))

@@ -41,10 +41,19 @@ pub spec fn drives_on(network: Network, was: Crew, crew: Crew) -> Bool {
   }
 }
 
+pub spec fn treats_on_arrival(was: Duty, crew: Crew) -> Bool {
+  if was is :responding(call) {
+    (crew.duty is :treating(_, _)) == (crew.position == Position.at(call.place))
+  }
+}
+
 // Moves every crew on by the one step that ends at `now`.
 pub fn advance(network: Network, edit crews: [Crew], now: Int) {
   claim every i in 0..crews.size { follows(old crews[i].duty, crews[i].duty, now) }
   claim every i in 0..crews.size { drives_on(network, old crews[i], crews[i]) }
+
+  // A crew starts to treat its patient just as it gets there, and no sooner or later.
+  claim every i in 0..crews.size { treats_on_arrival(old crews[i].duty, crews[i]) }
 
   for i in 0..crews.size {
     is_parked = crews[i].is_free() and crews[i].position.is_at(crews[i].post)
@@ -81,6 +90,7 @@ fn keep_breaks(edit crew: Crew, now: Int) {
 
 fn next_duty(network: Network, crew: Crew, now: Int) -> Duty {
   claim follows(crew.duty, result, now)
+  claim treats_on_arrival(crew.duty, Crew { ..crew, duty: result })
 
   match crew.duty {
     :responding(call) if crew.position.is_at(call.place) => :treating(call, now + call.treatment)
