@@ -21,3 +21,8 @@ pub data Call {
 }
 
 pub fn Call.outranks(self, other: Call) -> Bool { @urgency.rank > other.urgency.rank }
+
+// Crews and arrivals are matched to calls by number, so no two may share one.
+pub fn are_numbered(calls: [Call]) -> Bool {
+  every i, call in calls { call.number == i + 1 }
+}

@@ -48,6 +48,31 @@ pub spec fn was_best(network: Network, was: Crew, crew: Crew, crews: [Crew]) -> 
     })
 }
 
+// Each crew that's responding has its own copy of an open call, and no two have the same one.
+pub spec fn is_matched(crews: [Crew], open_calls: [Call]) -> Bool {
+  every i, crew in crews {
+    if crew.duty is :responding(call) {
+      open_calls.has(call) and every j, other in crews { j == i or other.duty != crew.duty }
+    }
+  }
+}
+
+pub spec fn are_distinct(calls: [Call]) -> Bool {
+  every a in calls {
+    every b in calls { a.number != b.number or a == b }
+  }
+}
+
+pub spec fn has_crew(crews: [Crew], call: Call) -> Bool {
+  any crew in crews { crew.duty == :responding(call) }
+}
+
+// No call is left without a crew while one is free.
+pub spec fn are_served(crews: [Crew], open_calls: [Call]) -> Bool {
+  (every crew in crews { crew.duty is not :standby })
+    or every call in open_calls { has_crew(crews, call) }
+}
+
 // Returns the seconds that count against a crew when one is chosen for this call, or none if the
 // crew can't be sent at all.
 fn handicap(crew: Crew, call: Call) -> Int? {
@@ -98,8 +123,18 @@ pub fn assign(network: Network, edit crews: [Crew], open_calls: [Call], now: Int
   claim every i in 0..crews.size { is_fair(old crews[i].duty, crews[i].duty) }
   claim every i in 0..crews.size { stays_put(old crews[i], crews[i]) }
   claim every i in 0..crews.size { was_best(network, old crews[i], crews[i], crews) }
+  claim if are_distinct(open_calls) and is_matched(old crews, open_calls) {
+    is_matched(crews, open_calls) and are_served(crews, open_calls)
+  }
 
-  for call in in_order(open_calls) {
+  spec is_sound = are_distinct(open_calls) and is_matched(crews, open_calls)
+  queue = in_order(open_calls)
+  for done, call in queue {
+    invariant if is_sound { is_matched(crews, open_calls) }
+    invariant if is_sound { are_served(crews, queue[..done]) }
+
+    prove every earlier in queue[..done] { not is_more_urgent(call.urgency, earlier.urgency) }
+    prove open_calls.has(call)
     if crews.any(crew => crew.is_responding_to(call)) { continue }
     if choose(network, crews, call) is some(i) { crews[i].send_to(call, now) }
   }
@@ -113,6 +148,10 @@ pub fn in_order(calls: [Call]) -> List<Call> {
     (ahead, behind) = (result[i - 1], result[i])
     is_more_urgent(ahead.urgency, behind.urgency)
       or (ahead.urgency == behind.urgency and ahead.received_at <= behind.received_at)
+  }
+
+  claim every i, ahead in result {
+    every behind in result[i..] { not is_more_urgent(behind.urgency, ahead.urgency) }
   }
 
   calls.sorted_by(call => (-call.urgency.rank, call.received_at))

@@ -1,5 +1,5 @@
 // One shift at the dispatch desk. Every time here is in seconds, and counts from its start.
-import ./calls { Call }
+import ./calls { Call, are_numbered }
 import ./crew { Crew, Duty }
 import ./demand
 import ./dispatch { is_more_urgent }
@@ -30,7 +30,10 @@ pub type Shift {
   // This has each order that was obeyed, with its time, which is enough to run the shift again.
   pub readonly orders: List<(Int, Order)> = [],
 }
-  claim crew.are_numbered(@crews)
+  claim crew.are_numbered(@crews) and are_numbered(@calls)
+  claim every number, _ in @reached { number <= @calls.size }
+  // A crew only drives to a call that's waiting, and never to one that has another crew.
+  claim dispatch.is_matched(@crews, @open_calls())
   // Whatever happens in a shift, a crew is diverted only to a more urgent call.
   claim every method {
     @crews.size == (old self).crews.size
@@ -96,6 +99,8 @@ pub fn Shift.new(
   take crews: List<Crew> = crew.at_stations(),
 ) -> Shift {
   require crew.are_numbered(crews) and crews.all(crew => crew.is_free())
+  require are_numbered(calls)
+  claim dispatch.are_served(result.crews, result.open_calls())
 
   var shift = Shift { day, crews, calls }
   shift.send_crews()
@@ -129,6 +134,11 @@ pub fn Shift.diversions(self, call: Call) -> List<Change> {
 pub fn Shift.step(edit self) {
   claim (old self).is_over() or @now == old @now + step_seconds
 
+  claim (old self).is_over() or dispatch.are_served(@crews, @open_calls())
+
+  // A new call's wait starts now.
+  claim every call in @calls[(old @calls).size..] { call.received_at == @now }
+
   // Each open call's wait grows with the clock, even if its crew is diverted in this step.
   claim every call in old @calls {
     if not (old @reached).has(call.number) {
@@ -156,6 +166,8 @@ fn Shift.send_crews(edit self) {
   claim every i in 0..@crews.size {
     dispatch.was_best(@network, old @crews[i], @crews[i], @crews)
   }
+
+  claim dispatch.are_served(@crews, @open_calls())
 
   before = copy @crews
   dispatch.assign(@network, edit @crews, @open_calls(), @now)
