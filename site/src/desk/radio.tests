@@ -18,3 +18,21 @@ test "a diversion names both calls" {
   expect report(Change { at: 60, crew: 1, was: :responding(fall), duty: :responding(crash) })
     == "is diverted from The Dairy (routine) to Quarry Gate (critical)"
 }
+
+// The call at Market Square comes in at 15:11:00, and loses its crews at 15:14 and 15:30. A third
+// gets there at 15:51:40.
+test "a call that has lost two crews is still timed from when it came in" with test_tabs {
+  tab = open_tab("/")
+  tab.set_frame_rate(4)
+  tab.click("600×")
+  tab.click("Stop for big ones")
+  wait(11300ms)
+  expect tab.texts(css(".radio li")).filter(line => line.contains("Market Square"))
+    == ["15:51 Medic 7 reaches Market Square, 40:40 after the call."]
+}
+
+test "a break that's called off is reported as one" {
+  crash = Call { number: 2, place: :quarry, urgency: :critical, received_at: 60 }
+  expect report(Change { at: 60, crew: 1, was: :resting(900), duty: :responding(crash) })
+    == "is called off its break to Quarry Gate (critical)"
+}

@@ -52,6 +52,12 @@ pub type Shift {
   claim every method {
     every number, at in (old self).reached { @reached.get(number) == at }
   }
+  // The journal, from which the radio reads, gives each arrival the same call and the same time.
+  claim every change in @journal {
+    if change.duty is :treating(call, _) {
+      @calls.has(call) and @reached.get(call.number) == change.at
+    }
+  }
   // A crew only treats a patient at the place of the call, whose clock has then stopped.
   claim every crew in @crews {
     if crew.duty is :treating(call, _) {
@@ -201,6 +207,13 @@ fn Shift.move_crews(edit self) {
 }
 
 fn changes(before: [Crew], after: [Crew], at: Int) -> List<Change> {
+  claim every change in result {
+    change.at == at and any i, crew in after {
+      change == Change { at, crew: crew.number, was: before[i].duty, duty: crew.duty }
+        and change.was != change.duty
+    }
+  }
+
   var found = List<Change>()
   for i, crew in after {
     if crew.duty != before[i].duty {
