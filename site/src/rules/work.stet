@@ -111,6 +111,11 @@ fn after_treating(network: Network, position: Position, call: Call) -> Duty {
 // A crew that comes free goes back to its post. If another has moved up to that meanwhile, it goes
 // to the nearest post that's nobody's.
 fn post_to_return_to(network: Network, crews: [Crew], crew: Crew) -> Place {
+  claim every other in crews { other.duty is not :standby or other.post != result }
+  claim result == crew.post
+    or ((any other in crews { other.duty is :standby and other.post == crew.post })
+      and every other in crews { other.post != result })
+
   if not crews.any(other => other.is_free() and other.post == crew.post) { return crew.post }
   vacant = county.posts.filter(post => not crews.any(other => other.post == post))
   network.nearest(crew.position, vacant) else panic("there are more posts than crews")
