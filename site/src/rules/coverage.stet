@@ -59,6 +59,14 @@ pub proof fn only_free_positions_count(network: Network, a: [Crew], b: [Crew]) {
 // Returns the free crew that could get to a place soonest, and how many seconds that would take.
 pub fn nearest_help(network: Network, crews: [Crew], place: Place) -> (Crew, Int)? {
   claim (result is some((_, seconds)) and seconds <= 8 * 60) == has_help(network, crews, place)
+  claim every other in crews {
+    other.duty is not :standby
+      or (result is some((_, seconds)) and seconds <= network.seconds(other.position, place))
+  }
+
+  claim if result is some((crew, seconds)) {
+    crews.has(crew) and crew.duty is :standby and seconds == network.seconds(crew.position, place)
+  }
 
   nearest =
     try crews.filter(crew => crew.is_free()).min_by(crew => network.seconds(crew.position, place))

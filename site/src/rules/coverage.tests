@@ -40,3 +40,14 @@ test "a closed bridge cuts off the far bank" {
   expect is_covered(open_roads, crews, :union_street)
   expect not is_covered(Network([:market]), crews, :union_street)
 }
+
+test "the exposed neighborhoods add up to all who are in the gaps, worst first" {
+  for post in Place.all {
+    crews = [Crew(1, post)]
+    exposed = exposures(gaps(open_roads, crews)).map(exposure => exposure.residents)
+    expect exposed.sum() == 103_400 - covered(open_roads, crews)
+    expect exposed == exposed.sorted().reversed() and not exposed.has(0)
+    expect exposures([post])
+      == [Exposure { neighborhood: post.neighborhood, residents: post.residents }]
+  }
+}

@@ -53,6 +53,12 @@ fn accept_best(edit shift: Shift) {
 }
 
 fn frame_of(shift: Shift) -> Frame {
+  claim result.crews == shift.crews and result.closed == shift.network.closed
+  claim result.covered == coverage.covered(shift.network, shift.crews)
+  claim every place in Place.all {
+    result.gaps.has(place) == not coverage.has_help(shift.network, shift.crews, place)
+  }
+
   Frame {
     crews: shift.crews,
     calls: shift.open_calls(),

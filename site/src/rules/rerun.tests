@@ -1,4 +1,5 @@
 import ./helpers { Action, worked }
+import ./standby { Move }
 
 test "a shift that's run again ends as it did, and any policy meets the same calls" (
   day: u8,
@@ -27,4 +28,33 @@ test "over whole shifts, taking the top proposal covers more than never moving d
   expect advised.shift.calls == unmoved.shift.calls
   expect advised.frames.sum(frame => frame.covered) > unmoved.frames.sum(frame => frame.covered)
   expect advised.shift.crews.all(crew => crew.breaks.all(rest => rest.outcome is not :ahead))
+}
+
+// Works two hours by hand, with a bridge closed after ten minutes. She either makes one poor move
+// of her own, or accepts the top card at the start of each minute. Returns the coverage in each
+// minute.
+fn by_hand(edit shift: Shift, takes_advice: Bool) -> List<Int> {
+  var covered = List<Int>()
+  if not takes_advice { shift.obey(:moves([Move { crew: 4, to: :quarry }])) }
+  for minute in 0..120 {
+    if minute == 10 { shift.obey(:toggle(:market)) }
+    if takes_advice and advice.suggestions(shift.network, shift.crews, shift.now) is [best, ..] {
+      expect shift.accept(best.proposal.moves)
+    }
+
+    covered.push(coverage.covered(shift.network, shift.crews))
+    for _ in 0..6 { shift.step() }
+  }
+
+  covered
+}
+
+test "each run in a review is the shift that working that way would have given" {
+  var own = opening(each(1..=3)), advised = copy own
+  own_cover = by_hand(edit own, takes_advice: false)
+  advised_cover = by_hand(edit advised, takes_advice: true)
+  expect rerun(own, :as_worked).frames.map(frame => frame.covered) == own_cover
+
+  again = rerun(own, :top_proposal)
+  expect again.shift == advised and again.frames.map(frame => frame.covered) == advised_cover
 }
