@@ -20,3 +20,15 @@ test "every road is far when no crew is free" {
   busy = Crew { ..Crew(1, :market), duty: :restocking(60) }
   expect paths(Network(), [busy]).map(path => path.is_empty()) == [true, true, true, false]
 }
+
+test "the bands end at four, eight and twelve minutes" {
+  expect [240, 241, 480, 481, 720, 721].map(band_of)
+    == [:quick, :timely, :timely, :late, :late, :far]
+}
+
+test "a closed bridge isn't shaded" {
+  bridge = roads.all.first_where(road => road.bridge == :market) else panic("it's a road")
+  drawn = land.curve_of(bridge).piece(0.0, 1.0).path()
+  expect paths(Network(), [])[3].contains(drawn)
+    and not paths(Network([:market]), [])[3].contains(drawn)
+}

@@ -188,4 +188,5 @@ test "an early review shows a busy hour that's under way, and a call that's stil
   expect tab.texts(css(".scores tbody tr:first-child td"))[3] == "0 of 0"
   tab.click(role(:tab, "Calls"))
   expect tab.texts(css(".part tbody tr:first-child .note")) == ["Still waiting"]
+  expect tab.count(css(".part .danger")) == 0
 }

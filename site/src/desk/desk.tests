@@ -1,0 +1,147 @@
+// These tests work the same shift twice, on the page and with the rules alone, and read the page
+// back against the rules. So they check that each part is given the right crews, roads and time.
+import test_tabs { BrowserTab, css, open_tab, role, wait }
+import ../map/shading { Band }
+import ../rules/advice
+import ../rules/county
+import ../rules/coverage
+import ../rules/dispatch
+import ../rules/rerun
+import ../rules/roads { Bridge }
+import ../rules/shift { Shift }
+import ../rules/standby { Move }
+import ../words
+
+with test_tabs
+
+// Starts day 1 with every bridge closed, and a clock that doesn't stop.
+fn hard_start() -> (BrowserTab, Shift) {
+  tab = open_tab("/")
+  var twin = rerun.opening(1)
+  tab.set_frame_rate(4)
+  for bridge in Bridge.all {
+    tab.click("Close {bridge.title}")
+    twin.obey(:toggle(bridge))
+  }
+
+  tab.click("600×")
+  tab.click("Stop for big ones")
+  (tab, twin)
+}
+
+fn run_five_minutes(tab: BrowserTab, edit twin: Shift) {
+  wait(500ms)
+  for _ in 0..30 { twin.step() }
+  expect tab.texts(css(".clock")) == [words.clock(twin.now)]
+}
+
+fn read_coverage(tab: BrowserTab, twin: Shift) {
+  covered = coverage.covered(twin.network, twin.crews)
+  gaps = coverage.gaps(twin.network, twin.crews)
+  expect tab.texts(css(".covered")) == [words.percent(covered)]
+  expect tab.count(css(".gap.open")) == gaps.size
+  expect Band.all.map(band => tab.attribute(css(".road.{band.name}"), "d") else "")
+    == shading.paths(twin.network, twin.crews)
+
+  var named: List<Text> =
+    coverage.exposures(gaps).map(it => "{it.neighborhood.title} {it.residents.with_commas()}")
+  if named.size > 5 { named = named[..5] + ["and {named.size - 5} more"] }
+  expect tab.texts(css(".exposures li")) == named
+}
+
+fn read_calls(tab: BrowserTab, twin: Shift) {
+  open = dispatch.in_order(twin.open_calls())
+  expect tab.texts(css(".open-call time"))
+    == open.map(call => words.stopwatch(twin.now - call.received_at))
+  expect tab.texts(css(".open-call small")).count(line => line.ends_with("no crew yet"))
+    == open.size - twin.crews.count(crew => crew.duty is :responding(_))
+  expect tab.texts(css(".open-call .diverted"))
+    == open
+      .filter_map(call => twin.diversions(call).max_by(change => change.at))
+      .map(change => "Medic {change.crew} was diverted at {words.clock(change.at)}")
+}
+
+fn read_cards(tab: BrowserTab, twin: Shift) {
+  cards = advice.suggestions(twin.network, twin.crews, twin.now).map(it => it.proposal)
+  moves = cards.flat_map(card => card.moves)
+  expect tab.texts(css(".gain"))
+    == cards.map(card => "+{(card.after - card.before).with_commas()} residents")
+  expect tab.texts(css(".outcome"))
+    == cards.map(card => "{words.percent(card.before)} → {words.percent(card.after)} once done")
+  expect tab.texts(css(".leg time")) == moves.map(
+    move => words.minutes(twin.network.seconds(twin.crew(move.crew).position, move.to))
+  )
+  expect tab.texts(css(".move .cost")).count(line => line.ends_with("would lose its break."))
+    == moves.count(
+      move => advice.break_cost(twin.network, twin.crew(move.crew), move.to, twin.now) == :lost
+    )
+}
+
+// The shift has to be hard enough for each of these to show.
+const rare_phrases: List<Text> = [
+  "no crew yet",
+  "was diverted",
+  "would lose its break",
+  "No crew is free",
+]
+
+test "through a hard shift, the desk shows the coverage, calls and cards that the rules give" {
+  set_time_limit(120s)
+  var (tab, twin) = hard_start()
+  var seen = Set<Text>()
+  while twin.now < 3 * 3600 {
+    if twin.now % 3600 == 0 {
+      tab.click("Start a busy hour")
+      twin.obey(:busy_hour)
+    }
+
+    run_five_minutes(tab, edit twin)
+    read_coverage(tab, twin)
+    read_calls(tab, twin)
+    read_cards(tab, twin)
+    screen = tab.screen()
+    for phrase in rare_phrases {
+      if screen.contains(phrase) { seen.add(phrase) }
+    }
+  }
+
+  expect rare_phrases.all(phrase => seen.has(phrase))
+}
+
+test "the figures on her own moves allow for closed bridges, and for crews on the road" {
+  var (tab, twin) = hard_start()
+  tab.click(css("[data-row='5']"))
+  tab.press_in(css(".choice[aria-label^='Send to Market']"), "enter")
+  twin.obey(:moves([Move { crew: 5, to: :market }]))
+  run_five_minutes(tab, edit twin)
+  crew = twin.crew(each(2, 5))
+  tab.click(css("[data-row='{crew.number}']"))
+
+  before = standby.covered_on_arrival(twin.network, twin.crews)
+  expect tab.texts(css(".choice text"))
+    == county.posts.filter(post => post != crew.post).flat_map(post => {
+      moved = standby.ordered(twin.crews, [Move { crew: crew.number, to: post }])
+      gain = standby.covered_on_arrival(twin.network, moved) - before
+      [words.signed(gain), words.minutes(twin.network.seconds(crew.position, post))]
+    })
+}
+
+test "the replay shows what the desk did, with the bridges that were closed" {
+  set_time_limit(120s)
+  var (tab, twin) = hard_start()
+  var past = List<Shift>()
+  for _ in 0..8 {
+    past.push(twin)
+    run_five_minutes(tab, edit twin)
+  }
+
+  tab.click("Review")
+  for moment in past {
+    tab.type("Replay", "{moment.now / 60}")
+    read_coverage(tab, moment)
+  }
+}
+
+test "the meter is as full as the county is covered" {
+  expect open_tab("/").attribute(css(".meter div"), "style")?.contains("width: 83.46") == true
+}
