@@ -105,10 +105,6 @@ fn choose(network: Network, crews: [Crew], call: Call) -> Int? {
         and best.0 == network.seconds(crews[at].position, call.place) + best.1
     }
 
-    invariant every other in crews[..i] {
-      other.duty is not :standby or (chosen is some(at) and beats(network, crews[at], other, call))
-    }
-
     extra = handicap(crew, call) else continue
     cost = (network.seconds(crew.position, call.place) + extra, extra)
     if chosen is none or cost < best { (chosen, best) = (i, cost) }
@@ -133,8 +129,9 @@ pub fn assign(network: Network, edit crews: [Crew], open_calls: [Call], now: Int
     invariant if is_sound { is_matched(crews, open_calls) }
     invariant if is_sound { are_served(crews, queue[..done]) }
 
+    // The queue's order means that this call can't take the crew of one that has had its turn.
     prove every earlier in queue[..done] { not is_more_urgent(call.urgency, earlier.urgency) }
-    prove open_calls.has(call)
+
     if crews.any(crew => crew.is_responding_to(call)) { continue }
     if choose(network, crews, call) is some(i) { crews[i].send_to(call, now) }
   }

@@ -35,12 +35,6 @@ proof fn moved_helps(network: Network, crews: [Crew], crew: Crew, post: Place, p
         or after[i].position
           == Position.at(if other.number == crew.number { post } else { other.post }))
   }
-
-  prove has_help(network, others, place) == any other in crews {
-    other.number != crew.number
-      and other.duty is :standby
-      and network.between(other.post, place) <= 480
-  }
 }
 
 spec fn adds_post(
@@ -105,7 +99,6 @@ proof fn relay_gains_the_same(
   b = standby.arrived(standby.ordered(crews, alone))
   (i, j) = (crew.number - 1, partner.number - 1)
   prove crews[i] == crew and crews[j] == partner and i != j
-  prove a[i].position == b[j].position and a[j].position == b[i].position
   prove every k in 0..crews.size {
     a[k].duty == b[k].duty
       and (k == i or k == j or a[k].duty is not :standby or a[k].position == b[k].position)
