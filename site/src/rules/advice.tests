@@ -87,22 +87,29 @@ fn covered_in(shift: Shift) -> Int { coverage.covered(shift.network, shift.crews
 
 fn who_is_free(shift: Shift) -> List<Bool> { shift.crews.map(crew => crew.is_free()) }
 
+// This is the worst that happened to the crews during a drive. Either the same ones stayed free,
+// both with the move and without, or all of those that were free stayed so with it, or one of them
+// left.
+type Upset = nothing | others_changed | crew_left
+
 // These are the residents covered when some moves were ordered, when their last crew arrived, and
-// at that same time in a shift without them. It's `undisturbed` if the same crews stayed free in
-// both.
-data Trial { at_first: Int, on_arrival: Int, without: Int, is_undisturbed: Bool }
+// at that same time in a shift without them.
+data Trial { at_first: Int, on_arrival: Int, without: Int, upset: Upset }
 
 // Runs two copies of the shift on, with and without the moves. Returns none if the crews never get
 // there, because one is called away or the shift ends.
 fn try_out(shift: Shift, moves: [Move]) -> Trial? {
-  var moved = copy shift, unmoved = copy shift, is_undisturbed = true
+  var moved = copy shift, unmoved = copy shift, upset = Upset.nothing
   moved.obey(:moves(copy moves))
   while not moves.all(move => moved.crew(move.crew).position.is_at(move.to)) {
     moved.step()
     unmoved.step()
     if moved.is_over() or not moves.all(move => moved.crew(move.crew).is_free()) { return none }
-    if who_is_free(moved) != who_is_free(shift) or who_is_free(unmoved) != who_is_free(shift) {
-      is_undisturbed = false
+    if shift.crews.any(crew => crew.is_free() and not moved.crew(crew.number).is_free()) {
+      upset = :crew_left
+    } else if upset == :nothing
+        and [moved, unmoved].any(it => who_is_free(it) != who_is_free(shift)) {
+      upset = :others_changed
     }
   }
 
@@ -110,30 +117,30 @@ fn try_out(shift: Shift, moves: [Move]) -> Trial? {
     at_first: covered_in(shift),
     on_arrival: covered_in(moved),
     without: covered_in(unmoved),
-    is_undisturbed,
+    upset,
   }
 }
 
-// Tries out each card that's on show, and returns how many of them were undisturbed.
-fn check_cards(shift: Shift) -> Int {
-  var judged = 0
+// Tries out each card that's on show, and returns what upset each.
+fn check_cards(shift: Shift) -> List<Upset> {
+  var upsets = List<Upset>()
   for card in suggestions(shift.network, shift.crews, shift.now) {
     trial = try_out(shift, card.proposal.moves) else continue
-    if not trial.is_undisturbed { continue }
-    judged += 1
-    expect trial.on_arrival > trial.at_first and trial.on_arrival > trial.without
+    if trial.upset != :crew_left { expect trial.on_arrival > trial.at_first }
+    if trial.upset == :nothing { expect trial.on_arrival > trial.without }
+    upsets.push(trial.upset)
   }
 
-  judged
+  upsets
 }
 
-test "all through a shift, each card covers more as it's completed, if the same crews stay free" {
+test "all through a shift, each card covers more as it's completed, as far as the README says" {
   set_time_limit(120s)
-  var shift = rerun.opening(each(1..=4)), judged = 0
+  var shift = rerun.opening(each(1..=4)), upsets = List<Upset>()
   takes_advice = each(false, true)
   while not shift.is_over() {
     if shift.now % 60 == 0 {
-      judged += check_cards(shift)
+      upsets.append(check_cards(shift))
       if takes_advice and suggestions(shift.network, shift.crews, shift.now).first() is some(best) {
         expect shift.accept(best.proposal.moves)
       }
@@ -142,7 +149,9 @@ test "all through a shift, each card covers more as it's completed, if the same 
     shift.step()
   }
 
-  expect judged >= 10
+  expect [Upset.nothing, Upset.others_changed].all(
+    kind => upsets.count(upset => upset == kind) >= 10
+  )
 }
 
 test "and so it does after any orders" (day: u8, actions: [(Action, u8); 8]) {
@@ -156,7 +165,7 @@ test "a move isn't proposed if another crew's drive leaves fewer covered as it's
   var shift = unmoved_until(3, 3 * 3600 + 33 * 60)
   moves: List<Move> = [Move { crew: 8, to: :east_mall }]
   expect try_out(shift, moves)
-    == Trial { at_first: 60_400, on_arrival: 55_300, without: 59_500, is_undisturbed: true }
+    == Trial { at_first: 60_400, on_arrival: 55_300, without: 59_500, upset: :nothing }
   expect suggestions(shift.network, shift.crews, shift.now).all(it => it.proposal.moves != moves)
   expect not shift.accept(moves)
 }
@@ -167,5 +176,5 @@ test "a crew that comes free during the drive can leave a move worse than none" 
   best = suggestions(shift.network, shift.crews, shift.now)[0].proposal
   expect best.moves == [Move { crew: 2, to: :mill_lane }] and best.gain() == 25_500
   trial = try_out(shift, best.moves) else panic("Medic 2 gets there")
-  expect trial.on_arrival == 87_500 and trial.without == 88_900 and not trial.is_undisturbed
+  expect trial.on_arrival == 87_500 and trial.without == 88_900 and trial.upset == :others_changed
 }
