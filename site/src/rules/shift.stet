@@ -30,8 +30,13 @@ pub type Shift {
   // This has each order that was obeyed, with its time, which is enough to run the shift again.
   pub readonly orders: List<(Int, Order)> = [],
 }
+  // A number stands for just one crew or call, and nobody arrives at a call that has yet to come.
   claim crew.are_numbered(@crews) and are_numbered(@calls)
   claim every number, _ in @reached { number <= @calls.size }
+  // No wait is ever less than nothing, or ends in the future.
+  claim @now >= 0 and every call in @calls {
+    0 <= call.received_at <= (@reached.get(call.number) else @now) <= @now
+  }
   // A crew only drives to a call that's waiting, and never to one that has another crew.
   claim dispatch.is_matched(@crews, @open_calls())
   // Whatever happens in a shift, a crew is diverted only to a more urgent call.
@@ -98,14 +103,14 @@ spec fn are_same_free(before: [Crew], after: [Crew]) -> Bool {
   every i, crew in before { (after[i].duty is :standby) == (crew.duty is :standby) }
 }
 
-// `calls` are those that are waiting as the shift begins. They're numbered from 1.
+// `calls` are those that come in as the shift begins. They and the crews are numbered from 1.
 pub fn Shift.new(
   day: Int,
   take calls: List<Call> = [],
   take crews: List<Crew> = crew.at_stations(),
 ) -> Shift {
   require crew.are_numbered(crews) and crews.all(crew => crew.is_free())
-  require are_numbered(calls)
+  require are_numbered(calls) and calls.all(call => call.received_at == 0)
   claim dispatch.are_served(result.crews, result.open_calls())
 
   var shift = Shift { day, crews, calls }
@@ -140,6 +145,7 @@ pub fn Shift.diversions(self, call: Call) -> List<Change> {
 pub fn Shift.step(edit self) {
   claim (old self).is_over() or @now == old @now + step_seconds
 
+  // No call is left without a crew while one is free.
   claim (old self).is_over() or dispatch.are_served(@crews, @open_calls())
 
   // A new call's wait starts now.

@@ -122,7 +122,7 @@ pub type Proposal {
   pub readonly before: Int,
   pub readonly after: Int,
 }
-  claim @after > @before
+  claim @after > @before >= 0
 
 pub fn Proposal.gain(self) -> Int { @after - @before }
 

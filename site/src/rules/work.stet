@@ -19,15 +19,16 @@ pub fn destination(crew: Crew) -> Place? {
 }
 
 // Work never gives a crew a new call, and never takes one away before the crew has got there. Nor
-// does it free a crew that still has a patient.
+// does it free a crew before its patient, its restocking or its break is done.
 pub spec fn follows(was: Duty, duty: Duty, now: Int) -> Bool {
   duty == was or match was {
     :responding(call) => duty is :treating(patient, _) and patient == call
     :treating(call, until) =>
       now >= until and (duty is :transporting(_, _) or (duty is :standby and call.handover is none))
     :transporting(_, _) => duty is :handing_over(_, _)
-    :handing_over(_, _) => duty is :restocking(_)
-    else => duty is :standby | :resting(_)
+    :handing_over(_, until) => now >= until and duty is :restocking(_)
+    :restocking(until) | :resting(until) => now >= until and duty is :standby
+    :standby => duty is :resting(_)
   }
 }
 
