@@ -25,44 +25,78 @@ and rates are made up, so it isn't a model of any real service.
 
 ## The rules that it keeps
 
-**Only crews free to respond count toward coverage, and each resident is counted once.**
+All of the proofs take the driving as given. That the times are the shortest, and that a crew takes
+just that long, are only tested. One test compares every pair of places with a plainer search, for
+every set of closed bridges.
+
+### Only crews free to respond count toward coverage, and each resident is counted once
+
 It's proved that the coverage figure is the sum, taken once over each place, of the residents whom
 some crew on standby could reach in eight minutes, and that the gaps are exactly the other places.
-That rests on the driving times, which are only tested. The test compares every pair of places with a
-plainer search, for every set of closed bridges.
+The figures on your own moves, and the places that a preview shows as gained or lost, are proved to
+follow from that same count, with every free crew at its post.
 
-**A crew is diverted only to a more urgent call, and its first call keeps its original waiting time.**
+### A crew is diverted only to a more urgent call, and its first call keeps its original waiting time
+
 These are proved of every step and every order in a shift.
-- A crew that's driving to a call stays with it, unless it gets a strictly more urgent one.
+- A crew that's driving to a call stays with it, unless it gets a strictly more urgent one. No call
+  has two crews driving to it.
 - A crew isn't sent to a call until it has finished with its patient.
 - No call is dropped, or has its time changed. Its wait runs from when it came in, and stops only
   when a crew is treating the patient.
+- A crew treats a patient only at the place of the call, and gets there only by driving.
+- An arrival is recorded as it happens, and is never changed. The journal that the radio reads from
+  can't give it another time.
 
-It's also proved that the queue's order is by urgency and then by age. That the nearest crew is the
-one sent, and that no call waits while a crew is free, are only tested.
+These are proved of dispatching, which happens as the shift begins and at the end of each step.
+- No call is left without a crew while one is free.
+- The crew that's sent is at least as near as any that's left free. It's over two minutes nearer if
+  it was diverted, and over four if its break was called off.
+- The queue's order is by urgency and then by age.
 
-**Every proposed standby move increases coverage once completed.**
+That crews are handed out in the queue's order, and that a crew is diverted or called off its break
+whenever it's that much nearer, are only tested.
+
+### Every proposed standby move increases coverage once completed
+
 The search is a heuristic, and each of its ideas is checked before it's shown. It's proved that every
 proposal uses only free crews, and that it covers more people than are covered now, and more than
-would be without it. That holds at two moments: as its last crew arrives, while other free crews may
-still be on the road, and once they're all at their posts. A card's figures are for the second.
-Accepting checks again, and is proved either to increase that coverage or to change nothing.
+would be without it. That's so at two moments:
+- When its last crew is due to arrive, while other free crews may still be on the road.
+- Once every free crew is at its post. A card's figures are for this moment, and its gain is proved
+  to be at least 1,000.
 
-The rule holds as long as the same crews stay free, the bridges stay as they are, and you order no
-other move. So any of these can undo a gain, if it happens during the drive:
+Accepting checks again. It's proved to order the moves if they still pass and the shift isn't over,
+and otherwise to change nothing.
+
+**Where this rule stops.** It holds as long as the same crews stay free, with the move and without
+it, and you change no bridge and order no other move. For that long, it's proved that a running shift
+drives the crews just as the check foresaw. Any of these can undo the gain, if it comes first:
 - A free crew takes a call, or starts a break.
-- A crew comes free after a patient, restocking or a break. On day 1 with no moves, the top card at
-  14:35 sends Medic 2 to Mill Lane for +25,500. Medic 3 finishes restocking meanwhile, and as Medic 2
-  arrives 87,500 are covered, where 88,900 would have been without the move.
+- A crew comes free after a patient, restocking or a break. More are then still covered than when
+  the move was ordered (only tested), but perhaps fewer than without it. On day 1 with no moves, the
+  top card at 14:35:00 sends Medic 2 to Mill Lane for +25,500. Medic 3 finishes restocking meanwhile.
+  As Medic 2 arrives 87,500 are covered, and 88,900 would have been without the move.
 - A bridge closes or reopens.
 - You accept or order another move.
 
-That the search finds good moves, and that crews arrive when it says, are only tested. Tests also
-drive out each minute's cards in running shifts, beside a copy of the shift without the move.
+A move that's still under way at 20:00 is never completed.
 
-Breaks, the review's figures and all that's drawn are only tested. Page tests read back the panels,
-the map, the chart and the lists. Most compare them with figures that were worked out separately, and
-a few that need a long run compare them with a recorded day.
+That the search finds any moves, or good ones, is only tested. Tests also drive out each minute's
+cards in running shifts, and read the coverage as the last crew arrives, beside a copy of the shift
+without the move.
+
+### What else is only tested
+
+- **Breaks.** A model written from the rules below follows each one through shifts with random moves.
+- **The busy hour,** and the choice of a hospital or a vacant post.
+- **The review's figures.** Its reruns are compared with shifts that a test works by hand.
+- **All that's drawn or written,** including the radio's lines. Page tests read back the panels, the
+  map, the chart and the lists. They compare them with figures that were worked out separately, with
+  a recorded day, or with the same shift run by the rules alone.
+
+That a shift begins with free crews, and with crews and calls numbered from 1, is checked at run time
+wherever it isn't proved. The claims are about code that finishes, and don't rule out a panic.
 
 ## What the brief left open
 
@@ -85,7 +119,7 @@ a few that need a long run compare them with a recorded day.
 
 | In site/src | |
 |-|-|
-| rules/ | The simulation, with no vars or views. The claims are mostly in coverage, dispatch, shift, standby and advice |
+| rules/ | The simulation, with no vars or views. The claims are mostly in coverage, dispatch, work, shift, standby and advice, whose lemmas are in rules/proofs/ |
 | state.stet | The shift that's being worked, and its clock |
 | map/ | The county's picture |
 | desk/, review/ | The two screens |
