@@ -170,11 +170,26 @@ test "a move isn't proposed if another crew's drive leaves fewer covered as it's
   expect not shift.accept(moves)
 }
 
-// This is where the rule stops, and README.md quotes it. Medic 3 finishes restocking on the way.
-test "a crew that comes free during the drive can leave a move worse than none" {
-  shift = unmoved_until(1, 35 * 60)
-  best = suggestions(shift.network, shift.crews, shift.now)[0].proposal
-  expect best.moves == [Move { crew: 2, to: :mill_lane }] and best.gain() == 25_500
-  trial = try_out(shift, best.moves) else panic("Medic 2 gets there")
-  expect trial.on_arrival == 87_500 and trial.without == 88_900 and trial.upset == :others_changed
+// At 14:35 on day 1 Medic 3 is about to finish restocking, and at 15:57 on day 9 a break is about
+// to start. No call comes in during either drive.
+test "a move isn't proposed if a crew that's due to come free or to rest would undo its gain" {
+  (day, minute, to, trial) = each(
+    (
+      1,
+      35,
+      Place.mill_lane,
+      Trial { at_first: 42_800, on_arrival: 87_500, without: 88_900, upset: :others_changed },
+    ),
+    (
+      9,
+      117,
+      Place.fairground,
+      Trial { at_first: 74_400, on_arrival: 23_800, without: 8900, upset: :crew_left },
+    ),
+  )
+  var shift = unmoved_until(day, minute * 60)
+  moves: List<Move> = [Move { crew: 2, to }]
+  expect try_out(shift, moves) == trial
+  expect suggestions(shift.network, shift.crews, shift.now).all(it => it.proposal.moves != moves)
+  expect not shift.accept(moves)
 }
