@@ -85,12 +85,9 @@ fn unmoved_until(day: Int, time: Int) -> Shift {
 
 fn covered_in(shift: Shift) -> Int { coverage.covered(shift.network, shift.crews) }
 
-fn who_is_free(shift: Shift) -> List<Bool> { shift.crews.map(crew => crew.is_free()) }
-
-// This is the worst that happened to the crews during a drive. Either the same ones stayed free,
-// both with the move and without, or all of those that were free stayed so with it, or one of them
-// left.
-type Upset = nothing | others_changed | crew_left
+// This is the most that happened during a drive, with the move or without. A crew may have come
+// free, or begun a break. A new call is the only thing that a proposal can't allow for.
+type Upset = nothing | crew_came_free | break_began | new_call
 
 // These are the residents covered when some moves were ordered, when their last crew arrived, and
 // at that same time in a shift without them.
@@ -99,18 +96,25 @@ data Trial { at_first: Int, on_arrival: Int, without: Int, upset: Upset }
 // Runs two copies of the shift on, with and without the moves. Returns none if the crews never get
 // there, because one is called away or the shift ends.
 fn try_out(shift: Shift, moves: [Move]) -> Trial? {
-  var moved = copy shift, unmoved = copy shift, upset = Upset.nothing
+  var moved = copy shift, unmoved = copy shift
   moved.obey(:moves(copy moves))
   while not moves.all(move => moved.crew(move.crew).position.is_at(move.to)) {
     moved.step()
     unmoved.step()
-    if moved.is_over() or not moves.all(move => moved.crew(move.crew).is_free()) { return none }
-    if shift.crews.any(crew => crew.is_free() and not moved.crew(crew.number).is_free()) {
-      upset = :crew_left
-    } else if upset == :nothing
-        and [moved, unmoved].any(it => who_is_free(it) != who_is_free(shift)) {
-      upset = :others_changed
+    if moved.is_over() or moves.any(move => moved.crew(move.crew).duty is :responding(_)) {
+      return none
     }
+  }
+
+  changes = moved.journal[shift.journal.size..] + unmoved.journal[shift.journal.size..]
+  upset: Upset = if moved.calls != shift.calls {
+    :new_call
+  } else if changes.any(change => change.duty is :resting(_)) {
+    :break_began
+  } else if changes.any(change => change.duty is :standby) {
+    :crew_came_free
+  } else {
+    :nothing
   }
 
   Trial {
@@ -126,15 +130,17 @@ fn check_cards(shift: Shift) -> List<Upset> {
   var upsets = List<Upset>()
   for card in suggestions(shift.network, shift.crews, shift.now) {
     trial = try_out(shift, card.proposal.moves) else continue
-    if trial.upset != :crew_left { expect trial.on_arrival > trial.at_first }
-    if trial.upset == :nothing { expect trial.on_arrival > trial.without }
+    if trial.upset != :new_call {
+      expect trial.on_arrival > trial.at_first and trial.on_arrival > trial.without
+    }
+
     upsets.push(trial.upset)
   }
 
   upsets
 }
 
-test "all through a shift, each card covers more as it's completed, as far as the README says" {
+test "all through a shift, each card covers more as it's completed, unless a call comes in" {
   set_time_limit(120s)
   var shift = rerun.opening(each(1..=4)), upsets = List<Upset>()
   takes_advice = each(false, true)
@@ -149,9 +155,8 @@ test "all through a shift, each card covers more as it's completed, as far as th
     shift.step()
   }
 
-  expect [Upset.nothing, Upset.others_changed].all(
-    kind => upsets.count(upset => upset == kind) >= 10
-  )
+  expect upsets.count(upset => upset == :nothing) >= 10
+  expect upsets.count(upset => upset is :crew_came_free | :break_began) >= 10
 }
 
 test "and so it does after any orders" (day: u8, actions: [(Action, u8); 8]) {
@@ -178,13 +183,13 @@ test "a move isn't proposed if a crew that's due to come free or to rest would u
       1,
       35,
       Place.mill_lane,
-      Trial { at_first: 42_800, on_arrival: 87_500, without: 88_900, upset: :others_changed },
+      Trial { at_first: 42_800, on_arrival: 87_500, without: 88_900, upset: :crew_came_free },
     ),
     (
       9,
       117,
       Place.fairground,
-      Trial { at_first: 74_400, on_arrival: 23_800, without: 8900, upset: :crew_left },
+      Trial { at_first: 74_400, on_arrival: 23_800, without: 8900, upset: :break_began },
     ),
   )
   var shift = unmoved_until(day, minute * 60)

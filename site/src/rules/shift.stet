@@ -1,5 +1,6 @@
 // One shift at the dispatch desk. Every time here is in seconds, and counts from its start.
 import ./calls { Call, are_numbered }
+import ./coverage { covered }
 import ./crew { Crew, Duty }
 import ./demand
 import ./dispatch { is_more_urgent }
@@ -7,6 +8,8 @@ import ./network { Network, Position }
 import ./roads { Bridge, step_seconds }
 import ./standby { Move, covered_on_arrival }
 import ./work
+
+part proofs/shift
 
 pub const length = 6 * 3600
 pub const busy_length = 3600
