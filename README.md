@@ -59,32 +59,23 @@ whenever it's that much nearer, are only tested.
 
 ### Every proposed standby move increases coverage once completed
 
-The search is a heuristic, and each of its ideas is checked before it's shown. It's proved that every
-proposal uses only free crews, and that it covers more people than are covered now, and more than
-would be without it. That's so at two moments:
-- When its last crew is due to arrive, while other free crews may still be on the road.
-- Once every free crew is at its post. A card's figures are for this moment, and its gain is proved
-  to be at least 1,000.
+The search is a heuristic, and each of its ideas is checked before it's shown, and again as it's
+accepted. The check runs the crews ahead, so it allows for those who'll come free or start a break
+during the drive. These are proved.
+- A proposal uses only free crews. Accepting orders it if it still passes and the shift isn't over,
+  and otherwise changes nothing.
+- When its last crew is due to arrive, the running shift covers more people than when you accepted
+  it, and more than it would have without it.
+- A card's figures count the crews that are free now, each at its post. By that count its gain is at
+  least 1,000. The gain as it's completed can be smaller, since other crews come and go.
 
-Accepting checks again. It's proved to order the moves if they still pass and the shift isn't over,
-and otherwise to change nothing.
+**Where this rule stops.** The gain can be undone if, during the drive, a new call comes in, you
+close or reopen a bridge, or you order another move. A move that's still under way at 20:00 is never
+completed.
 
-**Where this rule stops.** It holds as long as the same crews stay free, with the move and without
-it, and you change no bridge and order no other move. For that long, it's proved that a running shift
-drives the crews just as the check foresaw. Any of these can undo the gain, if it comes first:
-- A free crew takes a call, or starts a break.
-- A crew comes free after a patient, restocking or a break. More are then still covered than when
-  the move was ordered (only tested), but perhaps fewer than without it. On day 1 with no moves, the
-  top card at 14:35:00 sends Medic 2 to Mill Lane for +25,500. Medic 3 finishes restocking meanwhile.
-  As Medic 2 arrives 87,500 are covered, and 88,900 would have been without the move.
-- A bridge closes or reopens.
-- You accept or order another move.
-
-A move that's still under way at 20:00 is never completed.
-
-That the search finds any moves, or good ones, is only tested. Tests also drive out each minute's
-cards in running shifts, and read the coverage as the last crew arrives, beside a copy of the shift
-without the move.
+That the crews arrive just when they're due, and that the search finds any moves, or good ones, are
+only tested. The tests drive out each minute's cards in running shifts, and read the coverage as the
+last crew arrives, beside a copy of the shift without the move.
 
 ### What else is only tested
 

@@ -33,7 +33,7 @@ pub data Suggestion { key target: Place, proposal: Proposal, alone: Int? }
 // different post.
 pub fn suggestions(network: Network, crews: [Crew], now: Int) -> List<Suggestion> {
   claim every suggestion in result {
-    standby.increases_coverage(network, crews, suggestion.proposal.moves)
+    standby.increases_coverage(network, crews, suggestion.proposal.moves, now)
       and standby.are_free(crews, suggestion.proposal.moves)
   }
 
@@ -46,7 +46,7 @@ pub fn suggestions(network: Network, crews: [Crew], now: Int) -> List<Suggestion
     if found.size == most_suggestions { break }
     if found.any(other => other.target == idea.target) { continue }
     if is_too_late(network, crews, idea, now) { continue }
-    proposal = standby.propose(network, crews, idea.moves) else continue
+    proposal = standby.propose(network, crews, idea.moves, now) else continue
     found.push(Suggestion { target: idea.target, proposal, alone: idea.alone })
   }
 
@@ -145,14 +145,15 @@ fn quickest_way(network: Network, crews: [Crew], crew: Crew, target: Place, gain
   best
 }
 
-// There's no point in covering for a crew whose break will be over before the move is.
+// There's no point in covering for a crew whose break will be over before the move is. That could
+// still pass `standby.propose`, by pushing the rested crew off to another post.
 fn is_too_late(network: Network, crews: [Crew], idea: Idea, now: Int) -> Bool {
   by_then = crews.map(crew => match crew.duty {
     :resting(until) if until <= now + idea.seconds => Crew { ..crew, duty: :standby }
     else => crew
   })
 
-  by_then != crews and standby.propose(network, by_then, idea.moves) is none
+  by_then != crews and standby.propose(network, by_then, idea.moves, now) is none
 }
 
 pub type BreakCost = delayed | lost

@@ -21,7 +21,7 @@ test "nothing is proposed when everyone is covered, or when no crew is free" {
 
 // With Medic 3 away, 17,100 people around Old Town are exposed. Medic 7 leaves 3,600 when it goes.
 test "two crews make short moves to spare one a long drive" {
-  relay = suggestions(open_roads, all_but(3, :restocking(60)), 0)[1]
+  relay = suggestions(open_roads, all_but(3, :restocking(3600)), 0)[1]
   expect relay.proposal.moves == [Move { crew: 5, to: :market }, Move { crew: 7, to: :campus }]
   expect relay.proposal.gain() == 17_100 - 3600
   expect relay.alone == open_roads.between(:observatory, :market)

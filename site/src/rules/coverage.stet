@@ -43,19 +43,6 @@ pub proof fn same_help_same_count(network: Network, a: [Crew], b: [Crew]) {
   claim covered(network, a) == covered(network, b)
 }
 
-// Coverage depends on nothing about the crews but where the free ones are.
-pub proof fn only_free_positions_count(network: Network, a: [Crew], b: [Crew]) {
-  require a.size == b.size
-  require every i in 0..a.size {
-    (a[i].duty is :standby) == (b[i].duty is :standby)
-      and (a[i].duty is not :standby or a[i].position == b[i].position)
-  }
-
-  claim covered(network, a) == covered(network, b)
-
-  same_help_same_count(network, a, b)
-}
-
 // Returns the free crew that could get to a place soonest, and how many seconds that would take.
 pub fn nearest_help(network: Network, crews: [Crew], place: Place) -> (Crew, Int)? {
   claim (result is some((_, seconds)) and seconds <= 8 * 60) == has_help(network, crews, place)

@@ -123,6 +123,9 @@ pub fn assign(network: Network, edit crews: [Crew], open_calls: [Call], now: Int
     is_matched(crews, open_calls) and are_served(crews, open_calls)
   }
 
+  // Nothing changes if every call already has a crew.
+  claim if every call in open_calls { has_crew(old crews, call) } { identical(crews, old crews) }
+
   spec is_sound = are_distinct(open_calls) and is_matched(crews, open_calls)
   queue = in_order(open_calls)
   for done, call in queue {

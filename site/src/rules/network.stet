@@ -88,24 +88,6 @@ pub fn Network.step(self, from: Position, goal: Place) -> Position {
   Position { ..now, driven: now.driven + step_seconds, remaining: now.remaining - step_seconds }
 }
 
-pub spec fn Network.stepped(self, from: Position, goal: Place, steps: Int) -> Position {
-  if steps <= 0 { from } else { @step(@stepped(from, goal, steps - 1), goal) }
-}
-
-// Returns where an ambulance is after this many steps toward `goal`.
-pub fn Network.drive(self, from: Position, goal: Place, steps: Int) -> Position {
-  claim result == @stepped(from, goal, steps)
-
-  var position = from
-  for done in 0..steps {
-    invariant position == @stepped(from, goal, done)
-
-    position = @step(position, goal)
-  }
-
-  position
-}
-
 // Returns the stretches of road that are left to drive, each as the position at which it begins.
 pub fn Network.route(self, from: Position, goal: Place) -> List<Position> {
   var legs = List<Position>(), position = from

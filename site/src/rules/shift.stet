@@ -102,8 +102,8 @@ spec fn keeps_faith(was: Duty, duty: Duty, now: Int) -> Bool {
   }
 }
 
-spec fn are_same_free(before: [Crew], after: [Crew]) -> Bool {
-  every i, crew in before { (after[i].duty is :standby) == (crew.duty is :standby) }
+spec fn Shift.has_crew_for_each_call(self) -> Bool {
+  every call in @open_calls() { dispatch.has_crew(@crews, call) }
 }
 
 // `calls` are those that come in as the shift begins. They and the crews are numbered from 1.
@@ -161,9 +161,12 @@ pub fn Shift.step(edit self) {
     }
   }
 
-  // If the same crews stay free, they drive on as a proposal supposes that they will.
-  claim if not (old self).is_over() and are_same_free(old @crews, @crews) {
-    @network == old @network and standby.carried_on(@network, old @crews, @crews)
+  // If no call needs a crew, they all do just what a proposal supposes that they will.
+  claim @network == old @network
+  claim if not (old self).is_over()
+      and (old self).has_crew_for_each_call()
+      and @calls == old @calls {
+    @crews == work.advanced(@network, old @crews, @now) and @has_crew_for_each_call()
   }
 
   if @is_over() { return }
@@ -183,6 +186,7 @@ fn Shift.send_crews(edit self) {
   }
 
   claim dispatch.are_served(@crews, @open_calls())
+  claim if (old self).has_crew_for_each_call() { @crews == old @crews }
 
   before = copy @crews
   dispatch.assign(@network, edit @crews, @open_calls(), @now)
@@ -203,6 +207,8 @@ fn Shift.move_crews(edit self) {
   claim every i in 0..@crews.size { work.drives_on(@network, old @crews[i], @crews[i]) }
   claim every i in 0..@crews.size { work.follows(old @crews[i].duty, @crews[i].duty, @now) }
   claim every number, at in @reached { (old @reached).has(number) or at == @now }
+  claim @crews == work.advanced(@network, old @crews, @now)
+  claim if (old self).has_crew_for_each_call() { @has_crew_for_each_call() }
 
   @now += step_seconds
   before = copy @crews
@@ -239,7 +245,7 @@ pub fn Shift.accept(edit self, moves: [Move]) -> Bool {
   claim result
     == (not (old self).is_over()
       and standby.are_free(old @crews, moves)
-      and standby.increases_coverage(old @network, old @crews, moves))
+      and standby.increases_coverage(old @network, old @crews, moves, @now))
   claim if result {
     @crews == standby.ordered(old @crews, moves)
       and covered_on_arrival(@network, @crews) > covered_on_arrival(@network, old @crews)
@@ -247,13 +253,19 @@ pub fn Shift.accept(edit self, moves: [Move]) -> Bool {
     identical(self, old self)
   }
 
-  if @is_over() or standby.propose(@network, @crews, moves) is none { return false }
+  claim identical(self, Shift { ..old self, crews: @crews, orders: @orders })
+
+  if @is_over() or standby.propose(@network, @crews, moves, @now) is none { return false }
   @obey(:moves(copy moves))
   true
 }
 
 // Moves that are given here are the dispatcher's own, and may be bad ones. Only a free crew goes.
 pub fn Shift.obey(edit self, order: Order) {
+  claim if dispatch.are_served(old @crews, (old self).open_calls()) {
+    dispatch.are_served(@crews, @open_calls())
+  }
+
   if @is_over() or (order is :busy_hour and @is_busy()) { return }
   match order {
     :moves(moves) => @crews = standby.ordered(@crews, moves)

@@ -4,6 +4,7 @@ import ./coverage { covered }
 import ./crew { Crew }
 import ./network { Network, Position }
 import ./roads { step_seconds }
+import ./work { forecast }
 
 pub data Move { crew: Int, to: Place }
 
@@ -53,59 +54,13 @@ pub fn covered_on_arrival(network: Network, crews: [Crew]) -> Int {
   covered(network, arrived(crews))
 }
 
-// Returns the crews once each free one has driven toward its post for this many steps.
-pub fn driven(network: Network, crews: [Crew], steps: Int) -> List<Crew> {
-  claim result.size == crews.size
-  claim every i, crew in crews {
-    result[i].duty == crew.duty
-      and (crew.duty is not :standby
-        or result[i].position == network.stepped(crew.position, crew.post, steps))
-  }
-
-  crews.map(crew => if crew.is_free() {
-    Crew { ..crew, position: network.drive(crew.position, crew.post, steps) }
-  } else {
-    crew
-  })
-}
-
-// In this step the same crews stayed free, and each of them drove on toward the same post.
-pub spec fn carried_on(network: Network, before: [Crew], after: [Crew]) -> Bool {
-  after.size == before.size and every i, crew in before {
-    (after[i].duty is :standby) == (crew.duty is :standby)
-      and (crew.duty is not :standby
-        or (after[i].post == crew.post
-          and after[i].position == network.step(crew.position, crew.post)))
-  }
-}
-
-// `history` has the crews at each step of a shift. For as long as they carry on, the coverage is
-// just what `driven` foresaw.
-pub proof fn goes_as_foreseen(network: Network, history: [List<Crew>], steps: Int) {
-  require 0 <= steps < history.size
-  require every i in 0..steps { carried_on(network, history[i], history[i + 1]) }
-  claim covered(network, history[steps]) == covered(network, driven(network, history[0], steps))
-
-  stays_on_course(network, history, steps)
-  coverage.only_free_positions_count(network, history[steps], driven(network, history[0], steps))
-}
-
-proof fn stays_on_course(network: Network, history: [List<Crew>], steps: Int) {
-  require 0 <= steps < history.size
-  require every i in 0..steps { carried_on(network, history[i], history[i + 1]) }
-  claim history[steps].size == history[0].size and every i, first in history[0] {
-    crew = history[steps][i]
-    (crew.duty is :standby) == (first.duty is :standby)
-      and (first.duty is not :standby
-        or (crew.post == first.post
-          and crew.position == network.stepped(first.position, first.post, steps)))
-  }
-
-  if steps > 0 { stays_on_course(network, history, steps - 1) }
+// Returns how many residents will be covered this many steps after `now`, if no call comes in.
+pub fn covered_after(network: Network, crews: [Crew], now: Int, steps: Size) -> Int {
+  covered(network, forecast(network, crews, now, steps)[steps])
 }
 
 // Moves are complete when the last of their crews arrives. Other crews may still be on the road.
-pub fn steps_to_complete(network: Network, crews: [Crew], moves: [Move]) -> Int {
+pub fn steps_to_complete(network: Network, crews: [Crew], moves: [Move]) -> Size {
   var longest = 0
   for move in moves {
     crew = crews.first_where(crew => crew.number == move.crew) else continue
@@ -126,15 +81,16 @@ pub type Proposal {
 
 pub fn Proposal.gain(self) -> Int { @after - @before }
 
-// The moves have to cover more residents than are covered now, and more than would be if the crews
-// carried on to the posts that they already have. That goes both for the moment at which the moves
-// are complete, and for when every other free crew has got to its post too.
-pub spec fn increases_coverage(network: Network, crews: [Crew], moves: [Move]) -> Bool {
+// The moves have to cover more residents than are covered now, and more than would be without them.
+// That goes for the moment at which they're complete, by when other crews may have come free or
+// begun a break. It also goes for the figures on a card, which put each crew that's free now at its
+// post.
+pub spec fn increases_coverage(network: Network, crews: [Crew], moves: [Move], now: Int) -> Bool {
   steps = steps_to_complete(network, crews, moves)
-  completed = covered(network, driven(network, ordered(crews, moves), steps))
+  completed = covered_after(network, ordered(crews, moves), now, steps)
   settled = covered_on_arrival(network, ordered(crews, moves))
   completed > covered(network, crews)
-    and completed > covered(network, driven(network, crews, steps))
+    and completed > covered_after(network, crews, now, steps)
     and settled > covered(network, crews)
     and settled > covered_on_arrival(network, crews)
 }
@@ -145,9 +101,9 @@ pub spec fn are_free(crews: [Crew], moves: [Move]) -> Bool {
   }
 }
 
-pub fn propose(network: Network, crews: [Crew], moves: [Move]) -> Proposal? {
+pub fn propose(network: Network, crews: [Crew], moves: [Move], now: Int) -> Proposal? {
   claim (result is not none)
-    == (are_free(crews, moves) and increases_coverage(network, crews, moves))
+    == (are_free(crews, moves) and increases_coverage(network, crews, moves, now))
   claim if result is some(proposal) {
     proposal.moves == moves
       and proposal.before == covered_on_arrival(network, crews)
@@ -165,8 +121,8 @@ pub fn propose(network: Network, crews: [Crew], moves: [Move]) -> Proposal? {
   if after <= before or after <= at_present { return none }
 
   steps = steps_to_complete(network, crews, moves)
-  completed = covered(network, driven(network, moving, steps))
-  if completed <= at_present or completed <= covered(network, driven(network, crews, steps)) {
+  completed = covered_after(network, moving, now, steps)
+  if completed <= at_present or completed <= covered_after(network, crews, now, steps) {
     return none
   }
 

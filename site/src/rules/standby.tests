@@ -2,7 +2,7 @@ const open_roads = Network()
 
 test "a move is judged by where the crews end up" {
   crews = [Crew(1, :quarry)]
-  proposal = propose(open_roads, crews, [Move { crew: 1, to: :market }]) else panic("it helps")
+  proposal = propose(open_roads, crews, [Move { crew: 1, to: :market }], 0) else panic("it helps")
   expect proposal.before == 11_300 and proposal.after == covered(open_roads, [Crew(1, :market)])
 }
 
@@ -14,22 +14,26 @@ test "a move that covers no more isn't proposed" {
     [Move { crew: 1, to: :long_acre }],
     [Move { crew: 1, to: :quarry }, Move { crew: 2, to: :market }],
   )
-  expect propose(open_roads, crews, moves) is none
+  expect propose(open_roads, crews, moves, 0) is none
 }
 
 test "a gap that another crew is already on its way to isn't filled twice" {
   crews = [Crew { ..Crew(1, :quarry), post: :market }, Crew(2, :long_acre)]
-  expect propose(open_roads, crews, [Move { crew: 2, to: :market }]) is none
+  expect propose(open_roads, crews, [Move { crew: 2, to: :market }], 0) is none
 }
 
 test "a move that would leave fewer covered than are now isn't proposed" {
   passing_through = Crew { ..Crew(1, :market), post: :observatory }
   expect covered(open_roads, [Crew(1, :quarry)]) > covered(open_roads, [Crew(1, :observatory)])
-  expect propose(open_roads, [passing_through], [Move { crew: 1, to: :quarry }]) is none
+  expect propose(open_roads, [passing_through], [Move { crew: 1, to: :quarry }], 0) is none
 }
 
 test "a pair of moves isn't proposed if one of its crews is busy" {
   crews = [Crew(1, :quarry), Crew { ..Crew(2, :campus), duty: :restocking(60) }]
-  expect propose(open_roads, crews, [Move { crew: 1, to: :market }, Move { crew: 2, to: :quarry }])
-    is none
+  expect propose(
+    open_roads,
+    crews,
+    [Move { crew: 1, to: :market }, Move { crew: 2, to: :quarry }],
+    0,
+  ) is none
 }

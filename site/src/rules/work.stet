@@ -73,6 +73,29 @@ pub fn advance(network: Network, edit crews: [Crew], now: Int) {
   }
 }
 
+// This is `advance` in a form that a claim can use.
+pub fn advanced(network: Network, crews: [Crew], now: Int) -> List<Crew> {
+  var moved: List<Crew> = copy crews
+  advance(network, edit moved, now)
+  moved
+}
+
+// Returns the crews at `now` and after each of the next few steps, if they get no new call or
+// order.
+pub fn forecast(network: Network, crews: [Crew], now: Int, steps: Size) -> List<List<Crew>> {
+  claim result.size == steps + 1 and result[0] == crews
+  claim every i in 1..=steps {
+    result[i] == advanced(network, result[i - 1], now + i * step_seconds)
+  }
+
+  var course: List<List<Crew>> = [copy crews]
+  for i in 1..=steps {
+    course.push(advanced(network, course[i - 1], now + i * step_seconds))
+  }
+
+  course
+}
+
 // Starts a break that's due if the crew has settled, and writes it off if its window has closed.
 fn keep_breaks(edit crew: Crew, now: Int) {
   claim crew.duty == old crew.duty

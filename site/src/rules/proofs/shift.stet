@@ -9,7 +9,13 @@ pub fn pays_off(shift: Shift, moves: [Move]) -> Bool {
 
   var moved = copy shift, unmoved = copy shift
   if not moved.accept(moves) { return true }
-  for _ in 0..standby.steps_to_complete(shift.network, shift.crews, moves) {
+  steps = standby.steps_to_complete(shift.network, shift.crews, moves)
+  with_moves = work.forecast(shift.network, moved.crews, shift.now, steps)
+  without = work.forecast(shift.network, shift.crews, shift.now, steps)
+  for done in 0..steps {
+    invariant is_quiet_since(moved, shift, done) and moved.crews == with_moves[done]
+    invariant is_quiet_since(unmoved, shift, done) and unmoved.crews == without[done]
+
     if moved.is_over() { return true }
     moved.step()
     unmoved.step()
@@ -19,4 +25,12 @@ pub fn pays_off(shift: Shift, moves: [Move]) -> Bool {
   on_arrival = covered(moved.network, moved.crews)
   on_arrival > covered(shift.network, shift.crews)
     and on_arrival > covered(unmoved.network, unmoved.crews)
+}
+
+// `later` is this many steps on from `start`, with no new call and none that needs a crew.
+spec fn is_quiet_since(later: Shift, start: Shift, steps: Int) -> Bool {
+  later.now == start.now + steps * step_seconds
+    and later.network == start.network
+    and later.calls == start.calls
+    and later.has_crew_for_each_call()
 }
