@@ -79,3 +79,29 @@ test "a proposal says when it would make a crew's break late" {
   wait(5300ms)
   expect tab.texts(css(".cost")) == ["Medic 2 would get its break late."]
 }
+
+// At 15:49:50 a move that gains 14,900 first passes the check, though no crew has come or gone.
+test "the clock waits for a big move that turns up while the same crews are free" {
+  tab = open_tab("/")
+  tab.set_frame_rate(4)
+  tab.click("600×")
+  tab.click("Stop for big ones")
+  wait(10950ms)
+  expect tab.texts(css(".clock")) == ["15:49"] and tab.count(css(".move")) == 0
+  tab.click("Stop for big ones")
+  wait(2s)
+  expect tab.is_visible(held) and tab.texts(css(".clock")) == ["15:49"]
+  expect tab.texts(css(".gain"))[0] == "+14,900 residents"
+}
+
+// A day always begins with the clock held.
+test "with its stops turned off, the clock doesn't go on waiting for a second move" {
+  tab = open_tab("/")
+  tab.click("Stop for big ones")
+  wait(1s)
+  for label in ["Review", "Try this day again", "Abandon it"] { tab.click(label) }
+  tab.click(css("[data-row='8']"))
+  tab.press_in(css(".choice[aria-label^='Send to Cider']"), "enter")
+  expect tab.texts(css(".gain"))[0] == "+17,100 residents"
+  expect tab.is_visible("Pause") and not tab.is_visible(held)
+}
