@@ -1,6 +1,6 @@
 // These tests work the same shift twice, on the page and with the rules alone, and read the page
 // back against the rules. So they check that each part is given the right crews, roads and time.
-import test_tabs { BrowserTab, css, open_tab, role, wait }
+import test_tabs { BrowserTab, becomes_true, css, open_tab, role, wait }
 import ../map/shading { Band }
 import ../rules/advice
 import ../rules/county
@@ -106,6 +106,36 @@ test "through a hard shift, the desk shows the coverage, calls and cards that th
   }
 
   expect rare_phrases.all(phrase => seen.has(phrase))
+}
+
+fn has_big_card(shift: Shift) -> Bool {
+  advice.suggestions(shift.network, shift.crews, shift.now).any(it => it.proposal.gain() >= 8000)
+}
+
+// She turns down every move, so she should be asked once for each set of free crews that has one.
+test "all through a shift, the clock stops for each big move that she hasn't yet turned down" {
+  set_time_limit(180s)
+  tab = open_tab("/")
+  var twin = rerun.opening(1), was_asked = true
+  tab.set_frame_rate(4)
+  if each(false, true) {
+    tab.click("Close Mill Bridge")
+    twin.obey(:toggle(:mill))
+  }
+
+  tab.click("600×")
+  while twin.now < 4 * 3600 {
+    were_free = twin.crews.map(crew => crew.is_free())
+    twin.step()
+    if twin.crews.map(crew => crew.is_free()) != were_free { was_asked = false }
+    if was_asked or not has_big_card(twin) { continue }
+
+    was_asked = true
+    tab.click("Not now")
+    expect becomes_true(30s, () => tab.is_visible("The clock is waiting for you."))
+    expect tab.texts(css(".clock")) == [words.clock(twin.now)]
+    read_cards(tab, twin)
+  }
 }
 
 test "the figures on her own moves allow for closed bridges, and for crews on the road" {
