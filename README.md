@@ -102,6 +102,8 @@ wherever it isn't proved. The claims are about code that finishes, and don't rul
   cut one short, if the crew would beat the nearest free one by over four minutes.
 - **A crew that comes free** returns to its post, or to the nearest vacant one if that's been taken.
 - **A proposal** has to gain at least 1,000 residents. Your own moves aren't proposals, and may lose some.
+- **A big move** gains at least 8,000. If you run the clock past one, it won't stop for another
+  until a crew comes or goes, or a bridge closes or reopens.
 - **The road over the dam never closes,** so every call can be reached in the end.
 - **A busy hour** doubles the calls, and adds ten minutes at the hospital for each of its patients.
 - **The review samples coverage once a minute.** A gap lasts while any of a neighborhood is exposed.

@@ -31,6 +31,10 @@ pub var speed = Speed.steady
 pub var pace = Pace.held
 pub var stops_for_moves = true
 
+// This is true once she has started the clock with a big move on show. It isn't held again until a
+// crew comes or goes, or a bridge closes or reopens.
+var has_turned_down = false
+
 // This is the crew for which a post is being picked. The clock waits meanwhile, so it stays free.
 pub var picked: Int? = none
 
@@ -98,31 +102,39 @@ pub fn accept_best() {
 
 fn after_deciding() {
   let_go()
-  if @pace == :held and not has_big_move() { @pace = :running }
+  if @pace == :held and not (@stops_for_moves and has_big_move()) { run() }
 }
 
 fn has_big_move() -> Bool { @suggestions.any(it => it.proposal.gain() >= big_gain) }
 
 pub fn toggle_bridge(bridge: Bridge) {
   @today.obey(:toggle(bridge))
+  @has_turned_down = false
   hold_for_big_move()
 }
 
 pub fn start_busy_hour() { @today.obey(:busy_hour) }
 
 fn hold_for_big_move() {
-  if @pace == :running and @stops_for_moves and has_big_move() { @pace = :held }
+  if @pace == :running and @stops_for_moves and not @has_turned_down and has_big_move() {
+    @pace = :held
+  }
+}
+
+fn run() {
+  @pace = :running
+  @has_turned_down = has_big_move()
 }
 
 pub fn set_stops_for_moves(is_on: Bool) {
   @stops_for_moves = is_on
-  if @pace == :held and not is_on { @pace = :running }
+  if @pace == :held and not is_on { run() }
 }
 
 pub fn toggle_clock() {
   if @today.is_over() { return }
   show(:desk)
-  @pace = if @pace == :running { :paused } else { :running }
+  if @pace == :running { pause() } else { run() }
 }
 
 pub fn pause() {
@@ -178,11 +190,10 @@ task run_clock {
   }
 }
 
-// The clock is only held as a crew comes or goes, so a move that was turned down doesn't hold it
-// again on the next step.
 fn step() {
   were_free = @today.crews.map(crew => crew.is_free())
   @today.step()
-  if @today.crews.map(crew => crew.is_free()) != were_free { hold_for_big_move() }
+  if @today.crews.map(crew => crew.is_free()) != were_free { @has_turned_down = false }
+  hold_for_big_move()
   if @today.is_over() { show(:review) }
 }
