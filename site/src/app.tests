@@ -116,3 +116,14 @@ test "a route and an arrow each run from a crew to where it would go" {
   expect runs_between(tab.attribute(css(".route.responding"), "d"), "468.0 378.0", "398.0 398.0")
   expect runs_between(tab.attribute(css(".arrow"), "d"), "390.0 72.0", "438.0 240.0")
 }
+
+test "the browser asks before a reload throws a shift away, but not before she has begun" {
+  tab = open_tab("/")
+  tab.reload()
+  expect tab.browser_messages().is_empty()
+
+  tab.click(each("Run", "Accept the move to West Circle", "Close Mill Bridge"))
+  wait(1s)
+  tab.reload()
+  expect tab.browser_messages() == ["Leave site?"]
+}
