@@ -13,7 +13,8 @@ You work a shift from 14:00 to 20:00, which takes a few minutes.
 - **Review** the gaps, the lost breaks and the calls, and replay any minute on the map. The review
   also runs the same calls again with no moves, and with every top proposal.
 
-Press `?` for the keys. Nothing is saved, so a reload starts day 1 again.
+Press `?` for the keys. Nothing is saved, so a reload starts day 1 again. The browser asks first,
+once you've begun a shift.
 
     stet run --watch    # serves it at http://127.0.0.1:8080
     stet test

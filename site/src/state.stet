@@ -1,4 +1,5 @@
 // The shift that's being worked, its clock, and what the dispatcher can do to it.
+import router
 import widgets/dialog
 import widgets/toasts
 import ./rules/advice
@@ -171,6 +172,13 @@ pub action start_day(day: Int) {
   @today = rerun.opening(day)
   @pace = :held
   show(:desk)
+}
+
+// Nothing is saved, so leaving the page loses the shift and its review.
+task guard_shift {
+  run while @today.now > 0 or not @today.orders.is_empty()
+
+  await router.ask_before_leaving("Leave this shift? It isn't saved.")
 }
 
 task run_clock {
