@@ -1,4 +1,4 @@
-import test_tabs { css, open_tab, wait }
+import test_tabs { BrowserTab, css, open_tab, role, wait }
 
 with test_tabs
 
@@ -126,4 +126,21 @@ test "the browser asks before a reload throws a shift away, but not before she h
   wait(1s)
   tab.reload()
   expect tab.browser_messages() == ["Leave site?"]
+}
+
+const focused_tip = css(".map [data-tip]:focus")
+
+fn tab_to_a_place(tab: BrowserTab) {
+  for _ in 0..40 {
+    if tab.count(focused_tip) == 0 { tab.press("tab") }
+  }
+
+  expect tab.count(focused_tip) == 1
+}
+
+test "the keyboard can bring up a place's tooltip" {
+  tab = open_tab("/")
+  tab_to_a_place(tab)
+  wait(1s)
+  expect tab.texts(role(:tooltip)) == ["Crow Pass, Crow Fell: 400 residents. Medic 1 is 4:00 away."]
 }
