@@ -1,4 +1,5 @@
 import test_tabs { BrowserTab, css, open_tab, role, wait }
+import ./rules/county { Place }
 
 with test_tabs
 
@@ -143,4 +144,29 @@ test "the keyboard can bring up a place's tooltip" {
   tab_to_a_place(tab)
   wait(1s)
   expect tab.texts(role(:tooltip)) == ["Crow Pass, Crow Fell: 400 residents. Medic 1 is 4:00 away."]
+}
+
+test "the keyboard can bring up every tooltip on the map, at the desk and in the replay" {
+  set_time_limit(120s)
+  tab = open_tab("/")
+  (key, in_review) = each(("right", false), ("left", true))
+  tab.click("Close Mill Bridge")
+  if in_review {
+    tab.click("Run")
+    wait(1s)
+    tab.click("Review")
+  }
+
+  tab_to_a_place(tab)
+  var seen = List<Text>()
+  for _ in Place.all {
+    tab.press(key)
+    wait(400ms)
+    seen.append(tab.texts(role(:tooltip)))
+  }
+
+  by_pointer = Place.all.filter_map(
+    place => tab.attribute(css(".place[data-place=\"{place.title}\"]"), "data-tip")
+  )
+  expect seen.size == 58 and seen.sorted() == by_pointer.sorted()
 }
