@@ -63,6 +63,9 @@ pub view Help() {
           " See the gaps and lost breaks, and how the same day would have gone with other moves."
         </li>
       </ul>
+      <p>
+        "To read about a place, point at it. Or Tab to the ring on the map, and move it with the arrow keys."
+      </p>
       <shortcuts.Sheet commands={commands}/>
       <footer><button class="primary" on.click={@is_open = false}>"Close"</button></footer>
     </dialog.Dialog>

@@ -5,6 +5,8 @@ text { font-weight: 800; text-anchor: middle }
 
 .place circle { fill: transparent }
 .place:hover circle { fill: #ffffff14 }
+.place-cursor { fill: none; outline: none; pointer-events: none }
+.place-cursor:focus-visible { stroke: #fff; stroke-width: 3 }
 .post { fill: var(--night); stroke: #e8eef7; stroke-width: 1.6 }
 
 .parapet { fill: none; stroke: #8394ad; stroke-width: 1.5 }

@@ -35,6 +35,41 @@ pub view Places(network: Network, crews: [Crew]) {
   }
 }
 
+// The keyboard gets the same tooltips from one ring, which the arrow keys move from place to place.
+pub view PlaceCursor(network: Network, crews: [Crew]) {
+  var place = Place.all[0]
+  live about = tip(network, crews, @place)
+
+  fn press(key: KeyEvent) {
+    step = match key.key {
+      "ArrowRight" | "ArrowDown" => 1
+      "ArrowLeft" | "ArrowUp" => -1
+      else => return
+    }
+
+    // The map would otherwise pan too.
+    key.prevent_default()
+    key.stop_propagation()
+    @place = Place.all[(Int(@place) + step).floor_mod(Place.all.size)]
+    Window.focus("place-cursor")
+  }
+
+  // Each place gets a new element, since a tooltip only opens as the focus arrives.
+  <circle
+    key={@place}
+    id="place-cursor"
+    class="place-cursor"
+    cx={@place.x}
+    cy={@place.y}
+    r="22"
+    role="img"
+    tabindex="0"
+    aria-label={@about}
+    data-tip={@about}
+    on.keydown={press(event)}
+  />
+}
+
 fn tip(network: Network, crews: [Crew], place: Place) -> Text {
   about = "{place.title}, {place.neighborhood.title}: {place.residents.with_commas()} residents."
   (crew, seconds) =

@@ -33,6 +33,7 @@ pub view CountyMap(
         <ground.Names gaps={@gaps}/>
         <markers.Hospitals/>
         <markers.Places network={network} crews={crews}/>
+        <markers.PlaceCursor network={network} crews={crews}/>
         <markers.Calls calls={calls}/>
         for crew in crews {
           <markers.Ambulance
