@@ -102,7 +102,8 @@ wherever it isn't proved. The claims are about code that finishes, and don't rul
   and loses it if that can't happen within 45 minutes of its falling due. A critical call can also
   cut one short, if the crew would beat the nearest free one by over four minutes.
 - **A crew that comes free** returns to its post, or to the nearest vacant one if that's been taken.
-- **A proposal** has to gain at least 1,000 residents. Your own moves aren't proposals, and may lose some.
+- **A proposal** has to gain at least 1,000 residents, and take under 40 minutes. It uses a second crew
+  only if that's at least three minutes sooner. Your own moves aren't proposals, and may lose coverage.
 - **A big move** gains at least 8,000. If you run the clock past one, it won't stop for another
   until a crew comes or goes, or a bridge closes or reopens.
 - **The road over the dam never closes,** so every call can be reached in the end.

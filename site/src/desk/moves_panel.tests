@@ -105,3 +105,12 @@ test "with its stops turned off, the clock doesn't go on waiting for a second mo
   expect tab.texts(css(".gain"))[0] == "+17,100 residents"
   expect tab.is_visible("Pause") and not tab.is_visible(held)
 }
+
+test "the clock goes on waiting if a move of 8,300 is left, but not for one of 7,600" {
+  (crew, left, waits) = each((2, "+8,300 residents", true), (7, "+7,600 residents", false))
+  tab = open_tab("/")
+  tab.click("Close Harbor Bridge")
+  tab.click(css("[data-row='{crew}']"))
+  tab.press_in(css(".choice[aria-label^='Send to West Circle']"), "enter")
+  expect tab.texts(css(".gain")).has(left) and tab.is_visible(held) == waits
+}

@@ -35,6 +35,39 @@ test "a move is worth proposing for 1,000 residents, but not for 900" {
   expect ideas(open_roads, [crew]).any(idea => idea.target == to) == (gain == 1000)
 }
 
+test "a second crew is disturbed only if that finishes the move three minutes sooner" {
+  var savings = Set<Int>()
+  for from in Place.all {
+    for middle in county.posts {
+      if middle == from { continue }
+      crews = [Crew(1, from), Crew(2, middle)]
+      saved = open_roads.between(from, :market)
+        - max(open_roads.between(from, middle), open_roads.between(middle, :market))
+      expect quickest_way(open_roads, crews, crews[0], :market, 1000).moves.size
+        == if saved >= 180 { 2 } else { 1 }
+      savings.add(saved)
+    }
+  }
+
+  expect savings.has(170) and savings.has(180)
+}
+
+test "a move is worth proposing only if it takes under 40 minutes" {
+  network = Network(Bridge.all)
+  var drives = Set<Int>()
+  for from in Place.all {
+    crew = Crew(1, from)
+    targets = ideas(network, [crew]).map(idea => idea.target)
+    for (to, gain) in gains(network, [crew], crew) {
+      if gain < 1000 { continue }
+      expect targets.has(to) == (network.between(from, to) < 40 * 60)
+      drives.add(network.between(from, to))
+    }
+  }
+
+  expect drives.has(2390) and drives.has(2400)
+}
+
 test "nobody is sent to cover for a crew whose break is about to end" {
   expect not suggestions(open_roads, all_but(3, :resting(900)), 0).is_empty()
   expect suggestions(open_roads, all_but(3, :resting(900)), 800).is_empty()

@@ -65,3 +65,14 @@ test "a break is lost to a standby move if that outlasts its window" {
   _ = changes(edit crews)
   expect crews[0].breaks[0].outcome == :lost(:to_move, 300)
 }
+
+// Otherwise the drive to another post after its break would be shown as a standby move.
+test "a crew is no longer moving up once it has settled" {
+  var crews: List<Crew> = [Crew { ..Crew(1, :market), is_moving_up: true }]
+  for now in 10..=300 by 10 {
+    expect crews[0].is_moving_up
+    advance(open_roads, edit crews, now)
+  }
+
+  expect not crews[0].is_moving_up
+}
