@@ -24,6 +24,25 @@ once you've begun a shift.
 It's written in Stet, whose pages are experimental. It has only been tried in Chromium. Its times
 and rates are made up, so it isn't a model of any real service.
 
+## Questions for the owner
+
+The examples are from day 1, with no earlier moves.
+
+1. **Should a card's figure allow for crews that are about to come free?** It doesn't. At 14:37 the top
+   card says +15,200, and as it's completed it covers only 1,000 more than no move would have. The
+   forecast's figure would be truer, but wouldn't match the map's preview or your own moves' figures.
+2. **May the check use times that the trainee can't see?** It knows when each treatment and handover
+   will end, since it couldn't otherwise promise a gain. So a card can be missing for no visible reason.
+3. **Should a move be proposed if it only softens a fall in coverage?** It isn't, when a break that's
+   about to start would leave fewer covered than now even with the move.
+4. **Should a move be proposed if it can't be completed by 20:00?** It is, as at 19:53, since the county
+   goes on after the shift. The review never credits its gain.
+5. **Should a lost break be blamed on what made it impossible?** It's blamed on whichever the crew was
+   given last, a call or a move. Medic 3 loses one at 16:00 whatever you do at 15:59, but if you move it
+   then, the review says "On a standby move".
+6. **Should a shift be saved?** It isn't. And once it's over, starting another day discards its review
+   without asking.
+
 ## The rules that it keeps
 
 All of the proofs take the driving as given. That the times are the shortest, and that a crew takes
@@ -109,6 +128,7 @@ wherever it isn't proved. The claims are about code that finishes, and don't rul
 - **The road over the dam never closes,** so every call can be reached in the end.
 - **A busy hour** doubles the calls, and adds ten minutes at the hospital for each of its patients.
 - **The review samples coverage once a minute.** A gap lasts while any of a neighborhood is exposed.
+  A list's replay button goes to the first sample from that moment on, so "15:14" may show 15:15.
 
 ## The code
 
