@@ -213,8 +213,22 @@ fn Shift.move_crews(edit self) {
   @now += step_seconds
   before = copy @crews
   work.advance(@network, edit @crews, @now)
+
+  // A crew that has just begun to treat a patient was driving to a call that nobody had reached.
+  prove every i, crew in @crews {
+    if crew.duty is :treating(call, _) and crew.duty != before[i].duty {
+      @calls.has(call) and not @reached.has(call.number)
+    }
+  }
+
   @journal.append(changes(before, @crews, @now))
-  for crew in @crews {
+  for done, crew in @crews {
+    invariant every number, at in (old @reached) { @reached.get(number) == at }
+    invariant every number, at in @reached { (old @reached).has(number) or at == @now }
+    invariant every earlier in @crews[..done] {
+      if earlier.duty is :treating(call, _) { @reached.has(call.number) }
+    }
+
     if crew.duty is :treating(call, _) and not @reached.has(call.number) {
       @reached[call.number] = @now
     }
