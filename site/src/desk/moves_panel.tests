@@ -1,4 +1,5 @@
 import test_tabs { BrowserTab, css, open_tab, wait }
+import ./helpers { desk_at }
 
 with test_tabs
 
@@ -113,4 +114,20 @@ test "the clock goes on waiting if a move of 8,300 is left, but not for one of 7
   tab.click(css("[data-row='{crew}']"))
   tab.press_in(css(".choice[aria-label^='Send to West Circle']"), "enter")
   expect tab.texts(css(".gain")).has(left) and tab.is_visible(held) == waits
+}
+
+// Medic 3 is about to come free, and will cover most of what Medic 2 would from Mill Lane.
+test "the cards are ranked, and their gains counted, as of when each move is done" {
+  tab = desk_at("14:37")
+  expect tab.texts(css(".covered")) == ["60.5%"]
+  expect tab.texts(css(".gain"))[0] == "+9,400 residents"
+  expect tab.texts(css(".leg .disc"))[0] == "8" and tab.texts(css(".way b"))[0] == "Cider Press"
+}
+
+test "a move that would gain only 400 gets no card, and none is big enough to stop the clock" {
+  tab = desk_at("14:46")
+  alone = tab.texts(css(".move")).filter(card => not card.contains("Two crews"))
+  expect not alone.any(card => card.contains("8 Long Acre → Cider Press"))
+  gains = tab.texts(css(".gain")).map(gain => gain.cut(' ').0.replace(",", "").to_int())
+  expect not gains.is_empty() and gains.all(gain => gain is some(n) and 1000 <= n < 8000)
 }

@@ -1,4 +1,5 @@
 import test_tabs { css, open_tab, wait }
+import ./helpers { desk_at, pick, post_label }
 
 with test_tabs
 
@@ -79,4 +80,24 @@ test "a move's figure counts a crew that's on its way as being at its post" {
   tab.click("Accept the move to Mill Lane")
   tab.click(css("[data-row='7']"))
   expect tab.texts(css(".choice[aria-label^='Send to Market'] .change")) == ["−700"]
+}
+
+test "a move's figure allows for the crews that will come free before it's done" {
+  (time, crew, post, gain) = each(
+    ("14:35", 2, "Mill Lane", "−1,400"),
+    ("14:37", 2, "Mill Lane", "+1,000"),
+    ("14:46", 8, "Cider Press", "+400"),
+  )
+  tab = desk_at(time)
+  pick(tab, crew)
+  expect post_label(tab, post)[0] == gain
+}
+
+test "and so does its preview" {
+  tab = desk_at("14:37")
+  pick(tab, 2)
+  tab.focus(css(".choice[aria-label^='Send to Mill Lane']"))
+  expect tab.count(css(".district.gained")) == 1 and tab.count(css(".district.lost")) == 1
+  expect tab.attribute(css(".district.gained"), "data-place") == "Weavers Court"
+  expect tab.attribute(css(".district.lost"), "data-place") == "Sawmill"
 }
