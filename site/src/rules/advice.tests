@@ -126,9 +126,9 @@ type Upset = nothing | crew_came_free | break_began | new_call
 // at that same time in a shift without them.
 data Trial { at_first: Int, on_arrival: Int, without: Int, upset: Upset }
 
-// Runs two copies of the shift on, with and without the moves. Returns none if the crews never get
-// there, because one is called away or the shift ends.
-fn try_out(shift: Shift, moves: [Move]) -> Trial? {
+// Runs two copies of the shift on, with and without the moves, until the last crew is there.
+// Returns none if it never is, because one is called away or the shift ends.
+fn drive_out(shift: Shift, moves: [Move]) -> (Shift, Shift)? {
   var moved = copy shift, unmoved = copy shift
   moved.obey(:moves(copy moves))
   while not moves.all(move => moved.crew(move.crew).position.is_at(move.to)) {
@@ -139,6 +139,11 @@ fn try_out(shift: Shift, moves: [Move]) -> Trial? {
     }
   }
 
+  (moved, unmoved)
+}
+
+fn try_out(shift: Shift, moves: [Move]) -> Trial? {
+  (moved, unmoved) = try drive_out(shift, moves)
   changes = moved.journal[shift.journal.size..] + unmoved.journal[shift.journal.size..]
   upset: Upset = if moved.calls != shift.calls {
     :new_call
@@ -164,7 +169,8 @@ fn check_cards(shift: Shift) -> List<Upset> {
   for card in suggestions(shift.network, shift.crews, shift.now) {
     trial = try_out(shift, card.proposal.moves) else continue
     if trial.upset != :new_call {
-      expect trial.on_arrival > trial.at_first and trial.on_arrival > trial.without
+      expect trial.on_arrival > trial.at_first and trial.on_arrival >= trial.without + 1000
+      expect (card.proposal.before, card.proposal.after) == (trial.without, trial.on_arrival)
     }
 
     upsets.push(trial.upset)
@@ -173,7 +179,7 @@ fn check_cards(shift: Shift) -> List<Upset> {
   upsets
 }
 
-test "all through a shift, each card covers more as it's completed, unless a call comes in" {
+test "all through a shift, each card gains what it says, unless a call comes in" {
   set_time_limit(120s)
   var shift = rerun.opening(each(1..=4)), upsets = List<Upset>()
   takes_advice = each(false, true)
@@ -195,6 +201,28 @@ test "all through a shift, each card covers more as it's completed, unless a cal
 test "and so it does after any orders" (day: u8, actions: [(Action, u8); 8]) {
   set_time_limit(120s)
   for count in 1..=8 { _ = check_cards(worked(Int(day), actions[..count])) }
+}
+
+test "a move of her own gains and loses just what it shows, unless a call comes in" (
+  day: u8,
+  actions: [(Action, u8); 4],
+) {
+  set_time_limit(120s)
+  shift = worked(Int(day), actions)
+  for crew in shift.crews.filter(crew => crew.is_free()) {
+    for (post, gain) in gains(shift.network, shift.crews, crew) {
+      moves = [Move { crew: crew.number, to: post }]
+      (moved, unmoved) = drive_out(shift, moves) else continue
+      if moved.calls != shift.calls { continue }
+      expect gain == covered_in(moved) - covered_in(unmoved)
+
+      effect = standby.effect_of(shift.network, shift.crews, moves)
+      gaps_with = coverage.gaps(moved.network, moved.crews)
+      gaps_without = coverage.gaps(unmoved.network, unmoved.crews)
+      expect effect.gained == gaps_without.filter(place => not gaps_with.has(place))
+      expect effect.lost == gaps_with.filter(place => not gaps_without.has(place))
+    }
+  }
 }
 
 // At 17:33 on day 3 the move would pay once every crew is at its post, but not as Medic 8 gets

@@ -2,11 +2,13 @@
 part of shift
 
 // Runs a shift on with some moves and without, until their last crew is due. Unless a call comes in
-// or the shift ends first, more are then covered than at first, and than without the moves.
+// or the shift ends first, more are then covered than at first, and the two runs cover just what the
+// card said.
 pub fn pays_off(shift: Shift, moves: [Move]) -> Bool {
   proved require dispatch.are_served(shift.crews, shift.open_calls())
   claim result
 
+  card = standby.propose(shift.network, shift.crews, moves, shift.now) else return true
   var moved = copy shift, unmoved = copy shift
   if not moved.accept(moves) { return true }
   steps = standby.steps_to_complete(shift.network, shift.crews, moves)
@@ -25,6 +27,7 @@ pub fn pays_off(shift: Shift, moves: [Move]) -> Bool {
   on_arrival = covered(moved.network, moved.crews)
   on_arrival > covered(shift.network, shift.crews)
     and on_arrival > covered(unmoved.network, unmoved.crews)
+    and (card.before, card.after) == (covered(unmoved.network, unmoved.crews), on_arrival)
 }
 
 // `later` is this many steps on from `start`, with no new call and none that needs a crew.
