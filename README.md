@@ -28,20 +28,9 @@ and rates are made up, so it isn't a model of any real service.
 
 The examples are from day 1, with no earlier moves.
 
-1. **Should a card's figure allow for crews that are about to come free?** It doesn't. At 14:37 the top
-   card says +15,200, and as it's completed it covers only 1,000 more than no move would have. The
-   forecast's figure would be truer, but wouldn't match the map's preview or your own moves' figures.
-2. **May the check use times that the trainee can't see?** It knows when each treatment and handover
-   will end, since it couldn't otherwise promise a gain. So a card can be missing for no visible reason.
-3. **Should a move be proposed if it only softens a fall in coverage?** It isn't, when a break that's
-   about to start would leave fewer covered than now even with the move.
-4. **Should a move be proposed if it can't be completed by 20:00?** It is, as at 19:53, since the county
-   goes on after the shift. The review never credits its gain.
-5. **Should a lost break be blamed on what made it impossible?** It's blamed on whichever the crew was
+1. **Should a lost break be blamed on what made it impossible?** It's blamed on whichever the crew was
    given last, a call or a move. Medic 3 loses one at 16:00 whatever you do at 15:59, but if you move it
    then, the review says "On a standby move".
-6. **Should a shift be saved?** It isn't. And once it's over, starting another day discards its review
-   without asking.
 
 ## The rules that it keeps
 
@@ -53,8 +42,6 @@ every set of closed bridges.
 
 It's proved that the coverage figure is the sum, taken once over each place, of the residents whom
 some crew on standby could reach in eight minutes, and that the gaps are exactly the other places.
-The figures on your own moves, and the places that a preview shows as gained or lost, are proved to
-follow from that same count, with every free crew at its post.
 
 ### A crew is diverted only to a more urgent call, and its first call keeps its original waiting time
 
@@ -77,25 +64,35 @@ These are proved of dispatching, which happens as the shift begins and at the en
 That crews are handed out in the queue's order, and that a crew is diverted or called off its break
 whenever it's that much nearer, are only tested.
 
+### A move gains exactly what the page said
+
+A move is done when its last crew arrives. Its gain is the residents covered at that moment with it,
+less those covered at that moment without it. That's worked out by running the crews ahead, so it
+allows for those who'll come free or start a break during the drive. A card, the neighborhoods that it
+names, the map's preview and the figures on your own moves all go by that count.
+
+It's proved of any move that, in a running shift, when its last crew is due, the time, the
+coverage with the move and without it, and the places gained and lost are just those that were worked
+out. It's also proved that each card is given those figures, and gains at least 1,000.
+
 ### Every proposed standby move increases coverage once completed
 
 The search is a heuristic, and each of its ideas is checked before it's shown, and again as it's
-accepted. The check runs the crews ahead, so it allows for those who'll come free or start a break
-during the drive. These are proved.
+accepted. These are proved.
 - A proposal uses only free crews. Accepting orders it if it still passes and the shift isn't over,
   and otherwise changes nothing.
 - When its last crew is due to arrive, the running shift covers more people than when you accepted
   it, and more than it would have without it.
-- A card's figures count the crews that are free now, each at its post. By that count its gain is at
-  least 1,000. The gain as it's completed can be smaller, since other crews come and go.
+- It also leaves the crews that are free now better placed, once they're all at their posts.
 
-**Where this rule stops.** The gain can be undone if, during the drive, a new call comes in, you
+**Where these two rules stop.** The gain can change if, during the drive, a new call comes in, you
 close or reopen a bridge, or you order another move. A move that's still under way at 20:00 is never
 completed.
 
-That the crews arrive just when they're due, and that the search finds any moves, or good ones, are
-only tested. The tests drive out each minute's cards in running shifts, and read the coverage as the
-last crew arrives, beside a copy of the shift without the move.
+That the crews arrive just when they're due, that the search finds any moves, or good ones, and the
+order of the cards are only tested. The tests drive out each minute's cards, and moves of your own, in
+running shifts. They read the coverage as the last crew arrives, beside a copy of the shift without
+the move.
 
 ### What else is only tested
 
@@ -123,10 +120,16 @@ wherever it isn't proved. The claims are about code that finishes, and don't rul
 - **A crew that comes free** returns to its post, or to the nearest vacant one if that's been taken.
 - **A proposal** has to gain at least 1,000 residents, and take under 40 minutes. It uses a second crew
   only if that's at least three minutes sooner. Your own moves aren't proposals, and may lose coverage.
+- **Cards are ranked** by their gain, times what's left of 40 minutes when they're done.
+- **A move that only softens a fall** in coverage isn't proposed. Nor is one that only gets ahead of a
+  crew that's already on its way, since such cards would undo each other without end.
+- **A move may be proposed though it ends after 20:00,** since the county goes on after the shift.
+- **The figures and the check may use times that you can't see,** such as when a treatment will end.
 - **A big move** gains at least 8,000. If you run the clock past one, it won't stop for another
   until a crew comes or goes, or a bridge closes or reopens.
 - **The road over the dam never closes,** so every call can be reached in the end.
 - **A busy hour** doubles the calls, and adds ten minutes at the hospital for each of its patients.
+- **Nothing is saved,** and starting another day discards a finished review without asking.
 - **The review samples coverage once a minute.** A gap lasts while any of a neighborhood is exposed.
   A list's replay button goes to the first sample from that moment on, so "15:14" may show 15:15.
 
@@ -134,7 +137,7 @@ wherever it isn't proved. The claims are about code that finishes, and don't rul
 
 | In site/src | |
 |-|-|
-| rules/ | The simulation, with no vars or views. The claims are mostly in coverage, dispatch, work, shift, standby and advice, whose lemmas are in rules/proofs/ |
+| rules/ | The simulation, with no vars or views. The claims are mostly in coverage, dispatch, work, shift, standby and advice, and in rules/proofs/ |
 | state.stet | The shift that's being worked, and its clock |
 | map/ | The county's picture |
 | desk/, review/ | The two screens |

@@ -6,7 +6,7 @@ import ./rules/advice
 import ./rules/county { Place }
 import ./rules/rerun
 import ./rules/roads { Bridge, step_seconds }
-import ./rules/standby { Effect, Move }
+import ./rules/standby { Effect, Move, Outlook }
 
 // The clock stops for a move that would cover this many more residents.
 const big_gain = 8000
@@ -56,12 +56,12 @@ pub live preview = choose_preview()
 
 fn choose_preview() -> Effect {
   if @suggestions.first_where(it => it.target == @pointed_proposal) is some(shown) {
-    return standby.effect_of(@today.network, @today.crews, shown.proposal.moves)
+    return shown.proposal.outlook.effect
   }
 
   if @picked is some(crew) {
     post = @pointed_post else return Effect {}
-    return standby.effect_of(@today.network, @today.crews, [Move { crew, to: post }])
+    return outlook_of(crew, post).effect
   }
 
   if @pace == :held and @suggestions.first() is some(best) {
@@ -69,6 +69,11 @@ fn choose_preview() -> Effect {
   }
 
   Effect {}
+}
+
+// Returns what a move of her own would do.
+pub fn outlook_of(crew: Int, post: Place) -> Outlook {
+  standby.outlook_of(@today.network, @today.crews, [Move { crew, to: post }], @today.now)
 }
 
 pub fn point_at_proposal(target: Place?) { @pointed_proposal = target }

@@ -64,10 +64,15 @@ fn read_calls(tab: BrowserTab, twin: Shift) {
 fn read_cards(tab: BrowserTab, twin: Shift) {
   cards = advice.suggestions(twin.network, twin.crews, twin.now).map(it => it.proposal)
   moves = cards.flat_map(card => card.moves)
-  expect tab.texts(css(".gain"))
-    == cards.map(card => "+{(card.after - card.before).with_commas()} residents")
-  expect tab.texts(css(".outcome"))
-    == cards.map(card => "{words.percent(card.before)} → {words.percent(card.after)} once done")
+  expect tab.texts(css(".gain")) == cards.map(
+    card => "+{(card.outlook.with_moves - card.outlook.without).with_commas()} residents"
+  )
+  expect tab.texts(css(".outcome")) == cards.map(card => {
+    (without, with_it) =
+      (words.percent(card.outlook.without), words.percent(card.outlook.with_moves))
+    "At {words.clock(card.outlook.done_at)}: {without} without this move, {with_it} with it"
+  })
+
   expect tab.texts(css(".leg time")) == moves.map(
     move => words.minutes(twin.network.seconds(twin.crew(move.crew).position, move.to))
   )
@@ -147,11 +152,10 @@ test "the figures on her own moves allow for closed bridges, and for crews on th
   crew = twin.crew(each(2, 5))
   tab.click(css("[data-row='{crew.number}']"))
 
-  before = standby.covered_on_arrival(twin.network, twin.crews)
   expect tab.texts(css(".choice text"))
     == county.posts.filter(post => post != crew.post).flat_map(post => {
-      moved = standby.ordered(twin.crews, [Move { crew: crew.number, to: post }])
-      gain = standby.covered_on_arrival(twin.network, moved) - before
+      moves = [Move { crew: crew.number, to: post }]
+      gain = standby.outlook_of(twin.network, twin.crews, moves, twin.now).gain()
       [words.signed(gain), words.minutes(twin.network.seconds(crew.position, post))]
     })
 }

@@ -7,7 +7,7 @@ h2 label { display: flex; align-items: center; gap: .45rem; color: var(--muted-f
 
 .move { display: grid; gap: .25rem; padding: .5rem .6rem; border: 1px solid var(--border); border-radius: 8px; background: var(--card) }
 .move.shown { border-color: var(--quick) }
-.move header { display: flex; align-items: center; margin: 0 }
+.move header { display: flex; align-items: center; justify-content: space-between; margin: 0 }
 .move button { border-color: transparent; background: #1f4a52; color: #b5fff1; font-weight: 600 }
 .move.shown button { background: var(--quick); color: var(--night) }
 .gain { color: var(--quick); font-size: .95rem }
@@ -17,8 +17,8 @@ h2 label { display: flex; align-items: center; gap: .45rem; color: var(--muted-f
 .way { flex: 1 }
 time { color: var(--muted-foreground) }
 
-.effect, .relay, .cost { font-size: .76rem; line-height: 1.3 }
-.effect { color: var(--muted-foreground) }
+.outcome, .effect, .relay, .cost { font-size: .76rem; line-height: 1.3 }
+.outcome, .effect { color: var(--muted-foreground) }
 
 /* These are the colors in which the map shows them. */
 .effect span { display: block }

@@ -49,7 +49,8 @@ fn prompt() -> Text {
 
 view MoveCard(suggestion: Suggestion) {
   live proposal = suggestion.proposal
-  live effect = standby.effect_of(state.today.network, state.today.crews, @proposal.moves)
+  live outlook = @proposal.outlook
+  live effect = @outlook.effect
 
   <article
     class="move"
@@ -60,12 +61,7 @@ view MoveCard(suggestion: Suggestion) {
     on.focusout={state.point_at_proposal(none)}
   >
     <header>
-      <span class="lines">
-        <b class="gain">"{words.signed(@proposal.gain())} residents"</b>
-        <small class="outcome">
-          "{words.percent(@proposal.before)} → {words.percent(@proposal.after)} once done"
-        </small>
-      </span>
+      <b class="gain">"{words.signed(@proposal.gain())} residents"</b>
       <button
         class="small"
         aria-label="Accept the move to {suggestion.target.title}"
@@ -74,6 +70,9 @@ view MoveCard(suggestion: Suggestion) {
         "Accept"
       </button>
     </header>
+    <p class="outcome">
+      "At {words.clock(@outlook.done_at)}: {words.percent(@outlook.without)} without this move, {words.percent(@outlook.with_moves)} with it"
+    </p>
     for move in @proposal.moves key move.crew { <Leg move={move}/> }
     <p class="effect">
       <span class="gains">"Gains in {neighborhoods(@effect.gained)}."</span>

@@ -13,7 +13,10 @@ fn crew_row(tab: BrowserTab, number: Int) -> List<Text> {
 test "each proposal says what it gains, who drives where and for how long" {
   tab = open_tab("/")
   expect tab.texts(css(".gain")) == ["+14,200 residents", "+13,500 residents", "+7,500 residents"]
-  expect tab.texts(css(".outcome"))[1] == "83.4% → 96.5% once done"
+  expect tab.texts(css(".outcome"))[..2] == [
+    "At 14:07: 83.4% without this move, 97.1% with it",
+    "At 14:12: 83.4% without this move, 96.5% with it",
+  ]
   expect tab.texts(css(".way")) == [
     "Larch Green → Mill Lane",
     "Campus Gate → Market Square",
@@ -37,7 +40,8 @@ test "pointing at a proposal shows its routes, and what it covers and exposes" {
 
 test "an accepted move brings the coverage that it promised" {
   tab = open_tab("/")
-  expect tab.is_visible(held) and tab.texts(css(".outcome"))[2] == "83.4% → 90.7% once done"
+  expect tab.is_visible(held)
+  expect tab.texts(css(".outcome"))[2] == "At 14:02: 83.4% without this move, 90.7% with it"
   tab.click("Accept the move to West Circle")
   expect crew_row(tab, 4) == ["Moving up", "To West Circle, 3 min"]
   if tab.is_visible(held) { tab.click("Not now") }
@@ -69,8 +73,8 @@ test "the clock waits again when the next call opens a big gap, unless it's told
   expect tab.texts(css(".clock")) == [if stops { "14:12" } else { "14:15" }]
 }
 
-// At 14:53 Medics 2, 5, 7 and 8 are proposed. Only Medic 2's break, at 15:00, is near enough to
-// suffer.
+// At 14:53 Medics 3, 5 and 8 are proposed, and Medic 2 twice. Only Medic 2's break, at 15:00, is
+// near enough to suffer.
 test "a proposal says when it would make a crew's break late" {
   tab = open_tab("/")
   tab.set_frame_rate(4)
@@ -78,10 +82,11 @@ test "a proposal says when it would make a crew's break late" {
   tab.click("600×")
   tab.click("Stop for big ones")
   wait(5300ms)
-  expect tab.texts(css(".cost")) == ["Medic 2 would get its break late."]
+  expect tab.texts(css(".cost"))
+    == ["Medic 2 would get its break late.", "Medic 2 would get its break late."]
 }
 
-// At 15:49:50 a move that gains 14,900 first passes the check, though no crew has come or gone.
+// At 15:49:50 a move that gains 11,000 first passes the check, though no crew has come or gone.
 test "the clock waits for a big move that turns up while the same crews are free" {
   tab = open_tab("/")
   tab.set_frame_rate(4)
@@ -92,7 +97,7 @@ test "the clock waits for a big move that turns up while the same crews are free
   tab.click("Stop for big ones")
   wait(2s)
   expect tab.is_visible(held) and tab.texts(css(".clock")) == ["15:49"]
-  expect tab.texts(css(".gain"))[0] == "+14,900 residents"
+  expect tab.texts(css(".gain"))[0] == "+11,000 residents"
 }
 
 // A day always begins with the clock held.
@@ -107,12 +112,12 @@ test "with its stops turned off, the clock doesn't go on waiting for a second mo
   expect tab.is_visible("Pause") and not tab.is_visible(held)
 }
 
-test "the clock goes on waiting if a move of 8,300 is left, but not for one of 7,600" {
-  (crew, left, waits) = each((2, "+8,300 residents", true), (7, "+7,600 residents", false))
+test "the clock goes on waiting if a move of 8,000 is left, but not for one of 7,800" {
+  (crew, left, waits) = each((1, "+8,000 residents", true), (8, "+7,800 residents", false))
   tab = open_tab("/")
   tab.click("Close Harbor Bridge")
   tab.click(css("[data-row='{crew}']"))
-  tab.press_in(css(".choice[aria-label^='Send to West Circle']"), "enter")
+  tab.press_in(css(".choice[aria-label^='Send to Market']"), "enter")
   expect tab.texts(css(".gain")).has(left) and tab.is_visible(held) == waits
 }
 
@@ -121,6 +126,7 @@ test "the cards are ranked, and their gains counted, as of when each move is don
   tab = desk_at("14:37")
   expect tab.texts(css(".covered")) == ["60.5%"]
   expect tab.texts(css(".gain"))[0] == "+9,400 residents"
+  expect tab.texts(css(".outcome"))[0] == "At 14:42: 85.9% without this move, 95.0% with it"
   expect tab.texts(css(".leg .disc"))[0] == "8" and tab.texts(css(".way b"))[0] == "Cider Press"
 }
 

@@ -9,7 +9,7 @@ import ../state
 pub view Instructions(crew: Crew) {
   <div class="instructions">
     <p role="status">
-      "Pick a post for {words.medic(crew.number)}. Each shows the residents gained or lost."
+      "Pick a post for {words.medic(crew.number)}. Each shows the residents gained or lost on arrival."
     </p>
     <button class="small" autofocus on.click={state.pick(none)}>"Cancel"</button>
   </div>
@@ -22,22 +22,23 @@ pub view PostChoices(crew: Crew) {
     cy={land.road_ahead(crew.position).start.y}
     r="20"
   />
-  for (post, gain) in advice.gains(state.today.network, state.today.crews, crew) key post {
-    if post != crew.post { <PostChoice crew={crew} post={post} gain={gain}/> }
+  for post in county.posts {
+    if post != crew.post { <PostChoice crew={crew} post={post}/> }
   }
 }
 
-view PostChoice(crew: Crew, post: Place, gain: Int) {
+view PostChoice(crew: Crew, post: Place) {
+  live gain = state.outlook_of(crew.number, post).gain()
   live drive = words.minutes(state.today.network.seconds(crew.position, post))
   live loses_break = advice.break_cost(state.today.network, crew, post, state.today.now) == :lost
 
   <g
     class="choice"
-    class.better={gain > 0}
+    class.better={@gain > 0}
     transform="translate({post.x} {post.y})"
     role="button"
     tabindex="0"
-    aria-label="Send to {post.title}: {words.signed(gain)} residents, {@drive}{if @loses_break { ", loses its break" } else { "" }}"
+    aria-label="Send to {post.title}: {words.signed(@gain)} residents, {@drive}{if @loses_break { ", loses its break" } else { "" }}"
     on.click={state.send_picked(post)}
     on.keydown.enter={state.send_picked(post)}
     on.keydown.space.prevent={state.send_picked(post)}
@@ -48,7 +49,7 @@ view PostChoice(crew: Crew, post: Place, gain: Int) {
   >
     <circle r="15"/>
     <rect x="-34" y="-52" width="68" height="35" rx="6"/>
-    <text class="change" y="-36">{words.signed(gain)}</text>
+    <text class="change" y="-36">{words.signed(@gain)}</text>
     <text y="-22">{@drive}</text>
     if @loses_break { <text class="cost" y="-57">"loses its break"</text> }
   </g>

@@ -75,7 +75,7 @@ test "a post that's too far for the crew's break says so" {
 
 // Medic 2 has yet to leave Larch Green, but from Mill Lane it will cover all of the gap except
 // Chandlers Row, which has 2,900 residents. Medic 7 leaves 3,600 when it goes.
-test "a move's figure counts a crew that's on its way as being at its post" {
+test "a move's figure counts a crew that's on its way, and will be at its post by then" {
   tab = open_tab("/")
   tab.click("Accept the move to Mill Lane")
   tab.click(css("[data-row='7']"))

@@ -2,12 +2,12 @@
 // has still has to pass `standby.propose`.
 import ./breaks
 import ./county { Place }
-import ./coverage { has_help }
-import ./crew { Crew, are_numbered }
-import ./network { Network, Position }
-import ./standby { Move, Proposal, covered_on_arrival }
-
-part proofs/advice
+import ./coverage { covered }
+import ./crew { Crew }
+import ./network { Network }
+import ./roads { step_seconds }
+import ./standby { Move, Proposal }
+import ./work
 
 const most_suggestions = 3
 
@@ -23,11 +23,11 @@ const relay_margin = 180
 
 // `seconds` is the longest of its drives. If it's a relay of two crews, `alone` is the drive that
 // the first would have had by itself.
-data Idea { moves: List<Move>, target: Place, gain: Int, seconds: Int, alone: Int? = none }
+data Idea { moves: List<Move>, target: Place, seconds: Int, alone: Int? = none }
 
-fn Idea.worth(self) -> Int { @gain * (horizon - @seconds) }
+fn Idea.worth(self, gain: Int) -> Int { gain * (horizon - @seconds) }
 
-pub data Suggestion { key target: Place, proposal: Proposal, alone: Int? }
+pub data Suggestion { key target: Place, proposal: Proposal, alone: Int?, worth: Int }
 
 // Returns the best few ways to improve coverage, best first. They're alternatives, each for a
 // different post.
@@ -37,76 +37,85 @@ pub fn suggestions(network: Network, crews: [Crew], now: Int) -> List<Suggestion
       and standby.are_free(crews, suggestion.proposal.moves)
   }
 
-  claim if are_numbered(crews) {
-    every suggestion in result { suggestion.proposal.gain() >= 1000 }
+  claim every suggestion in result {
+    suggestion.proposal.outlook
+        == standby.outlook_of(network, crews, suggestion.proposal.moves, now)
+      and suggestion.proposal.gain() >= 1000
   }
 
   var found = List<Suggestion>()
-  for idea in ideas(network, crews).sorted_by(idea => -idea.worth()) {
-    if found.size == most_suggestions { break }
-    if found.any(other => other.target == idea.target) { continue }
-    if is_too_late(network, crews, idea, now) { continue }
+  for (idea, hope) in promising(network, crews, now) {
+    // Running the crews ahead is slow, so it's only done for an idea that might earn a card.
+    if not earns_card(found, idea.target, hope) { continue }
     proposal = standby.propose(network, crews, idea.moves, now) else continue
-    found.push(Suggestion { target: idea.target, proposal, alone: idea.alone })
+    worth = idea.worth(proposal.gain())
+    if proposal.gain() < least_gain or not earns_card(found, idea.target, worth) { continue }
+
+    found.retain(other => other.target != idea.target)
+    found.push(Suggestion { target: idea.target, proposal, alone: idea.alone, worth })
+    found.sort_by(suggestion => -suggestion.worth)
+    found.truncate(most_suggestions)
   }
 
   found
 }
 
-fn ideas(network: Network, crews: [Crew]) -> List<Idea> {
-  claim if are_numbered(crews) {
-    every idea in result {
-      idea.gain >= 1000 and idea.gain == true_gain(network, crews, idea.moves)
-    }
+// A move has to beat the card for the same post, or else the last card if there's no room for more.
+fn earns_card(found: [Suggestion], target: Place, worth: Int) -> Bool {
+  if found.first_where(other => other.target == target) is some(same) { return worth > same.worth }
+  found.size < most_suggestions or found.any(other => worth > other.worth)
+}
+
+// Returns the ideas that look good enough, each with what it seems to be worth, best first. For
+// speed they share one forecast, which has no moves. So the guess is off if a move would change the
+// post that a busy crew comes back to, or a relay's first crew would start a break.
+fn promising(network: Network, crews: [Crew], now: Int) -> List<(Idea, Int)> {
+  all = ideas(network, crews)
+  longest = all.map(idea => idea.seconds).max() else return []
+  course = work.forecast(network, crews, now, longest.ceil_div(step_seconds))
+  at_present = covered(network, crews)
+
+  var found = List<(Idea, Int)>()
+  for idea in all {
+    by_then = course[idea.seconds.ceil_div(step_seconds)]
+    with_moves = covered(network, placed(by_then, idea.moves))
+    if with_moves <= at_present { continue }
+    gain = with_moves - covered(network, by_then)
+    if gain >= least_gain { found.push((idea, idea.worth(gain))) }
   }
 
+  found.sorted_by(((_, hope)) => -hope)
+}
+
+// Returns the crews with those that these moves name free, and at their new posts.
+fn placed(crews: [Crew], moves: [Move]) -> List<Crew> {
+  crews.map(crew => match moves.first_where(move => move.crew == crew.number) {
+    some(move) => Crew(crew.number, move.to)
+    none => crew
+  })
+}
+
+// Returns a way for each free crew to fill each better post, if that can be done soon enough.
+fn ideas(network: Network, crews: [Crew]) -> List<Idea> {
   var found = List<Idea>()
   for crew in crews {
     if not crew.is_free() { continue }
-    for (target, gain) in gains(network, crews, crew) {
-      if gain < least_gain { continue }
-      idea = quickest_way(network, crews, crew, target, gain)
-      if idea.worth() > 0 { found.push(idea) }
+    for target in better_posts(network, crews, crew) {
+      idea = quickest_way(network, crews, crew, target)
+      if idea.seconds < horizon { found.push(idea) }
     }
   }
 
   found
 }
 
-// This is what moves gain by the plain rule, which counts the whole county with them and without.
-spec fn true_gain(network: Network, crews: [Crew], moves: [Move]) -> Int {
-  covered_on_arrival(network, standby.ordered(crews, moves)) - covered_on_arrival(network, crews)
-}
-
-spec fn is_free_member(crews: [Crew], crew: Crew) -> Bool {
-  crew.duty is :standby
-    and crews.has(crew)
-    and every other in crews { other.number != crew.number or other == crew }
-}
-
-// Returns each post, and the change in residents covered if this free crew stood by there. For
-// speed it only counts the places that no other crew will cover.
-pub fn gains(network: Network, crews: [Crew], crew: Crew) -> List<(Place, Int)> {
-  claim result.map(((post, _)) => post) == county.posts
-  claim if is_free_member(crews, crew) {
-    every (post, gain) in result {
-      gain == true_gain(network, crews, [Move { crew: crew.number, to: post }])
-    }
-  }
-
+// Returns the posts from which this crew would add more than it does from its own, with the other
+// free crews at theirs. `standby.propose` would refuse any other.
+fn better_posts(network: Network, crews: [Crew], crew: Crew) -> List<Place> {
   others = standby.arrived(crews.filter(other => other.number != crew.number))
-  exposed = Place.all.filter(place => not coverage.is_covered(network, others, place))
+  exposed = coverage.gaps(network, others)
   held = residents_near(network, crew.post, exposed)
-  prove every post in county.posts {
-    if is_free_member(crews, crew) {
-      residents_near(network, post, exposed) - held
-        == true_gain(network, crews, [Move { crew: crew.number, to: post }])
-    }
-  } by {
-    counts_exactly(network, crews, crew, post)
-  }
-
-  county.posts.map(post => (post, residents_near(network, post, exposed) - held))
+  county.posts.filter(post => residents_near(network, post, exposed) > held)
 }
 
 fn residents_near(network: Network, post: Place, places: [Place]) -> Int {
@@ -119,15 +128,9 @@ fn residents_near(network: Network, post: Place, places: [Place]) -> Int {
 
 // The crew can drive all the way. Or it can take over a second crew's post while that one drives
 // on, which leaves the same posts filled.
-fn quickest_way(network: Network, crews: [Crew], crew: Crew, target: Place, gain: Int) -> Idea {
-  claim result.gain == gain
-  claim if are_numbered(crews) and is_free_member(crews, crew) {
-    true_gain(network, crews, result.moves)
-      == true_gain(network, crews, [Move { crew: crew.number, to: target }])
-  }
-
+fn quickest_way(network: Network, crews: [Crew], crew: Crew, target: Place) -> Idea {
   alone = network.seconds(crew.position, target)
-  var best = Idea { moves: [Move { crew: crew.number, to: target }], target, gain, seconds: alone }
+  var best = Idea { moves: [Move { crew: crew.number, to: target }], target, seconds: alone }
   for partner in crews {
     if not partner.is_free() or partner.post == crew.post { continue }
     seconds =
@@ -137,23 +140,11 @@ fn quickest_way(network: Network, crews: [Crew], crew: Crew, target: Place, gain
         Move { crew: partner.number, to: target },
         Move { crew: crew.number, to: partner.post },
       ]
-      proof relay_gains_the_same(network, crews, crew, partner, target)
-      best = Idea { moves, target, gain, seconds, alone }
+      best = Idea { moves, target, seconds, alone }
     }
   }
 
   best
-}
-
-// There's no point in covering for a crew whose break will be over before the move is. That could
-// still pass `standby.propose`, by pushing the rested crew off to another post.
-fn is_too_late(network: Network, crews: [Crew], idea: Idea, now: Int) -> Bool {
-  by_then = crews.map(crew => match crew.duty {
-    :resting(until) if until <= now + idea.seconds => Crew { ..crew, duty: :standby }
-    else => crew
-  })
-
-  by_then != crews and standby.propose(network, by_then, idea.moves, now) is none
 }
 
 pub type BreakCost = delayed | lost

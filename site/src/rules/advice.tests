@@ -30,9 +30,9 @@ test "two crews make short moves to spare one a long drive" {
 test "a move is worth proposing for 1,000 residents, but not for 900" {
   (from, to, gain) =
     each((Place.fairground, Place.customs, 1000), (Place.customs, Place.west_quay, 900))
-  crew = Crew(1, from)
-  expect gains(open_roads, [crew], crew).has((to, gain))
-  expect ideas(open_roads, [crew]).any(idea => idea.target == to) == (gain == 1000)
+  crews = [Crew(1, from)]
+  expect standby.outlook_of(open_roads, crews, [Move { crew: 1, to }], 0).gain() == gain
+  expect promising(open_roads, crews, 0).any(((idea, _)) => idea.target == to) == (gain == 1000)
 }
 
 test "a second crew is disturbed only if that finishes the move three minutes sooner" {
@@ -43,7 +43,7 @@ test "a second crew is disturbed only if that finishes the move three minutes so
       crews = [Crew(1, from), Crew(2, middle)]
       saved = open_roads.between(from, :market)
         - max(open_roads.between(from, middle), open_roads.between(middle, :market))
-      expect quickest_way(open_roads, crews, crews[0], :market, 1000).moves.size
+      expect quickest_way(open_roads, crews, crews[0], :market).moves.size
         == if saved >= 180 { 2 } else { 1 }
       savings.add(saved)
     }
@@ -57,9 +57,9 @@ test "a move is worth proposing only if it takes under 40 minutes" {
   var drives = Set<Int>()
   for from in Place.all {
     crew = Crew(1, from)
-    targets = ideas(network, [crew]).map(idea => idea.target)
-    for (to, gain) in gains(network, [crew], crew) {
-      if gain < 1000 { continue }
+    targets = promising(network, [crew], 0).map(((idea, _)) => idea.target)
+    for to in county.posts {
+      if standby.outlook_of(network, [crew], [Move { crew: 1, to }], 0).gain() < 1000 { continue }
       expect targets.has(to) == (network.between(from, to) < 40 * 60)
       drives.add(network.between(from, to))
     }
@@ -103,10 +103,13 @@ test "driving a proposal out takes the time and brings the coverage that it prom
       work.advance(network, edit driving, now)
       is_complete = moves.all(move => driving[move.crew - 1].position.is_at(move.to))
       expect is_complete == (now >= longest)
+      if now == longest {
+        expect covered(network, driving) == suggestion.proposal.outlook.with_moves
+        expect covered(network, driving) > covered(network, crews)
+      }
     }
 
-    expect coverage.covered(network, driving) == suggestion.proposal.after
-    expect coverage.covered(network, driving) > coverage.covered(network, crews)
+    expect suggestion.proposal.outlook.done_at == longest
   }
 }
 
@@ -163,14 +166,21 @@ fn try_out(shift: Shift, moves: [Move]) -> Trial? {
   }
 }
 
-// Tries out each card that's on show, and returns what upset each.
+// Checks the order of the cards that are on show, tries each out, and returns what upset each.
 fn check_cards(shift: Shift) -> List<Upset> {
+  cards = suggestions(shift.network, shift.crews, shift.now)
+  expect cards.size <= 3 and Set.of(cards.map(card => card.target)).size == cards.size
+  worths =
+    cards.map(card => card.proposal.gain() * (shift.now + 40 * 60 - card.proposal.outlook.done_at))
+  expect worths == worths.sorted().reversed()
+
   var upsets = List<Upset>()
-  for card in suggestions(shift.network, shift.crews, shift.now) {
+  for card in cards {
     trial = try_out(shift, card.proposal.moves) else continue
     if trial.upset != :new_call {
       expect trial.on_arrival > trial.at_first and trial.on_arrival >= trial.without + 1000
-      expect (card.proposal.before, card.proposal.after) == (trial.without, trial.on_arrival)
+      said = card.proposal.outlook
+      expect (said.without, said.with_moves) == (trial.without, trial.on_arrival)
     }
 
     upsets.push(trial.upset)
@@ -210,19 +220,28 @@ test "a move of her own gains and loses just what it shows, unless a call comes 
   set_time_limit(120s)
   shift = worked(Int(day), actions)
   for crew in shift.crews.filter(crew => crew.is_free()) {
-    for (post, gain) in gains(shift.network, shift.crews, crew) {
+    for post in county.posts.filter(post => post != crew.post) {
       moves = [Move { crew: crew.number, to: post }]
       (moved, unmoved) = drive_out(shift, moves) else continue
       if moved.calls != shift.calls { continue }
-      expect gain == covered_in(moved) - covered_in(unmoved)
+      said = standby.outlook_of(shift.network, shift.crews, moves, shift.now)
+      expect said.done_at == moved.now and said.gain() == covered_in(moved) - covered_in(unmoved)
 
-      effect = standby.effect_of(shift.network, shift.crews, moves)
       gaps_with = coverage.gaps(moved.network, moved.crews)
       gaps_without = coverage.gaps(unmoved.network, unmoved.crews)
-      expect effect.gained == gaps_without.filter(place => not gaps_with.has(place))
-      expect effect.lost == gaps_with.filter(place => not gaps_without.has(place))
+      expect said.effect.gained == gaps_without.filter(place => not gaps_with.has(place))
+      expect said.effect.lost == gaps_with.filter(place => not gaps_without.has(place))
     }
   }
+}
+
+// Medic 2 would be at Mill Lane five minutes before Medic 5 gets to Market Square.
+test "a move isn't proposed if it only gets ahead of a crew that's already on its way" {
+  var shift = rerun.opening(1)
+  expect shift.accept([Move { crew: 5, to: :market }, Move { crew: 7, to: :campus }])
+  moves = [Move { crew: 2, to: :mill_lane }]
+  expect standby.outlook_of(shift.network, shift.crews, moves, 0).gain() > 1000
+  expect not shift.accept(moves)
 }
 
 // At 17:33 on day 3 the move would pay once every crew is at its post, but not as Medic 8 gets

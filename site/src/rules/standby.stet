@@ -1,6 +1,6 @@
-// Standby moves, and the test that a set of them has to pass before it can be proposed.
+// Standby moves, what they gain, and the test that they have to pass before they can be proposed.
 import ./county { Place }
-import ./coverage { covered }
+import ./coverage { covered, has_help }
 import ./crew { Crew }
 import ./network { Network, Position }
 import ./roads { step_seconds }
@@ -54,9 +54,9 @@ pub fn covered_on_arrival(network: Network, crews: [Crew]) -> Int {
   covered(network, arrived(crews))
 }
 
-// Returns how many residents will be covered this many steps after `now`, if no call comes in.
-pub fn covered_after(network: Network, crews: [Crew], now: Int, steps: Size) -> Int {
-  covered(network, forecast(network, crews, now, steps)[steps])
+// Returns the crews this many steps after `now`, if no call comes in and no order is given.
+pub fn crews_after(network: Network, crews: [Crew], now: Int, steps: Size) -> List<Crew> {
+  forecast(network, crews, now, steps)[steps]
 }
 
 // Moves are complete when the last of their crews arrives. Other crews may still be on the road.
@@ -70,27 +70,60 @@ pub fn steps_to_complete(network: Network, crews: [Crew], moves: [Move]) -> Size
   longest.ceil_div(step_seconds)
 }
 
-// Only `propose` can make one of these. `before` and `after` count the residents who'll be covered
-// once the driving is done, without the moves and with them.
-pub type Proposal {
-  pub readonly moves: List<Move>,
-  pub readonly before: Int,
-  pub readonly after: Int,
+// These are the places that some moves would bring within reach, and those that they'd put beyond.
+pub data Effect { moves: List<Move> = [], gained: List<Place> = [], lost: List<Place> = [] }
+
+// This compares the county with some moves and without them, at the moment when they're done. By
+// then other crews may have come free or begun a break. Both figures are residents covered.
+pub data Outlook { done_at: Int, without: Int, with_moves: Int, effect: Effect }
+
+pub fn Outlook.gain(self) -> Int { @with_moves - @without }
+
+// All that the page says of a move's coverage comes from here, whether it's proposed or her own.
+pub fn outlook_of(network: Network, crews: [Crew], moves: [Move], now: Int) -> Outlook {
+  steps = steps_to_complete(network, crews, moves)
+  moved = crews_after(network, ordered(crews, moves), now, steps)
+  unmoved = crews_after(network, crews, now, steps)
+  Outlook {
+    done_at: now + steps * step_seconds,
+    without: covered(network, unmoved),
+    with_moves: covered(network, moved),
+    effect: effect_of(network, moves, moved, unmoved),
+  }
 }
-  claim @after > @before >= 0
 
-pub fn Proposal.gain(self) -> Int { @after - @before }
+pub fn effect_of(network: Network, moves: [Move], moved: [Crew], unmoved: [Crew]) -> Effect {
+  claim result.moves == moves
+  claim every place in Place.all {
+    without = has_help(network, unmoved, place)
+    with_moves = has_help(network, moved, place)
+    result.gained.has(place) == (with_moves and not without)
+      and result.lost.has(place) == (without and not with_moves)
+  }
 
-// The moves have to cover more residents than are covered now, and more than would be without them.
-// That goes for the moment at which they're complete, by when other crews may have come free or
-// begun a break. It also goes for the figures on a card, which put each crew that's free now at its
-// post.
+  (gaps_with, gaps_without) = (coverage.gaps(network, moved), coverage.gaps(network, unmoved))
+  Effect {
+    moves: copy moves,
+    gained: gaps_without.filter(place => not gaps_with.has(place)),
+    lost: gaps_with.filter(place => not gaps_without.has(place)),
+  }
+}
+
+// Only `propose` can make one of these.
+pub type Proposal { pub readonly moves: List<Move>, pub readonly outlook: Outlook }
+  claim @outlook.with_moves > @outlook.without >= 0
+
+pub fn Proposal.gain(self) -> Int { @outlook.gain() }
+
+// As they're completed, the moves have to cover more residents than are covered now, and more than
+// would be without them. The gain also has to last, so the same goes once every crew that's free
+// now is at its post. Otherwise cards would undo each other, and turn crews around without end.
 pub spec fn increases_coverage(network: Network, crews: [Crew], moves: [Move], now: Int) -> Bool {
   steps = steps_to_complete(network, crews, moves)
-  completed = covered_after(network, ordered(crews, moves), now, steps)
+  completed = covered(network, crews_after(network, ordered(crews, moves), now, steps))
   settled = covered_on_arrival(network, ordered(crews, moves))
   completed > covered(network, crews)
-    and completed > covered_after(network, crews, now, steps)
+    and completed > covered(network, crews_after(network, crews, now, steps))
     and settled > covered(network, crews)
     and settled > covered_on_arrival(network, crews)
 }
@@ -105,46 +138,18 @@ pub fn propose(network: Network, crews: [Crew], moves: [Move], now: Int) -> Prop
   claim (result is not none)
     == (are_free(crews, moves) and increases_coverage(network, crews, moves, now))
   claim if result is some(proposal) {
-    proposal.moves == moves
-      and proposal.before == covered_on_arrival(network, crews)
-      and proposal.after == covered_on_arrival(network, ordered(crews, moves))
+    proposal.moves == moves and proposal.outlook == outlook_of(network, crews, moves, now)
   }
 
   if not moves.all(move => crews.any(crew => crew.number == move.crew and crew.is_free())) {
     return none
   }
 
-  moving = ordered(crews, moves)
   at_present = covered(network, crews)
-  before = covered_on_arrival(network, crews)
-  after = covered_on_arrival(network, moving)
-  if after <= before or after <= at_present { return none }
+  settled = covered_on_arrival(network, ordered(crews, moves))
+  if settled <= at_present or settled <= covered_on_arrival(network, crews) { return none }
 
-  steps = steps_to_complete(network, crews, moves)
-  completed = covered_after(network, moving, now, steps)
-  if completed <= at_present or completed <= covered_after(network, crews, now, steps) {
-    return none
-  }
-
-  Proposal { moves: copy moves, before, after }
-}
-
-// These are the places that some moves would bring within reach, and those that they'd put beyond.
-pub data Effect { moves: List<Move> = [], gained: List<Place> = [], lost: List<Place> = [] }
-
-pub fn effect_of(network: Network, crews: [Crew], moves: [Move]) -> Effect {
-  claim every place in Place.all {
-    without = coverage.has_help(network, arrived(crews), place)
-    with_moves = coverage.has_help(network, arrived(ordered(crews, moves)), place)
-    result.gained.has(place) == (with_moves and not without)
-      and result.lost.has(place) == (without and not with_moves)
-  }
-
-  before = coverage.gaps(network, arrived(crews))
-  after = coverage.gaps(network, arrived(ordered(crews, moves)))
-  Effect {
-    moves: copy moves,
-    gained: before.filter(place => not after.has(place)),
-    lost: after.filter(place => not before.has(place)),
-  }
+  outlook = outlook_of(network, crews, moves, now)
+  if outlook.with_moves <= at_present or outlook.gain() <= 0 { return none }
+  Proposal { moves: copy moves, outlook }
 }

@@ -3,7 +3,8 @@ const open_roads = Network()
 test "a move is judged by where the crews end up" {
   crews = [Crew(1, :quarry)]
   proposal = propose(open_roads, crews, [Move { crew: 1, to: :market }], 0) else panic("it helps")
-  expect proposal.before == 11_300 and proposal.after == covered(open_roads, [Crew(1, :market)])
+  expect proposal.outlook.without == 11_300
+  expect proposal.outlook.with_moves == covered(open_roads, [Crew(1, :market)])
 }
 
 test "a move that covers no more isn't proposed" {

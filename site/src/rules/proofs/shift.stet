@@ -1,16 +1,19 @@
-// What accepting a proposal does to a running shift. The page never calls this.
+// What standby moves do to a running shift. The page never calls this.
 part of shift
 
 // Runs a shift on with some moves and without, until their last crew is due. Unless a call comes in
-// or the shift ends first, more are then covered than at first, and the two runs cover just what the
-// card said.
+// or the shift ends first, the time and the coverage are then just what their outlook said. That
+// goes for any moves, and if they pass as a proposal, more are covered than at first or without
+// them.
 pub fn pays_off(shift: Shift, moves: [Move]) -> Bool {
   proved require dispatch.are_served(shift.crews, shift.open_calls())
   claim result
 
-  card = standby.propose(shift.network, shift.crews, moves, shift.now) else return true
+  if shift.is_over() or not shift.crews.any(crew => crew.is_free()) { return true }
+  said = standby.outlook_of(shift.network, shift.crews, moves, shift.now)
   var moved = copy shift, unmoved = copy shift
-  if not moved.accept(moves) { return true }
+  is_proposal = moved.accept(moves)
+  if not is_proposal { moved.obey(:moves(copy moves)) }
   steps = standby.steps_to_complete(shift.network, shift.crews, moves)
   with_moves = work.forecast(shift.network, moved.crews, shift.now, steps)
   without = work.forecast(shift.network, shift.crews, shift.now, steps)
@@ -24,10 +27,16 @@ pub fn pays_off(shift: Shift, moves: [Move]) -> Bool {
     if moved.calls != shift.calls or unmoved.calls != shift.calls { return true }
   }
 
+  prove moved.crews
+    == standby.crews_after(shift.network, standby.ordered(shift.crews, moves), shift.now, steps)
+  prove unmoved.crews == standby.crews_after(shift.network, shift.crews, shift.now, steps)
+
   on_arrival = covered(moved.network, moved.crews)
-  on_arrival > covered(shift.network, shift.crews)
-    and on_arrival > covered(unmoved.network, unmoved.crews)
-    and (card.before, card.after) == (covered(unmoved.network, unmoved.crews), on_arrival)
+  without_moves = covered(unmoved.network, unmoved.crews)
+  moved.now == said.done_at
+    and (said.with_moves, said.without) == (on_arrival, without_moves)
+    and said.effect == standby.effect_of(shift.network, moves, moved.crews, unmoved.crews)
+    and (not is_proposal or on_arrival > max(covered(shift.network, shift.crews), without_moves))
 }
 
 // `later` is this many steps on from `start`, with no new call and none that needs a crew.
