@@ -137,3 +137,12 @@ test "a move that would gain only 400 gets no card, and none is big enough to st
   gains = tab.texts(css(".gain")).map(gain => gain.cut(' ').0.replace(",", "").to_int())
   expect not gains.is_empty() and gains.all(gain => gain is some(n) and 1000 <= n < 8000)
 }
+
+// Medic 7 would settle at the Observatory at 16:33, and at Customs House at 16:20.
+test "a card doesn't warn of a break that it brings forward" {
+  tab = desk_at("16:09")
+  expect tab.texts(css(".gain"))[0] == "+14,800 residents"
+  expect tab.texts(css(".outcome"))[0] == "At 16:15: 68.5% without this move, 82.8% with it"
+  expect tab.texts(css(".leg .disc"))[0] == "7" and tab.texts(css(".way b"))[0] == "Customs House"
+  expect not tab.texts(css(".move"))[0].contains("break")
+}

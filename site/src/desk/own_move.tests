@@ -101,3 +101,10 @@ test "and so does its preview" {
   expect tab.attribute(css(".district.gained"), "data-place") == "Weavers Court"
   expect tab.attribute(css(".district.lost"), "data-place") == "Sawmill"
 }
+
+// Medic 3 has just come free, and has to have settled by 16:00.
+test "no post warns of a break that's already out of reach" {
+  tab = desk_at("15:59")
+  pick(tab, 3)
+  expect tab.count(css(".choice")) == 14 and tab.count(css(".choice .cost")) == 0
+}
