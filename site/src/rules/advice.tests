@@ -1,6 +1,6 @@
 import ./breaks { Break }
 import ./crew { Duty }
-import ./helpers { Action, worked }
+import ./helpers { Action, left_alone, worked }
 import ./network { Position }
 import ./rerun
 import ./roads { Bridge }
@@ -78,6 +78,34 @@ test "a move's cost to a break depends on when the crew would settle" {
   crew = Crew { ..Crew(1, :market), breaks: [Break { opens: 1000 }] }
   costs = [490, 500, 3190, 3200].map(now => break_cost(open_roads, crew, :guildhall, now))
   expect costs == [none, some(:delayed), some(:delayed), some(:lost)]
+}
+
+// Runs the crew on with the move and without, and compares when each break starts.
+fn cost_by_trial(shift: Shift, crew: Crew, post: Place) -> BreakCost? {
+  moved = standby.ordered([crew], [Move { crew: crew.number, to: post }])[0]
+  with_move = left_alone(shift.network, moved, shift.now)
+  for i, start in left_alone(shift.network, crew, shift.now) {
+    without = start else continue
+    later = with_move[i] else return :lost
+    if later > without { return :delayed }
+  }
+
+  none
+}
+
+test "a move warns of a lost or a late break exactly when it would be the cause" (
+  day: u8,
+  actions: [(Action, u8); 12],
+) {
+  set_time_limit(120s)
+  for count in 3..=12 by 3 {
+    shift = worked(Int(day), actions[..count])
+    for crew in shift.crews.filter(crew => crew.is_free()) {
+      for post in county.posts.filter(post => post != crew.post) {
+        expect break_cost(shift.network, crew, post, shift.now) == cost_by_trial(shift, crew, post)
+      }
+    }
+  }
 }
 
 data Sample { from: Place, post: u8, is_free: Bool }

@@ -2,10 +2,12 @@ import ./advice
 import ./calls { Call }
 import ./county
 import ./crew { Crew }
+import ./network { Network }
 import ./rerun
 import ./roads { Bridge }
 import ./shift { Shift }
 import ./standby { Move }
+import ./work
 
 // Returns the call that the crew is driving to or looking after.
 pub fn call_of(crew: Crew) -> Call? {
@@ -13,6 +15,26 @@ pub fn call_of(crew: Crew) -> Call? {
     :responding(call) | :treating(call, _) | :transporting(call, _) | :handing_over(call, _) => call
     :standby | :restocking(_) | :resting(_) => none
   }
+}
+
+// Runs a crew on by itself, and returns when it starts each of its breaks. That's none for one that
+// it loses or has already had, and for all of them if it isn't free.
+pub fn left_alone(network: Network, crew: Crew, now: Int) -> List<Int?> {
+  var alone: List<Crew> = [crew], time = now
+  while alone[0].is_free() and alone[0].breaks.any(rest => rest.outcome is :ahead) {
+    time += 10
+    work.advance(network, edit alone, time)
+
+    // A crew that has settled with no break due only has to wait.
+    if alone[0].parked_for >= 300 { break }
+  }
+
+  List.filled_by(crew.breaks.size, i => match alone[0].breaks[i].outcome {
+    _ if not crew.is_free() or crew.breaks[i].outcome is not :ahead => none
+    :taken(at) => at
+    :ahead => crew.breaks[i].opens
+    :lost(_, _) => none
+  })
 }
 
 pub type Action = accept | toggle(Bridge) | busy_hour | send(crew: u8, post: u8)
