@@ -97,6 +97,7 @@ the move.
 ### What else is only tested
 
 - **Breaks.** A model written from the rules below follows each one through shifts with random moves.
+  Each warning is compared with a crew that's run on, with the move and without.
 - **The busy hour,** and the choice of a hospital or a vacant post.
 - **The review's figures.** Its reruns are compared with shifts that a test works by hand.
 - **All that's drawn or written,** including the radio's lines. Page tests read back the panels, the
@@ -117,6 +118,9 @@ wherever it isn't proved. The claims are about code that finishes, and don't rul
 - **Each crew is owed two breaks** of 15 minutes. It starts one after five minutes parked at its post,
   and loses it if that can't happen within 45 minutes of its falling due. A critical call can also
   cut one short, if the crew would beat the nearest free one by over four minutes.
+- **A break is within reach** while its crew is free and, left alone, would start it in time. A card or
+  a move of your own warns of a lost break exactly when it takes one out of reach. A card warns of a
+  late one exactly when that's within reach either way, and would start later with the move.
 - **A crew that comes free** returns to its post, or to the nearest vacant one if that's been taken.
 - **A proposal** has to gain at least 1,000 residents, and take under 40 minutes. It uses a second crew
   only if that's at least three minutes sooner. Your own moves aren't proposals, and may lose coverage.

@@ -76,10 +76,14 @@ fn read_cards(tab: BrowserTab, twin: Shift) {
   expect tab.texts(css(".leg time")) == moves.map(
     move => words.minutes(twin.network.seconds(twin.crew(move.crew).position, move.to))
   )
-  expect tab.texts(css(".move .cost")).count(line => line.ends_with("would lose its break."))
-    == moves.count(
-      move => advice.break_cost(twin.network, twin.crew(move.crew), move.to, twin.now) == :lost
-    )
+  expect tab.texts(css(".move .cost")) == moves.filter_map(move => warning(twin, move))
+}
+
+fn warning(twin: Shift, move: Move) -> Text? {
+  match try advice.break_cost(twin.network, twin.crew(move.crew), move.to, twin.now) {
+    :lost => "Medic {move.crew} would lose its break."
+    :delayed => "Medic {move.crew} would get its break late."
+  }
 }
 
 // The shift has to be hard enough for each of these to show.
@@ -87,6 +91,7 @@ const rare_phrases: List<Text> = [
   "no crew yet",
   "was diverted",
   "would lose its break",
+  "would get its break late",
   "No crew is free",
 ]
 
@@ -94,7 +99,7 @@ test "through a hard shift, the desk shows the coverage, calls and cards that th
   set_time_limit(120s)
   var (tab, twin) = hard_start()
   var seen = Set<Text>()
-  while twin.now < 3 * 3600 {
+  while twin.now < 4 * 3600 {
     if twin.now % 3600 == 0 {
       tab.click("Start a busy hour")
       twin.obey(:busy_hour)

@@ -1,6 +1,5 @@
 // The search for standby moves that are worth proposing. It's a heuristic, and each idea that it
 // has still has to pass `standby.propose`.
-import ./breaks
 import ./county { Place }
 import ./coverage { covered }
 import ./crew { Crew }
@@ -149,10 +148,15 @@ fn quickest_way(network: Network, crews: [Crew], crew: Crew, target: Place) -> I
 
 pub type BreakCost = delayed | lost
 
-// Says what driving to a post would do to a crew's next break.
+// Says what driving to a post would do to a break that's within the crew's reach.
 pub fn break_cost(network: Network, crew: Crew, post: Place, now: Int) -> BreakCost? {
-  rest = try crew.breaks.first_where(rest => rest.outcome is :ahead)
-  settled_at = now + network.seconds(crew.position, post) + breaks.settling
-  if settled_at > rest.closes() { return :lost }
-  if settled_at > rest.opens { :delayed } else { none }
+  moved = crew.moved_to(post)
+  var cost: BreakCost? = none
+  for rest in crew.breaks {
+    without = crew.break_start(network, rest, now) else continue
+    with_move = moved.break_start(network, rest, now) else return :lost
+    if with_move > without { cost = :delayed }
+  }
+
+  cost
 }

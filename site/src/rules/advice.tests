@@ -80,6 +80,15 @@ test "a move's cost to a break depends on when the crew would settle" {
   expect costs == [none, some(:delayed), some(:delayed), some(:lost)]
 }
 
+// The break has to start by 3,700.
+test "a move can only lose a break that the crew would have been just in time for" {
+  (post, parked_for, last_chance) =
+    each((Place.market, 0, 3400), (Place.market, 290, 3690), (Place.guildhall, 0, 3190))
+  crew = Crew { ..Crew(1, :market), post, parked_for, breaks: [Break { opens: 1000 }] }
+  expect break_cost(open_roads, crew, :quarry, last_chance) == :lost
+  expect break_cost(open_roads, crew, :quarry, last_chance + 10) is none
+}
+
 // Runs the crew on with the move and without, and compares when each break starts.
 fn cost_by_trial(shift: Shift, crew: Crew, post: Place) -> BreakCost? {
   moved = standby.ordered([crew], [Move { crew: crew.number, to: post }])[0]

@@ -2,7 +2,8 @@
 import ./breaks { Break }
 import ./calls { Call }
 import ./county { Place }
-import ./network { Position }
+import ./network { Network, Position }
+import ./roads { step_seconds }
 
 // A crew on standby is either at its post or on its way there.
 pub type Duty =
@@ -48,6 +49,26 @@ pub fn Crew.is_free(self) -> Bool { @duty is :standby }
 
 pub fn Crew.is_responding_to(self, call: Call) -> Bool {
   @duty is :responding(own) and own.number == call.number
+}
+
+// Returns the crew once it has been told to stand by at this post.
+pub fn Crew.moved_to(self, post: Place) -> Crew {
+  if not @is_free() or post == @post { return self }
+  Crew { ..self, post, is_moving_up: true, parked_for: 0 }
+}
+
+// Returns when the crew would start this break if it were left alone, or none if that's out of
+// reach. A crew's breaks are too far apart for one to hold up the next.
+pub fn Crew.break_start(self, network: Network, rest: Break, now: Int) -> Int? {
+  if not @is_free() or rest.outcome is not :ahead { return none }
+  until_settled = if @position.is_at(@post) {
+    max(breaks.settling - @parked_for, step_seconds)
+  } else {
+    network.seconds(@position, @post) + breaks.settling
+  }
+
+  start = max(now + until_settled, rest.opens)
+  if start <= rest.closes() { start } else { none }
 }
 
 // A crew that's resting loses its break.

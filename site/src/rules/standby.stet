@@ -30,8 +30,7 @@ pub fn ordered(crews: [Crew], moves: [Move]) -> List<Crew> {
 
 fn with_orders(crew: Crew, moves: [Move]) -> Crew {
   move = moves.first_where(move => move.crew == crew.number) else return crew
-  if not crew.is_free() or move.to == crew.post { return crew }
-  Crew { ..crew, post: move.to, is_moving_up: true, parked_for: 0 }
+  crew.moved_to(move.to)
 }
 
 // Returns the crews once each free one has got to its post.
