@@ -23,6 +23,11 @@ fn minute_of(time: Str) -> Int { times.find(time) else panic("that isn't in the 
 
 pub fn pick(tab: BrowserTab, crew: Int) { tab.click(css("[data-row='{crew}']")) }
 
+pub fn send(tab: BrowserTab, crew: Int, post: Str) {
+  pick(tab, crew)
+  tab.press_in(css(".choice[aria-label^='Send to {post}']"), "enter")
+}
+
 // Returns the lines that a post shows for the crew that's picked.
 pub fn post_label(tab: BrowserTab, post: Str) -> List<Text> {
   tab.texts(css(".choice[aria-label^='Send to {post}'] text"))

@@ -1,4 +1,5 @@
 import test_tabs { BrowserTab, css, in_row, open_tab, role, wait }
+import ../desk/helpers { desk_at, pick, post_label, run_until, send }
 
 with test_tabs
 
@@ -156,6 +157,54 @@ test "a whole shift's lost breaks and diversions are listed, and agree with the 
   tab.click(role(:tab, "Calls"))
   expect tab.texts(css(".part tbody tr:nth-child(9) :is(.danger, .note)"))
     == ["40:40", "Medic 4 diverted at 15:14. Medic 8 diverted at 15:30"]
+}
+
+// Runs the clock to this time, and returns the review's row for the break that's lost then.
+fn break_lost_at(tab: BrowserTab, time: Str) -> List<Text> {
+  run_until(tab, time)
+  tab.click("Review")
+  tab.click("Lost breaks")
+  tab.texts(css(".part tbody tr:last-child td"))
+}
+
+test "a move isn't blamed for a break that a call had already put out of reach" {
+  tab = desk_at("15:59")
+  send(tab, 3, "Mill Lane")
+  expect break_lost_at(tab, "16:00") == ["Medic 3", "15:15", "Out on a call", "16:00"]
+}
+
+// At 15:10 Medic 1 is 20 seconds from its break.
+test "a move is blamed for a break that it put out of reach, even if a call comes afterward" {
+  (post, is_called_back, reason) = each(
+    ("Market Square", false, "On a standby move"),
+    ("Mill Lane", false, "Out on a call"),
+    ("Market Square", true, "Out on a call"),
+  )
+  tab = desk_at("15:10")
+  pick(tab, 1)
+  expect post_label(tab, post).has("loses its break") == (post == "Market Square")
+  tab.click("Cancel")
+  send(tab, 1, post)
+  run_until(tab, "15:11")
+  if is_called_back { send(tab, 1, "Quarry Gate") }
+  run_until(tab, "15:15")
+  expect tab.texts(css("[data-row='1'] b")) == ["Responding"]
+  expect break_lost_at(tab, "15:30") == ["Medic 1", "14:45", reason, "15:30"]
+}
+
+// At 16:31 Medic 8 is returning to Long Acre, and a call takes it at 16:36.
+test "a closed bridge is blamed for a break that it put out of reach, unless it's reopened" {
+  (reopens, reason) = each((false, "Held up by a closed bridge"), (true, "Out on a call"))
+  tab = desk_at("16:31")
+  for name in ["Mill", "Market", "Harbor"] { tab.click("Close {name} Bridge") }
+  run_until(tab, "16:32")
+  if reopens {
+    for name in ["Mill", "Market", "Harbor"] { tab.click("Reopen {name} Bridge") }
+  }
+
+  run_until(tab, "16:37")
+  expect tab.texts(css("[data-row='8'] b")) == ["Responding"]
+  expect break_lost_at(tab, "17:15") == ["Medic 8", "16:30", reason, "17:15"]
 }
 
 test "a shift that isn't over is only abandoned if she's sure" {
