@@ -10,6 +10,7 @@ pub const settling = 5 * 60
 pub table Loss | reason: Str {
   to_calls     | "Out on a call"
   to_move      | "On a standby move"
+  to_bridge    | "Held up by a closed bridge"
   called_off   | "Called off for a critical call"
 }
 
