@@ -24,14 +24,6 @@ once you've begun a shift.
 It's written in Stet, whose pages are experimental. It has only been tried in Chromium. Its times
 and rates are made up, so it isn't a model of any real service.
 
-## Questions for the owner
-
-The examples are from day 1, with no earlier moves.
-
-1. **Should a lost break be blamed on what made it impossible?** It's blamed on whichever the crew was
-   given last, a call or a move. Medic 3 loses one at 16:00 whatever you do at 15:59, but if you move it
-   then, the review says "On a standby move".
-
 ## The rules that it keeps
 
 All of the proofs take the driving as given. That the times are the shortest, and that a crew takes
@@ -96,7 +88,7 @@ the move.
 
 ### What else is only tested
 
-- **Breaks.** A model written from the rules below follows each one through shifts with random moves.
+- **Breaks.** A model written from the rules below follows each one through shifts with random moves and bridges.
   Each warning is compared with a crew that's run on, with the move and without.
 - **The busy hour,** and the choice of a hospital or a vacant post.
 - **The review's figures.** Its reruns are compared with shifts that a test works by hand.
@@ -121,6 +113,9 @@ wherever it isn't proved. The claims are about code that finishes, and don't rul
 - **A break is within reach** while its crew is free and, left alone, would start it in time. A card or
   a move of your own warns of a lost break exactly when it takes one out of reach. A card warns of a
   late one exactly when that's within reach either way, and would start later with the move.
+- **A lost break is blamed** on whatever last took it out of reach: a call, a standby move or the closing
+  of a bridge. A crew that goes straight from one call to the next counts as free for that instant.
+  A break that's cut short is "Called off for a critical call".
 - **A crew that comes free** returns to its post, or to the nearest vacant one if that's been taken.
 - **A proposal** has to gain at least 1,000 residents, and take under 40 minutes. It uses a second crew
   only if that's at least three minutes sooner. Your own moves aren't proposals, and may lose coverage.

@@ -150,7 +150,7 @@ pub type BreakCost = delayed | lost
 
 // Says what driving to a post would do to a break that's within the crew's reach.
 pub fn break_cost(network: Network, crew: Crew, post: Place, now: Int) -> BreakCost? {
-  moved = crew.moved_to(post)
+  moved = crew.moved_to(network, post, now)
   var cost: BreakCost? = none
   for rest in crew.breaks {
     without = crew.break_start(network, rest, now) else continue

@@ -91,7 +91,7 @@ test "a move can only lose a break that the crew would have been just in time fo
 
 // Runs the crew on with the move and without, and compares when each break starts.
 fn cost_by_trial(shift: Shift, crew: Crew, post: Place) -> BreakCost? {
-  moved = standby.ordered([crew], [Move { crew: crew.number, to: post }])[0]
+  moved = crew.moved_to(shift.network, post, shift.now)
   with_move = left_alone(shift.network, moved, shift.now)
   for i, start in left_alone(shift.network, crew, shift.now) {
     without = start else continue
@@ -135,7 +135,7 @@ test "driving a proposal out takes the time and brings the coverage that it prom
     moves = suggestion.proposal.moves
     longest = moves.map(move => network.seconds(crews[move.crew - 1].position, move.to)).max()
       else panic("it has a move")
-    var driving = standby.ordered(crews, moves)
+    var driving = standby.ordered(network, crews, moves, 0)
     for now in 10..=3600 by 10 {
       work.advance(network, edit driving, now)
       is_complete = moves.all(move => driving[move.crew - 1].position.is_at(move.to))

@@ -16,7 +16,8 @@ pub table Loss | reason: Str {
 
 pub type Outcome = ahead | taken(at: Int) | lost(Loss, at: Int)
 
-pub data Break { opens: Int, outcome: Outcome = :ahead }
+// `blame` is whatever last took the break out of reach, and is the reason given if it's lost.
+pub data Break { opens: Int, outcome: Outcome = :ahead, blame: Loss = :to_calls }
 
 pub fn Break.closes(self) -> Int { @opens + window }
 

@@ -116,9 +116,10 @@ test "through a restless shift, breaks are taken, lost and blamed just as the RE
   _ = watch_restless_shift(Int(day), seed)
 }
 
+// A closed bridge is to blame in only about one shift in eight.
 test "such shifts lose breaks for every reason" {
   set_time_limit(120s)
-  reasons = [1, 2, 3, 4, 5, 6, 7, 8].flat_map(day => watch_restless_shift(day, u8(day)))
+  reasons = List.filled_by(20, day => watch_restless_shift(day, u8(day))).flat_map(it => it)
   expect Loss.all.all(reason => reasons.has(reason))
 }
 

@@ -1,5 +1,5 @@
 // An ambulance and its crew. Every time here is in seconds, and counts from the start of the shift.
-import ./breaks { Break }
+import ./breaks { Break, Loss }
 import ./calls { Call }
 import ./county { Place }
 import ./network { Network, Position }
@@ -52,9 +52,18 @@ pub fn Crew.is_responding_to(self, call: Call) -> Bool {
 }
 
 // Returns the crew once it has been told to stand by at this post.
-pub fn Crew.moved_to(self, post: Place) -> Crew {
+pub fn Crew.moved_to(self, network: Network, post: Place, now: Int) -> Crew {
   if not @is_free() or post == @post { return self }
-  Crew { ..self, post, is_moving_up: true, parked_for: 0 }
+  moved = Crew { ..self, post, is_moving_up: true, parked_for: 0 }
+  Crew {
+    ..moved,
+    breaks: @blamed(:to_move, network, now, rest => moved.can_reach(network, rest, now)),
+  }
+}
+
+// Returns the crew once a bridge has closed or reopened. Only a closing can make its drive longer.
+pub fn Crew.rerouted(self, before: Network, after: Network, now: Int) -> Crew {
+  Crew { ..self, breaks: @blamed(:to_bridge, before, now, rest => @can_reach(after, rest, now)) }
 }
 
 // Returns when the crew would start this break if it were left alone, or none if that's out of
@@ -71,8 +80,27 @@ pub fn Crew.break_start(self, network: Network, rest: Break, now: Int) -> Int? {
   if start <= rest.closes() { start } else { none }
 }
 
+pub fn Crew.can_reach(self, network: Network, rest: Break, now: Int) -> Bool {
+  @break_start(network, rest, now) is not none
+}
+
+// Returns the crew's breaks, with `cause` blamed for each that's within reach and won't stay so.
+fn Crew.blamed(
+  self,
+  cause: Loss,
+  network: Network,
+  now: Int,
+  stays_in_reach: fn(Break) -> Bool,
+) -> List<Break> {
+  @breaks.map(rest => if @can_reach(network, rest, now) and not stays_in_reach(rest) {
+    Break { ..rest, blame: cause }
+  } else {
+    rest
+  })
+}
+
 // A crew that's resting loses its break.
-pub fn Crew.send_to(edit self, call: Call, now: Int) {
+pub fn Crew.send_to(edit self, network: Network, call: Call, now: Int) {
   claim @duty == :responding(call)
 
   if @duty is :resting(until) {
@@ -81,6 +109,7 @@ pub fn Crew.send_to(edit self, call: Call, now: Int) {
     }
   }
 
+  @breaks = @blamed(:to_calls, network, now, _ => false)
   @duty = :responding(call)
   @is_moving_up = false
 }

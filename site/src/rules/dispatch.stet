@@ -136,7 +136,7 @@ pub fn assign(network: Network, edit crews: [Crew], open_calls: [Call], now: Int
     prove every earlier in queue[..done] { not is_more_urgent(call.urgency, earlier.urgency) }
 
     if crews.any(crew => crew.is_responding_to(call)) { continue }
-    if choose(network, crews, call) is some(i) { crews[i].send_to(call, now) }
+    if choose(network, crews, call) is some(i) { crews[i].send_to(network, call, now) }
   }
 }
 

@@ -261,7 +261,7 @@ pub fn Shift.accept(edit self, moves: [Move]) -> Bool {
       and standby.are_free(old @crews, moves)
       and standby.increases_coverage(old @network, old @crews, moves, @now))
   claim if result {
-    @crews == standby.ordered(old @crews, moves)
+    @crews == standby.ordered(@network, old @crews, moves, @now)
       and covered_on_arrival(@network, @crews) > covered_on_arrival(@network, old @crews)
   } else {
     identical(self, old self)
@@ -282,8 +282,12 @@ pub fn Shift.obey(edit self, order: Order) {
 
   if @is_over() or (order is :busy_hour and @is_busy()) { return }
   match order {
-    :moves(moves) => @crews = standby.ordered(@crews, moves)
-    :toggle(bridge) => @network = @network.toggled(bridge)
+    :moves(moves) => @crews = standby.ordered(@network, @crews, moves, @now)
+    :toggle(bridge) => {
+      toggled = @network.toggled(bridge)
+      @crews = @crews.map(crew => crew.rerouted(@network, toggled, @now))
+      @network = toggled
+    }
     :busy_hour => @busy_until = @now + busy_length
   }
 

@@ -9,7 +9,7 @@ import ./work { forecast }
 pub data Move { crew: Int, to: Place }
 
 // Returns the crews once these moves have been ordered. Nobody has driven anywhere yet.
-pub fn ordered(crews: [Crew], moves: [Move]) -> List<Crew> {
+pub fn ordered(network: Network, crews: [Crew], moves: [Move], now: Int) -> List<Crew> {
   claim result.size == crews.size
   claim every i, crew in crews {
     result[i].duty == crew.duty
@@ -25,12 +25,12 @@ pub fn ordered(crews: [Crew], moves: [Move]) -> List<Crew> {
       or moves.has(Move { crew: crew.number, to: result[i].post })
   }
 
-  crews.map(crew => with_orders(crew, moves))
+  crews.map(crew => with_orders(network, crew, moves, now))
 }
 
-fn with_orders(crew: Crew, moves: [Move]) -> Crew {
+fn with_orders(network: Network, crew: Crew, moves: [Move], now: Int) -> Crew {
   move = moves.first_where(move => move.crew == crew.number) else return crew
-  crew.moved_to(move.to)
+  crew.moved_to(network, move.to, now)
 }
 
 // Returns the crews once each free one has got to its post.
@@ -81,7 +81,7 @@ pub fn Outlook.gain(self) -> Int { @with_moves - @without }
 // All that the page says of a move's coverage comes from here, whether it's proposed or her own.
 pub fn outlook_of(network: Network, crews: [Crew], moves: [Move], now: Int) -> Outlook {
   steps = steps_to_complete(network, crews, moves)
-  moved = crews_after(network, ordered(crews, moves), now, steps)
+  moved = crews_after(network, ordered(network, crews, moves, now), now, steps)
   unmoved = crews_after(network, crews, now, steps)
   Outlook {
     done_at: now + steps * step_seconds,
@@ -119,8 +119,9 @@ pub fn Proposal.gain(self) -> Int { @outlook.gain() }
 // now is at its post. Otherwise cards would undo each other, and turn crews around without end.
 pub spec fn increases_coverage(network: Network, crews: [Crew], moves: [Move], now: Int) -> Bool {
   steps = steps_to_complete(network, crews, moves)
-  completed = covered(network, crews_after(network, ordered(crews, moves), now, steps))
-  settled = covered_on_arrival(network, ordered(crews, moves))
+  completed =
+    covered(network, crews_after(network, ordered(network, crews, moves, now), now, steps))
+  settled = covered_on_arrival(network, ordered(network, crews, moves, now))
   completed > covered(network, crews)
     and completed > covered(network, crews_after(network, crews, now, steps))
     and settled > covered(network, crews)
@@ -145,7 +146,7 @@ pub fn propose(network: Network, crews: [Crew], moves: [Move], now: Int) -> Prop
   }
 
   at_present = covered(network, crews)
-  settled = covered_on_arrival(network, ordered(crews, moves))
+  settled = covered_on_arrival(network, ordered(network, crews, moves, now))
   if settled <= at_present or settled <= covered_on_arrival(network, crews) { return none }
 
   outlook = outlook_of(network, crews, moves, now)

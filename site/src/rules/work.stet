@@ -108,7 +108,7 @@ fn keep_breaks(edit crew: Crew, now: Int) {
     crew.breaks[due].outcome = :taken(now)
     crew.duty = :resting(now + breaks.length)
   } else if now >= crew.breaks[due].closes() {
-    crew.breaks[due].outcome = :lost(if crew.is_moving_up { :to_move } else { :to_calls }, now)
+    crew.breaks[due].outcome = :lost(crew.breaks[due].blame, now)
   }
 }
 

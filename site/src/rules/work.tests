@@ -60,8 +60,8 @@ test "a break is lost if a call outlasts its window" {
 }
 
 test "a break is lost to a standby move if that outlasts its window" {
-  mover = Crew { ..Crew(1, :market), post: :quarry, is_moving_up: true }
-  var crews: List<Crew> = [Crew { ..mover, breaks: [Break { opens: 300 - 2700 }] }]
+  mover = Crew { ..Crew(1, :market), breaks: [Break { opens: 300 - 2700 }] }
+  var crews: List<Crew> = [mover.moved_to(open_roads, :quarry, 0)]
   _ = changes(edit crews)
   expect crews[0].breaks[0].outcome == :lost(:to_move, 300)
 }

@@ -27,8 +27,12 @@ pub fn pays_off(shift: Shift, moves: [Move]) -> Bool {
     if moved.calls != shift.calls or unmoved.calls != shift.calls { return true }
   }
 
-  prove moved.crews
-    == standby.crews_after(shift.network, standby.ordered(shift.crews, moves), shift.now, steps)
+  prove moved.crews == standby.crews_after(
+    shift.network,
+    standby.ordered(shift.network, shift.crews, moves, shift.now),
+    shift.now,
+    steps,
+  )
   prove unmoved.crews == standby.crews_after(shift.network, shift.crews, shift.now, steps)
 
   on_arrival = covered(moved.network, moved.crews)
