@@ -86,6 +86,13 @@ order of the cards are only tested. The tests drive out each minute's cards, and
 running shifts. They read the coverage as the last crew arrives, beside a copy of the shift without
 the move.
 
+### A lost break is blamed on a move only if the page warned that this move would lose it
+
+It's proved, of every step and every order, that a break only comes to be blamed on a move as that's
+ordered, and only if the move is due a warning of a lost break. It's due one exactly when it takes a
+break out of reach. Working out what's within reach, showing the warning, and blaming the right thing
+in every other case are only tested.
+
 ### What else is only tested
 
 - **Breaks.** A model written from the rules below follows each one through shifts with random moves and bridges.

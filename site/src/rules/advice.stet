@@ -150,6 +150,11 @@ pub type BreakCost = delayed | lost
 
 // Says what driving to a post would do to a break that's within the crew's reach.
 pub fn break_cost(network: Network, crew: Crew, post: Place, now: Int) -> BreakCost? {
+  claim (result == :lost) == any rest in crew.breaks {
+    crew.can_reach(network, rest, now)
+      and not crew.moved_to(network, post, now).can_reach(network, rest, now)
+  }
+
   moved = crew.moved_to(network, post, now)
   var cost: BreakCost? = none
   for rest in crew.breaks {

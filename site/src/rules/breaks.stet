@@ -25,6 +25,16 @@ pub fn Break.is_due(self, now: Int) -> Bool { @outcome is :ahead and now >= @ope
 
 pub fn Break.is_lost(self) -> Bool { @outcome is :lost(_, _) }
 
+pub spec fn blames_move(rest: Break) -> Bool {
+  rest.blame == :to_move or rest.outcome is :lost(:to_move, _)
+}
+
+// A move is blamed for none of these breaks that it wasn't blamed for before.
+pub spec fn spares_moves(before: [Break], after: [Break]) -> Bool {
+  after.size == before.size
+    and every i, rest in after { not blames_move(rest) or blames_move(before[i]) }
+}
+
 // The windows are staggered, so that on a quiet day only one crew rests at a time.
 pub fn roster(crew_number: Int) -> List<Break> {
   first = 45 * 60 + (crew_number - 1) * length

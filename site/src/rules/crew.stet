@@ -102,6 +102,7 @@ fn Crew.blamed(
 // A crew that's resting loses its break.
 pub fn Crew.send_to(edit self, network: Network, call: Call, now: Int) {
   claim @duty == :responding(call)
+  claim breaks.spares_moves(old @breaks, @breaks)
 
   if @duty is :resting(until) {
     for edit rest in @breaks {

@@ -1,4 +1,5 @@
 // Which crew goes to which call.
+import ./breaks { spares_moves }
 import ./calls { Call, Urgency }
 import ./crew { Crew, Duty }
 import ./network { Network }
@@ -119,6 +120,7 @@ pub fn assign(network: Network, edit crews: [Crew], open_calls: [Call], now: Int
   claim every i in 0..crews.size { is_fair(old crews[i].duty, crews[i].duty) }
   claim every i in 0..crews.size { stays_put(old crews[i], crews[i]) }
   claim every i in 0..crews.size { was_best(network, old crews[i], crews[i], crews) }
+  claim every i in 0..crews.size { spares_moves(old crews[i].breaks, crews[i].breaks) }
   claim if are_distinct(open_calls) and is_matched(old crews, open_calls) {
     is_matched(crews, open_calls) and are_served(crews, open_calls)
   }

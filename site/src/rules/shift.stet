@@ -1,4 +1,6 @@
 // One shift at the dispatch desk. Every time here is in seconds, and counts from its start.
+import ./advice
+import ./breaks { spares_moves }
 import ./calls { Call, are_numbered }
 import ./coverage { covered }
 import ./crew { Crew, Duty }
@@ -82,6 +84,18 @@ pub type Shift {
       }
     }
   }
+  // A break is only ever blamed on a move as that's ordered, and if it comes with a warning.
+  claim every method {
+    every i, was in (old self).crews {
+      spares_moves(was.breaks, @crews[i].breaks)
+        or (@now == (old self).now and was_warned(@network, was, @crews[i], @now))
+    }
+  }
+
+spec fn was_warned(network: Network, was: Crew, crew: Crew, now: Int) -> Bool {
+  crew == was.moved_to(network, crew.post, now)
+    and advice.break_cost(network, was, crew.post, now) == :lost
+}
 
 spec fn is_treated(crews: [Crew], number: Int) -> Bool {
   any crew in crews { crew.duty is :treating(call, _) and call.number == number }
@@ -185,6 +199,7 @@ fn Shift.send_crews(edit self) {
     dispatch.was_best(@network, old @crews[i], @crews[i], @crews)
   }
 
+  claim every i in 0..@crews.size { spares_moves(old @crews[i].breaks, @crews[i].breaks) }
   claim dispatch.are_served(@crews, @open_calls())
   claim if (old self).has_crew_for_each_call() { @crews == old @crews }
 
@@ -206,6 +221,7 @@ fn Shift.move_crews(edit self) {
   claim @now == old @now + step_seconds
   claim every i in 0..@crews.size { work.drives_on(@network, old @crews[i], @crews[i]) }
   claim every i in 0..@crews.size { work.follows(old @crews[i].duty, @crews[i].duty, @now) }
+  claim every i in 0..@crews.size { spares_moves(old @crews[i].breaks, @crews[i].breaks) }
   claim every number, at in @reached { (old @reached).has(number) or at == @now }
   claim @crews == work.advanced(@network, old @crews, @now)
   claim if (old self).has_crew_for_each_call() { @has_crew_for_each_call() }

@@ -52,6 +52,7 @@ pub spec fn treats_on_arrival(was: Duty, crew: Crew) -> Bool {
 pub fn advance(network: Network, edit crews: [Crew], now: Int) {
   claim every i in 0..crews.size { follows(old crews[i].duty, crews[i].duty, now) }
   claim every i in 0..crews.size { drives_on(network, old crews[i], crews[i]) }
+  claim every i in 0..crews.size { breaks.spares_moves(old crews[i].breaks, crews[i].breaks) }
 
   // A crew starts to treat its patient just as it gets there, and no sooner or later.
   claim every i in 0..crews.size { treats_on_arrival(old crews[i].duty, crews[i]) }
@@ -100,6 +101,7 @@ pub fn forecast(network: Network, crews: [Crew], now: Int, steps: Size) -> List<
 fn keep_breaks(edit crew: Crew, now: Int) {
   claim crew.duty == old crew.duty
     or (old crew.duty is :standby and old crew.parked_for > 0 and crew.duty is :resting(_))
+  claim breaks.spares_moves(old crew.breaks, crew.breaks)
 
   is_settled = crew.is_free() and crew.parked_for >= breaks.settling
   if is_settled { crew.is_moving_up = false }
