@@ -146,3 +146,8 @@ test "a card doesn't warn of a break that it brings forward" {
   expect tab.texts(css(".leg .disc"))[0] == "7" and tab.texts(css(".way b"))[0] == "Customs House"
   expect not tab.texts(css(".move"))[0].contains("break")
 }
+
+// Medic 7 is on Market Bridge, on its way back to the Observatory.
+test "a card starts a crew that's on the road from the junction that it will reach next" {
+  expect desk_at("16:09").texts(css(".way"))[0] == "Near Union Street → Customs House"
+}
