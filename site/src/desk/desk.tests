@@ -3,7 +3,7 @@
 import test_tabs { BrowserTab, becomes_true, css, open_tab, role, wait }
 import ../map/shading { Band }
 import ../rules/advice
-import ../rules/county
+import ../rules/county { Place }
 import ../rules/coverage
 import ../rules/dispatch
 import ../rules/rerun
@@ -11,6 +11,7 @@ import ../rules/roads { Bridge }
 import ../rules/shift { Shift }
 import ../rules/standby { Move }
 import ../words
+import ./helpers { desk_at, send }
 
 with test_tabs
 
@@ -73,10 +74,20 @@ fn read_cards(tab: BrowserTab, twin: Shift) {
     "At {words.clock(card.outlook.done_at)}: {without} without this move, {with_it} with it"
   })
 
+  expect tab.texts(css(".way")) == moves.map(move => "{start_of(twin, move)} → {move.to.title}")
   expect tab.texts(css(".leg time")) == moves.map(
     move => words.minutes(twin.network.seconds(twin.crew(move.crew).position, move.to))
   )
   expect tab.texts(css(".move .cost")) == moves.filter_map(move => warning(twin, move))
+}
+
+// Drives the crew on toward its post, until it's at a junction.
+fn start_of(twin: Shift, move: Move) -> Text {
+  crew = twin.crew(move.crew)
+  if crew.position.is_at(crew.post) { return crew.post.title }
+  var position = copy crew.position
+  while not position.is_at(position.ahead) { position = twin.network.step(position, crew.post) }
+  "Near {position.ahead.title}"
 }
 
 fn warning(twin: Shift, move: Move) -> Text? {
@@ -93,6 +104,7 @@ const rare_phrases: List<Text> = [
   "would lose its break",
   "would get its break late",
   "No crew is free",
+  "Near ",
 ]
 
 test "through a hard shift, the desk shows the coverage, calls and cards that the rules give" {
@@ -163,6 +175,18 @@ test "the figures on her own moves allow for closed bridges, and for crews on th
       gain = standby.outlook_of(twin.network, twin.crews, moves, twin.now).gain()
       [words.signed(gain), words.minutes(twin.network.seconds(crew.position, post))]
     })
+}
+
+// The clock is stopped, so a crew that has to turn around hasn't yet done so.
+test "a card says where a crew is, even if it has just been sent the other way" {
+  var twin = rerun.opening(1)
+  tab = desk_at("16:09")
+  while twin.now < 129 * 60 { twin.step() }
+  (post, start) = each((Place.quarry, "Near Market Square"), (Place.long_acre, "Near Union Street"))
+  send(tab, 7, post.title)
+  twin.obey(:moves([Move { crew: 7, to: post }]))
+  read_cards(tab, twin)
+  expect tab.texts(css(".way")).any(way => way.starts_with(start))
 }
 
 test "the replay shows what the desk did, with the bridges that were closed" {
