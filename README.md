@@ -126,6 +126,8 @@ wherever it isn't proved. The claims are about code that finishes, and don't rul
 - **A crew that comes free** returns to its post, or to the nearest vacant one if that's been taken.
 - **A proposal** has to gain at least 1,000 residents, and take under 40 minutes. It uses a second crew
   only if that's at least three minutes sooner. Your own moves aren't proposals, and may lose coverage.
+- **A card names a crew's post** only if it's parked there. Otherwise it says "Near" and the junction
+  that the crew is at, or will reach next if it's left alone.
 - **Cards are ranked** by their gain, times what's left of 40 minutes when they're done.
 - **A move that only softens a fall** in coverage isn't proposed. Nor is one that only gets ahead of a
   crew that's already on its way, since such cards would undo each other without end.

@@ -2,6 +2,8 @@
 import ../rules/advice { Suggestion }
 import ../rules/county { Place }
 import ../rules/coverage
+import ../rules/crew { Crew }
+import ../rules/network { Network }
 import ../rules/standby { Move }
 import ../words
 import ../state
@@ -99,7 +101,7 @@ view Leg(move: Move) {
 
   <p class="leg ready">
     <span class="disc free">"{move.crew}"</span>
-    <span class="way">"{@crew.post.title} → " <b>{move.to.title}</b></span>
+    <span class="way">"{start(@network, @crew)} → " <b>{move.to.title}</b></span>
     <time>{words.minutes(@network.seconds(@crew.position, move.to))}</time>
   </p>
   match advice.break_cost(@network, @crew, move.to, state.today.now) {
@@ -107,6 +109,11 @@ view Leg(move: Move) {
     some(:delayed) => <p class="cost">"{words.medic(move.crew)} would get its break late."</p>
     none => {}
   }
+}
+
+fn start(network: Network, crew: Crew) -> Text {
+  if crew.position.is_at(crew.post) { return crew.post.title }
+  "Near {network.next_junction(crew.position, crew.post).title}"
 }
 
 // Names the two neighborhoods that have the most residents in these places.

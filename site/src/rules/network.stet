@@ -78,6 +78,11 @@ fn Network.facing(self, position: Position, goal: Place) -> Position {
   if is_on_course { position } else { position.turned_around() }
 }
 
+// Returns the junction that an ambulance is at, or will reach next on its way to `goal`.
+pub fn Network.next_junction(self, from: Position, goal: Place) -> Place {
+  if from.remaining == 0 { from.ahead } else { @facing(from, goal).ahead }
+}
+
 // Returns where an ambulance is after one step toward `goal`.
 pub fn Network.step(self, from: Position, goal: Place) -> Position {
   claim never panics
