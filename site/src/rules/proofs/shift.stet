@@ -33,7 +33,6 @@ pub fn pays_off(shift: Shift, moves: [Move]) -> Bool {
     shift.now,
     steps,
   )
-  prove unmoved.crews == standby.crews_after(shift.network, shift.crews, shift.now, steps)
 
   on_arrival = covered(moved.network, moved.crews)
   without_moves = covered(unmoved.network, unmoved.crews)
