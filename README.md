@@ -63,9 +63,10 @@ less those covered at that moment without it. That's worked out by running the c
 allows for those who'll come free or start a break during the drive. A card, the neighborhoods that it
 names, the map's preview and the figures on your own moves all go by that count.
 
-It's proved of any move that, in a running shift, when its last crew is due, the time, the
-coverage with the move and without it, and the places gained and lost are just those that were worked
-out. It's also proved that each card is given those figures, and gains at least 1,000.
+It's proved of any move that a running shift matches what was worked out, when its last crew is due.
+That goes for the time, the coverage with the move and without it, and the places gained and lost.
+It's also proved that each proposal carries those figures, and gains at least 1,000. Putting them on
+the cards and the map is only tested.
 
 ### Every proposed standby move increases coverage once completed
 
@@ -95,8 +96,8 @@ in every other case are only tested.
 
 ### What else is only tested
 
-- **Breaks.** A model written from the rules below follows each one through shifts with random moves and bridges.
-  Each warning is compared with a crew that's run on, with the move and without.
+- **Breaks.** A model written from the rules below follows each one through shifts with random moves
+  and bridges. Each warning is compared with a crew that's run on, with the move and without.
 - **The busy hour,** and the choice of a hospital or a vacant post.
 - **The review's figures.** Its reruns are compared with shifts that a test works by hand.
 - **All that's drawn or written,** including the radio's lines. Page tests read back the panels, the
@@ -121,7 +122,7 @@ wherever it isn't proved. The claims are about code that finishes, and don't rul
   a move of your own warns of a lost break exactly when it takes one out of reach. A card warns of a
   late one exactly when that's within reach either way, and would start later with the move.
 - **A lost break is blamed** on whatever last took it out of reach: a call, a standby move or the closing
-  of a bridge. A crew that goes straight from one call to the next counts as free for that instant.
+  of a bridge. A crew that's sent to a call just as it comes free counts as free for that instant.
   A break that's cut short is "Called off for a critical call".
 - **A crew that comes free** returns to its post, or to the nearest vacant one if that's been taken.
 - **A proposal** has to gain at least 1,000 residents, and take under 40 minutes. It uses a second crew
@@ -129,8 +130,10 @@ wherever it isn't proved. The claims are about code that finishes, and don't rul
 - **A card names a crew's post** only if it's parked there. Otherwise it says "Near" and the junction
   that the crew is at, or will reach next if it's left alone.
 - **Cards are ranked** by their gain, times what's left of 40 minutes when they're done.
-- **A move that only softens a fall** in coverage isn't proposed. Nor is one that only gets ahead of a
-  crew that's already on its way, since such cards would undo each other without end.
+- **A move that only softens a fall** in coverage isn't proposed.
+- **A proposal's gain has to last.** With every crew that's free now at its post, it must still cover
+  more than no move would, and more than now. So a move that only gets ahead of a crew that's already
+  on its way gets no card, whatever its figure. Such cards would undo each other without end.
 - **A move may be proposed though it ends after 20:00,** since the county goes on after the shift.
 - **The figures and the check may use times that you can't see,** such as when a treatment will end.
 - **A big move** gains at least 8,000. If you run the clock past one, it won't stop for another
