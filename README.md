@@ -9,9 +9,11 @@ You work a shift from 14:00 to 20:00, which takes a few minutes.
 - **Accept a proposed move,** or point at it first to see who gains and who loses. Some shift two
   crews a short way to spare one a long drive. The clock stops for big ones, unless you tell it not to.
 - **Make a move of your own** by clicking a free crew and then a post.
+- **Manage the breaks.** Each crew's row says when its next one is, and the cup beside it lets you start
+  that now or hold it. The clock stops before a costly one, as it does for a big move.
 - **Close a bridge or start a busy hour** to make it harder.
-- **Review** the gaps, the lost breaks and the calls, and replay any minute on the map. The review
-  also runs the same calls again with no moves, and with every top proposal.
+- **Review** the gaps, the breaks lost and taken, and the calls, and replay any minute on the map. The
+  review also runs the same calls again with no moves, and with every top proposal.
 
 Press `?` for the keys. Nothing is saved, so a reload starts day 1 again. The browser asks first,
 once you've begun a shift.
@@ -79,8 +81,8 @@ accepted. These are proved.
 - It also leaves the crews that are free now better placed, once they're all at their posts.
 
 **Where these two rules stop.** The gain can change if, during the drive, a new call comes in, you
-close or reopen a bridge, or you order another move. A move that's still under way at 20:00 is never
-completed.
+close or reopen a bridge, or you give another order, for a move or for a break. A move that's still
+under way at 20:00 is never completed.
 
 That the crews arrive just when they're due, that the search finds any moves, or good ones, and the
 order of the cards are only tested. The tests drive out each minute's cards, and moves of your own, in
@@ -106,6 +108,34 @@ in every other case are only tested.
 
 That a shift begins with free crews, and with crews and calls numbered from 1, is checked at run time
 wherever it isn't proved. The claims are about code that finishes, and don't rule out a panic.
+
+## Managing breaks
+
+- **A crew's next break** is its first that's neither taken nor lost. Its row says "Break at" the time
+  when that would start if left alone, or "Break by" the time when it would be lost if it's out of
+  reach, as it is whenever the crew isn't free.
+- **A break's cost** is the residents whom only that crew covers now.
+- **The orders** apply to the next break, from 30 minutes before it falls due. Cards never give them,
+  but a move's figures, preview and warnings allow for them.
+- **Start now** is for a free crew. It stops where it is, even on the road, rests for 15 minutes, and
+  then goes on as any crew that comes free. A critical call can cut the break short.
+- **Hold** is for any crew. A held break starts by itself only at the last moment, 45 minutes after
+  falling due, if the crew has been parked for five. Otherwise it's lost then. You can still start it,
+  or **Release** it, which restores the usual rule from the clock's next step. A hold ends with its break.
+- **A notice** shows while a break that isn't held would start within five minutes and costs at least
+  8,000. With "Stop for big ones" on, the clock stops as it first appears, once for each break. "Not
+  now" runs it on, and so does a break order, unless a big move is waiting.
+- **In the review,** only "Your moves" replays your break orders, and they don't count as crews moved.
+  If a hold ever kept a break from starting by itself, and its loss would be blamed on a call, the
+  reason is "Held, then out on a call". "Breaks taken" has each that was begun and not cut short, with
+  the note "Started by you", or else "Held" if a hold delayed it.
+
+The ticket left these open.
+- **A big move is waiting** whenever its card is on show, even one that you ran the clock past earlier.
+- **A move runs the clock on as it always has,** even if a notice is on show.
+- **An order can bring up a notice,** as when one crew's break raises the cost of another's. That stops
+  the clock too, or keeps it stopped.
+- **A notice that first appears while you've paused,** or with the stops off, never stops the clock.
 
 ## What the brief left open
 
