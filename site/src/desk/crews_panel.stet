@@ -1,4 +1,5 @@
 // What each crew is doing. A free one can be picked for a standby move.
+import ../rules/breaks { Break }
 import ../rules/crew { Crew }
 import ../rules/network { Network }
 import ../rules/work
@@ -33,8 +34,15 @@ view CrewRow(crew: Crew, network: Network, now: Int) {
       <b>{@status.title}</b>
       <small>{whereabouts(crew, network)}</small>
     </span>
-    if crew.breaks.any(rest => rest.is_due(now)) { <span class="due">"Break due"</span> }
+    if crew.next_break() is some(rest) {
+      <span class="due">{break_time(crew, rest, network, now)}</span>
+    }
   </button>
+}
+
+fn break_time(crew: Crew, rest: Break, network: Network, now: Int) -> Text {
+  start = crew.break_start(network, rest, now) else return "Break by {words.clock(rest.closes())}"
+  "Break at {words.clock(start)}"
 }
 
 fn whereabouts(crew: Crew, network: Network) -> Text {

@@ -23,6 +23,11 @@ fn minute_of(time: Str) -> Int { times.find(time) else panic("that isn't in the 
 
 pub fn pick(tab: BrowserTab, crew: Int) { tab.click(css("[data-row='{crew}']")) }
 
+// Returns what a crew's row says of its next break.
+pub fn break_line(tab: BrowserTab, crew: Int) -> List<Text> {
+  tab.texts(css("[data-row='{crew}'] .due"))
+}
+
 pub fn send(tab: BrowserTab, crew: Int, post: Str) {
   pick(tab, crew)
   tab.press_in(css(".choice[aria-label^='Send to {post}']"), "enter")

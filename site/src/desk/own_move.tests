@@ -67,7 +67,7 @@ test "a post that's too far for the crew's break says so" {
   wait(6800ms)
   tab.click(css("[data-row='1']"))
   expect tab.texts(css(".clock")) == ["15:08"]
-    and tab.texts(css("[data-row='1'] .due")) == ["Break due"]
+    and tab.texts(css("[data-row='1'] .due")) == ["Break at 15:10"]
   expect tab.texts(css(".choice[aria-label^='Send to Market'] text"))[1..] == ["17 min"]
   expect tab.texts(css(".choice[aria-label^='Send to Stadium'] text"))[1..]
     == ["18 min", "loses its break"]

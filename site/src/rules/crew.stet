@@ -51,6 +51,9 @@ pub fn Crew.is_responding_to(self, call: Call) -> Bool {
   @duty is :responding(own) and own.number == call.number
 }
 
+// Returns the crew's first break that's neither taken nor lost.
+pub fn Crew.next_break(self) -> Break? { @breaks.first_where(rest => rest.outcome is :ahead) }
+
 // Returns the crew once it has been told to stand by at this post.
 pub fn Crew.moved_to(self, network: Network, post: Place, now: Int) -> Crew {
   if not @is_free() or post == @post { return self }
