@@ -1,6 +1,6 @@
 import ./breaks { Break }
 import ./crew { Duty }
-import ./helpers { Action, left_alone, worked }
+import ./helpers { Action, left_alone, unmoved_until, worked }
 import ./network { Position }
 import ./rerun
 import ./roads { Bridge }
@@ -148,12 +148,6 @@ test "driving a proposal out takes the time and brings the coverage that it prom
 
     expect suggestion.proposal.outlook.done_at == longest
   }
-}
-
-fn unmoved_until(day: Int, time: Int) -> Shift {
-  var shift = rerun.opening(day)
-  while shift.now < time { shift.step() }
-  shift
 }
 
 fn covered_in(shift: Shift) -> Int { coverage.covered(shift.network, shift.crews) }

@@ -7,6 +7,14 @@ pub const window = 45 * 60
 // just moved up gives some cover first.
 pub const settling = 5 * 60
 
+// The dispatcher can give orders for a break from this long before it falls due.
+const lead = 30 * 60
+
+// These are the orders that she can give for a crew's next break.
+pub table BreakOrder | title: Str {
+  start              | "Start now"
+}
+
 pub table Loss | reason: Str {
   to_calls     | "Out on a call"
   to_move      | "On a standby move"
@@ -17,11 +25,18 @@ pub table Loss | reason: Str {
 pub type Outcome = ahead | taken(at: Int) | lost(Loss, at: Int)
 
 // `blame` is whatever last took the break out of reach, and is the reason given if it's lost.
-pub data Break { opens: Int, outcome: Outcome = :ahead, blame: Loss = :to_calls }
+pub data Break {
+  opens: Int,
+  outcome: Outcome = :ahead,
+  blame: Loss = :to_calls,
+  was_started_by_hand: Bool = false,
+}
 
 pub fn Break.closes(self) -> Int { @opens + window }
 
 pub fn Break.is_due(self, now: Int) -> Bool { @outcome is :ahead and now >= @opens }
+
+pub fn Break.takes_orders(self, now: Int) -> Bool { now >= @opens - lead }
 
 pub fn Break.is_lost(self) -> Bool { @outcome is :lost(_, _) }
 

@@ -1,9 +1,11 @@
 import random
 import ./advice
 import ./county { Place }
+import ./coverage
 import ./crew { Crew }
 import ./findings
-import ./helpers { left_alone }
+import ./helpers { left_alone, unmoved_until }
+import ./network { Network }
 import ./roads { Bridge }
 import ./shift { Order, Shift }
 import ./standby { Move }
@@ -41,10 +43,41 @@ fn Watch.see_step(edit self, was: Crew, crew: Crew, now: Int) {
       if crew.duty is :responding(call) and call.urgency == :critical {
         rest.outcome = :lost(:called_off, now)
       } else {
-        expect crew.duty == :resting(at + 15 * 60)
+        expect crew.duty == :resting(at + 15 * 60) and crew.position == was.position
       }
     }
   }
+}
+
+// Returns false if the order doesn't apply.
+fn Watch.see_order(edit self, order: BreakOrder, was: Crew, now: Int) -> Bool {
+  i = @owed.find_where(rest => rest.outcome is :ahead) else return false
+  if now < @owed[i].opens - 30 * 60 { return false }
+  match order {
+    :start if was.duty is :standby => {
+      @owed[i].outcome = :taken(now)
+      @owed[i].was_started_by_hand = true
+    }
+    else => return false
+  }
+
+  true
+}
+
+fn watch_break_order(edit today: Shift, edit watch: Watch, number: Int, order: BreakOrder) {
+  before = copy today
+  was = before.crew(number)
+  today.obey(:for_break(number, order))
+  if not watch.see_order(order, was, today.now) {
+    expect today == before
+    return
+  }
+
+  expect today.orders == before.orders + [(today.now, Order.for_break(number, order))]
+  cost = coverage.cost_of_break(before.network, before.crews, was)
+  expect coverage.covered(before.network, before.crews)
+      - coverage.covered(today.network, today.crews)
+    == if order == :start { cost } else { 0 }
 }
 
 fn starts(today: Shift) -> List<List<Int?>> {
@@ -69,12 +102,15 @@ fn watch_step(edit today: Shift, edit watches: [Watch]) {
     }
 
     watches[i].see_step(before[i], crew, today.now)
-    expect crew.breaks.map(rest => rest.outcome) == watches[i].owed.map(rest => rest.outcome)
+
+    // The watch has its own account of the blame, which shows in the outcome.
+    expect crew.breaks.map(rest => Break { ..rest, blame: :to_calls }) == watches[i].owed
   }
 }
 
-// Works a shift of random moves and bridges, and returns why each break was lost.
-fn watch_restless_shift(day: Int, seed: u8) -> List<Loss> {
+// Works a shift of random moves and bridges, and perhaps break orders. Returns why each break was
+// lost.
+fn watch_restless_shift(day: Int, seed: u8, orders_breaks: Bool) -> List<Loss> {
   var today = Shift(day), rng = random.new(seed)
   var watches: List<Watch> = today.crews.map(crew => Watch { owed: crew.breaks })
 
@@ -96,6 +132,11 @@ fn watch_restless_shift(day: Int, seed: u8) -> List<Loss> {
       watch_order(edit today, edit watches, :toggle(Bridge.all[rng.below(3)]), :to_bridge)
     }
 
+    if orders_breaks and rng.below(15) == 0 {
+      (i, order) = (rng.below(8), BreakOrder.all[rng.below(BreakOrder.all.size)])
+      watch_break_order(edit today, edit watches[i], i + 1, order)
+    }
+
     watch_step(edit today, edit watches)
   }
 
@@ -113,13 +154,13 @@ test "through a restless shift, breaks are taken, lost and blamed just as the RE
   seed: u8,
 ) {
   set_time_limit(120s)
-  _ = watch_restless_shift(Int(day), seed)
+  _ = watch_restless_shift(Int(day), seed, each(false, true))
 }
 
 // A closed bridge is to blame in only about one shift in eight.
 test "such shifts lose breaks for every reason" {
   set_time_limit(120s)
-  reasons = List.filled_by(20, day => watch_restless_shift(day, u8(day))).flat_map(it => it)
+  reasons = List.filled_by(20, day => watch_restless_shift(day, u8(day), false)).flat_map(it => it)
   expect Loss.all.all(reason => reasons.has(reason))
 }
 
@@ -129,4 +170,44 @@ test "a crew that's moved and at once moved back has to settle again" {
   for to in [Place.campus, Place.market] { today.obey(:moves([Move { crew: 1, to }])) }
   while today.crews[0].is_free() { today.step() }
   expect today.crews[0].breaks[0].outcome == :taken(300)
+}
+
+// At 16:09 on day 1 Medic 4 is on the road, returning to Barley End.
+test "a crew that's told to rest on the road stays there for 15 minutes, and then drives on" {
+  var today = unmoved_until(1, 129 * 60)
+  spot = copy today.crew(4).position
+  expect not spot.is_at(spot.ahead)
+  expect coverage.left_by(today.network, today.crews, today.crew(4))
+      .map(place => place.title)
+      .sorted()
+    == ["Tollhouse", "Weavers Court", "West Circle"]
+  today.obey(:for_break(4, :start))
+  while today.now < 144 * 60 {
+    expect today.crew(4).duty == :resting(144 * 60)
+    today.step()
+  }
+
+  expect today.crew(4).is_free() and today.crew(4).position == spot
+  today.step()
+  expect today.crew(4).position == today.network.step(spot, :barley_end)
+}
+
+test "a crew that rests on its way to a post comes back as any other does, if that's been taken" {
+  mover = Crew { ..Crew(1, :quarry), breaks: [Break { opens: 0 }] }
+  var crews: List<Crew> = [mover.moved_to(Network(), :market, 0), Crew(2, :market)]
+  crews[0].obey(:start, 0)
+  for now in 10..=900 by 10 { work.advance(Network(), edit crews, now) }
+  expect crews[0].is_free() and crews[0].post == :quarry and not crews[0].is_moving_up
+}
+
+// Medic 1's first break falls due at 14:45.
+test "a break can be started from 30 minutes before it's due, and only once" {
+  var today = unmoved_until(1, 15 * 60 - 10)
+  today.obey(:for_break(1, :start))
+  today.step()
+  for _ in 0..2 { today.obey(:for_break(1, :start)) }
+  while not today.crew(1).is_free() { today.step() }
+  today.obey(:for_break(1, :start))
+  expect today.crew(1).breaks.map(rest => rest.outcome) == [:taken(15 * 60), :ahead]
+  expect today.orders.size == 1
 }

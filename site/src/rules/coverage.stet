@@ -67,6 +67,19 @@ pub fn gaps(network: Network, crews: [Crew]) -> List<Place> {
   Place.all.filter(place => not is_covered(network, crews, place))
 }
 
+// Returns the places that only this crew covers, which its break would leave exposed.
+pub fn left_by(network: Network, crews: [Crew], crew: Crew) -> List<Place> {
+  others = crews.filter(other => other.number != crew.number)
+  Place.all.filter(
+    place => is_covered(network, [crew], place) and not is_covered(network, others, place)
+  )
+}
+
+// This is the cost of a crew's break, in residents.
+pub fn cost_of_break(network: Network, crews: [Crew], crew: Crew) -> Int {
+  left_by(network, crews, crew).sum(place => place.residents)
+}
+
 pub data Exposure { key neighborhood: Neighborhood, residents: Int }
 
 pub fn exposed_in(neighborhood: Neighborhood, gaps: [Place]) -> Int {

@@ -1,5 +1,5 @@
 // An ambulance and its crew. Every time here is in seconds, and counts from the start of the shift.
-import ./breaks { Break, Loss }
+import ./breaks { Break, BreakOrder, Loss }
 import ./calls { Call }
 import ./county { Place }
 import ./network { Network, Position }
@@ -23,7 +23,7 @@ pub data Crew {
   breaks: List<Break> = [],
   // This is how many seconds the crew has been free and parked at its post.
   parked_for: Int = 0,
-  // This is true from when a standby move is ordered until the crew settles or gets a call.
+  // This is true from when a standby move is ordered until the crew settles, rests or gets a call.
   is_moving_up: Bool = false,
 }
 
@@ -100,6 +100,28 @@ fn Crew.blamed(
   } else {
     rest
   })
+}
+
+pub fn Crew.can_obey(self, order: BreakOrder, now: Int) -> Bool {
+  rest = @next_break() else return false
+  rest.takes_orders(now) and match order {
+    :start => @is_free()
+  }
+}
+
+// A crew that's told to start its break stops where it is, even on the road.
+pub fn Crew.obey(edit self, order: BreakOrder, now: Int) {
+  require @can_obey(order, now)
+
+  next = @breaks.find_where(rest => rest.outcome is :ahead) else panic("it has a next break")
+  match order {
+    :start => {
+      @breaks[next].outcome = :taken(now)
+      @breaks[next].was_started_by_hand = true
+      @duty = :resting(now + breaks.length)
+      @is_moving_up = false
+    }
+  }
 }
 
 // A crew that's resting loses its break.

@@ -1,4 +1,5 @@
 import ./advice
+import ./breaks { BreakOrder }
 import ./calls { Call }
 import ./county
 import ./crew { Crew }
@@ -37,7 +38,18 @@ pub fn left_alone(network: Network, crew: Crew, now: Int) -> List<Int?> {
   })
 }
 
-pub type Action = accept | toggle(Bridge) | busy_hour | send(crew: u8, post: u8)
+pub fn unmoved_until(day: Int, time: Int) -> Shift {
+  var shift = rerun.opening(day)
+  while shift.now < time { shift.step() }
+  shift
+}
+
+pub type Action =
+  | accept
+  | toggle(Bridge)
+  | busy_hour
+  | send(crew: u8, post: u8)
+  | for_break(crew: u8, BreakOrder)
 
 // Works a shift, in which each action is followed by a wait of up to 255 steps.
 pub fn worked(day: Int, actions: [(Action, u8)]) -> Shift {
@@ -50,6 +62,12 @@ pub fn worked(day: Int, actions: [(Action, u8)]) -> Shift {
       }
       :toggle(bridge) => shift.obey(:toggle(bridge))
       :busy_hour => shift.obey(:busy_hour)
+      :for_break(choice, order) => {
+        able = shift.crews.filter(crew => crew.can_obey(order, shift.now))
+        if not able.is_empty() {
+          shift.obey(:for_break(able[Int(choice) % able.size].number, order))
+        }
+      }
       :send(crew, post) => {
         to = county.posts[Int(post) % county.posts.size]
         shift.obey(:moves([Move { crew: Int(crew) % 8 + 1, to }]))

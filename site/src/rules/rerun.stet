@@ -1,5 +1,5 @@
-// Runs a shift again from its orders, either as it was worked or with other standby moves. The
-// calls, the closed bridges and the busy hours are the same each time.
+// Runs a shift again from its orders, either as it was worked or with other standby moves and no
+// break orders. The calls, the closed bridges and the busy hours are the same each time.
 import ./advice
 import ./calls { Call }
 import ./county { Place }
@@ -34,7 +34,9 @@ pub fn rerun(worked: Shift, policy: Policy) -> Run {
   var again = opening(worked.day), frames = List<Frame>()
   loop {
     for (at, order) in worked.orders {
-      if at == again.now and (policy == :as_worked or order is not :moves(_)) { again.obey(order) }
+      if at == again.now and (policy == :as_worked or order is :toggle(_) | :busy_hour) {
+        again.obey(order)
+      }
     }
 
     if again.now >= worked.now { return Run { policy, shift: again, frames } }

@@ -1,4 +1,4 @@
-import ./helpers { Action, worked }
+import ./helpers { Action, unmoved_until, worked }
 import ./standby { Move }
 
 test "a shift that's run again ends as it did, and any policy meets the same calls" (
@@ -11,7 +11,9 @@ test "a shift that's run again ends as it did, and any policy meets the same cal
 
   unmoved = rerun(shift, :no_moves).shift
   expect unmoved.calls == shift.calls and unmoved.network == shift.network
-  expect unmoved.orders.all(((_, order)) => order is not :moves(_))
+  expect unmoved.orders.all(
+    ((_, order)) => order is not :moves(_) and order is not :for_break(_, _)
+  )
 }
 
 test "there's a frame for each minute that has begun" {
@@ -57,4 +59,16 @@ test "each run in a review is the shift that working that way would have given" 
 
   again = rerun(own, :top_proposal)
   expect again.shift == advised and again.frames.map(frame => frame.covered) == advised_cover
+}
+
+test "only her own run replays her break orders, in the order in which she gave them" {
+  var shift = unmoved_until(1, 15 * 60)
+  shift.obey(:moves([Move { crew: 1, to: :market }]))
+  shift.obey(:for_break(1, :start))
+  expect shift.crew(1).post == :market and not shift.crew(1).is_free()
+  while shift.now < 3600 { shift.step() }
+  expect rerun(shift, :as_worked).shift == shift
+
+  policy = each(Policy.no_moves, Policy.top_proposal)
+  expect rerun(shift, policy) == rerun(unmoved_until(1, 3600), policy)
 }

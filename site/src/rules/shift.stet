@@ -1,6 +1,6 @@
 // One shift at the dispatch desk. Every time here is in seconds, and counts from its start.
 import ./advice
-import ./breaks { spares_moves }
+import ./breaks { BreakOrder, spares_moves }
 import ./calls { Call, are_numbered }
 import ./coverage { covered }
 import ./crew { Crew, Duty }
@@ -20,7 +20,7 @@ pub const busy_length = 3600
 pub data Change { at: Int, crew: Int, was: Duty, duty: Duty }
 
 // These are the things that the dispatcher can do. Toggling a bridge closes it or reopens it.
-pub type Order = moves(List<Move>) | toggle(Bridge) | busy_hour
+pub type Order = moves(List<Move>) | for_break(crew: Int, BreakOrder) | toggle(Bridge) | busy_hour
 
 pub type Shift {
   pub readonly day: Int,
@@ -291,6 +291,7 @@ pub fn Shift.accept(edit self, moves: [Move]) -> Bool {
 }
 
 // Moves that are given here are the dispatcher's own, and may be bad ones. Only a free crew goes.
+// An order for a break does nothing unless its crew can obey it.
 pub fn Shift.obey(edit self, order: Order) {
   claim if dispatch.are_served(old @crews, (old self).open_calls()) {
     dispatch.are_served(@crews, @open_calls())
@@ -299,6 +300,12 @@ pub fn Shift.obey(edit self, order: Order) {
   if @is_over() or (order is :busy_hour and @is_busy()) { return }
   match order {
     :moves(moves) => @crews = standby.ordered(@network, @crews, moves, @now)
+    :for_break(number, told) => {
+      i = @crews.find_where(crew => crew.number == number and crew.can_obey(told, @now)) else return
+      before = copy @crews
+      @crews[i].obey(told, @now)
+      @journal.append(changes(before, @crews, @now))
+    }
     :toggle(bridge) => {
       toggled = @network.toggled(bridge)
       @crews = @crews.map(crew => crew.rerouted(@network, toggled, @now))
