@@ -13,10 +13,13 @@ const lead = 30 * 60
 // These are the orders that she can give for a crew's next break.
 pub table BreakOrder | title: Str {
   start              | "Start now"
+  hold               | "Hold"
+  release            | "Release"
 }
 
 pub table Loss | reason: Str {
   to_calls     | "Out on a call"
+  to_hold      | "Held, then out on a call"
   to_move      | "On a standby move"
   to_bridge    | "Held up by a closed bridge"
   called_off   | "Called off for a critical call"
@@ -24,15 +27,28 @@ pub table Loss | reason: Str {
 
 pub type Outcome = ahead | taken(at: Int) | lost(Loss, at: Int)
 
-// `blame` is whatever last took the break out of reach, and is the reason given if it's lost.
+// `blame` is whatever last took the break out of reach, and gives the reason if it's lost.
 pub data Break {
   opens: Int,
   outcome: Outcome = :ahead,
   blame: Loss = :to_calls,
+  is_held: Bool = false,
+  // This is true once a hold has kept the break from starting by itself, even if it's then
+  // released.
+  was_held_back: Bool = false,
   was_started_by_hand: Bool = false,
 }
 
 pub fn Break.closes(self) -> Int { @opens + window }
+
+// A break starts by itself from this time on, once its crew has settled.
+pub fn Break.earliest(self) -> Int {
+  if @is_held { @closes() } else { @opens }
+}
+
+pub fn Break.reason_if_lost(self) -> Loss {
+  if @blame == :to_calls and @was_held_back { :to_hold } else { @blame }
+}
 
 pub fn Break.is_due(self, now: Int) -> Bool { @outcome is :ahead and now >= @opens }
 

@@ -11,6 +11,8 @@ import ./shift { Order, Shift }
 import ./standby { Move }
 import ./work
 
+const open_roads = Network()
+
 test "every crew is owed two breaks, whose windows close before the shift ends at 20:00" {
   expect shift.length == 6 * 3600
   for crew in crew.at_stations() {
@@ -33,10 +35,16 @@ fn Watch.see_event(edit self, cause: Loss, before: [Int?], after: [Int?]) {
 fn Watch.see_step(edit self, was: Crew, crew: Crew, now: Int) {
   @parked = if was.duty is :standby and was.position.is_at(was.post) { @parked + 10 } else { 0 }
   for i, edit rest in @owed {
+    is_last_moment = now == rest.opens + 45 * 60
     if rest.outcome is :ahead and now >= rest.opens and @parked >= 5 * 60 {
-      rest.outcome = :taken(now)
-    } else if rest.outcome is :ahead and now == rest.opens + 45 * 60 {
-      rest.outcome = :lost(@causes[i], now)
+      if is_last_moment or not rest.is_held {
+        rest.outcome = :taken(now)
+      } else {
+        rest.was_held_back = true
+      }
+    } else if rest.outcome is :ahead and is_last_moment {
+      is_holds_fault = rest.was_held_back and @causes[i] == :to_calls
+      rest.outcome = :lost(if is_holds_fault { :to_hold } else { @causes[i] }, now)
     }
 
     if rest.outcome is :taken(at) and now < at + 15 * 60 {
@@ -58,6 +66,8 @@ fn Watch.see_order(edit self, order: BreakOrder, was: Crew, now: Int) -> Bool {
       @owed[i].outcome = :taken(now)
       @owed[i].was_started_by_hand = true
     }
+    :hold if not @owed[i].is_held => @owed[i].is_held = true
+    :release if @owed[i].is_held => @owed[i].is_held = false
     else => return false
   }
 
@@ -74,6 +84,11 @@ fn watch_break_order(edit today: Shift, edit watch: Watch, number: Int, order: B
   }
 
   expect today.orders == before.orders + [(today.now, Order.for_break(number, order))]
+  if order != :start {
+    expect starts(today)[number - 1].map(start => start is none)
+      == starts(before)[number - 1].map(start => start is none)
+  }
+
   cost = coverage.cost_of_break(before.network, before.crews, was)
   expect coverage.covered(before.network, before.crews)
       - coverage.covered(today.network, today.crews)
@@ -90,6 +105,18 @@ fn watch_order(edit today: Shift, edit watches: [Watch], order: Order, cause: Lo
   for i, after in starts(today) { watches[i].see_event(cause, before[i], after) }
 }
 
+// A step that leaves a free crew alone starts its next break if its row gave that time, and
+// otherwise leaves the row as it was.
+fn check_row(network: Network, was: Crew, crew: Crew, now: Int) {
+  i = was.breaks.find_where(rest => rest.outcome is :ahead) else return
+  if not was.is_free() { return }
+  said = was.break_start(network, was.breaks[i], now - 10)
+  expect (crew.breaks[i].outcome == :taken(now)) == (said == now)
+  if said != now {
+    expect crew.break_start(network, crew.breaks[i], now) == said
+  }
+}
+
 fn watch_step(edit today: Shift, edit watches: [Watch]) {
   before = copy today.crews
   today.step()
@@ -101,6 +128,7 @@ fn watch_step(edit today: Shift, edit watches: [Watch]) {
       watches[i].see_event(:to_calls, left_alone(today.network, unsent[i], today.now), [none, none])
     }
 
+    check_row(today.network, before[i], unsent[i], today.now)
     watches[i].see_step(before[i], crew, today.now)
 
     // The watch has its own account of the blame, which shows in the outcome.
@@ -160,7 +188,11 @@ test "through a restless shift, breaks are taken, lost and blamed just as the RE
 // A closed bridge is to blame in only about one shift in eight.
 test "such shifts lose breaks for every reason" {
   set_time_limit(120s)
-  reasons = List.filled_by(20, day => watch_restless_shift(day, u8(day), false)).flat_map(it => it)
+  reasons = [false, true]
+    .flat_map(
+      orders_breaks => List.filled_by(20, day => watch_restless_shift(day, u8(day), orders_breaks))
+    )
+    .flat_map(it => it)
   expect Loss.all.all(reason => reasons.has(reason))
 }
 
@@ -194,9 +226,9 @@ test "a crew that's told to rest on the road stays there for 15 minutes, and the
 
 test "a crew that rests on its way to a post comes back as any other does, if that's been taken" {
   mover = Crew { ..Crew(1, :quarry), breaks: [Break { opens: 0 }] }
-  var crews: List<Crew> = [mover.moved_to(Network(), :market, 0), Crew(2, :market)]
+  var crews: List<Crew> = [mover.moved_to(open_roads, :market, 0), Crew(2, :market)]
   crews[0].obey(:start, 0)
-  for now in 10..=900 by 10 { work.advance(Network(), edit crews, now) }
+  for now in 10..=900 by 10 { work.advance(open_roads, edit crews, now) }
   expect crews[0].is_free() and crews[0].post == :quarry and not crews[0].is_moving_up
 }
 
@@ -210,4 +242,47 @@ test "a break can be started from 30 minutes before it's due, and only once" {
   today.obey(:for_break(1, :start))
   expect today.crew(1).breaks.map(rest => rest.outcome) == [:taken(15 * 60), :ahead]
   expect today.orders.size == 1
+}
+
+// The break falls due at 600, and has to start by 3,300.
+test "a held break starts at the last moment, if the crew has then been parked for five minutes" {
+  (parks_at, outcome, was_held_back) = each(
+    (2990, Outcome.taken(3300), true),
+    (3000, Outcome.taken(3300), false),
+    (3010, Outcome.lost(:to_calls, 3300), false),
+  )
+  var crews: List<Crew> = [
+    Crew {
+      ..Crew(1, :market),
+      duty: :restocking(parks_at),
+      breaks: [Break { opens: 600 }, Break { opens: 9600 }],
+    },
+  ]
+  crews[0].obey(:hold, 0)
+  for now in 10..=3300 by 10 { work.advance(open_roads, edit crews, now) }
+  expect crews[0].breaks[0].outcome == outcome and crews[0].breaks[0].was_held_back == was_held_back
+  expect crews[0].next_break() == Break { opens: 9600 }
+}
+
+// On day 1 Medic 3's second break would start at 17:45.
+test "a release restores the usual rule from the next step" {
+  (released_at, start, was_held_back) = each(
+    (225 * 60 - 10, 225 * 60, false),
+    (225 * 60, 225 * 60 + 10, true),
+    (230 * 60, 230 * 60 + 10, true),
+  )
+  var today = unmoved_until(1, 220 * 60)
+  today.obey(:for_break(3, :hold))
+  while today.now < released_at { today.step() }
+  today.obey(:for_break(3, :release))
+  expect today.crew(3).is_free()
+  while today.crew(3).is_free() { today.step() }
+  expect today.crew(3).breaks[1] == Break { opens: 225 * 60, outcome: :taken(start), was_held_back }
+}
+
+test "with no orders, 81 breaks are lost over 30 days" {
+  expect List
+      .filled_by(30, i => findings.lost_breaks(unmoved_until(i + 1, shift.length)).size)
+      .sum()
+    == 81
 }

@@ -71,7 +71,7 @@ pub fn gaps(network: Network, crews: [Crew]) -> List<Place> {
 pub fn left_by(network: Network, crews: [Crew], crew: Crew) -> List<Place> {
   others = crews.filter(other => other.number != crew.number)
   Place.all.filter(
-    place => is_covered(network, [crew], place) and not is_covered(network, others, place)
+    place => is_covered(network, crews, place) and not is_covered(network, others, place)
   )
 }
 

@@ -79,7 +79,7 @@ pub fn Crew.break_start(self, network: Network, rest: Break, now: Int) -> Int? {
     network.seconds(@position, @post) + breaks.settling
   }
 
-  start = max(now + until_settled, rest.opens)
+  start = max(now + until_settled, rest.earliest())
   if start <= rest.closes() { start } else { none }
 }
 
@@ -106,6 +106,8 @@ pub fn Crew.can_obey(self, order: BreakOrder, now: Int) -> Bool {
   rest = @next_break() else return false
   rest.takes_orders(now) and match order {
     :start => @is_free()
+    :hold => not rest.is_held
+    :release => rest.is_held
   }
 }
 
@@ -121,6 +123,8 @@ pub fn Crew.obey(edit self, order: BreakOrder, now: Int) {
       @duty = :resting(now + breaks.length)
       @is_moving_up = false
     }
+    :hold => @breaks[next].is_held = true
+    :release => @breaks[next].is_held = false
   }
 }
 

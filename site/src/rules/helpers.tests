@@ -26,14 +26,14 @@ pub fn left_alone(network: Network, crew: Crew, now: Int) -> List<Int?> {
     time += 10
     work.advance(network, edit alone, time)
 
-    // A crew that has settled with no break due only has to wait.
+    // A crew that has settled and hasn't started a break only has to wait.
     if alone[0].parked_for >= 300 { break }
   }
 
   List.filled_by(crew.breaks.size, i => match alone[0].breaks[i].outcome {
     _ if not crew.is_free() or crew.breaks[i].outcome is not :ahead => none
     :taken(at) => at
-    :ahead => crew.breaks[i].opens
+    :ahead => crew.breaks[i].opens + if crew.breaks[i].is_held { 45 * 60 } else { 0 }
     :lost(_, _) => none
   })
 }

@@ -97,7 +97,8 @@ pub fn forecast(network: Network, crews: [Crew], now: Int, steps: Size) -> List<
   course
 }
 
-// Starts a break that's due if the crew has settled, and writes it off if its window has closed.
+// Starts a break that's due if the crew has settled, unless a hold keeps it back. Writes it off if
+// its window has closed.
 fn keep_breaks(edit crew: Crew, now: Int) {
   claim crew.duty == old crew.duty
     or (old crew.duty is :standby and old crew.parked_for > 0 and crew.duty is :resting(_))
@@ -106,11 +107,13 @@ fn keep_breaks(edit crew: Crew, now: Int) {
   is_settled = crew.is_free() and crew.parked_for >= breaks.settling
   if is_settled { crew.is_moving_up = false }
   due = crew.breaks.find_where(rest => rest.is_due(now)) else return
-  if is_settled {
+  if is_settled and now < crew.breaks[due].earliest() {
+    crew.breaks[due].was_held_back = true
+  } else if is_settled {
     crew.breaks[due].outcome = :taken(now)
     crew.duty = :resting(now + breaks.length)
   } else if now >= crew.breaks[due].closes() {
-    crew.breaks[due].outcome = :lost(crew.breaks[due].blame, now)
+    crew.breaks[due].outcome = :lost(crew.breaks[due].reason_if_lost(), now)
   }
 }
 
