@@ -3,7 +3,9 @@ import router
 import widgets/dialog
 import widgets/toasts
 import ./rules/advice
+import ./rules/breaks { BreakOrder }
 import ./rules/county { Place }
+import ./rules/coverage
 import ./rules/rerun
 import ./rules/roads { Bridge, step_seconds }
 import ./rules/standby { Effect, Move, Outlook }
@@ -44,6 +46,9 @@ pub var picked: Int? = none
 var pointed_proposal: Place? = none
 var pointed_post: Place? = none
 
+// This is the crew whose "Start now" has the pointer or the focus.
+var pointed_break: Int? = none
+
 pub live suggestions = if @today.is_over() {
   []
 } else {
@@ -55,6 +60,10 @@ pub live suggestions = if @today.is_over() {
 pub live preview = choose_preview()
 
 fn choose_preview() -> Effect {
+  if @pointed_break is some(crew) {
+    return Effect { lost: coverage.left_by(@today.network, @today.crews, @today.crew(crew)) }
+  }
+
   if @suggestions.first_where(it => it.target == @pointed_proposal) is some(shown) {
     return shown.proposal.outlook.effect
   }
@@ -80,6 +89,15 @@ pub fn point_at_proposal(target: Place?) { @pointed_proposal = target }
 
 pub fn point_at_post(post: Place?) { @pointed_post = post }
 
+pub fn point_at_break(crew: Int?) { @pointed_break = crew }
+
+// A button that's withdrawn never hears the pointer or the focus leave, so each "Start now" runs
+// this for as long as it's drawn.
+pub fn end_preview_on_exit(crew: Int) {
+  on_exit(() => if @pointed_break == crew { @pointed_break = none })
+  await sleep(forever)
+}
+
 pub fn can_pick(crew: Int) -> Bool { @today.crew(crew).is_free() and not @today.is_over() }
 
 // Picking the same crew again lets it go.
@@ -104,6 +122,13 @@ pub fn accept(moves: [Move]) {
 
 pub fn accept_best() {
   if @screen == :desk and @suggestions.first() is some(best) { accept(best.proposal.moves) }
+}
+
+pub fn order_break(crew: Int, order: BreakOrder) {
+  @today.obey(:for_break(crew, order))
+  if order == :start { @has_turned_down = false }
+  after_deciding()
+  hold_for_big_move()
 }
 
 fn after_deciding() {
@@ -156,7 +181,7 @@ pub fn show(chosen: Screen) {
 
 // Forgets whatever was picked or pointed at.
 fn let_go() {
-  (@picked, @pointed_proposal, @pointed_post) = (none, none, none)
+  (@picked, @pointed_proposal, @pointed_post, @pointed_break) = (none, none, none, none)
 }
 
 pub fn set_speed(chosen: Speed) { @speed = chosen }

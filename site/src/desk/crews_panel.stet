@@ -1,5 +1,10 @@
-// What each crew is doing. A free one can be picked for a standby move.
-import ../rules/breaks { Break }
+// What each crew is doing. A free one can be picked for a standby move, and any can be given orders
+// for its next break.
+import icons { Icon }
+import widgets/floating
+import widgets/menus
+import ../rules/breaks { Break, BreakOrder }
+import ../rules/coverage
 import ../rules/crew { Crew }
 import ../rules/network { Network }
 import ../rules/work
@@ -9,11 +14,14 @@ import ../state
 pub view CrewsPanel() {
   live crews = state.today.crews
 
-  <section class="panel" aria-label="Crews">
+  <section class="panel" aria-label="Crews" tabindex="-1">
     <h2>"Crews " <small>"{@crews.count(crew => crew.is_free())} of {@crews.size} free"</small></h2>
     <ul class="rows">
       for crew in @crews {
-        <li><CrewRow crew={crew} network={state.today.network} now={state.today.now}/></li>
+        <li>
+          <CrewRow crew={crew} network={state.today.network} now={state.today.now}/>
+          <BreakMenu crew={crew}/>
+        </li>
       }
     </ul>
   </section>
@@ -35,9 +43,51 @@ view CrewRow(crew: Crew, network: Network, now: Int) {
       <small>{whereabouts(crew, network)}</small>
     </span>
     if crew.next_break() is some(rest) {
-      <span class="due">{break_time(crew, rest, network, now)}</span>
+      <span class="due">
+        {break_time(crew, rest, network, now)}
+        if rest.is_held { ", " <em>"held"</em> }
+      </span>
     }
   </button>
+}
+
+view BreakMenu(crew: Crew) {
+  live orders = BreakOrder.all.filter(order => crew.can_obey(order, state.today.now))
+
+  if not @orders.is_empty() {
+    <menus.Menu
+      class="ghost icon small"
+      aria-label="Orders for {words.medic(crew.number)}'s break"
+      placement={floating.Placement { align: :end }}
+    >
+      view label() { <Icon name={icons.coffee}/> }
+      for order in @orders {
+        if order == :start {
+          <StartItem crew={crew}/>
+        } else {
+          <menus.MenuItem on.click={state.order_break(crew.number, order)}>
+            {order.title}
+          </menus.MenuItem>
+        }
+      }
+    </menus.Menu>
+  }
+}
+
+view StartItem(crew: Crew) {
+  live cost = coverage.cost_of_break(state.today.network, state.today.crews, crew)
+
+  task end_preview { await state.end_preview_on_exit(crew.number) }
+
+  <menus.MenuItem
+    on.click={state.order_break(crew.number, :start)}
+    on.pointerenter={state.point_at_break(crew.number)}
+    on.pointerleave={state.point_at_break(none)}
+    on.focusin={state.point_at_break(crew.number)}
+    on.focusout={state.point_at_break(none)}
+  >
+    "{BreakOrder.start.title} " <small class="cost">"costs {@cost.with_commas()} residents"</small>
+  </menus.MenuItem>
 }
 
 fn break_time(crew: Crew, rest: Break, network: Network, now: Int) -> Text {
@@ -48,7 +98,8 @@ fn break_time(crew: Crew, rest: Break, network: Network, now: Int) -> Text {
 fn whereabouts(crew: Crew, network: Network) -> Text {
   here = crew.position.ahead.title
   if crew.duty is :resting(until) | :restocking(until) {
-    return "{here}, until {words.clock(until)}"
+    near = if crew.position.is_at(crew.position.ahead) { "" } else { "Near " }
+    return "{near}{here}, until {words.clock(until)}"
   }
 
   goal = work.destination(crew) else return here

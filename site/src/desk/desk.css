@@ -1,4 +1,4 @@
-.desk { display: grid; grid-template: minmax(0, 1fr) / 15.5rem minmax(0, 1fr) 20.5rem; height: 100% }
+.desk { display: grid; grid-template: minmax(0, 1fr) / 18.5rem minmax(0, 1fr) 20.5rem; height: 100% }
 .stage { display: grid; grid-template: auto minmax(0, 1fr) auto / minmax(0, 1fr); background: var(--sea) }
 aside { overflow-y: auto; background: var(--panel); scrollbar-width: thin }
 .roster { border-right: 1px solid var(--border) }
@@ -7,7 +7,7 @@ aside { overflow-y: auto; background: var(--panel); scrollbar-width: thin }
 
 /* On a tablet or a phone the page scrolls, with the map first and the proposals under it. */
 @media (max-width: 1050px) {
-  .desk { grid-template: "stage stage" auto "advice roster" auto / minmax(0, 3fr) minmax(0, 2fr); height: auto }
+  .desk { grid-template: "stage stage" auto "advice roster" auto / minmax(0, 3fr) minmax(18.5rem, 2fr); height: auto }
   .stage { grid-area: stage; grid-template-rows: auto min(88vw, 50dvh) auto; border-bottom: 1px solid var(--border) }
   .advice { grid-area: advice; border-left: 0 }
   .roster { grid-area: roster; border-right: 0 }

@@ -1,4 +1,5 @@
-import test_tabs { BrowserTab, css, open_tab, wait }
+import test_tabs { BrowserTab, css, open_tab, role, wait }
+import ../rules/county { Place }
 import ../words
 
 const times: List<Text> = List.filled_by(360, minute => words.clock(minute * 60))
@@ -26,6 +27,30 @@ pub fn pick(tab: BrowserTab, crew: Int) { tab.click(css("[data-row='{crew}']")) 
 // Returns what a crew's row says of its next break.
 pub fn break_line(tab: BrowserTab, crew: Int) -> List<Text> {
   tab.texts(css("[data-row='{crew}'] .due"))
+}
+
+pub fn break_menu(crew: Int) -> Text { "Orders for Medic {crew}'s break" }
+
+// Returns the orders that a crew's row offers for its break.
+pub fn break_orders(tab: BrowserTab, crew: Int) -> List<Text> {
+  if not tab.is_visible(break_menu(crew)) { return [] }
+  tab.click(break_menu(crew))
+  orders = tab.texts(role(:menuitem))
+  tab.press("escape")
+  orders
+}
+
+pub fn order_break(tab: BrowserTab, crew: Int, order: Str) {
+  tab.click(break_menu(crew))
+  tab.click(css("[role=menuitem]", showing: order))
+}
+
+// Returns the places that the map's preview shows as lost, in the alphabet's order.
+pub fn previewed_losses(tab: BrowserTab) -> List<Text> {
+  Place.all
+    .map(place => Text(place.title))
+    .filter(title => tab.count(css(".district.lost[data-place=\"{title}\"]")) > 0)
+    .sorted()
 }
 
 pub fn send(tab: BrowserTab, crew: Int, post: Str) {
