@@ -6,6 +6,7 @@ import ./rules/advice
 import ./rules/breaks { BreakOrder }
 import ./rules/county { Place }
 import ./rules/coverage
+import ./rules/notices
 import ./rules/rerun
 import ./rules/roads { Bridge, step_seconds }
 import ./rules/standby { Effect, Move, Outlook }
@@ -55,7 +56,9 @@ pub live suggestions = if @today.is_over() {
   advice.suggestions(@today.network, @today.crews, @today.now)
 }
 
-// The map shows the proposal that's pointed at. While the clock is held it falls back on the best
+pub live break_notices = notices.notices(@today.network, @today.crews, @today.now)
+
+// The map shows the break or the proposal that's pointed at. While the clock is held it falls back on the best
 // one, but draws only its arrows, which leave the gap itself in plain view.
 pub live preview = choose_preview()
 

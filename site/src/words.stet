@@ -22,6 +22,11 @@ pub fn signed(number: Int) -> Text {
 
 pub fn medic(number: Int) -> Text { "Medic {number}" }
 
+pub fn listing(names: [Str]) -> Text {
+  if names.size <= 2 { return names.join(" and ") }
+  "{names[..names.size - 1].join(", ")} and {names[names.size - 1]}"
+}
+
 // This is a crew's duty as the page shows it, which sets its color too.
 pub table Status | title: Str {
   ready          | "Standing by"
@@ -53,3 +58,4 @@ expect [0, 65, 4000].map(stopwatch) == ["0:00", "1:05", "66:40"]
 expect [60, 70].map(minutes) == ["1 min", "2 min"]
 expect [0, 51_700, 103_399, 103_400].map(percent) == ["0.0%", "50.0%", "99.9%", "100%"]
 expect [-1200, 0, 1200].map(signed) == ["−1,200", "+0", "+1,200"]
+expect [1, 2, 3].map(count => listing(["A", "B", "C"][..count])) == ["A", "A and B", "A, B and C"]

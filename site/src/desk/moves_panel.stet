@@ -1,4 +1,4 @@
-// The standby moves that the page proposes.
+// The standby moves that the page proposes, under any notices of breaks.
 import ../rules/advice { Suggestion }
 import ../rules/county { Place }
 import ../rules/coverage
@@ -7,6 +7,7 @@ import ../rules/network { Network }
 import ../rules/standby { Move }
 import ../words
 import ../state
+import ./break_notice { BreakNotice }
 
 pub view MovesPanel() {
   // A card that's withdrawn from under the pointer never hears it leave, so the panel listens too.
@@ -34,6 +35,7 @@ pub view MovesPanel() {
         <button class="small" on.click={state.toggle_clock()}>"Not now"</button>
       }
     </div>
+    for notice in state.break_notices { <BreakNotice notice={notice}/> }
     for suggestion in state.suggestions { <MoveCard suggestion={suggestion}/> }
   </section>
 }
