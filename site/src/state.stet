@@ -33,11 +33,14 @@ pub var today = rerun.opening(1)
 pub var screen = Screen.desk
 pub var speed = Speed.steady
 pub var pace = Pace.held
-pub var stops_for_moves = true
+pub var stops_for_big_ones = true
 
 // This is true once she has started the clock with a big move on show. It isn't held again until a
 // crew comes or goes, or a bridge closes or reopens.
 var has_turned_down = false
+
+// These are the breaks that have had a notice, each as its crew and the time when it falls due.
+var noticed = Set<(Int, Int)>()
 
 // This is the crew for which a post is being picked. The clock waits meanwhile, so it stays free.
 pub var picked: Int? = none
@@ -58,8 +61,8 @@ pub live suggestions = if @today.is_over() {
 
 pub live break_notices = notices.notices(@today.network, @today.crews, @today.now)
 
-// The map shows the break or the proposal that's pointed at. While the clock is held it falls back on the best
-// one, but draws only its arrows, which leave the gap itself in plain view.
+// The map shows the break or the proposal that's pointed at. While the clock is held it falls back
+// on the best one, but draws only its arrows, which leave the gap itself in plain view.
 pub live preview = choose_preview()
 
 fn choose_preview() -> Effect {
@@ -136,7 +139,8 @@ pub fn order_break(crew: Int, order: BreakOrder) {
 
 fn after_deciding() {
   let_go()
-  if @pace == :held and not (@stops_for_moves and has_big_move()) { run() }
+  if @pace == :held and not (@stops_for_big_ones and has_big_move()) { run() }
+  hold_for_new_notice()
 }
 
 fn has_big_move() -> Bool { @suggestions.any(it => it.proposal.gain() >= big_gain) }
@@ -145,13 +149,23 @@ pub fn toggle_bridge(bridge: Bridge) {
   @today.obey(:toggle(bridge))
   @has_turned_down = false
   hold_for_big_move()
+  hold_for_new_notice()
 }
 
 pub fn start_busy_hour() { @today.obey(:busy_hour) }
 
 fn hold_for_big_move() {
-  if @pace == :running and @stops_for_moves and not @has_turned_down and has_big_move() {
+  if @pace == :running and @stops_for_big_ones and not @has_turned_down and has_big_move() {
     @pace = :held
+  }
+}
+
+// A notice is only new once, even if it first appears while the clock isn't to be stopped.
+fn hold_for_new_notice() {
+  for notice in @break_notices {
+    if @noticed.has((notice.crew, notice.due_at)) { continue }
+    @noticed.add((notice.crew, notice.due_at))
+    if @pace == :running and @stops_for_big_ones { @pace = :held }
   }
 }
 
@@ -160,8 +174,8 @@ fn run() {
   @has_turned_down = has_big_move()
 }
 
-pub fn set_stops_for_moves(is_on: Bool) {
-  @stops_for_moves = is_on
+pub fn set_stops_for_big_ones(is_on: Bool) {
+  @stops_for_big_ones = is_on
   if @pace == :held and not is_on { run() }
 }
 
@@ -203,6 +217,7 @@ pub action start_day(day: Int) {
   }
 
   @today = rerun.opening(day)
+  @noticed = Set()
   @pace = :held
   show(:desk)
 }
@@ -236,5 +251,6 @@ fn step() {
   @today.step()
   if @today.crews.map(crew => crew.is_free()) != were_free { @has_turned_down = false }
   hold_for_big_move()
+  hold_for_new_notice()
   if @today.is_over() { show(:review) }
 }

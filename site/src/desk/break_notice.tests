@@ -1,5 +1,5 @@
 import test_tabs { BrowserTab, css, wait }
-import ./helpers { break_line, desk_at, previewed_losses, run_until }
+import ./helpers { break_line, desk_at, order_break, previewed_losses, run_until }
 
 with test_tabs
 
@@ -52,4 +52,88 @@ test "a double click doesn't answer the notice that slides under it" {
   tab.click("Pause")
   tab.double_click("Hold Medic 1's break")
   expect headings(tab) == ["Medic 3 starts its break at 17:45"]
+}
+
+fn is_waiting_at(tab: BrowserTab, time: Str) -> Bool {
+  tab.is_visible("The clock is waiting for you.") and tab.texts(css(".clock")) == [time]
+}
+
+// Turns the stops on, and runs the clock past any big move that's on show.
+fn turn_stops_on(tab: BrowserTab) {
+  for label in ["Pause", "Stop for big ones", "Run"] { tab.click(label) }
+}
+
+test "the clock stops for a new notice, but not for one that was already on show" {
+  set_time_limit(120s)
+  tab = desk_at("17:39")
+  turn_stops_on(tab)
+  wait(1s)
+  expect is_waiting_at(tab, "17:40") and headings(tab).size == 2
+  tab.click("Not now")
+  expect tab.is_visible("Pause")
+  wait(1s)
+
+  // Medic 1 has begun its break, so the clock stops again for a big move.
+  expect is_waiting_at(tab, "17:40") and headings(tab) == ["Medic 3 starts its break at 17:45"]
+  tab.click("Not now")
+  run_until(tab, "17:41")
+  expect headings(tab) == ["Medic 3 starts its break at 17:45"]
+}
+
+// Medic 1's notice appears at 17:35:10, when there's no big move.
+fn stop_for_medic_1(tab: BrowserTab) {
+  turn_stops_on(tab)
+  wait(1s)
+  expect is_waiting_at(tab, "17:35") and headings(tab) == ["Medic 1 starts its break at 17:40"]
+}
+
+test "a break order runs the clock on, unless a big move is waiting" {
+  set_time_limit(120s)
+  tab = desk_at("17:35")
+  stop_for_medic_1(tab)
+  (label, leaves_big_move) =
+    each(("Hold Medic 1's break", false), ("Start now: Medic 1's break", true))
+  tab.click(label)
+  expect is_waiting_at(tab, "17:35") == leaves_big_move
+    and tab.is_visible("Pause") != leaves_big_move
+}
+
+test "a release that brings up a notice stops the clock, unless that break has had one" {
+  set_time_limit(120s)
+  tab = desk_at("17:35")
+  has_had_one = each(false, true)
+  if has_had_one { stop_for_medic_1(tab) } else { turn_stops_on(tab) }
+  order_break(tab, 1, "Hold")
+  run_until(tab, "17:36")
+  order_break(tab, 1, "Release")
+  expect headings(tab) == ["Medic 1 starts its break at 17:40"]
+  expect is_waiting_at(tab, "17:36") != has_had_one
+}
+
+test "a day that's tried again stops for its notices again" {
+  set_time_limit(120s)
+  tab = desk_at("17:35")
+  stop_for_medic_1(tab)
+  for label in ["Stop for big ones", "Review", "Try this day again", "Abandon it", "Run"] {
+    tab.click(label)
+  }
+
+  run_until(tab, "17:35")
+  stop_for_medic_1(tab)
+}
+
+test "a break that she starts stops the clock for a big move, as any crew that goes does" {
+  tab = desk_at("14:15")
+  turn_stops_on(tab)
+  order = each("Hold", "Start now")
+  order_break(tab, 1, order)
+  expect is_waiting_at(tab, "14:15") == (order == "Start now")
+}
+
+test "a break order doesn't run a clock that she has paused" {
+  tab = desk_at("14:15")
+  tab.click("Pause")
+  order_break(tab, 1, "Hold")
+  wait(1s)
+  expect tab.texts(css(".clock")) == ["14:15"]
 }

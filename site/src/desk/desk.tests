@@ -6,6 +6,7 @@ import ../rules/advice
 import ../rules/county { Place }
 import ../rules/coverage
 import ../rules/dispatch
+import ../rules/notices
 import ../rules/rerun
 import ../rules/roads { Bridge }
 import ../rules/shift { Shift }
@@ -135,10 +136,10 @@ fn has_big_card(shift: Shift) -> Bool {
 }
 
 // She turns down every move, so she should be asked once for each set of free crews that has one.
-test "all through a shift, the clock stops for each big move that she hasn't yet turned down" {
+test "all through a shift, the clock stops for each new notice, and each big move not turned down" {
   set_time_limit(180s)
   tab = open_tab("/")
-  var twin = rerun.opening(1), was_asked = true
+  var twin = rerun.opening(1), was_asked = true, noticed = Set<(Int, Int)>()
   tab.set_frame_rate(4)
   if each(false, true) {
     tab.click("Close Mill Bridge")
@@ -150,14 +151,21 @@ test "all through a shift, the clock stops for each big move that she hasn't yet
     were_free = twin.crews.map(crew => crew.is_free())
     twin.step()
     if twin.crews.map(crew => crew.is_free()) != were_free { was_asked = false }
-    if was_asked or not has_big_card(twin) { continue }
+    shown = notices.notices(twin.network, twin.crews, twin.now)
+    noticed_before = noticed.size
+    for notice in shown { noticed.add((notice.crew, notice.due_at)) }
+    if noticed.size == noticed_before and (was_asked or not has_big_card(twin)) { continue }
 
-    was_asked = true
+    was_asked = has_big_card(twin)
     tab.click("Not now")
     expect becomes_true(30s, () => tab.is_visible("The clock is waiting for you."))
     expect tab.texts(css(".clock")) == [words.clock(twin.now)]
     read_cards(tab, twin)
+    expect tab.texts(css(".notice b"))
+      == shown.map(it => "Medic {it.crew} starts its break at {words.clock(it.starts_at)}")
   }
+
+  expect noticed.size >= 3
 }
 
 test "the figures on her own moves allow for closed bridges, and for crews on the road" {

@@ -24,8 +24,8 @@ pub view MovesPanel() {
         <input
           type="checkbox"
           role="switch"
-          checked={state.stops_for_moves}
-          on.change={state.set_stops_for_moves(checked)}
+          checked={state.stops_for_big_ones}
+          on.change={state.set_stops_for_big_ones(checked)}
         />
       </label>
     </h2>
