@@ -72,6 +72,7 @@ test "both screens fit a phone, a tablet and a laptop" {
   tab.click("Review")
   expect not tab.overflows_horizontally(css("html"))
     and not tab.overflows_horizontally(css(".report"))
+    and not tab.overflows_horizontally(css(".report [role=tablist]"))
 }
 
 test "no order of clicks and keys breaks the page" {

@@ -2,3 +2,4 @@
 ul { display: grid; gap: .4rem; padding-left: 1.1rem; color: var(--muted-foreground) }
 li { margin: 0 }
 b { color: var(--foreground) }
+h2 { outline: none }

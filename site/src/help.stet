@@ -36,7 +36,8 @@ pub fn press(key: KeyEvent) {
 pub view Help() {
   if @is_open {
     <dialog.Dialog class="help" aria-label="How it works" on.close={@is_open = false}>
-      <h2>"How it works"</h2>
+      // The focus would otherwise go to Close, and scroll past the start.
+      <h2 tabindex="-1" autofocus>"How it works"</h2>
       <p>
         "You're the dispatcher for eight ambulances, from 14:00 to 20:00. Calls get crews by themselves. "
         "Your job is to move the free crews so that people stay within eight minutes of help."
@@ -56,11 +57,23 @@ pub view Help() {
         </li>
         <li>
           <b>"Moves can cost breaks."</b>
-          " Each crew is owed two. It has to be parked for five minutes to start one, and loses it if it can't start within 45."
+          " Each crew is owed two. It has to be parked for five minutes to start one, and loses it if it can't start within 45. "
+          "Its row says when the next would start, or by when it has to."
+        </li>
+        <li>
+          <b>"Start a break, or hold it."</b>
+          " From 30 minutes before one is due, the cup beside its crew has the orders. "
+          "Start now rests a free crew where it is for 15 minutes, and costs the residents whom only it covers. "
+          "Hold keeps the break back until the last moment, when it's lost unless the crew has been parked for five. "
+          "Release undoes that."
+        </li>
+        <li>
+          <b>"Costly breaks get a notice."</b>
+          " It comes five minutes ahead if the cost is 8,000 or more, and stops the clock once, as a big move does."
         </li>
         <li>
           <b>"Then review."</b>
-          " See the gaps and lost breaks, and how the same day would have gone with other moves."
+          " See the gaps and the breaks lost and taken, and how the same day would have gone with other moves."
         </li>
       </ul>
       <p>

@@ -34,3 +34,16 @@ test "a proposal can't be accepted unseen from the review" {
   for key in ["r", "a", "r"] { tab.press(key) }
   expect tab.count(css(".desk")) == 1 and tab.count(css(".crew.moving")) == 0
 }
+
+test "the help explains the orders for breaks, and their notices" {
+  tab = open_tab("/")
+  tab.click("Help")
+  expect ["Start now", "Hold", "Release", "notice"].all(word => tab.has_text(css("dialog"), word))
+}
+
+test "the help opens at its start, even where it has to scroll" {
+  tab = open_tab("/")
+  tab.resize(360, 640)
+  tab.click("Help")
+  expect tab.bounding_box(css("dialog h2")).y > 0.0
+}

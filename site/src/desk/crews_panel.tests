@@ -121,3 +121,11 @@ test "the orders work by touch on a phone, and a hold doesn't make its row any t
   for label in [break_menu(1), "Start now costs 8,600 residents"] { tab.tap(label) }
   expect tab.texts(css(".covered")) == ["62.1%"]
 }
+
+test "typing R in a break's menu finds Release, and doesn't open the review" {
+  tab = desk_at("14:15")
+  order_break(tab, 1, "Hold")
+  tab.press_in(break_menu(1), "enter")
+  for key in ["r", "enter"] { tab.press(key) }
+  expect break_line(tab, 1) == ["Break at 14:45"]
+}

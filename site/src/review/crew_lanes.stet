@@ -48,12 +48,13 @@ view CrewLane(crew: Crew, statuses: [Status], axis: Axis) {
         height="0.5"
       />
     }
-    // A lost break is outlined from when it fell due until it was lost.
+    // A lost break is outlined from when it fell due until it was lost. One that was started early
+    // can be cut short before it's due, and is marked then.
     for rest in crew.breaks key rest.opens {
       if rest.outcome is :lost(_, at) {
         <rect
           class="missed"
-          x={rest.opens / 60}
+          x={min(rest.opens, at) / 60}
           y="0.05"
           width={max((at - rest.opens) / 60, 1)}
           height="0.9"

@@ -1,9 +1,9 @@
-// The review's three lists. Each row has a button that moves the replay to a minute.
+// The review's four lists. Each row has a button that moves the replay to a minute.
 import fields
 import icons { Icon }
 import extra/data_table { Column, column }
 import ../rules/calls { Call }
-import ../rules/findings { Gap, LostBreak }
+import ../rules/findings { Gap, LostBreak, TakenBreak }
 import ../rules/rerun { Run }
 import ../rules/shift { Shift }
 import ../words
@@ -81,6 +81,39 @@ pub view BreakList(run: Run, on.seek: Int) {
       match field {
         "due" => "{words.clock(row.due)}"
         "lost" => <ReplayButton at={row.lost} on.seek={on.seek(value)}/>
+        else => "{@table.cell_text(row, field)}"
+      }
+    }
+  </data_table.Table>
+}
+
+data TakenRow { crew: Text, due: Int, note: Text, started: Int }
+TakenRow is fields.Fields
+
+fn taken_row(taken: TakenBreak) -> TakenRow {
+  TakenRow {
+    crew: words.medic(taken.crew),
+    due: taken.due_at,
+    note: taken.timing.note,
+    started: taken.started_at,
+  }
+}
+
+const taken_columns: List<Column> = [
+  column("crew", "Crew"), column("due", "Due from"), column("note", "Notes"),
+  column("started", "Started at"),
+]
+
+pub view TakenList(run: Run, on.seek: Int) {
+  live rows = findings.taken_breaks(run.shift).map(taken_row)
+  live table =
+    data_table.table(@rows, row => "{row.crew} {row.due}", taken_columns, default_sort: "started")
+
+  <data_table.Table table={@table} label="Breaks taken" empty="No crew has taken a break.">
+    view cell(row, field) {
+      match field {
+        "due" => "{words.clock(row.due)}"
+        "started" => <ReplayButton at={row.started} on.seek={on.seek(value)}/>
         else => "{@table.cell_text(row, field)}"
       }
     }

@@ -11,3 +11,7 @@ h2 { flex: 1; margin: 0; font-size: 1.25rem; white-space: nowrap }
   .report { padding: 1rem .75rem }
   h2 { flex-basis: 12rem }
 }
+
+@media (max-width: 640px) {
+  .report :global([role=tablist]) { gap: .6rem; font-size: .8rem }
+}

@@ -5,7 +5,7 @@ import ../rules/findings
 import ../rules/rerun { Policy, Run }
 import ../rules/shift { Shift }
 import ../words
-import ./lists { BreakList, CallList, GapList }
+import ./lists { BreakList, CallList, GapList, TakenList }
 import ./replay { Replay }
 import ./scores { Scores }
 import ./timeline { Timeline }
@@ -14,6 +14,7 @@ table Part | title: Str {
   timeline | "Timeline"
   gaps     | "Gaps"
   breaks   | "Lost breaks"
+  taken    | "Breaks taken"
   calls    | "Calls"
 }
 
@@ -72,6 +73,7 @@ view Report(shift: Shift) {
             :timeline => <Timeline runs={@runs} minute={edit @minute}/>
             :gaps => <GapList run={@runs[0]} on.seek={seek(value)}/>
             :breaks => <BreakList run={@runs[0]} on.seek={seek(value)}/>
+            :taken => <TakenList run={@runs[0]} on.seek={seek(value)}/>
             :calls => <CallList run={@runs[0]} on.seek={seek(value)}/>
           }
         </tabs.Panel>

@@ -1,5 +1,7 @@
 import test_tabs { BrowserTab, css, in_row, open_tab, role, wait }
-import ../desk/helpers { desk_at, pick, post_label, run_until, send }
+import ../desk/helpers {
+  break_line, break_orders, desk_at, order_break, pick, post_label, run_until, send,
+}
 
 with test_tabs
 
@@ -134,6 +136,8 @@ test "the lists of breaks and calls show a quiet start" {
   tab = review_of_one_move()
   tab.click("Lost breaks")
   expect tab.is_visible("No crew has lost a break.")
+  tab.click("Breaks taken")
+  expect tab.is_visible("No crew has taken a break.")
   tab.click(role(:tab, "Calls"))
   expect tab.texts(css(".part tbody td"))
     == ["Urgent: Chest pain", "Guildhall", "3:30", "", "14:00"]
@@ -154,6 +158,9 @@ test "a whole shift's lost breaks and diversions are listed, and agree with the 
   expect tab.texts(css(".part tbody tr:first-child td"))
     == ["Medic 3", "15:15", "Out on a call", "16:00"]
   expect tab.texts(css(".scores tbody tr:first-child td:last-child")) == ["4"]
+  tab.click("Breaks taken")
+  expect tab.texts(css(".part tbody td:nth-child(3)")) == List.filled(16 - 4, "")
+  expect tab.texts(css(".part tbody td:last-child"))[..3] == ["15:00", "15:10", "15:46"]
   tab.click(role(:tab, "Calls"))
   expect tab.texts(css(".part tbody tr:nth-child(9) :is(.danger, .note)"))
     == ["40:40", "Medic 4 diverted at 15:14. Medic 8 diverted at 15:30"]
@@ -238,4 +245,122 @@ test "an early review shows a busy hour that's under way, and a call that's stil
   tab.click(role(:tab, "Calls"))
   expect tab.texts(css(".part tbody tr:first-child .note")) == ["Still waiting"]
   expect tab.count(css(".part .danger")) == 0
+}
+
+// Opens one of the review's lists of breaks, and returns this crew's rows in it.
+fn rows_for(tab: BrowserTab, list: Str, crew: Int) -> List<Text> {
+  tab.click("Review")
+  tab.click(role(:tab, list))
+  rows = tab.texts(css(".part tbody td")).chunks(4).map(cells => cells.join(" | "))
+  rows.filter(row => row.starts_with("Medic {crew}"))
+}
+
+test "a break that she started is listed as hers, and its button replays it" {
+  tab = desk_at("14:15")
+  order_break(tab, 1, "Start now")
+  run_until(tab, "14:30")
+  expect rows_for(tab, "Breaks taken", 1) == ["Medic 1 | 14:45 | Started by you | 14:15"]
+  tab.click(in_row("Medic 1", "Replay 14:15"))
+  expect tab.texts(css(".replay time")) == ["14:15"] and tab.texts(css(".covered")) == ["62.1%"]
+}
+
+test "her break orders count in her own score alone, and not as crews moved" {
+  set_time_limit(120s)
+  tab = desk_at("16:09")
+  order_break(tab, 4, "Start now")
+  wait(30s)
+  expect tab.texts(css(".scores tbody td:nth-child(2)")) == ["65.6%", "66.3%", "86.3%"]
+  expect tab.texts(css(".scores tbody td:nth-child(5)"))[..2] == ["0", "0"]
+  expect tab.texts(css(".scores tbody td:nth-child(6)")) == ["3", "4", "7"]
+}
+
+// Medic 3's second break would start at 17:45.
+test "a break's note says Held only if a hold delayed it, and she didn't then start it" {
+  set_time_limit(120s)
+  tab = desk_at("17:40")
+  order_break(tab, 3, "Hold")
+  (time, order, row) = each(
+    ("18:29", "", "Medic 3 | 17:45 | Held | 18:30"),
+    ("17:50", "Release", "Medic 3 | 17:45 | Held | 17:50"),
+    ("17:44", "Release", "Medic 3 | 17:45 |  | 17:45"),
+    ("17:50", "Start now", "Medic 3 | 17:45 | Started by you | 17:50"),
+  )
+  run_until(tab, time)
+  if order != "" { order_break(tab, 3, order) }
+  wait(200ms)
+  expect rows_for(tab, "Breaks taken", 3) == [row]
+}
+
+test "a hold is blamed for a break that it kept back until a call came, but not for the next one" {
+  set_time_limit(120s)
+  tab = desk_at("16:30")
+  expect break_line(tab, 6) == ["Break at 16:34"]
+  order_break(tab, 6, "Hold")
+  run_until(tab, "16:35")
+  expect tab.texts(css("[data-row='6'] b")) == ["Standing by"]
+  expect tab.texts(css(".covered")) == ["84.8%"]
+  run_until(tab, "16:39")
+  expect tab.texts(css("[data-row='6'] b")) == ["Responding"]
+  run_until(tab, "16:45")
+  expect break_line(tab, 6) == ["Break by 19:15"]
+  run_until(tab, "19:15")
+  expect rows_for(tab, "Lost breaks", 6) == [
+    "Medic 6 | 16:00 | Held, then out on a call | 16:45",
+    "Medic 6 | 18:30 | Out on a call | 19:15",
+  ]
+}
+
+// A call takes Medic 4 at 15:11, before its break is due.
+test "a hold isn't blamed if it never kept the break from starting" {
+  tab = desk_at("15:05")
+  order_break(tab, 4, "Hold")
+  expect break_lost_at(tab, "16:15") == ["Medic 4", "15:30", "Out on a call", "16:15"]
+}
+
+test "a move warns that it loses a held break, and is blamed for it" {
+  tab = desk_at("15:06")
+  expect break_line(tab, 1) == ["Break at 15:10"]
+  order_break(tab, 1, "Hold")
+  run_until(tab, "15:11")
+  pick(tab, 1)
+  expect post_label(tab, "Market Square").has("loses its break")
+  tab.click("Cancel")
+  send(tab, 1, "Market Square")
+  run_until(tab, "15:15")
+  expect tab.texts(css("[data-row='1'] b")) == ["Responding"]
+  expect break_lost_at(tab, "15:30") == ["Medic 1", "14:45", "On a standby move", "15:30"]
+}
+
+test "a break that she started is cut short only for a critical call, and then isn't taken" {
+  set_time_limit(120s)
+  tab = desk_at("18:19")
+  expect break_orders(tab, 6)[0] == "Start now costs 16,500 residents"
+  expect tab.texts(css(".covered")) == ["83.9%"]
+  order_break(tab, 6, "Start now")
+  expect tab.texts(css(".covered")) == ["67.9%"]
+  run_until(tab, "18:20")
+  expect tab.count(css(".open-call.urgent")) == 1
+  run_until(tab, "18:32")
+  expect tab.texts(css("[data-row='6'] b")) == ["On a break"]
+  run_until(tab, "18:35")
+  expect rows_for(tab, "Lost breaks", 6)
+    == ["Medic 6 | 18:30 | Called off for a critical call | 18:33"]
+  expect rows_for(tab, "Breaks taken", 6) == ["Medic 6 | 16:00 |  | 16:34"]
+}
+
+// On day 5 a critical call takes Medic 1 at 16:51, and its second break isn't due until 17:15.
+test "the timeline marks a break that's cut short before it's due, at the time when it was" {
+  set_time_limit(120s)
+  tab = desk_at("14:01")
+  for day in 2..=5 {
+    for label in ["Review", "Start day {day}", "Abandon it", "Run"] { tab.click(label) }
+    run_until(tab, "14:01")
+  }
+
+  run_until(tab, "16:50")
+  order_break(tab, 1, "Start now")
+  expect break_lost_at(tab, "16:55")
+    == ["Medic 1", "17:15", "Called off for a critical call", "16:51"]
+  tab.click("Timeline")
+  expect tab.count(css("[data-lane='Medic 1'] .missed[x='171']")) == 1
 }

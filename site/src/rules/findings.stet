@@ -1,5 +1,5 @@
 // What a review finds in a shift. Coverage is sampled at the start of each minute.
-import ./breaks { Loss }
+import ./breaks { Break, Loss }
 import ./calls { Call }
 import ./county { Neighborhood }
 import ./coverage
@@ -76,6 +76,39 @@ pub fn lost_breaks(shift: Shift) -> List<LostBreak> {
   }
 
   found
+}
+
+// This is what decided when a break started. Starting it by hand outranks an earlier hold.
+pub table Timing | note: Str {
+  usual          | ""
+  by_hand        | "Started by you"
+  held           | "Held"
+}
+
+pub data TakenBreak { crew: Int, due_at: Int, started_at: Int, timing: Timing }
+
+// Returns each break that was begun and not cut short, even if it's still under way.
+pub fn taken_breaks(shift: Shift) -> List<TakenBreak> {
+  var found = List<TakenBreak>()
+  for crew in shift.crews {
+    for rest in crew.breaks {
+      if rest.outcome is :taken(started_at) {
+        found.push(TakenBreak {
+          crew: crew.number,
+          due_at: rest.opens,
+          started_at,
+          timing: timing_of(rest),
+        })
+      }
+    }
+  }
+
+  found
+}
+
+fn timing_of(rest: Break) -> Timing {
+  if rest.was_started_by_hand { return :by_hand }
+  if rest.was_held_back { :held } else { :usual }
 }
 
 // `average` and `lowest` are residents covered. A call is `judged` once it has been reached or has

@@ -1,4 +1,3 @@
-import ./breaks { Break }
 import ./county { Place }
 import ./crew { Crew }
 import ./standby { Move }
