@@ -69,6 +69,13 @@ pub fn gaps(network: Network, crews: [Crew]) -> List<Place> {
 
 // Returns the places that only this crew covers, which its break would leave exposed.
 pub fn left_by(network: Network, crews: [Crew], crew: Crew) -> List<Place> {
+  claim every place in Place.all {
+    result.has(place)
+      == (has_help(network, crews, place) and every other in crews {
+        other.number == crew.number or not has_help(network, [other], place)
+      })
+  }
+
   others = crews.filter(other => other.number != crew.number)
   Place.all.filter(
     place => is_covered(network, crews, place) and not is_covered(network, others, place)
@@ -78,6 +85,46 @@ pub fn left_by(network: Network, crews: [Crew], crew: Crew) -> List<Place> {
 // This is the cost of a crew's break, in residents.
 pub fn cost_of_break(network: Network, crews: [Crew], crew: Crew) -> Int {
   left_by(network, crews, crew).sum(place => place.residents)
+}
+
+// This is what happens to coverage when one crew stops being free, and nothing else changes.
+pub proof fn falls_by_cost(network: Network, before: [Crew], after: [Crew], i: Int) {
+  require 0 <= i < before.size and after.size == before.size and crew.are_numbered(before)
+  require after[i].duty is not :standby and every j, other in after { j == i or other == before[j] }
+  claim covered(network, after)
+    == covered(network, before) - cost_of_break(network, before, before[i])
+
+  others = before.filter(other => other.number != before[i].number)
+  prove every place in Place.all {
+    has_help(network, after, place) == has_help(network, others, place)
+  }
+
+  same_help_same_count(network, after, others)
+  splits_count(network, before, others, Place.all)
+  prove left_by(network, before, before[i]) == Place.all.filter(
+    place => is_covered(network, before, place) and not is_covered(network, others, place)
+  )
+  prove covered(network, before)
+    == covered(network, others)
+      + Place.all
+        .filter(
+          place => is_covered(network, before, place) and not is_covered(network, others, place)
+        )
+        .sum(place => place.residents)
+}
+
+// Those whom some crews cover are those whom fewer crews do, and the rest.
+proof fn splits_count(network: Network, crews: [Crew], fewer: [Crew], places: [Place]) {
+  require every crew in fewer { crews.has(crew) }
+  claim places.sum(place => if has_help(network, crews, place) { place.residents } else { 0 })
+    == places.sum(place => if has_help(network, fewer, place) { place.residents } else { 0 })
+      + places
+        .filter(
+          place => is_covered(network, crews, place) and not is_covered(network, fewer, place)
+        )
+        .sum(place => place.residents)
+
+  if places.size > 0 { splits_count(network, crews, fewer, places[1..]) }
 }
 
 pub data Exposure { key neighborhood: Neighborhood, residents: Int }

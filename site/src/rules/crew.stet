@@ -103,6 +103,13 @@ fn Crew.blamed(
 }
 
 pub fn Crew.can_obey(self, order: BreakOrder, now: Int) -> Bool {
+  claim result == any i, rest in @breaks {
+    rest.outcome is :ahead
+      and (every earlier in @breaks[..i] { earlier.outcome is not :ahead })
+      and now >= rest.opens - 30 * 60
+      and if order == :start { @duty is :standby } else { rest.is_held == (order == :release) }
+  }
+
   rest = @next_break() else return false
   rest.takes_orders(now) and match order {
     :start => @is_free()

@@ -2,7 +2,7 @@
 import ./advice
 import ./breaks { BreakOrder, spares_moves }
 import ./calls { Call, are_numbered }
-import ./coverage { covered }
+import ./coverage { cost_of_break, covered }
 import ./crew { Crew, Duty }
 import ./demand
 import ./dispatch { is_more_urgent }
@@ -297,6 +297,25 @@ pub fn Shift.obey(edit self, order: Order) {
     dispatch.are_served(@crews, @open_calls())
   }
 
+  // Starting a break by hand lowers coverage at once by exactly its cost.
+  claim every i, was in old @crews {
+    if order == :for_break(was.number, :start) and was.can_obey(:start, @now) and not @is_over() {
+      @crews[i].duty == :resting(@now + 15 * 60)
+        and covered(@network, @crews)
+          == covered(@network, old @crews) - cost_of_break(@network, old @crews, was)
+    }
+  }
+
+  // Holding or releasing a break never takes it, or any other, out of reach.
+  claim if order is :for_break(_, :hold | :release) {
+    every i, was in old @crews {
+      every j, rest in was.breaks {
+        @crews[i].can_reach(@network, @crews[i].breaks[j], @now)
+          == was.can_reach(@network, rest, @now)
+      }
+    }
+  }
+
   if @is_over() or (order is :busy_hour and @is_busy()) { return }
   match order {
     :moves(moves) => @crews = standby.ordered(@network, @crews, moves, @now)
@@ -304,6 +323,7 @@ pub fn Shift.obey(edit self, order: Order) {
       i = @crews.find_where(crew => crew.number == number and crew.can_obey(told, @now)) else return
       before = copy @crews
       @crews[i].obey(told, @now)
+      proof if told == :start { coverage.falls_by_cost(@network, before, @crews, i) }
       @journal.append(changes(before, @crews, @now))
     }
     :toggle(bridge) => {
