@@ -1,4 +1,5 @@
 // Each crew is owed two breaks in a shift, and each break has a window in which it has to start.
+import ./roads { step_seconds }
 
 pub const length = 15 * 60
 pub const window = 45 * 60
@@ -64,6 +65,32 @@ pub spec fn blames_move(rest: Break) -> Bool {
 pub spec fn spares_moves(before: [Break], after: [Break]) -> Bool {
   after.size == before.size
     and every i, rest in after { not blames_move(rest) or blames_move(before[i]) }
+}
+
+// The breaks are in order and fall due on the clock's steps, and none is left undecided once its
+// window has closed.
+pub fn are_timely(owed: [Break], now: Int) -> Bool {
+  every i, rest in owed {
+    rest.opens % step_seconds == 0
+      and (rest.outcome is not :ahead or now - window < rest.opens)
+      and owed[..i].all(earlier => earlier.opens < rest.opens)
+  }
+}
+
+// No break is added, dropped or moved, and one that has been taken or lost never starts again. One
+// starts only while its crew is free, and from 30 minutes before it's due until 45 after.
+pub spec fn start_fairly(before: [Break], after: [Break], is_free: Bool, now: Int) -> Bool {
+  after.size == before.size and every i, rest in after {
+    rest.opens == before[i].opens
+      and (rest.outcome == before[i].outcome or match rest.outcome {
+        :ahead => false
+        :taken(at) => before[i].outcome is :ahead
+          and is_free
+          and at == now
+          and -30 * 60 <= now - rest.opens <= 45 * 60
+        :lost(_, _) => not before[i].is_lost()
+      })
+  }
 }
 
 // The windows are staggered, so that on a quiet day only one crew rests at a time.

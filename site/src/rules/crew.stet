@@ -38,6 +38,7 @@ pub fn are_numbered(crews: [Crew]) -> Bool {
 
 pub fn at_stations() -> List<Crew> {
   claim are_numbered(result)
+  claim every crew in result { crew.breaks.size == 2 and breaks.are_timely(crew.breaks, 0) }
 
   List.filled_by(county.stations.size, i => Crew {
     ..Crew(i + 1, county.stations[i]),
@@ -53,6 +54,16 @@ pub fn Crew.is_responding_to(self, call: Call) -> Bool {
 
 // Returns the crew's first break that's neither taken nor lost.
 pub fn Crew.next_break(self) -> Break? { @breaks.first_where(rest => rest.outcome is :ahead) }
+
+// A crew only begins to rest as one of its breaks starts, and for 15 minutes.
+pub spec fn rests_fairly(was: Crew, crew: Crew, now: Int) -> Bool {
+  breaks.start_fairly(was.breaks, crew.breaks, was.duty is :standby, now)
+    and (crew.duty is not :resting(_)
+      or crew.duty == was.duty
+      or (crew.duty is :resting(until) and until == now + 15 * 60 and any i, rest in was.breaks {
+        rest.outcome is :ahead and crew.breaks[i].outcome == :taken(now)
+      }))
+}
 
 // Returns the crew once it has been told to stand by at this post.
 pub fn Crew.moved_to(self, network: Network, post: Place, now: Int) -> Crew {
@@ -139,6 +150,7 @@ pub fn Crew.obey(edit self, order: BreakOrder, now: Int) {
 pub fn Crew.send_to(edit self, network: Network, call: Call, now: Int) {
   claim @duty == :responding(call)
   claim breaks.spares_moves(old @breaks, @breaks)
+  claim breaks.start_fairly(old @breaks, @breaks, false, now)
 
   if @duty is :resting(until) {
     for edit rest in @breaks {

@@ -121,6 +121,11 @@ pub fn assign(network: Network, edit crews: [Crew], open_calls: [Call], now: Int
   claim every i in 0..crews.size { stays_put(old crews[i], crews[i]) }
   claim every i in 0..crews.size { was_best(network, old crews[i], crews[i], crews) }
   claim every i in 0..crews.size { spares_moves(old crews[i].breaks, crews[i].breaks) }
+  claim every i in 0..crews.size {
+    breaks.start_fairly(old crews[i].breaks, crews[i].breaks, false, now)
+  }
+
+  claim every i in 0..crews.size { crews[i].duty is :responding(_) or crews[i] == old crews[i] }
   claim if are_distinct(open_calls) and is_matched(old crews, open_calls) {
     is_matched(crews, open_calls) and are_served(crews, open_calls)
   }

@@ -28,7 +28,11 @@ pub data Frame {
 // `shift` is how it ended, and there's a frame for each minute that it began.
 pub data Run { policy: Policy, shift: Shift, frames: List<Frame> }
 
-pub fn opening(day: Int) -> Shift { Shift(day, [demand.opening_call]) }
+pub fn opening(day: Int) -> Shift {
+  claim every crew in result.crews { crew.breaks.size == 2 }
+
+  Shift(day, [demand.opening_call])
+}
 
 pub fn rerun(worked: Shift, policy: Policy) -> Run {
   var again = opening(worked.day), frames = List<Frame>()

@@ -3,7 +3,7 @@ import ./advice
 import ./breaks { BreakOrder, spares_moves }
 import ./calls { Call, are_numbered }
 import ./coverage { cost_of_break, covered }
-import ./crew { Crew, Duty }
+import ./crew { Crew, Duty, rests_fairly }
 import ./demand
 import ./dispatch { is_more_urgent }
 import ./network { Network, Position }
@@ -91,6 +91,12 @@ pub type Shift {
         or (@now == (old self).now and was_warned(@network, was, @crews[i], @now))
     }
   }
+  // Every break is taken or lost by 45 minutes after it falls due, however it's held.
+  claim @now % step_seconds == 0 and every crew in @crews { breaks.are_timely(crew.breaks, @now) }
+  // Each crew keeps the breaks that it was owed, and each starts at most once, in its window.
+  claim every method {
+    every i, was in (old self).crews { rests_fairly(was, @crews[i], @now) }
+  }
 
 spec fn was_warned(network: Network, was: Crew, crew: Crew, now: Int) -> Bool {
   crew == was.moved_to(network, crew.post, now)
@@ -127,8 +133,11 @@ pub fn Shift.new(
   take crews: List<Crew> = crew.at_stations(),
 ) -> Shift {
   require crew.are_numbered(crews) and crews.all(crew => crew.is_free())
+  require crews.all(crew => breaks.are_timely(crew.breaks, 0))
   require are_numbered(calls) and calls.all(call => call.received_at == 0)
   claim dispatch.are_served(result.crews, result.open_calls())
+  claim result.crews.size == crews.size
+    and every i, crew in result.crews { crew.breaks.size == crews[i].breaks.size }
 
   var shift = Shift { day, crews, calls }
   shift.send_crews()
@@ -200,6 +209,14 @@ fn Shift.send_crews(edit self) {
   }
 
   claim every i in 0..@crews.size { spares_moves(old @crews[i].breaks, @crews[i].breaks) }
+  claim every i in 0..@crews.size {
+    breaks.start_fairly(old @crews[i].breaks, @crews[i].breaks, false, @now)
+  }
+
+  claim every i in 0..@crews.size {
+    @crews[i].duty is :responding(_) or @crews[i] == old @crews[i]
+  }
+
   claim dispatch.are_served(@crews, @open_calls())
   claim if (old self).has_crew_for_each_call() { @crews == old @crews }
 
@@ -222,6 +239,7 @@ fn Shift.move_crews(edit self) {
   claim every i in 0..@crews.size { work.drives_on(@network, old @crews[i], @crews[i]) }
   claim every i in 0..@crews.size { work.follows(old @crews[i].duty, @crews[i].duty, @now) }
   claim every i in 0..@crews.size { spares_moves(old @crews[i].breaks, @crews[i].breaks) }
+  claim every i in 0..@crews.size { rests_fairly(old @crews[i], @crews[i], @now) }
   claim every number, at in @reached { (old @reached).has(number) or at == @now }
   claim @crews == work.advanced(@network, old @crews, @now)
   claim if (old self).has_crew_for_each_call() { @has_crew_for_each_call() }
@@ -295,6 +313,11 @@ pub fn Shift.accept(edit self, moves: [Move]) -> Bool {
 pub fn Shift.obey(edit self, order: Order) {
   claim if dispatch.are_served(old @crews, (old self).open_calls()) {
     dispatch.are_served(@crews, @open_calls())
+  }
+
+  claim if order is :moves(moves) and not @is_over() {
+    @crews == standby.ordered(@network, old @crews, moves, @now)
+      and identical(self, Shift { ..old self, crews: @crews, orders: @orders })
   }
 
   // Starting a break by hand lowers coverage at once by exactly its cost.

@@ -2,7 +2,7 @@
 import ./breaks
 import ./calls { Call }
 import ./county { Place }
-import ./crew { Crew, Duty }
+import ./crew { Crew, Duty, rests_fairly }
 import ./network { Network, Position }
 import ./roads { step_seconds }
 
@@ -48,11 +48,21 @@ pub spec fn treats_on_arrival(was: Duty, crew: Crew) -> Bool {
   }
 }
 
+// One of the clock's steps ends at `now`, and none of the crew's breaks was overdue as that began.
+spec fn was_timely(was: Crew, now: Int) -> Bool {
+  now > 0 and now % step_seconds == 0 and breaks.are_timely(was.breaks, now - step_seconds)
+}
+
 // Moves every crew on by the one step that ends at `now`.
 pub fn advance(network: Network, edit crews: [Crew], now: Int) {
   claim every i in 0..crews.size { follows(old crews[i].duty, crews[i].duty, now) }
   claim every i in 0..crews.size { drives_on(network, old crews[i], crews[i]) }
   claim every i in 0..crews.size { breaks.spares_moves(old crews[i].breaks, crews[i].breaks) }
+  claim every i in 0..crews.size {
+    if was_timely(old crews[i], now) {
+      breaks.are_timely(crews[i].breaks, now) and rests_fairly(old crews[i], crews[i], now)
+    }
+  }
 
   // A crew starts to treat its patient just as it gets there, and no sooner or later.
   claim every i in 0..crews.size { treats_on_arrival(old crews[i].duty, crews[i]) }
@@ -103,6 +113,9 @@ fn keep_breaks(edit crew: Crew, now: Int) {
   claim crew.duty == old crew.duty
     or (old crew.duty is :standby and old crew.parked_for > 0 and crew.duty is :resting(_))
   claim breaks.spares_moves(old crew.breaks, crew.breaks)
+  claim if was_timely(old crew, now) {
+    breaks.are_timely(crew.breaks, now) and rests_fairly(old crew, crew, now)
+  }
 
   is_settled = crew.is_free() and crew.parked_for >= breaks.settling
   if is_settled { crew.is_moving_up = false }

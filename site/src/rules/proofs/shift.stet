@@ -14,6 +14,7 @@ pub fn pays_off(shift: Shift, moves: [Move]) -> Bool {
   var moved = copy shift, unmoved = copy shift
   is_proposal = moved.accept(moves)
   if not is_proposal { moved.obey(:moves(copy moves)) }
+  prove moved.crews == standby.ordered(shift.network, shift.crews, moves, shift.now)
   steps = standby.steps_to_complete(shift.network, shift.crews, moves)
   with_moves = work.forecast(shift.network, moved.crews, shift.now, steps)
   without = work.forecast(shift.network, shift.crews, shift.now, steps)
