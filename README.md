@@ -96,18 +96,40 @@ ordered, and only if the move is due a warning of a lost break. It's due one exa
 break out of reach. Working out what's within reach, showing the warning, and blaming the right thing
 in every other case are only tested.
 
+### Each crew is owed two breaks, and each starts at most once
+
+These are proved of every step and every order.
+- A day begins with two breaks for each crew, and none is ever added, dropped or moved.
+- A break starts at most once, only while its crew is free, and from 30 minutes before it's due until
+  45 after. By then it has been taken or lost, however it was held.
+- A crew only begins to rest as one of its breaks starts.
+
+### A hold never takes a break out of reach, and a break starts when its row says
+
+It's proved that holding or releasing a break leaves just the same breaks within reach. It's also
+proved of each step in which a crew is left alone that its next break starts if that's the time that
+was worked out, and that otherwise the time stays as it was. Putting that time in the row is only tested.
+
+### Starting a break by hand lowers coverage by exactly its cost
+
+It's proved that the order is obeyed for a free crew from 30 minutes before its next break is due,
+that coverage falls at once by the cost, and that the places worked out for the preview are those
+that only this crew covers. Showing the cost and the preview is only tested.
+
 ### What else is only tested
 
-- **Breaks.** A model written from the rules below follows each one through shifts with random moves
-  and bridges. Each warning is compared with a crew that's run on, with the move and without.
+- **Breaks.** A model written from the rules below follows each one through shifts with random moves,
+  bridges and break orders, and checks the blame and the notes. Each warning is compared with a crew
+  that's run on, with the move and without.
+- **Notices,** and when the clock stops for them.
 - **The busy hour,** and the choice of a hospital or a vacant post.
 - **The review's figures.** Its reruns are compared with shifts that a test works by hand.
 - **All that's drawn or written,** including the radio's lines. Page tests read back the panels, the
   map, the chart and the lists. They compare them with figures that were worked out separately, with
   a recorded day, or with the same shift run by the rules alone.
 
-That a shift begins with free crews, and with crews and calls numbered from 1, is checked at run time
-wherever it isn't proved. The claims are about code that finishes, and don't rule out a panic.
+That a shift begins with free crews, with crews and calls numbered from 1, and with its breaks in order
+and on the clock's steps, is checked at run time wherever it isn't proved. The claims are about code that finishes, and don't rule out a panic.
 
 ## Managing breaks
 
@@ -132,7 +154,7 @@ wherever it isn't proved. The claims are about code that finishes, and don't rul
 
 The ticket left these open.
 - **A big move is waiting** whenever its card is on show, even one that you ran the clock past earlier.
-- **A move runs the clock on as it always has,** even if a notice is on show.
+- **A move also runs the clock on** from a notice's stop, unless a big move is left.
 - **An order can bring up a notice,** as when one crew's break raises the cost of another's. That stops
   the clock too, or keeps it stopped.
 - **A notice that first appears while you've paused,** or with the stops off, never stops the clock.
@@ -147,7 +169,8 @@ The ticket left these open.
   over two minutes.
 - **Each crew is owed two breaks** of 15 minutes. It starts one after five minutes parked at its post,
   and loses it if that can't happen within 45 minutes of its falling due. A critical call can also
-  cut one short, if the crew would beat the nearest free one by over four minutes.
+  cut one short, if the crew would beat the nearest free one by over four minutes. Your orders, above,
+  can change when one starts.
 - **A break is within reach** while its crew is free and, left alone, would start it in time. A card or
   a move of your own warns of a lost break exactly when it takes one out of reach. A card warns of a
   late one exactly when that's within reach either way, and would start later with the move.
@@ -178,11 +201,11 @@ The ticket left these open.
 
 | In site/src | |
 |-|-|
-| rules/ | The simulation, with no vars or views. The claims are mostly in coverage, dispatch, work, shift, standby and advice, and in rules/proofs/ |
+| rules/ | The simulation, with no vars or views. The claims are mostly in coverage, crew, dispatch, work, shift, standby and advice, and in rules/proofs/ |
 | state.stet | The shift that's being worked, and its clock |
 | map/ | The county's picture |
 | desk/, review/ | The two screens |
 
-It uses Stet's look, icons, data_table, zoomable, tabs, dialog, toasts, tooltips and shortcuts. It
+It uses Stet's look, icons, data_table, zoomable, tabs, menus, dialog, toasts, tooltips and shortcuts. It
 leaves out extra/panes, since the map zooms and the panels stack on a phone, and extra/undo, since a
 dispatcher can't take back time. The chart is plain SVG, as there's no part for one.

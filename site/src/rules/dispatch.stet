@@ -27,7 +27,10 @@ pub spec fn is_fair(was: Duty, now: Duty) -> Bool {
 }
 
 pub spec fn stays_put(was: Crew, crew: Crew) -> Bool {
-  crew.number == was.number and crew.position == was.position and crew.post == was.post
+  crew.number == was.number
+    and crew.position == was.position
+    and crew.post == was.post
+    and crew.parked_for == was.parked_for
 }
 
 // The crew that's sent is at least as near as a free one that isn't. To be diverted it has to be

@@ -93,6 +93,7 @@ pub type Shift {
   }
   // Every break is taken or lost by 45 minutes after it falls due, however it's held.
   claim @now % step_seconds == 0 and every crew in @crews { breaks.are_timely(crew.breaks, @now) }
+  claim every crew in @crews { crew.parked_for % step_seconds == 0 }
   // Each crew keeps the breaks that it was owed, and each starts at most once, in its window.
   claim every method {
     every i, was in (old self).crews { rests_fairly(was, @crews[i], @now) }
@@ -133,7 +134,9 @@ pub fn Shift.new(
   take crews: List<Crew> = crew.at_stations(),
 ) -> Shift {
   require crew.are_numbered(crews) and crews.all(crew => crew.is_free())
-  require crews.all(crew => breaks.are_timely(crew.breaks, 0))
+  require crews.all(
+    crew => breaks.are_timely(crew.breaks, 0) and crew.parked_for % step_seconds == 0
+  )
   require are_numbered(calls) and calls.all(call => call.received_at == 0)
   claim dispatch.are_served(result.crews, result.open_calls())
   claim result.crews.size == crews.size

@@ -117,6 +117,9 @@ test "through a hard shift, no call waits while a crew is free, and none has two
     }
 
     for i, crew in shift.crews {
+      // The proof that a break starts when its row says takes this as given.
+      expect drives_on_time(shift.network, crew)
+
       if before[i].duty is :responding(first)
           and call_of(crew) is some(second)
           and second != first {

@@ -53,6 +53,28 @@ spec fn was_timely(was: Crew, now: Int) -> Bool {
   now > 0 and now % step_seconds == 0 and breaks.are_timely(was.breaks, now - step_seconds)
 }
 
+// A free crew's next break starts once it's due and the crew has been parked for five minutes. A
+// held one waits for 45 minutes more.
+spec fn awaits_break(was: Crew, crew: Crew, now: Int) -> Bool {
+  every i, rest in was.breaks {
+    if rest.outcome is :ahead
+        and every earlier in was.breaks[..i] { earlier.outcome is not :ahead } {
+      if crew.parked_for >= 5 * 60 and now >= rest.opens + if rest.is_held { 45 * 60 } else { 0 } {
+        crew.breaks[i].outcome is :taken(at) and at == now
+      } else {
+        crew.duty is :standby
+          and crew.breaks[i].is_held == rest.is_held
+          and (crew.breaks[i].outcome is :ahead) == (now < rest.opens + 45 * 60)
+      }
+    }
+  }
+}
+
+spec fn counts_parking(was: Crew, crew: Crew) -> Bool {
+  is_parked = was.duty is :standby and was.position == Position.at(was.post)
+  crew.parked_for == if is_parked { was.parked_for + step_seconds } else { 0 }
+}
+
 // Moves every crew on by the one step that ends at `now`.
 pub fn advance(network: Network, edit crews: [Crew], now: Int) {
   claim every i in 0..crews.size { follows(old crews[i].duty, crews[i].duty, now) }
@@ -61,6 +83,13 @@ pub fn advance(network: Network, edit crews: [Crew], now: Int) {
   claim every i in 0..crews.size {
     if was_timely(old crews[i], now) {
       breaks.are_timely(crews[i].breaks, now) and rests_fairly(old crews[i], crews[i], now)
+    }
+  }
+
+  claim every i in 0..crews.size { counts_parking(old crews[i], crews[i]) }
+  claim every i in 0..crews.size {
+    if old crews[i].is_free() and was_timely(old crews[i], now) {
+      awaits_break(old crews[i], crews[i], now)
     }
   }
 
@@ -113,6 +142,7 @@ fn keep_breaks(edit crew: Crew, now: Int) {
   claim crew.duty == old crew.duty
     or (old crew.duty is :standby and old crew.parked_for > 0 and crew.duty is :resting(_))
   claim breaks.spares_moves(old crew.breaks, crew.breaks)
+  claim if old crew.is_free() and was_timely(old crew, now) { awaits_break(old crew, crew, now) }
   claim if was_timely(old crew, now) {
     breaks.are_timely(crew.breaks, now) and rests_fairly(old crew, crew, now)
   }

@@ -1,4 +1,4 @@
-// What standby moves do to a running shift. The page never calls this.
+// What standby moves and breaks do in a running shift. The page never calls these.
 part of shift
 
 // Runs a shift on with some moves and without, until their last crew is due. Unless a call comes in
@@ -49,4 +49,33 @@ spec fn is_quiet_since(later: Shift, start: Shift, steps: Int) -> Bool {
     and later.network == start.network
     and later.calls == start.calls
     and later.has_crew_for_each_call()
+}
+
+// Leaves a crew alone for one step. If its row gave that time for its next break, the break starts,
+// and otherwise the row still gives the same time. So step by step, it starts when its row says.
+pub fn starts_when_said(shift: Shift, i: Int) -> Bool {
+  proved require 0 <= i < shift.crews.size
+  claim result
+
+  was = shift.crews[i]
+  next = was.breaks.find_where(rest => rest.outcome is :ahead) else return true
+  said = was.break_start(shift.network, was.breaks[next], shift.now) else return true
+  if not drives_on_time(shift.network, was) { return true }
+
+  now = shift.now + step_seconds
+  crews = work.advanced(shift.network, shift.crews, now)
+  rest = crews[i].breaks[next]
+  if said == now {
+    rest.outcome == :taken(now)
+  } else {
+    crews[i].break_start(shift.network, rest, now) == said
+  }
+}
+
+// A step takes ten seconds off the drive to a crew's post, and it's there when none are left.
+fn drives_on_time(network: Network, crew: Crew) -> Bool {
+  if crew.position.is_at(crew.post) { return true }
+  next = network.step(crew.position, crew.post)
+  left = network.seconds(crew.position, crew.post) - step_seconds
+  if next.is_at(crew.post) { left == 0 } else { left == network.seconds(next, crew.post) }
 }
