@@ -108,7 +108,8 @@ These are proved of every step and every order.
 
 It's proved that holding or releasing a break leaves just the same breaks within reach. It's also
 proved of each step in which a crew is left alone that its next break starts if that's the time that
-was worked out, and that otherwise the time stays as it was. Putting that time in the row is only tested.
+was worked out, and that otherwise the time stays as it was. That Hold and Release take effect, and
+putting the time in the row, are only tested.
 
 ### Starting a break by hand lowers coverage by exactly its cost
 
