@@ -11,6 +11,7 @@ You work a shift from 14:00 to 20:00, which takes a few minutes.
 - **Make a move of your own** by clicking a free crew and then a post.
 - **Manage the breaks.** Each crew's row says when its next one is, and the cup beside it lets you start
   that now or hold it. The clock stops before a costly one, as it does for a big move.
+- **Send a nearer crew** when a notice says that one could reach a call sooner. The clock stops for that too.
 - **Close a bridge or start a busy hour** to make it harder.
 - **Review** the gaps, the breaks lost and taken, and the calls, and replay any minute on the map. The
   review also runs the same calls again with no moves, and with every top proposal.
@@ -81,8 +82,8 @@ accepted. These are proved.
 - It also leaves the crews that are free now better placed, once they're all at their posts.
 
 **Where these two rules stop.** The gain can change if, during the drive, a new call comes in, you
-close or reopen a bridge, or you give another order, for a move or for a break. A move that's still
-under way at 20:00 is never completed.
+close or reopen a bridge, or you give another order: a move, an order for a break, or Send. A move
+that's still under way at 20:00 is never completed.
 
 That the crews arrive just when they're due, that the search finds any moves, or good ones, and the
 order of the cards are only tested. The tests drive out each minute's cards, and moves of your own, in
@@ -132,6 +133,33 @@ that only this crew covers. Showing the cost and the preview is only tested.
 That a shift begins with free crews, with crews and calls numbered from 1, and with its breaks in order
 and on the clock's steps, is checked at run time wherever it isn't proved. The claims are about code that finishes, and don't rule out a panic.
 
+## Sending a nearer crew
+
+**A question for the owner.** The ticket offers a crew that's on the road to "another call", and the
+brief says that a crew is diverted only to a more urgent one. The brief's rule is kept. So such a crew
+is offered only for a call that's strictly more urgent than its own, and otherwise the next nearest is,
+if it saves enough. Should Send be an exception to that rule?
+
+- **A notice** shows above the cards while another crew could reach a call over two minutes sooner than
+  the one that's driving there. A call has one at most, and they're in the queue's order.
+- **The crew that's offered** is free, or driving to a less urgent call. It's never with a patient,
+  restocking or on a break. Of several it's the nearest, then a free one, then the lowest number.
+- **Send** gives it the call at once. The crew that it relieves stands down: it's free where it is, and
+  goes on as any crew that comes free. A call that's left without a crew gets another at once, in the
+  usual way.
+- **The clock** stops as it does for a break's notice, once for each call, and Send runs it on as a break
+  order does. The choices under "Managing breaks" go for these notices too.
+- **In the review,** only "Your moves" replays Send, and it doesn't count as a crew moved. The call's note
+  says who took over, and when.
+
+The ticket left these open.
+- **A crew that's already at the call's place** takes ten seconds to reach the patient, which is one step
+  of the clock. The time shown allows for that, and so do the two minutes.
+- **A crew that's stood down can be sent out again at once,** to a call of any urgency, as any free crew
+  can. That isn't a diversion. It also has to park for five minutes before a break, even if it never left.
+- **One crew can be offered for two calls.** These notices come before those of breaks, and there are none
+  once the shift is over.
+
 ## Managing breaks
 
 - **A crew's next break** is its first that's neither taken nor lost. Its row says "Break at" the time
@@ -166,8 +194,8 @@ The ticket left these open.
   can be amber between two places that are both covered.
 - **Free** includes driving to a post. It doesn't include being on a call, at a hospital, restocking
   or on a break.
-- **Calls get crews by themselves.** A crew is diverted only if it would beat the nearest free one by
-  over two minutes.
+- **Calls get crews by themselves.** Unless you send it, a crew is diverted only if it would beat the
+  nearest free one by over two minutes.
 - **Each crew is owed two breaks** of 15 minutes. It starts one after five minutes parked at its post,
   and loses it if that can't happen within 45 minutes of its falling due. A critical call can also
   cut one short, if the crew would beat the nearest free one by over four minutes. Your orders, above,
