@@ -9,6 +9,7 @@ import ./network { Network }
 import ./roads { Bridge }
 import ./shift { Order, Shift }
 import ./standby { Move }
+import ./takeover { Offer }
 import ./work
 
 const open_roads = Network()
@@ -105,6 +106,19 @@ fn watch_order(edit today: Shift, edit watches: [Watch], order: Order, cause: Lo
   for i, after in starts(today) { watches[i].see_event(cause, before[i], after) }
 }
 
+// The crew that stands down counts as free for an instant, even if it's sent out again at once.
+fn watch_takeover(edit today: Shift, edit watches: [Watch], offer: Offer) {
+  before = copy today.crews
+  today.obey(:take_over(offer.call.number, offer.crew))
+  watches[offer.relieved - 1].parked = 0
+  for i, crew in today.crews {
+    if crew.is_free() or crew.duty == before[i].duty { continue }
+    unsent = if crew.number == offer.relieved { Crew { ..crew, duty: :standby } } else { before[i] }
+
+    watches[i].see_event(:to_calls, left_alone(today.network, unsent, today.now), [none, none])
+  }
+}
+
 // A step that leaves a free crew alone starts its next break if its row gave that time, and
 // otherwise leaves the row as it was.
 fn check_row(network: Network, was: Crew, crew: Crew, now: Int) {
@@ -136,8 +150,8 @@ fn watch_step(edit today: Shift, edit watches: [Watch]) {
   }
 }
 
-// Works a shift of random moves and bridges, and perhaps break orders. Returns why each break was
-// lost.
+// Works a shift of random moves and bridges, and perhaps break orders and Sends. Returns why each
+// break was lost.
 fn watch_restless_shift(day: Int, seed: u8, orders_breaks: Bool) -> List<Loss> {
   var today = Shift(day), rng = random.new(seed)
   var watches: List<Watch> = today.crews.map(crew => Watch { owed: crew.breaks })
@@ -163,6 +177,10 @@ fn watch_restless_shift(day: Int, seed: u8, orders_breaks: Bool) -> List<Loss> {
     if orders_breaks and rng.below(15) == 0 {
       (i, order) = (rng.below(8), BreakOrder.all[rng.below(BreakOrder.all.size)])
       watch_break_order(edit today, edit watches[i], i + 1, order)
+    }
+
+    if orders_breaks and today.offers() is [offer, ..] {
+      watch_takeover(edit today, edit watches, offer)
     }
 
     watch_step(edit today, edit watches)

@@ -50,6 +50,7 @@ pub type Action =
   | busy_hour
   | send(crew: u8, post: u8)
   | for_break(crew: u8, BreakOrder)
+  | take_over
 
 // Works a shift, in which each action is followed by a wait of up to 255 steps.
 pub fn worked(day: Int, actions: [(Action, u8)]) -> Shift {
@@ -67,6 +68,14 @@ pub fn worked(day: Int, actions: [(Action, u8)]) -> Shift {
         if not able.is_empty() {
           shift.obey(:for_break(able[Int(choice) % able.size].number, order))
         }
+      }
+      :take_over => {
+        // Offers are rare, so this waits up to 20 minutes for one.
+        for _ in 0..120 {
+          if shift.offers().is_empty() { shift.step() }
+        }
+
+        if shift.offers() is [offer, ..] { shift.obey(:take_over(offer.call.number, offer.crew)) }
       }
       :send(crew, post) => {
         to = county.posts[Int(post) % county.posts.size]

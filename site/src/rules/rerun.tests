@@ -1,3 +1,5 @@
+import ./breaks { BreakOrder }
+import ./findings
 import ./helpers { Action, unmoved_until, worked }
 import ./standby { Move }
 
@@ -11,9 +13,7 @@ test "a shift that's run again ends as it did, and any policy meets the same cal
 
   unmoved = rerun(shift, :no_moves).shift
   expect unmoved.calls == shift.calls and unmoved.network == shift.network
-  expect unmoved.orders.all(
-    ((_, order)) => order is not :moves(_) and order is not :for_break(_, _)
-  )
+  expect unmoved.orders.all(((_, order)) => order is :toggle(_) | :busy_hour)
 }
 
 test "there's a frame for each minute that has begun" {
@@ -71,4 +71,44 @@ test "only her own run replays her break orders, in the order in which she gave 
 
   policy = each(Policy.no_moves, Policy.top_proposal)
   expect rerun(shift, policy) == rerun(unmoved_until(1, 3600), policy)
+}
+
+// Works a day with every kind of order but Send, and returns its three scores and its total wait.
+fn results(day: Int) -> List<Int> {
+  actions: List<(Action, u8)> = List.filled_by(36, i => match i % 6 {
+    0 => (:accept, 60)
+    1 => (:toggle(Bridge.all[i / 6 % 3]), 60)
+    2 => (:for_break(u8(i), BreakOrder.all[i / 6 % 3]), 60)
+    3 => (:send(u8(i / 6), u8(i)), 60)
+    4 if i == 16 => (:busy_hour, 60)
+    else => (:accept, 60)
+  })
+
+  shift = worked(day, actions)
+  scores = Policy.all.map(policy => findings.score(rerun(shift, policy)))
+  scores.flat_map(it => [it.average, it.lowest, it.timely, it.moves, it.breaks_lost])
+    + [shift.calls.sum(call => shift.waited(call))]
+}
+
+// These figures were recorded before there was a Send.
+test "without Send, a shift runs and scores as it always has" {
+  set_time_limit(120s)
+  (day, recorded) = each(
+    (1, [76_031, 0, 19, 23, 2, 63_467, 0, 18, 0, 5, 83_490, 0, 21, 110, 4, 10_660]),
+    (2, [77_944, 19_700, 16, 25, 5, 65_999, 11_300, 15, 0, 1, 85_770, 33_700, 18, 87, 5, 6690]),
+    (3, [63_465, 0, 17, 24, 5, 54_415, 0, 15, 0, 4, 71_160, 0, 17, 90, 5, 13_920]),
+  )
+  expect results(day) == recorded
+}
+
+// At 15:15 on day 1 a crew comes free that's nearer to call 9.
+test "only her own run replays Send, and it isn't a crew moved" {
+  var shift = unmoved_until(1, 75 * 60)
+  shift.obey(:take_over(9, shift.offers()[0].crew))
+  while shift.now < 2 * 3600 { shift.step() }
+  own = rerun(shift, :as_worked)
+  expect shift.orders.size == 1 and own.shift == shift and findings.score(own).moves == 0
+
+  policy = each(Policy.no_moves, Policy.top_proposal)
+  expect rerun(shift, policy) == rerun(unmoved_until(1, 2 * 3600), policy)
 }

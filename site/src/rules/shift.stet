@@ -9,6 +9,7 @@ import ./dispatch { is_more_urgent }
 import ./network { Network, Position }
 import ./roads { Bridge, step_seconds }
 import ./standby { Move, covered_on_arrival }
+import ./takeover { Offer }
 import ./work
 
 part proofs/shift
@@ -20,7 +21,12 @@ pub const busy_length = 3600
 pub data Change { at: Int, crew: Int, was: Duty, duty: Duty }
 
 // These are the things that the dispatcher can do. Toggling a bridge closes it or reopens it.
-pub type Order = moves(List<Move>) | for_break(crew: Int, BreakOrder) | toggle(Bridge) | busy_hour
+pub type Order =
+  | moves(List<Move>)
+  | for_break(crew: Int, BreakOrder)
+  | take_over(call: Int, crew: Int)
+  | toggle(Bridge)
+  | busy_hour
 
 pub type Shift {
   pub readonly day: Int,
@@ -171,6 +177,11 @@ pub fn Shift.diversions(self, call: Call) -> List<Change> {
   @journal.filter(change => change.was == :responding(call) and change.duty is :responding(_))
 }
 
+// Returns the nearer crews that she can send now.
+pub fn Shift.offers(self) -> List<Offer> {
+  if @is_over() { [] } else { takeover.offers(@network, @crews, @open_calls()) }
+}
+
 pub fn Shift.step(edit self) {
   claim (old self).is_over() or @now == old @now + step_seconds
 
@@ -312,7 +323,8 @@ pub fn Shift.accept(edit self, moves: [Move]) -> Bool {
 }
 
 // Moves that are given here are the dispatcher's own, and may be bad ones. Only a free crew goes.
-// An order for a break does nothing unless its crew can obey it.
+// An order for a break does nothing unless its crew can obey it, and nor does an order to take over
+// a call unless that's on offer.
 pub fn Shift.obey(edit self, order: Order) {
   claim if dispatch.are_served(old @crews, (old self).open_calls()) {
     dispatch.are_served(@crews, @open_calls())
@@ -352,6 +364,11 @@ pub fn Shift.obey(edit self, order: Order) {
       proof if told == :start { coverage.falls_by_cost(@network, before, @crews, i) }
       @journal.append(changes(before, @crews, @now))
     }
+    :take_over(call, crew) => {
+      offer = @offers().first_where(it => it.call.number == call and it.crew == crew) else return
+      @relieve(offer)
+      @send_crews()
+    }
     :toggle(bridge) => {
       toggled = @network.toggled(bridge)
       @crews = @crews.map(crew => crew.rerouted(@network, toggled, @now))
@@ -361,4 +378,14 @@ pub fn Shift.obey(edit self, order: Order) {
   }
 
   @orders.push((@now, order))
+}
+
+// The new crew goes first, so it no longer holds a post that the other might return to.
+fn Shift.relieve(edit self, offer: Offer) {
+  (sent, relieved) = (offer.crew - 1, offer.relieved - 1)
+  (call, was) = (offer.call, copy @crews[sent].duty)
+  @crews[sent].send_to(@network, call, @now)
+  work.stand_down(@network, edit @crews, relieved)
+  @journal.push(Change { at: @now, crew: offer.crew, was, duty: :responding(call) })
+  @journal.push(Change { at: @now, crew: offer.relieved, was: :responding(call), duty: :standby })
 }

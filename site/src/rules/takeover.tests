@@ -1,8 +1,14 @@
+import random
+import ./breaks { Break }
 import ./calls { Urgency }
 import ./county { Place }
 import ./crew { Duty }
+import ./helpers { call_of, unmoved_until }
 import ./network { Position }
 import ./rerun
+import ./roads { Bridge }
+import ./shift { Shift }
+import ./standby { Move }
 
 const open_roads = Network()
 
@@ -98,4 +104,180 @@ test "over 30 days with no moves, a free crew is offered for 47 calls" {
   }
 
   expect seen.size == 47
+}
+
+// Medic 1 has been parked at Market Square for ten minutes, with a break due, when it's sent over
+// the bridge. That closes before it has left, so Medic 2 is now nearer.
+fn cut_off() -> Shift {
+  call = Call { number: 1, place: :union_street, urgency: :urgent, received_at: 0 }
+  first = Crew { ..Crew(1, :market), parked_for: 600, breaks: [Break { opens: 0 }] }
+  var shift = Shift(1, [call], [first, Crew(2, :campus), Crew(3, :quarry)])
+  shift.obey(:toggle(:market))
+  shift
+}
+
+test "a crew that's stood down before it has left still has to park for five minutes" {
+  var shift = cut_off()
+  shift.obey(:take_over(1, 2))
+  while shift.crews[0].is_free() { shift.step() }
+  expect shift.crews[0].breaks[0].outcome == :taken(300)
+}
+
+test "Send does nothing unless that crew is on offer for that call" {
+  var shift = cut_off()
+  before = copy shift
+  for (call, crew) in [(1, 1), (1, 3), (1, 9), (2, 2), (0, 0)] {
+    shift.obey(:take_over(call, crew))
+  }
+
+  expect shift == before
+
+  for _ in 0..2 { shift.obey(:take_over(1, 2)) }
+  expect shift.orders.size == 2
+}
+
+// As day 42 ends, a crew is over two minutes nearer to a call.
+test "nothing is offered or sent once the shift is over" {
+  var shift = unmoved_until(42, 6 * 3600)
+  ended = copy shift
+  offer = offers(shift.network, shift.crews, shift.open_calls())[0]
+  shift.obey(:take_over(offer.call.number, offer.crew))
+  expect ended.offers().is_empty() and shift == ended
+}
+
+// Drives a crew to a place, and counts the seconds until it could begin to treat a patient there.
+fn driven(network: Network, crew: Crew, place: Place) -> Int {
+  var position = network.step(crew.position, place), seconds = 10
+  while not position.is_at(place) {
+    (position, seconds) = (network.step(position, place), seconds + 10)
+  }
+
+  seconds
+}
+
+// This is the README's rule, tried on one crew after another.
+fn expected_offer(shift: Shift, call: Call) -> Offer? {
+  driving = try shift.crews.first_where(crew => crew.duty == :responding(call))
+  var best: Offer? = none, least = (0, false)
+  for crew in shift.crews {
+    is_diverted = match crew.duty {
+      :standby => false
+      :responding(own) if Int(own.urgency) < Int(call.urgency) => true
+      else => continue
+    }
+
+    saving = driven(shift.network, driving, call.place) - driven(shift.network, crew, call.place)
+    rank = (shift.network.seconds(crew.position, call.place), is_diverted)
+    if saving > 120 and (best is none or rank < least) {
+      (best, least) = (Offer { call, crew: crew.number, relieved: driving.number, saving }, rank)
+    }
+  }
+
+  best
+}
+
+// Returns when a call is reached if the shift is left alone, or none if another comes in first or
+// the shift ends.
+fn reached_at(take shift: Shift, call: Call) -> Int? {
+  count = shift.calls.size
+  while not shift.reached.has(call.number) {
+    if shift.is_over() or shift.calls.size > count { return none }
+    shift.step()
+  }
+
+  shift.reached.get(call.number)
+}
+
+// Sends the crew that's offered, and returns which of `rare_cases` that was.
+fn check_send(edit shift: Shift, offer: Offer) -> List<Text> {
+  before = copy shift
+  shift.obey(:take_over(offer.call.number, offer.crew))
+  expect shift.crews.filter(crew => crew.duty == :responding(offer.call)).map(crew => crew.number)
+    == [offer.crew]
+  expect shift.calls == before.calls and shift.reached == before.reached
+  for call in shift.open_calls() {
+    sent = shift.crews.count(crew => crew.duty == :responding(call))
+    expect sent == 1 or (sent == 0 and not shift.crews.any(crew => crew.is_free()))
+  }
+
+  for i, was in before.crews {
+    expect shift.crews[i].position == was.position
+    if was.number != offer.relieved and was.duty is :responding(first) {
+      expect shift.crews[i].duty is :responding(call)
+        and (call == first or Int(call.urgency) > Int(first.urgency))
+    }
+  }
+
+  // The radio shows three lines, and this has to be among them.
+  expect shift.journal[shift.journal.size - 3..].any(
+    change => change.crew == offer.relieved and change.duty is :standby
+  )
+
+  var cases = List<Text>()
+  if (reached_at(shift, offer.call), reached_at(before, offer.call)) is (some(sent), some(unsent)) {
+    expect unsent - sent == offer.saving
+    cases.push(if sent == shift.now + 10 { "on the spot" } else { "timed" })
+  }
+
+  if not before.crew(offer.crew).is_free() { cases.push("diverted") }
+  if not shift.crew(offer.relieved).is_free() { cases.push("sent out again") }
+  if shift.crew(offer.relieved).post != before.crew(offer.relieved).post { cases.push("new post") }
+  cases
+}
+
+const rare_cases: List<Text> = ["timed", "on the spot", "diverted", "sent out again", "new post"]
+
+// Works a shift with random bridges, moves and busy hours, in which she often sends.
+fn check_restless_shift(day: Int, seed: u8) -> List<Text> {
+  var shift = rerun.opening(day), rng = random.new(seed), cases = List<Text>()
+  while not shift.is_over() {
+    if rng.below(40) == 0 { shift.obey(:toggle(Bridge.all[rng.below(3)])) }
+    if rng.below(600) == 0 { shift.obey(:busy_hour) }
+    if rng.below(40) == 0 {
+      to = county.posts[rng.below(county.posts.size)]
+      shift.obey(:moves([Move { crew: rng.between(1, 8), to }]))
+    }
+
+    shown = shift.offers()
+    if rng.below(4) == 0 {
+      expect shown
+        == dispatch.in_order(shift.open_calls()).filter_map(call => expected_offer(shift, call))
+      if not shown.is_empty() {
+        cases.append(check_send(edit shift, shown[rng.below(shown.size)]))
+      }
+    }
+
+    shift.step()
+  }
+
+  cases
+}
+
+test "through a restless shift, each offer is the README's, and saves just what it says" (
+  day: u8,
+  seed: u8,
+) {
+  set_time_limit(120s)
+  _ = check_restless_shift(Int(day), seed)
+}
+
+test "such shifts have every kind of Send" {
+  set_time_limit(120s)
+  cases = List.filled_by(20, day => check_restless_shift(day, u8(day))).flat_map(it => it)
+  expect rare_cases.filter(rare => not cases.has(rare)) == []
+}
+
+test "a call that Send leaves without a crew can divert another, whose call gets the one stood down" {
+  calls = [
+    call_at(1, :union_street, :critical),
+    call_at(2, :stadium, :urgent),
+    call_at(3, :thistle_moor, :routine),
+  ].map(call => Call { ..call, received_at: 0 })
+  var shift = Shift(1, calls, [Crew(1, :market), Crew(2, :campus), Crew(3, :observatory)])
+  shift.obey(:toggle(:market))
+  _ = check_send(edit shift, shift.offers()[0])
+  expect shift.crews.map(crew => call_of(crew)?.number) == [3, 1, 2]
+
+  // Medic 1 was stood down, so it doesn't count as diverted.
+  expect calls.map(call => shift.diversions(call).map(change => change.crew)) == [[], [2], [3]]
 }

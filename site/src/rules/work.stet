@@ -180,6 +180,14 @@ fn after_treating(network: Network, position: Position, call: Call) -> Duty {
   :transporting(call, network.nearest(position, county.hospitals) else panic("there's a hospital"))
 }
 
+// A crew that's relieved of its call is free where it is. Its five minutes of parking start afresh,
+// even if it was only just sent and hasn't left its post.
+pub fn stand_down(network: Network, edit crews: [Crew], i: Int) {
+  crews[i].post = post_to_return_to(network, crews, crews[i])
+  crews[i].duty = :standby
+  crews[i].parked_for = 0
+}
+
 // A crew that comes free goes back to its post. If another has moved up to that meanwhile, it goes
 // to the nearest post that's nobody's.
 fn post_to_return_to(network: Network, crews: [Crew], crew: Crew) -> Place {
