@@ -10,6 +10,7 @@ import ./rules/notices
 import ./rules/rerun
 import ./rules/roads { Bridge, step_seconds }
 import ./rules/standby { Effect, Move, Outlook }
+import ./rules/takeover { Offer }
 
 // The clock stops for a move that would cover this many more residents.
 const big_gain = 8000
@@ -60,6 +61,7 @@ pub live suggestions = if @today.is_over() {
 }
 
 pub live break_notices = notices.notices(@today.network, @today.crews, @today.now)
+pub live offers = @today.offers()
 
 // The map shows the break or the proposal that's pointed at. While the clock is held it falls back
 // on the best one, but draws only its arrows, which leave the gap itself in plain view.
@@ -135,6 +137,11 @@ pub fn order_break(crew: Int, order: BreakOrder) {
   if order == :start { @has_turned_down = false }
   after_deciding()
   hold_for_big_move()
+}
+
+pub fn send_nearer(offer: Offer) {
+  @today.obey(:take_over(offer.call.number, offer.crew))
+  after_deciding()
 }
 
 fn after_deciding() {

@@ -14,6 +14,18 @@ pub fn desk_at(time: Str) -> BrowserTab {
   tab
 }
 
+// This does the same for a later day.
+pub fn desk_on(day: Int, time: Str) -> BrowserTab {
+  tab = desk_at("14:01")
+  for next in 2..=day {
+    for label in ["Review", "Start day {next}", "Abandon it", "Run"] { tab.click(label) }
+    run_until(tab, "14:01")
+  }
+
+  run_until(tab, time)
+  tab
+}
+
 // The clock has to be running at 600×, and on the minute.
 pub fn run_until(tab: BrowserTab, time: Str) {
   wait(100ms * (minute_of(time) - minute_of(tab.texts(css(".clock"))[0])))
@@ -61,4 +73,13 @@ pub fn send(tab: BrowserTab, crew: Int, post: Str) {
 // Returns the lines that a post shows for the crew that's picked.
 pub fn post_label(tab: BrowserTab, post: Str) -> List<Text> {
   tab.texts(css(".choice[aria-label^='Send to {post}'] text"))
+}
+
+// Opens the review's list of calls, and returns the wait and the notes of the latest at a place.
+pub fn last_call_at(tab: BrowserTab, place: Str) -> (Text, Text) {
+  tab.click("Review")
+  tab.click(role(:tab, "Calls"))
+  cells = tab.texts(css(".part tbody td"))
+  row = cells.chunks(5).list().last_where(it => it[1] == place) else panic("there's no call there")
+  (row[2], row[3])
 }

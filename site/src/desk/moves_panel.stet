@@ -1,4 +1,4 @@
-// The standby moves that the page proposes, under any notices of breaks.
+// The standby moves that the page proposes, under any notices of nearer crews and of breaks.
 import ../rules/advice { Suggestion }
 import ../rules/county { Place }
 import ../rules/coverage
@@ -8,6 +8,7 @@ import ../rules/standby { Move }
 import ../words
 import ../state
 import ./break_notice { BreakNotice }
+import ./send_notice { SendNotice }
 
 pub view MovesPanel() {
   // A card that's withdrawn from under the pointer never hears it leave, so the panel listens too.
@@ -35,6 +36,7 @@ pub view MovesPanel() {
         <button class="small" on.click={state.toggle_clock()}>"Not now"</button>
       }
     </div>
+    for offer in state.offers key offer.call.number { <SendNotice offer={offer}/> }
     for notice in state.break_notices { <BreakNotice notice={notice}/> }
     for suggestion in state.suggestions { <MoveCard suggestion={suggestion}/> }
   </section>

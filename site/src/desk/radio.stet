@@ -40,6 +40,6 @@ fn report(change: Change) -> Text {
     :handing_over(_, _) => "is waiting to hand over at the hospital"
     :restocking(_) => "has handed over, and is restocking"
     :resting(until) => "is on a break until {words.clock(until)}"
-    :standby => "is free again"
+    :standby => if change.was is :responding(_) { "is stood down" } else { "is free again" }
   }
 }

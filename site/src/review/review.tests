@@ -1,6 +1,6 @@
 import test_tabs { BrowserTab, css, in_row, open_tab, role, wait }
 import ../desk/helpers {
-  break_line, break_orders, desk_at, order_break, pick, post_label, run_until, send,
+  break_line, break_orders, desk_at, desk_on, order_break, pick, post_label, run_until, send,
 }
 
 with test_tabs
@@ -351,13 +351,7 @@ test "a break that she started is cut short only for a critical call, and then i
 // On day 5 a critical call takes Medic 1 at 16:51, and its second break isn't due until 17:15.
 test "the timeline marks a break that's cut short before it's due, at the time when it was" {
   set_time_limit(120s)
-  tab = desk_at("14:01")
-  for day in 2..=5 {
-    for label in ["Review", "Start day {day}", "Abandon it", "Run"] { tab.click(label) }
-    run_until(tab, "14:01")
-  }
-
-  run_until(tab, "16:50")
+  tab = desk_on(5, "16:50")
   order_break(tab, 1, "Start now")
   expect break_lost_at(tab, "16:55")
     == ["Medic 1", "17:15", "Called off for a critical call", "16:51"]
