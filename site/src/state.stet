@@ -40,8 +40,11 @@ pub var stops_for_big_ones = true
 // crew comes or goes, or a bridge closes or reopens.
 var has_turned_down = false
 
-// These are the breaks that have had a notice, each as its crew and the time when it falls due.
-var noticed = Set<(Int, Int)>()
+// A notice is about a break, or about a call that a nearer crew could take.
+type Subject = rest(crew: Int, due_at: Int) | call(number: Int)
+
+// These are the breaks and the calls that have had a notice.
+var noticed = Set<Subject>()
 
 // This is the crew for which a post is being picked. The clock waits meanwhile, so it stays free.
 pub var picked: Int? = none
@@ -140,8 +143,11 @@ pub fn order_break(crew: Int, order: BreakOrder) {
 }
 
 pub fn send_nearer(offer: Offer) {
+  were_free = free_crews()
   @today.obey(:take_over(offer.call.number, offer.crew))
+  if free_crews() != were_free { @has_turned_down = false }
   after_deciding()
+  hold_for_big_move()
 }
 
 fn after_deciding() {
@@ -149,6 +155,8 @@ fn after_deciding() {
   if @pace == :held and not (@stops_for_big_ones and has_big_move()) { run() }
   hold_for_new_notice()
 }
+
+fn free_crews() -> List<Bool> { @today.crews.map(crew => crew.is_free()) }
 
 fn has_big_move() -> Bool { @suggestions.any(it => it.proposal.gain() >= big_gain) }
 
@@ -169,9 +177,11 @@ fn hold_for_big_move() {
 
 // A notice is only new once, even if it first appears while the clock isn't to be stopped.
 fn hold_for_new_notice() {
-  for notice in @break_notices {
-    if @noticed.has((notice.crew, notice.due_at)) { continue }
-    @noticed.add((notice.crew, notice.due_at))
+  subjects = @break_notices.map(notice => Subject.rest(notice.crew, notice.due_at))
+    + @offers.map(offer => Subject.call(offer.call.number))
+  for subject in subjects {
+    if @noticed.has(subject) { continue }
+    @noticed.add(subject)
     if @pace == :running and @stops_for_big_ones { @pace = :held }
   }
 }
@@ -254,9 +264,9 @@ task run_clock {
 }
 
 fn step() {
-  were_free = @today.crews.map(crew => crew.is_free())
+  were_free = free_crews()
   @today.step()
-  if @today.crews.map(crew => crew.is_free()) != were_free { @has_turned_down = false }
+  if free_crews() != were_free { @has_turned_down = false }
   hold_for_big_move()
   hold_for_new_notice()
   if @today.is_over() { show(:review) }

@@ -1,5 +1,7 @@
 import test_tabs { BrowserTab, css, wait }
-import ./helpers { break_line, desk_at, order_break, previewed_losses, run_until }
+import ./helpers {
+  break_line, desk_at, is_waiting_at, order_break, previewed_losses, run_until, turn_stops_on,
+}
 
 with test_tabs
 
@@ -52,15 +54,6 @@ test "a double click doesn't answer the notice that slides under it" {
   tab.click("Pause")
   tab.double_click("Hold Medic 1's break")
   expect headings(tab) == ["Medic 3 starts its break at 17:45"]
-}
-
-fn is_waiting_at(tab: BrowserTab, time: Str) -> Bool {
-  tab.is_visible("The clock is waiting for you.") and tab.texts(css(".clock")) == [time]
-}
-
-// Turns the stops on, and runs the clock past any big move that's on show.
-fn turn_stops_on(tab: BrowserTab) {
-  for label in ["Pause", "Stop for big ones", "Run"] { tab.click(label) }
 }
 
 test "the clock stops for a new notice, but not for one that was already on show" {

@@ -63,6 +63,12 @@ fn read_calls(tab: BrowserTab, twin: Shift) {
       .map(change => "Medic {change.crew} was diverted at {words.clock(change.at)}")
 }
 
+fn read_offers(tab: BrowserTab, twin: Shift) {
+  expect tab.texts(css(".offer b")) == twin.offers().map(
+    it => "Medic {it.crew} could reach {it.call.place.title} {words.span(it.saving)} sooner than Medic {it.relieved}"
+  )
+}
+
 fn read_cards(tab: BrowserTab, twin: Shift) {
   cards = advice.suggestions(twin.network, twin.crews, twin.now).map(it => it.proposal)
   moves = cards.flat_map(card => card.moves)
@@ -106,6 +112,7 @@ const rare_phrases: List<Text> = [
   "would get its break late",
   "No crew is free",
   "Near ",
+  "sooner than",
 ]
 
 test "through a hard shift, the desk shows the coverage, calls and cards that the rules give" {
@@ -121,6 +128,7 @@ test "through a hard shift, the desk shows the coverage, calls and cards that th
     run_five_minutes(tab, edit twin)
     read_coverage(tab, twin)
     read_calls(tab, twin)
+    read_offers(tab, twin)
     read_cards(tab, twin)
     screen = tab.screen()
     for phrase in rare_phrases {
@@ -139,7 +147,7 @@ fn has_big_card(shift: Shift) -> Bool {
 test "all through a shift, the clock stops for each new notice, and each big move not turned down" {
   set_time_limit(180s)
   tab = open_tab("/")
-  var twin = rerun.opening(1), was_asked = true, noticed = Set<(Int, Int)>()
+  var twin = rerun.opening(1), was_asked = true, noticed = Set<(Int, Int)>(), offered = Set<Int>()
   tab.set_frame_rate(4)
   if each(false, true) {
     tab.click("Close Mill Bridge")
@@ -152,20 +160,23 @@ test "all through a shift, the clock stops for each new notice, and each big mov
     twin.step()
     if twin.crews.map(crew => crew.is_free()) != were_free { was_asked = false }
     shown = notices.notices(twin.network, twin.crews, twin.now)
-    noticed_before = noticed.size
+    count_before = noticed.size + offered.size
     for notice in shown { noticed.add((notice.crew, notice.due_at)) }
-    if noticed.size == noticed_before and (was_asked or not has_big_card(twin)) { continue }
+    for offer in twin.offers() { offered.add(offer.call.number) }
+    is_new = noticed.size + offered.size > count_before
+    if not is_new and (was_asked or not has_big_card(twin)) { continue }
 
     was_asked = has_big_card(twin)
     tab.click("Not now")
     expect becomes_true(30s, () => tab.is_visible("The clock is waiting for you."))
     expect tab.texts(css(".clock")) == [words.clock(twin.now)]
     read_cards(tab, twin)
+    read_offers(tab, twin)
     expect tab.texts(css(".notice b"))
       == shown.map(it => "Medic {it.crew} starts its break at {words.clock(it.starts_at)}")
   }
 
-  expect noticed.size >= 3
+  expect noticed.size >= 3 and offered.size >= 1
 }
 
 test "the figures on her own moves allow for closed bridges, and for crews on the road" {

@@ -34,6 +34,15 @@ pub fn run_until(tab: BrowserTab, time: Str) {
 
 fn minute_of(time: Str) -> Int { times.find(time) else panic("that isn't in the shift") }
 
+pub fn is_waiting_at(tab: BrowserTab, time: Str) -> Bool {
+  tab.is_visible("The clock is waiting for you.") and tab.texts(css(".clock")) == [time]
+}
+
+// Turns the stops on, and runs the clock past any big move that's on show.
+pub fn turn_stops_on(tab: BrowserTab) {
+  for label in ["Pause", "Stop for big ones", "Run"] { tab.click(label) }
+}
+
 pub fn pick(tab: BrowserTab, crew: Int) { tab.click(css("[data-row='{crew}']")) }
 
 // Returns what a crew's row says of its next break.

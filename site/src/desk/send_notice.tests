@@ -1,5 +1,8 @@
 import test_tabs { BrowserTab, css, wait }
-import ./helpers { break_line, desk_at, desk_on, last_call_at, order_break, run_until, send }
+import ./helpers {
+  break_line, desk_at, desk_on, is_waiting_at, last_call_at, order_break, run_until, send,
+  turn_stops_on,
+}
 
 with test_tabs
 
@@ -94,4 +97,87 @@ test "a crew can be sent from a less urgent call, which gets another at once" {
   ]
   run_until(tab, "18:10")
   expect ["West Quay", "Windmill"].map(place => last_call_at(tab, place).0) == ["21:20", "26:20"]
+}
+
+test "the clock stops as a notice appears, and Send saves what that said" {
+  set_time_limit(120s)
+  tab = desk_on(3, "17:29")
+  stop_for_lighthouse(tab)
+  (label, waited) = each(("Send Medic 8 to Lighthouse", "18:50"), ("Not now", "25:20"))
+  tab.click(label)
+  tab.click("Stop for big ones")
+  wait(3s)
+  expect last_call_at(tab, "Lighthouse").0 == waited
+}
+
+// It's 17:29 on day 3, and the notice comes ten seconds later.
+fn stop_for_lighthouse(tab: BrowserTab) {
+  expect offers(tab).is_empty()
+  tab.click("Stop for big ones")
+  wait(1s)
+  expect is_waiting_at(tab, "17:29")
+  expect offers(tab) == ["Medic 8 could reach Lighthouse 6 min 30 s sooner than Medic 4"]
+}
+
+test "a day that's tried again stops for its calls' notices again" {
+  set_time_limit(120s)
+  tab = desk_on(3, "17:29")
+  stop_for_lighthouse(tab)
+  for label in ["Stop for big ones", "Review", "Try this day again", "Abandon it", "Run"] {
+    tab.click(label)
+  }
+
+  run_until(tab, "17:29")
+  stop_for_lighthouse(tab)
+}
+
+// The call at Market Square had its first notice at 15:15. Closing Mill Bridge at 15:35 brings up
+// another, with a different crew, and leaves no big move.
+test "a call's second notice doesn't stop the clock, even if its first came with the stops off" {
+  set_time_limit(120s)
+  tab = desk_at("15:35")
+  turn_stops_on(tab)
+  tab.click("Close Mill Bridge")
+  expect offers(tab).size == 1 and tab.is_visible("Pause")
+}
+
+test "Send runs the clock on, unless a big move is waiting" {
+  set_time_limit(120s)
+  (time, leaves_big_move) = each(("15:42", false), ("15:45", true))
+  tab = desk_at(time)
+  turn_stops_on(tab)
+  tab.click("Close Market Bridge")
+  expect is_waiting_at(tab, time)
+  tab.click("Send Medic 5 to Market Square")
+  expect is_waiting_at(tab, time) == leaves_big_move and tab.is_visible("Pause") != leaves_big_move
+}
+
+test "Send stops a running clock for a big move, as any crew that comes or goes does" {
+  tab = desk_at("14:27")
+  tab.click("Close Harbor Bridge")
+  turn_stops_on(tab)
+  tab.click("Send Medic 4 to Chandlers Row")
+  expect is_waiting_at(tab, "14:27")
+}
+
+test "a notice that came while she had paused never stops the clock, and Send doesn't run it" {
+  tab = desk_at("14:27")
+  for label in ["Pause", "Stop for big ones", "Close Harbor Bridge"] { tab.click(label) }
+  (label, time) = each(("Run", "14:28"), ("Send Medic 4 to Chandlers Row", "14:27"))
+  tab.click(label)
+  tab.click("30×")
+  wait(2500ms)
+  expect tab.texts(css(".clock")) == [time] and not is_waiting_at(tab, time)
+}
+
+test "a double click doesn't answer the notice that slides under it" {
+  set_time_limit(120s)
+  tab = desk_on(22, "15:45")
+  tab.click("Pause")
+  expect offers(tab) == [
+    "Medic 4 could reach Net Lofts 5 min 10 s sooner than Medic 1",
+    "Medic 4 could reach Salt Pans 17 min 20 s sooner than Medic 5",
+  ]
+  tab.double_click("Send Medic 4 to Net Lofts")
+  expect offers(tab) == ["Medic 1 could reach Salt Pans 12 min 10 s sooner than Medic 5"]
 }
