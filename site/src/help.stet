@@ -56,6 +56,12 @@ pub view Help() {
           " A crew on its way to a call is diverted only to a more urgent one, and the first call's clock keeps running."
         </li>
         <li>
+          <b>"Send a nearer crew."</b>
+          " A notice offers one that would reach a call over two minutes sooner, and stops the clock once for that call. "
+          "It's free, or on its way to a less urgent call, which then gets another crew. "
+          "Send gives it the call, and the crew that it relieves stands down, free where it is."
+        </li>
+        <li>
           <b>"Moves can cost breaks."</b>
           " Each crew is owed two. It has to be parked for five minutes to start one, and loses it if it can't start within 45. "
           "Its row says when the next would start, or by when it has to."

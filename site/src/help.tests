@@ -41,6 +41,14 @@ test "the help explains the orders for breaks, and their notices" {
   expect ["Start now", "Hold", "Release", "notice"].all(word => tab.has_text(css("dialog"), word))
 }
 
+test "the help explains Send" {
+  tab = open_tab("/")
+  tab.click("Help")
+  expect ["Send", "two minutes sooner", "stands down"].all(
+    word => tab.has_text(css("dialog"), word)
+  )
+}
+
 test "the help opens at its start, even where it has to scroll" {
   tab = open_tab("/")
   tab.resize(360, 640)

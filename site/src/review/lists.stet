@@ -133,8 +133,8 @@ data CallRow {
 CallRow is fields.Fields
 
 fn call_row(shift: Shift, call: Call) -> CallRow {
-  var notes: List<Text> = shift.diversions(call)
-    .map(change => "{words.medic(change.crew)} diverted at {words.clock(change.at)}")
+  var notes: List<Text> = findings.crew_changes(shift, call)
+    .map(change => "{words.medic(change.crew)} {change.handoff.note} at {words.clock(change.at)}")
   if not shift.reached.has(call.number) { notes.push("Still waiting") }
   CallRow {
     call: "{call.urgency.title}: {call.complaint}",

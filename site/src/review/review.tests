@@ -1,6 +1,7 @@
 import test_tabs { BrowserTab, css, in_row, open_tab, role, wait }
 import ../desk/helpers {
-  break_line, break_orders, desk_at, desk_on, order_break, pick, post_label, run_until, send,
+  break_line, break_orders, desk_at, desk_on, last_call_at, order_break, pick, post_label,
+  run_until, send,
 }
 
 with test_tabs
@@ -357,4 +358,30 @@ test "the timeline marks a break that's cut short before it's due, at the time w
     == ["Medic 1", "17:15", "Called off for a critical call", "16:51"]
   tab.click("Timeline")
   expect tab.count(css("[data-lane='Medic 1'] .missed[x='171']")) == 1
+}
+
+test "Send counts in her own score alone, not as a crew moved, and is in the call's note" {
+  set_time_limit(120s)
+  tab = desk_at("14:27")
+  tab.click("Close Harbor Bridge")
+  tab.click("Send Medic 4 to Chandlers Row")
+  run_until(tab, "14:34")
+  expect last_call_at(tab, "Chandlers Row") == ("10:20", "Medic 4 took over at 14:27")
+
+  tab.click("Run")
+  wait(40s)
+  expect tab.is_visible("The shift is over")
+  expect tab.texts(css(".scores tbody td:nth-child(2)"))[..2] == ["64.6%", "64.0%"]
+  expect tab.texts(css(".scores tbody td:nth-child(4)"))[..2] == ["16 of 24", "14 of 24"]
+  expect tab.texts(css(".scores tbody td:nth-child(5)"))[..2] == ["0", "0"]
+}
+
+// The call at Market Square loses Medic 4 at 15:14, and Medic 2 is offered for it a minute later.
+test "a call's notes give its diversions and takeovers in order" {
+  set_time_limit(120s)
+  tab = desk_at("15:15")
+  tab.click("Send Medic 2 to Market Square")
+  run_until(tab, "16:00")
+  expect last_call_at(tab, "Market Square").1
+    == "Medic 4 diverted at 15:14. Medic 2 took over at 15:15"
 }

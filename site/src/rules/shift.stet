@@ -380,7 +380,8 @@ pub fn Shift.obey(edit self, order: Order) {
   @orders.push((@now, order))
 }
 
-// The new crew goes first, so it no longer holds a post that the other might return to.
+// The new crew goes first, so it no longer holds a post that the other might return to. It comes
+// first in the journal too, where the review looks for it.
 fn Shift.relieve(edit self, offer: Offer) {
   (sent, relieved) = (offer.crew - 1, offer.relieved - 1)
   (call, was) = (offer.call, copy @crews[sent].duty)

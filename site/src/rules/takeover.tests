@@ -3,6 +3,7 @@ import ./breaks { Break }
 import ./calls { Urgency }
 import ./county { Place }
 import ./crew { Duty }
+import ./findings { CrewChange }
 import ./helpers { call_of, unmoved_until }
 import ./network { Position }
 import ./rerun
@@ -207,6 +208,10 @@ fn check_send(edit shift: Shift, offer: Offer) -> List<Text> {
         and (call == first or Int(call.urgency) > Int(first.urgency))
     }
   }
+
+  expect findings.crew_changes(shift, offer.call)
+    == findings.crew_changes(before, offer.call)
+      + [CrewChange { at: shift.now, crew: offer.crew, handoff: :took_over }]
 
   // The radio shows three lines, and this has to be among them.
   expect shift.journal[shift.journal.size - 3..].any(
