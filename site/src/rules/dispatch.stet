@@ -77,6 +77,26 @@ pub spec fn are_served(crews: [Crew], open_calls: [Call]) -> Bool {
     or every call in open_calls { has_crew(crews, call) }
 }
 
+// Every call that's more urgent than this one has a crew, so none can take this one's.
+pub spec fn is_secure(crews: [Crew], open_calls: [Call], call: Call) -> Bool {
+  every other in open_calls {
+    not is_more_urgent(other.urgency, call.urgency) or has_crew(crews, other)
+  }
+}
+
+// No call is left without a crew while one is driving to a less urgent call.
+pub spec fn are_triaged(crews: [Crew], open_calls: [Call]) -> Bool {
+  every crew in crews {
+    if crew.duty is :responding(call) { is_secure(crews, open_calls, call) }
+  }
+}
+
+spec fn could_divert(crews: [Crew], call: Call) -> Bool {
+  any crew in crews {
+    crew.duty is :responding(first) and is_more_urgent(call.urgency, first.urgency)
+  }
+}
+
 // Returns the seconds that count against a crew when one is chosen for this call, or none if the
 // crew can't be sent at all.
 fn handicap(crew: Crew, call: Call) -> Int? {
@@ -95,6 +115,7 @@ fn choose(network: Network, crews: [Crew], call: Call) -> Int? {
   }
 
   claim if any crew in crews { crew.duty is :standby } { result is not none }
+  claim if could_divert(crews, call) { result is not none }
   claim if result is some(i) {
     every other in crews {
       other.duty is not :standby or beats(network, crews[i], other, call)
@@ -133,6 +154,16 @@ pub fn assign(network: Network, edit crews: [Crew], open_calls: [Call], now: Int
     is_matched(crews, open_calls) and are_served(crews, open_calls)
   }
 
+  claim if are_distinct(open_calls) and is_matched(old crews, open_calls) {
+    are_triaged(crews, open_calls)
+  }
+
+  claim every i, was in old crews {
+    if was.duty is :responding(own) and is_secure(old crews, open_calls, own) {
+      crews[i].duty == was.duty
+    }
+  }
+
   // Nothing changes if every call already has a crew.
   claim if every call in open_calls { has_crew(old crews, call) } { identical(crews, old crews) }
 
@@ -141,6 +172,18 @@ pub fn assign(network: Network, edit crews: [Crew], open_calls: [Call], now: Int
   for done, call in queue {
     invariant if is_sound { is_matched(crews, open_calls) }
     invariant if is_sound { are_served(crews, queue[..done]) }
+
+    invariant if is_sound {
+      every earlier in queue[..done] {
+        has_crew(crews, earlier) or not could_divert(crews, earlier)
+      }
+    }
+
+    invariant every i, was in old crews {
+      if was.duty is :responding(own) and is_secure(old crews, open_calls, own) {
+        crews[i].duty == was.duty and is_secure(crews, open_calls, own)
+      }
+    }
 
     // The queue's order means that this call can't take the crew of one that has had its turn.
     prove every earlier in queue[..done] { not is_more_urgent(call.urgency, earlier.urgency) }

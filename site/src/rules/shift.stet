@@ -50,10 +50,12 @@ pub type Shift {
   }
   // A crew only drives to a call that's waiting, and never to one that has another crew.
   claim dispatch.is_matched(@crews, @open_calls())
-  // Whatever happens in a shift, a crew is diverted only to a more urgent call.
-  claim every method {
-    @crews.size == (old self).crews.size
-      and every i in 0..@crews.size { keeps_faith((old self).crews[i].duty, @crews[i].duty, @now) }
+  // Whatever happens in a shift, a crew is diverted only to a more urgent call. The one other way
+  // off a call is to be stood down by her order. `relieve` is a part of `obey`, which is covered.
+  claim every method except [relieve] {
+    @crews.size == (old self).crews.size and every i, was in (old self).crews {
+      keeps_faith(was.duty, @crews[i].duty, @now) or was_relieved(old self, self, was)
+    }
   }
   // No call is ever dropped or rewritten, so each keeps the time at which it came in.
   claim every method { (old self).calls.is_prefix_of(@calls) }
@@ -110,6 +112,16 @@ spec fn was_warned(network: Network, was: Crew, crew: Crew, now: Int) -> Bool {
     and advice.break_cost(network, was, crew.post, now) == :lost
 }
 
+// She has just sent another crew, which was over two minutes nearer, to this one's call.
+spec fn was_relieved(before: Shift, after: Shift, was: Crew) -> Bool {
+  was.duty is :responding(call)
+    and after.orders.size == before.orders.size + 1
+    and after.orders[before.orders.size].1 is :take_over(number, sent)
+    and number == call.number
+    and 1 <= sent <= before.crews.size
+    and takeover.lead(before.network, before.crews[sent - 1], was, call) > 2 * 60
+}
+
 spec fn is_treated(crews: [Crew], number: Int) -> Bool {
   any crew in crews { crew.duty is :treating(call, _) and call.number == number }
 }
@@ -133,6 +145,9 @@ spec fn Shift.has_crew_for_each_call(self) -> Bool {
   every call in @open_calls() { dispatch.has_crew(@crews, call) }
 }
 
+// This holds as a shift begins and after each step and order, though not partway through them.
+spec fn Shift.is_triaged(self) -> Bool { dispatch.are_triaged(@crews, @open_calls()) }
+
 // `calls` are those that come in as the shift begins. They and the crews are numbered from 1.
 pub fn Shift.new(
   day: Int,
@@ -144,7 +159,7 @@ pub fn Shift.new(
     crew => breaks.are_timely(crew.breaks, 0) and crew.parked_for % step_seconds == 0
   )
   require are_numbered(calls) and calls.all(call => call.received_at == 0)
-  claim dispatch.are_served(result.crews, result.open_calls())
+  claim dispatch.are_served(result.crews, result.open_calls()) and result.is_triaged()
   claim result.crews.size == crews.size
     and every i, crew in result.crews { crew.breaks.size == crews[i].breaks.size }
 
@@ -179,6 +194,8 @@ pub fn Shift.diversions(self, call: Call) -> List<Change> {
 
 // Returns the nearer crews that she can send now.
 pub fn Shift.offers(self) -> List<Offer> {
+  claim every offer in result { takeover.is_sound(@network, @crews, offer) }
+
   if @is_over() { [] } else { takeover.offers(@network, @crews, @open_calls()) }
 }
 
@@ -187,6 +204,9 @@ pub fn Shift.step(edit self) {
 
   // No call is left without a crew while one is free.
   claim (old self).is_over() or dispatch.are_served(@crews, @open_calls())
+
+  // Nor is one left without while a crew is driving to a less urgent call.
+  claim if (old self).is_triaged() or not (old self).is_over() { @is_triaged() }
 
   // A new call's wait starts now.
   claim every call in @calls[(old @calls).size..] { call.received_at == @now }
@@ -231,7 +251,13 @@ fn Shift.send_crews(edit self) {
     @crews[i].duty is :responding(_) or @crews[i] == old @crews[i]
   }
 
-  claim dispatch.are_served(@crews, @open_calls())
+  claim every i, was in old @crews {
+    if was.duty is :responding(call) and dispatch.is_secure(old @crews, @open_calls(), call) {
+      @crews[i].duty == was.duty
+    }
+  }
+
+  claim dispatch.are_served(@crews, @open_calls()) and @is_triaged()
   claim if (old self).has_crew_for_each_call() { @crews == old @crews }
 
   before = copy @crews
@@ -316,6 +342,7 @@ pub fn Shift.accept(edit self, moves: [Move]) -> Bool {
   }
 
   claim identical(self, Shift { ..old self, crews: @crews, orders: @orders })
+  claim if (old self).is_triaged() { @is_triaged() }
 
   if @is_over() or standby.propose(@network, @crews, moves, @now) is none { return false }
   @obey(:moves(copy moves))
@@ -328,6 +355,17 @@ pub fn Shift.accept(edit self, moves: [Move]) -> Bool {
 pub fn Shift.obey(edit self, order: Order) {
   claim if dispatch.are_served(old @crews, (old self).open_calls()) {
     dispatch.are_served(@crews, @open_calls())
+  }
+
+  claim if (old self).is_triaged() { @is_triaged() }
+
+  // After Send, the call has exactly one crew driving to it, and that's the one that was offered.
+  claim every offer in (old self).offers() {
+    if order == :take_over(offer.call.number, offer.crew) and (old self).is_triaged() {
+      every crew in @crews {
+        (crew.duty == :responding(offer.call)) == (crew.number == offer.crew)
+      }
+    }
   }
 
   claim if order is :moves(moves) and not @is_over() {
@@ -366,8 +404,10 @@ pub fn Shift.obey(edit self, order: Order) {
     }
     :take_over(call, crew) => {
       offer = @offers().first_where(it => it.call.number == call and it.crew == crew) else return
+      prove every other in @offers() { other.call.number != call or other.call == offer.call }
       @relieve(offer)
       @send_crews()
+      prove if (old self).is_triaged() { @crews[crew - 1].duty == :responding(offer.call) }
     }
     :toggle(bridge) => {
       toggled = @network.toggled(bridge)
@@ -383,6 +423,20 @@ pub fn Shift.obey(edit self, order: Order) {
 // The new crew goes first, so it no longer holds a post that the other might return to. It comes
 // first in the journal too, where the review looks for it.
 fn Shift.relieve(edit self, offer: Offer) {
+  proved require takeover.is_sound(@network, @crews, offer)
+  claim identical(self, Shift { ..old self, crews: @crews, journal: @journal })
+  claim @crews.size == (old @crews).size and every i, was in old @crews {
+    if was.number == offer.crew {
+      @crews[i].duty == :responding(offer.call)
+    } else if was.number == offer.relieved {
+      @crews[i].duty is :standby
+    } else {
+      @crews[i] == was
+    }
+  }
+
+  claim if (old self).is_triaged() { dispatch.is_secure(@crews, @open_calls(), offer.call) }
+
   (sent, relieved) = (offer.crew - 1, offer.relieved - 1)
   (call, was) = (offer.call, copy @crews[sent].duty)
   @crews[sent].send_to(@network, call, @now)
