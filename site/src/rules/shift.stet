@@ -2,6 +2,7 @@
 import ./advice
 import ./breaks { BreakOrder, spares_moves }
 import ./calls { Call, are_numbered }
+import ./county { Place }
 import ./coverage { cost_of_break, covered }
 import ./crew { Crew, Duty, rests_fairly }
 import ./demand
@@ -218,6 +219,19 @@ pub fn Shift.step(edit self) {
     }
   }
 
+  // Unless a call comes in, a crew stays with its own until it gets there, which stops the wait.
+  claim if not (old self).is_over() and (old self).is_triaged() and @calls == old @calls {
+    every i, was in old @crews {
+      if was.duty is :responding(call) {
+        if @crews[i].position == Position.at(call.place) {
+          @reached.get(call.number) == @now
+        } else {
+          @crews[i].duty == was.duty
+        }
+      }
+    }
+  }
+
   // If no call needs a crew, they all do just what a proposal supposes that they will.
   claim @network == old @network
   claim if not (old self).is_over()
@@ -283,6 +297,8 @@ fn Shift.move_crews(edit self) {
   claim every number, at in @reached { (old @reached).has(number) or at == @now }
   claim @crews == work.advanced(@network, old @crews, @now)
   claim if (old self).has_crew_for_each_call() { @has_crew_for_each_call() }
+  claim if (old self).is_triaged() { @is_triaged() }
+  claim every i in 0..@crews.size { work.treats_on_arrival(old @crews[i].duty, @crews[i]) }
 
   @now += step_seconds
   before = copy @crews

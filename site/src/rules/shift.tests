@@ -1,5 +1,4 @@
 import ./calls { Urgency }
-import ./county { Place }
 import ./helpers { call_of }
 
 fn run_until(edit shift: Shift, time: Int) {
@@ -117,8 +116,12 @@ test "through a hard shift, no call waits while a crew is free, and none has two
     }
 
     for i, crew in shift.crews {
-      // The proof that a break starts when its row says takes this as given.
-      expect drives_on_time(shift.network, crew)
+      // The proofs that a break starts when its row says, and that Send saves what it says, take
+      // this as given.
+      expect drives_on_time(shift.network, crew.position, crew.post)
+      if crew.duty is :responding(call) {
+        expect drives_on_time(shift.network, crew.position, call.place)
+      }
 
       if before[i].duty is :responding(first)
           and call_of(crew) is some(second)
@@ -131,4 +134,11 @@ test "through a hard shift, no call waits while a crew is free, and none has two
   }
 
   expect diversions > 0 and diversions == shift.calls.sum(call => shift.diversions(call).size)
+}
+
+// The proof about Send says nothing where `arrival` gives up, so it mustn't do that without cause.
+test "the arrival that's proved is found for a crew on the road, and for one on the spot" {
+  (place, seconds) = each((Place.guildhall, 210), (Place.market, 10))
+  call = call_at(1, place, :routine)
+  expect arrival(Shift(1, [call], [Crew(1, :market)]), 0, call) == seconds
 }

@@ -1,4 +1,4 @@
-// What standby moves and breaks do in a running shift. The page never calls these.
+// What standby moves, breaks and Send do in a running shift. The page never calls these.
 part of shift
 
 // Runs a shift on with some moves and without, until their last crew is due. Unless a call comes in
@@ -60,7 +60,7 @@ pub fn starts_when_said(shift: Shift, i: Int) -> Bool {
   was = shift.crews[i]
   next = was.breaks.find_where(rest => rest.outcome is :ahead) else return true
   said = was.break_start(shift.network, was.breaks[next], shift.now) else return true
-  if not drives_on_time(shift.network, was) { return true }
+  if not drives_on_time(shift.network, was.position, was.post) { return true }
 
   now = shift.now + step_seconds
   crews = work.advanced(shift.network, shift.crews, now)
@@ -72,10 +72,55 @@ pub fn starts_when_said(shift: Shift, i: Int) -> Bool {
   }
 }
 
-// A step takes ten seconds off the drive to a crew's post, and it's there when none are left.
-fn drives_on_time(network: Network, crew: Crew) -> Bool {
-  if crew.position.is_at(crew.post) { return true }
-  next = network.step(crew.position, crew.post)
-  left = network.seconds(crew.position, crew.post) - step_seconds
-  if next.is_at(crew.post) { left == 0 } else { left == network.seconds(next, crew.post) }
+// Runs a shift on with Send and without. Unless a call comes in or the shift ends first, the call
+// is reached sooner by just the time that was shown.
+pub fn arrives_sooner(shift: Shift, offer: Offer) -> Bool {
+  proved require shift.is_triaged() and shift.offers().has(offer)
+  claim result
+
+  var sent = copy shift
+  sent.obey(:take_over(offer.call.number, offer.crew))
+  with_send = arrival(sent, offer.crew - 1, offer.call) else return true
+  without = arrival(shift, offer.relieved - 1, offer.call) else return true
+  without - with_send == offer.saving
+}
+
+// Leaves a shift alone, and returns when the call that this crew is driving to is reached.
+fn arrival(shift: Shift, i: Int, call: Call) -> Int? {
+  proved require shift.is_triaged()
+  proved require 0 <= i < shift.crews.size and shift.crews[i].duty == :responding(call)
+  claim if result is some(at) {
+    at == shift.now + max(shift.network.seconds(shift.crews[i].position, call.place), step_seconds)
+  }
+
+  start = shift.crews[i].position
+  drive = shift.network.seconds(start, call.place)
+  if start.is_at(call.place) and drive != 0 { return none }
+
+  var later = copy shift
+  loop {
+    invariant later.is_triaged() and later.network == shift.network and later.calls == shift.calls
+    invariant later.crews.size == shift.crews.size and later.crews[i].duty == :responding(call)
+    invariant later.now + shift.network.seconds(later.crews[i].position, call.place)
+      == shift.now + drive
+    invariant later.now >= shift.now
+    invariant not later.crews[i].position.is_at(call.place)
+      or (later.now == shift.now and drive == 0)
+
+    if later.is_over() or not drives_on_time(shift.network, later.crews[i].position, call.place) {
+      return none
+    }
+
+    later.step()
+    if later.calls != shift.calls { return none }
+    if later.reached.get(call.number) is some(at) { return at }
+  }
+}
+
+// A step takes ten seconds off a drive, and the crew is there when none are left.
+fn drives_on_time(network: Network, position: Position, goal: Place) -> Bool {
+  if position.is_at(goal) { return true }
+  next = network.step(position, goal)
+  left = network.seconds(position, goal) - step_seconds
+  if next.is_at(goal) { left == 0 } else { left == network.seconds(next, goal) }
 }
