@@ -41,8 +41,8 @@ some crew on standby could reach in eight minutes, and that the gaps are exactly
 ### A crew is diverted only to a more urgent call, and its first call keeps its original waiting time
 
 These are proved of every step and every order in a shift.
-- A crew that's driving to a call stays with it, unless it gets a strictly more urgent one. No call
-  has two crews driving to it.
+- A crew that's driving to a call stays with it, unless it gets a strictly more urgent one, or is stood
+  down as you send one that's over two minutes nearer. No call has two crews driving to it.
 - A crew isn't sent to a call until it has finished with its patient.
 - No call is dropped, or has its time changed. Its wait runs from when it came in, and stops only
   when a crew is treating the patient.
@@ -50,8 +50,8 @@ These are proved of every step and every order in a shift.
 - An arrival is recorded as it happens, and is never changed. The journal that the radio reads from
   can't give it another time.
 
-These are proved of dispatching, which happens as the shift begins and at the end of each step.
-- No call is left without a crew while one is free.
+These are proved of dispatching, which happens as the shift begins, at the end of each step and after Send.
+- No call is left without a crew while one is free, or is driving to a less urgent call.
 - The crew that's sent is at least as near as any that's left free. It's over two minutes nearer if
   it was diverted, and over four if its break was called off.
 - The queue's order is by urgency and then by age.
@@ -118,10 +118,23 @@ It's proved that the order is obeyed for a free crew from 30 minutes before its 
 that coverage falls at once by the cost, and that the places worked out for the preview are those
 that only this crew covers. Showing the cost and the preview is only tested.
 
+### The crew that you send arrives sooner by exactly the time shown, and has the call to itself
+
+These are proved.
+- A crew that's offered is free or driving to a less urgent call, and would save over two minutes.
+- The search for one call's offer finds a crew whenever there's such a one, and none would get there sooner.
+- After Send, the call has exactly one crew driving to it, which is the one that was offered.
+- Left alone, the call is reached sooner with Send than without by just the time that was worked out.
+
+That time can change if, before the call is reached, a new call comes in, you close or reopen a bridge,
+or you send again. Listing each call's offer in the queue's order, the choice between crews that are
+equally near, where a crew goes once it's stood down, and showing the notice are only tested. So is
+that a shift without Send runs and scores as it did before, against figures that were recorded then.
+
 ### What else is only tested
 
 - **Breaks.** A model written from the rules below follows each one through shifts with random moves,
-  bridges and break orders, and checks the blame and the notes. Each warning is compared with a crew
+  bridges, break orders and Sends, and checks the blame and the notes. Each warning is compared with a crew
   that's run on, with the move and without.
 - **Notices,** and when the clock stops for them.
 - **The busy hour,** and the choice of a hospital or a vacant post.
@@ -230,7 +243,7 @@ The ticket left these open.
 
 | In site/src | |
 |-|-|
-| rules/ | The simulation, with no vars or views. The claims are mostly in coverage, crew, dispatch, work, shift, standby and advice, and in rules/proofs/ |
+| rules/ | The simulation, with no vars or views. The claims are mostly in coverage, crew, dispatch, work, shift, standby, advice and takeover, and in rules/proofs/ |
 | state.stet | The shift that's being worked, and its clock |
 | map/ | The county's picture |
 | desk/, review/ | The two screens |
