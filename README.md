@@ -29,9 +29,15 @@ and rates are made up, so it isn't a model of any real service.
 
 ## The rules that it keeps
 
-All of the proofs take the driving as given. That the times are the shortest, and that a crew takes
-just that long, are only tested. One test compares every pair of places with a plainer search, for
-every set of closed bridges.
+Several of the rules below share two limits.
+
+- **Driving times are only tested.** The proofs take it as given that each is the shortest, and that a
+  crew takes just that long. One test compares every pair of places with a plainer search, for every
+  set of closed bridges.
+- **What the page foresees is proved only for a shift that's left alone.** That goes for a move's gain,
+  the time that Send saves and the time of a break. Left alone means that until then no call comes in,
+  no bridge closes or reopens, you give no other order, and the shift doesn't end. Otherwise a move can
+  end up covering fewer people than no move would, and a patient can wait longer with Send than without.
 
 ### Only crews free to respond count toward coverage, and each resident is counted once
 
@@ -47,13 +53,14 @@ These are proved of every step and every order in a shift.
 - No call is dropped, or has its time changed. Its wait runs from when it came in, and stops only
   when a crew is treating the patient.
 - A crew treats a patient only at the place of the call, and gets there only by driving.
-- An arrival is recorded as it happens, and is never changed. The journal that the radio reads from
-  can't give it another time.
+- An arrival is recorded as it happens, and is never changed. The radio's record of it has the same
+  time.
 
-These are proved of dispatching, which happens as the shift begins, at the end of each step and after Send.
+Calls get crews by themselves as the shift begins, after each ten-second step of the clock, and after
+Send. These are proved of that.
 - No call is left without a crew while one is free, or is driving to a less urgent call.
-- The crew that's sent is at least as near as any that's left free. It's over two minutes nearer if
-  it was diverted, and over four if its break was called off.
+- The crew that a call gets is at least as near as any that's left free. It's over two minutes nearer
+  if it was diverted, and over four if its break was called off.
 - The queue's order is by urgency and then by age.
 
 That crews are handed out in the queue's order, and that a crew is diverted or called off its break
@@ -66,24 +73,20 @@ less those covered at that moment without it. That's worked out by running the c
 allows for those who'll come free or start a break during the drive. A card, the neighborhoods that it
 names, the map's preview and the figures on your own moves all go by that count.
 
-It's proved of any move that a running shift matches what was worked out, when its last crew is due.
-That goes for the time, the coverage with the move and without it, and the places gained and lost.
-It's also proved that each proposal carries those figures, and gains at least 1,000. Putting them on
-the cards and the map is only tested.
+It's proved that any move, left alone, turns out just as was worked out: the coverage with it and
+without it when its last crew is due, and the places gained and lost. It's also proved that each
+proposal carries those figures, and gains at least 1,000. Putting them on the cards and the map is only
+tested.
 
 ### Every proposed standby move increases coverage once completed
 
-The search is a heuristic, and each of its ideas is checked before it's shown, and again as it's
-accepted. These are proved.
-- A proposal uses only free crews. Accepting orders it if it still passes and the shift isn't over,
-  and otherwise changes nothing.
-- When its last crew is due to arrive, the running shift covers more people than when you accepted
-  it, and more than it would have without it.
-- It also leaves the crews that are free now better placed, once they're all at their posts.
-
-**Where these two rules stop.** The gain can change if, during the drive, a new call comes in, you
-close or reopen a bridge, or you give another order: a move, an order for a break, or Send. A move
-that's still under way at 20:00 is never completed.
+Each move that the search finds is checked before it's shown, and again as you accept it. These are
+proved.
+- A proposal uses only free crews. Accept orders it if it still passes that check and the shift isn't
+  over, and otherwise changes nothing.
+- Left alone, more people are covered when its last crew is due than when you accepted it, and more
+  than would be without it.
+- The crews that are free now also cover more with it than without, once they're all at their posts.
 
 That the crews arrive just when they're due, that the search finds any moves, or good ones, and the
 order of the cards are only tested. The tests drive out each minute's cards, and moves of your own, in
@@ -92,9 +95,9 @@ the move.
 
 ### A lost break is blamed on a move only if the page warned that this move would lose it
 
-It's proved, of every step and every order, that a break only comes to be blamed on a move as that's
-ordered, and only if the move is due a warning of a lost break. It's due one exactly when it takes a
-break out of reach. Working out what's within reach, showing the warning, and blaming the right thing
+A break is within reach if its crew is free and, left alone, would start it in time. It's proved that a
+move gets the warning exactly when it takes one of its crew's breaks out of reach, and that no other
+move is ever blamed. Working out what's within reach, showing the warning, and blaming the right thing
 in every other case are only tested.
 
 ### Each crew is owed two breaks, and each starts at most once
@@ -108,9 +111,9 @@ These are proved of every step and every order.
 ### A hold never takes a break out of reach, and a break starts when its row says
 
 It's proved that holding or releasing a break leaves just the same breaks within reach. It's also
-proved of each step in which a crew is left alone that its next break starts if that's the time that
-was worked out, and that otherwise the time stays as it was. That Hold and Release take effect, and
-putting the time in the row, are only tested.
+proved that, left alone, a crew's "Break at" time doesn't change, and that its break is recorded as
+taken at just that time. That the crew then really stops to rest, that Hold and Release take effect,
+and putting the time in the row are only tested.
 
 ### Starting a break by hand lowers coverage by exactly its cost
 
@@ -122,14 +125,17 @@ that only this crew covers. Showing the cost and the preview is only tested.
 
 These are proved.
 - A crew that's offered is free or driving to a less urgent call, and would save over two minutes.
-- The search for one call's offer finds a crew whenever there's such a one, and none would get there sooner.
+- If there's such a crew for a call, one is found, and no other such crew would get there sooner.
 - After Send, the call has exactly one crew driving to it, which is the one that was offered.
-- Left alone, the call is reached sooner with Send than without by just the time that was worked out.
+- Left alone until the relieved crew would have arrived, the call is reached sooner with Send than
+  without by just the time that was worked out.
 
-That time can change if, before the call is reached, a new call comes in, you close or reopen a bridge,
-or you send again. Listing each call's offer in the queue's order, the choice between crews that are
-equally near, where a crew goes once it's stood down, and showing the notice are only tested. So is
-that a shift without Send runs and scores as it did before, against figures that were recorded then.
+That time is for this call alone. If you send a crew that was driving to another, that one goes back in
+the queue, and may lose more time than this one gains.
+
+That every offer gets its notice, in the queue's order, the choice between crews that are equally near,
+and where a crew goes once it's stood down are only tested. A test also checks that shifts without Send
+run and score as they did before it was added.
 
 ### What else is only tested
 
