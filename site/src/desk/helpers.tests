@@ -92,3 +92,12 @@ pub fn last_call_at(tab: BrowserTab, place: Str) -> (Text, Text) {
   row = cells.chunks(5).list().last_where(it => it[1] == place) else panic("there's no call there")
   (row[2], row[3])
 }
+
+pub fn spot(place: Place) -> Text { css(".place[data-place=\"{place.title}\"]") }
+
+// Brings up a place's tooltip, with the pointer or with a ring that's still on the first place.
+pub fn open_tip(tab: BrowserTab, place: Place, by_ring: Bool) {
+  if not by_ring { return tab.hover(spot(place)) }
+  tab.focus(css("#place-cursor"))
+  for _ in 0..Int(place) { tab.press("right") }
+}
