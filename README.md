@@ -242,6 +242,8 @@ The ticket left these open.
 - **The road over the dam never closes,** so every call can be reached in the end.
 - **A busy hour** doubles the calls, and adds ten minutes at the hospital for each of its patients.
 - **Nothing is saved,** and starting another day discards a finished review without asking.
+- **A place's tooltip keeps up with the county.** It stays open as the clock runs, even if an ambulance
+  drives under the pointer, until you move off the place, press Escape, click or turn the wheel.
 - **The review samples coverage once a minute.** A gap lasts while any of a neighborhood is exposed.
   A list's replay button goes to the first sample from that moment on, so "15:14" may show 15:15.
 
@@ -256,4 +258,6 @@ The ticket left these open.
 
 It uses Stet's look, icons, data_table, zoomable, tabs, menus, dialog, toasts, tooltips and shortcuts. It
 leaves out extra/panes, since the map zooms and the panels stack on a phone, and extra/undo, since a
-dispatcher can't take back time. The chart is plain SVG, as there's no part for one.
+dispatcher can't take back time. A place's tooltip is drawn in widgets/floating, since one from tooltips
+keeps the words that it opened with, and a hover card's label is a span, which can't be a shape on the map.
+The chart is plain SVG, as there's no part for one.

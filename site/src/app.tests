@@ -1,4 +1,5 @@
 import test_tabs { BrowserTab, css, open_tab, role, wait }
+import ./desk/helpers { spot }
 import ./rules/county { Place }
 
 with test_tabs
@@ -59,8 +60,10 @@ test "a call's wait grows until its crew is on scene" {
 // From Barley End it's 170 seconds to West Circle, 220 to Brewery Yard and 240 to Guildhall.
 test "a place's tooltip names the nearest free crew, and not the busy one that's nearer" {
   tab = open_tab("/")
-  expect tab.attribute(css(".place[data-place='Guildhall']"), "data-tip")
-    == "Guildhall, Old Town: 3,800 residents. Medic 4 is 10:30 away."
+  tab.hover(spot(:guildhall))
+  wait(400ms)
+  expect tab.texts(role(:tooltip))
+    == ["Guildhall, Old Town: 3,800 residents. Medic 4 is 10:30 away."]
 }
 
 test "both screens fit a phone, a tablet and a laptop" {
@@ -130,7 +133,7 @@ test "the browser asks before a reload throws a shift away, but not before she h
   expect tab.browser_messages() == ["Leave site?"]
 }
 
-const focused_tip = css(".map [data-tip]:focus")
+const focused_tip = css(".place-cursor:focus")
 
 fn tab_to_a_place(tab: BrowserTab) {
   for _ in 0..40 {
@@ -166,8 +169,13 @@ test "the keyboard can bring up every tooltip on the map, at the desk and in the
     seen.append(tab.texts(role(:tooltip)))
   }
 
-  by_pointer = Place.all.filter_map(
-    place => tab.attribute(css(".place[data-place=\"{place.title}\"]"), "data-tip")
-  )
+  var by_pointer = List<Text>()
+  for place in Place.all {
+    // An ambulance may hide the place, so this doesn't go by where the pointer is.
+    tab.fire_event(spot(place), "pointerenter")
+    wait(400ms)
+    by_pointer.append(tab.texts(role(:tooltip)))
+  }
+
   expect seen.size == 58 and seen.sorted() == by_pointer.sorted()
 }

@@ -95,9 +95,9 @@ pub fn last_call_at(tab: BrowserTab, place: Str) -> (Text, Text) {
 
 pub fn spot(place: Place) -> Text { css(".place[data-place=\"{place.title}\"]") }
 
-// Brings up a place's tooltip, with the pointer or with a ring that's still on the first place.
+// Brings up a place's tooltip, with the pointer or with the keyboard's ring.
 pub fn open_tip(tab: BrowserTab, place: Place, by_ring: Bool) {
   if not by_ring { return tab.hover(spot(place)) }
   tab.focus(css("#place-cursor"))
-  for _ in 0..Int(place) { tab.press("right") }
+  while not tab.name_of(css("#place-cursor")).starts_with(place.title) { tab.press("right") }
 }

@@ -1,7 +1,6 @@
 // What stands on the map or moves over it: hospitals, calls, ambulances and their routes.
 import ../rules/calls { Call }
 import ../rules/county { Place }
-import ../rules/coverage
 import ../rules/crew { Crew }
 import ../rules/network { Network, Position }
 import ../rules/roads { Bridge }
@@ -10,6 +9,7 @@ import ../rules/work
 import ../words
 import ./geometry { Point }
 import ./land
+import ./tip { about, tip_state }
 
 pub view Hospitals() {
   for place in county.hospitals {
@@ -21,13 +21,14 @@ pub view Hospitals() {
 }
 
 // Each place has a tooltip, and each post a diamond.
-pub view Places(network: Network, crews: [Crew]) {
+pub view Places(tip: tip_state) {
   for place in Place.all {
     <g
       class="place"
       transform="translate({place.x} {place.y})"
       data-place={place.title}
-      data-tip={tip(network, crews, place)}
+      on.pointerenter={if not event.touch { tip.enter(place) }}
+      on.pointerleave={tip.leave()}
     >
       <circle r="22"/>
       if county.posts.has(place) { <path class="post" d="M0 -7L7 0L0 7L-7 0Z"/> }
@@ -36,9 +37,8 @@ pub view Places(network: Network, crews: [Crew]) {
 }
 
 // The keyboard gets the same tooltips from one ring, which the arrow keys move from place to place.
-pub view PlaceCursor(network: Network, crews: [Crew]) {
+pub view PlaceCursor(network: Network, crews: [Crew], tip: tip_state) {
   var place = Place.all[0]
-  live about = tip(network, crews, @place)
 
   fn press(key: KeyEvent) {
     step = match key.key {
@@ -54,7 +54,7 @@ pub view PlaceCursor(network: Network, crews: [Crew]) {
     Window.focus("place-cursor")
   }
 
-  // Each place gets a new element, since a tooltip only opens as the focus arrives.
+  // Each place gets a new element, so that the focus arrives anew and a screen reader reads it.
   <circle
     key={@place}
     id="place-cursor"
@@ -64,17 +64,11 @@ pub view PlaceCursor(network: Network, crews: [Crew]) {
     r="22"
     role="img"
     tabindex="0"
-    aria-label={@about}
-    data-tip={@about}
+    aria-label={about(network, crews, @place)}
+    on.focusin={tip.ring(@place)}
+    on.focusout={tip.ring(none)}
     on.keydown={press(event)}
   />
-}
-
-fn tip(network: Network, crews: [Crew], place: Place) -> Text {
-  about = "{place.title}, {place.neighborhood.title}: {place.residents.with_commas()} residents."
-  (crew, seconds) =
-    coverage.nearest_help(network, crews, place) else return "{about} No crew is free."
-  "{about} {words.medic(crew.number)} is {words.stopwatch(seconds)} away."
 }
 
 pub view Bridges(closed: [Bridge]) {

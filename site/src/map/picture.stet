@@ -5,10 +5,15 @@ import ../rules/coverage
 import ../rules/crew { Crew }
 import ../rules/network { Network }
 import ../rules/standby { Effect }
+import ./geometry { Point }
 import ./ground
 import ./land
 import ./markers
 import ./shading { Band }
+import ./tip { PlaceTip, tip_state }
+
+// An ambulance that's this near to a place may be drawn over some of it.
+const overlap = 50.0
 
 // `calls` are those that nobody has reached yet, and `preview` has moves that are being considered.
 // `on.pick` gets the number of a crew that's clicked, and the children are drawn on top.
@@ -21,6 +26,12 @@ pub view CountyMap(
   children: view() = view() {},
 ) {
   live gaps = coverage.gaps(network, crews)
+  live tip = tip_state()
+
+  fn move_over(spot: Point) {
+    is_over_place = @tip.place is some(place) and spot.distance_to(land.point_of(place)) < overlap
+    if not is_over_place { @tip.leave() }
+  }
 
   <figure class="map">
     <Zoomable label="Map of Wendle County" fills most={4.0}>
@@ -32,20 +43,25 @@ pub view CountyMap(
         <markers.Arrows network={network} crews={crews} moves={preview.moves}/>
         <ground.Names gaps={@gaps}/>
         <markers.Hospitals/>
-        <markers.Places network={network} crews={crews}/>
-        <markers.PlaceCursor network={network} crews={crews}/>
+        <markers.Places tip={@tip}/>
+        <markers.PlaceCursor network={network} crews={crews} tip={@tip}/>
         <markers.Calls calls={calls}/>
         for crew in crews {
+          spot = markers.parking_spot(crews, crew)
           <markers.Ambulance
             crew={crew}
-            spot={markers.parking_spot(crews, crew)}
+            spot={spot}
             role="presentation"
             on.click={on.pick(crew.number)}
+            on.pointerenter={@tip.stay()}
+            on.pointermove={move_over(spot)}
+            on.pointerleave={@tip.leave()}
           />
         }
         children()
       </svg>
     </Zoomable>
+    <PlaceTip network={network} crews={crews} tip={@tip}/>
     <Legend/>
   </figure>
 }

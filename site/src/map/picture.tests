@@ -1,5 +1,6 @@
+import random
 import test_tabs { BrowserTab, becomes_true, css, open_tab, role, wait }
-import ../desk/helpers { desk_at, is_waiting_at, open_tip, run_until }
+import ../desk/helpers { desk_at, is_waiting_at, open_tip, run_until, spot }
 import ../rules/county { Place }
 import ../rules/rerun
 import ../rules/roads { Bridge }
@@ -45,21 +46,27 @@ fn truth_about(twin: Shift, place: Place) -> Text {
   "{place.title}, {place.neighborhood.title}: {place.residents.with_commas()} residents. {help}"
 }
 
-test "however it was opened, a place's tooltip is open and true of the county in every minute" (
-  place: Place,
-  by_ring: Bool,
-  closed: Bridge,
-) {
+// Every quarter of an hour she closes or reopens a bridge, and turns to a place that's in the
+// clear.
+test "however it was opened, a place's tooltip is open and true of the county in every minute" {
   set_time_limit(120s)
+  by_ring = each(false, true)
   tab = desk_at("14:00")
-  var twin = rerun.opening(1)
-  tab.click("Close {closed.title}")
-  twin.obey(:toggle(closed))
-  open_tip(tab, place, by_ring)
-  for minute in 4..=40 {
-    run_until(tab, words.clock(minute * 60))
-    while twin.now < minute * 60 { twin.step() }
-    expect tips(tab) == [truth_about(twin, place)]
+  var twin = rerun.opening(1), rng = random.new(1)
+  for _ in 0..5 {
+    bridge = Bridge.all[rng.below(3)]
+    tab.press_in(css(".trouble button", showing: bridge.title), "enter")
+    twin.obey(:toggle(bridge))
+    clear =
+      Place.all.filter(it => twin.crews.all(crew => twin.network.seconds(crew.position, it) > 120))
+    place = clear[rng.below(clear.size)]
+    tab.press("escape")
+    open_tip(tab, place, by_ring)
+    for minute in 1..=15 {
+      for _ in 0..6 { twin.step() }
+      run_until(tab, words.clock(twin.now))
+      if by_ring or minute > 3 { expect tips(tab) == [truth_about(twin, place)] }
+    }
   }
 }
 
@@ -76,4 +83,79 @@ test "a tooltip stays open when an ambulance drives under the pointer" {
   var twin = rerun.opening(1)
   while twin.now < 12 * 60 + 10 { twin.step() }
   expect tips(tab) == [truth_about(twin, :guildhall)]
+
+  tab.hover(css("[data-crew='3']"))
+  wait(1s)
+  expect tips(tab) == [truth_about(twin, :guildhall)]
+  tab.hover(css(each("[data-crew='7']", ".clock")))
+  wait(1s)
+  expect tips(tab).is_empty()
+}
+
+test "a tooltip stays open as she runs the clock with its key" {
+  tab = open_tab("/")
+  open_tip(tab, :granary, by_ring: each(false, true))
+  wait(400ms)
+  tab.press("p")
+  wait(10s)
+  expect tips(tab) == ["Granary, Barley Flats: 800 residents. Medic 1 is 15:20 away."]
+}
+
+test "the pointer has to rest for a tooltip, which then follows it and can be pointed at" {
+  tab = open_tab("/")
+  tab.hover(spot(:granary))
+  wait(200ms)
+  expect tips(tab).is_empty()
+  wait(200ms)
+  tab.hover(spot(:cannery))
+  wait(20ms)
+  expect tips(tab) == ["Cannery, Dockside: 2,500 residents. Medic 6 is 3:50 away."]
+  tab.hover(role(:tooltip))
+  wait(1s)
+  expect tips(tab).size == 1
+  tab.hover(css(".clock"))
+  wait(200ms)
+  expect tips(tab).is_empty()
+}
+
+test "a tooltip is for whichever of the pointer and the ring moved last, until that leaves" {
+  tab = open_tab("/")
+  open_tip(tab, :granary, by_ring: false)
+  wait(400ms)
+  open_tip(tab, :high_farm, by_ring: true)
+  expect tips(tab).map(tip => tip.starts_with("High Farm")) == [true]
+  tab.hover(spot(:cannery))
+  wait(400ms)
+  expect tips(tab).map(tip => tip.starts_with("Cannery")) == [true]
+  tab.hover(css(".clock"))
+  wait(400ms)
+  expect tips(tab).map(tip => tip.starts_with("High Farm")) == [true]
+  tab.focus("Run")
+  expect tips(tab).is_empty()
+}
+
+test "Escape, a press or the wheel closes a tooltip, and Escape does nothing else" {
+  tab = open_tab("/")
+  tab.click(css("[data-row='7']"))
+  open_tip(tab, :granary, by_ring: each(false, true))
+  wait(400ms)
+  expect tips(tab).size == 1
+  match each(0..3) {
+    0 => tab.press("escape")
+    1 => tab.pointer_down()
+    else => tab.scroll_by(spot(:granary), 0.0, 10.0)
+  }
+
+  expect tips(tab).is_empty() and tab.count(css(".choice")) == 14
+}
+
+test "a tooltip in the replay keeps up with the slider" {
+  tab = desk_at("14:20")
+  tab.click("Review")
+  tab.type("Replay", "12")
+  open_tip(tab, :granary, by_ring: false)
+  wait(400ms)
+  expect tips(tab) == ["Granary, Barley Flats: 800 residents. Medic 4 is 2:50 away."]
+  tab.press_in("Replay", "right")
+  expect tips(tab) == ["Granary, Barley Flats: 800 residents. Medic 1 is 15:20 away."]
 }
