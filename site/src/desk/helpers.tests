@@ -66,11 +66,16 @@ pub fn order_break(tab: BrowserTab, crew: Int, order: Str) {
   tab.click(css("[role=menuitem]", showing: order))
 }
 
-// Returns the places that the map's preview shows as lost, in the alphabet's order.
-pub fn previewed_losses(tab: BrowserTab) -> List<Text> {
+// These return the places that the map's preview shows as lost or gained, in the alphabet's order.
+pub fn previewed_losses(tab: BrowserTab) -> List<Text> { previewed(tab, "lost") }
+
+pub fn previewed_gains(tab: BrowserTab) -> List<Text> { previewed(tab, "gained") }
+
+fn previewed(tab: BrowserTab, change: Str) -> List<Text> {
+  if tab.count(css(".district.{change}")) == 0 { return [] }
   Place.all
     .map(place => Text(place.title))
-    .filter(title => tab.count(css(".district.lost[data-place=\"{title}\"]")) > 0)
+    .filter(title => tab.count(css(".district.{change}[data-place=\"{title}\"]")) > 0)
     .sorted()
 }
 

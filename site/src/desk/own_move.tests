@@ -1,5 +1,5 @@
 import test_tabs { css, open_tab, wait }
-import ./helpers { desk_at, pick, post_label }
+import ./helpers { desk_at, pick, post_label, previewed_gains, previewed_losses, run_until }
 
 with test_tabs
 
@@ -107,4 +107,24 @@ test "no post warns of a break that's already out of reach" {
   tab = desk_at("15:59")
   pick(tab, 3)
   expect tab.count(css(".choice")) == 14 and tab.count(css(".choice .cost")) == 0
+}
+
+test "a card that went while it had the focus isn't previewed in place of her own move" {
+  tab = desk_at("14:00")
+  accept = "Accept the move to West Circle"
+  tab.hover(css(".clock"))
+  tab.focus(accept)
+  run_until(tab, "14:20")
+  expect not tab.is_visible(accept)
+  run_until(tab, "14:36")
+  expect tab.is_visible(accept) and tab.count(css(".arrow, .gained, .lost")) == 0
+
+  pick(tab, 8)
+  tab.hover(css(".choice[aria-label^='Send to Observatory'] rect"))
+  expect tab.attribute(css(".arrow"), "d")?.starts_with("M898.0 462.0") == true
+  expect previewed_gains(tab).is_empty()
+  expect previewed_losses(tab)
+    == ["Airfield", "Cider Press", "Lighthouse", "Long Acre", "Pear Tree", "Sheepwash", "The Dunes"]
+  tab.hover(css(".choice[aria-label^='Send to Cider Press'] rect"))
+  expect previewed_gains(tab).size == 5 and previewed_losses(tab) == ["Lighthouse", "Sheepwash"]
 }
