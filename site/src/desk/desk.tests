@@ -1,5 +1,6 @@
 // These tests work the same shift twice, on the page and with the rules alone, and read the page
 // back against the rules. So they check that each part is given the right crews, roads and time.
+import random
 import test_tabs { BrowserTab, becomes_true, css, open_tab, role, wait }
 import ../map/shading { Band }
 import ../rules/advice
@@ -10,9 +11,9 @@ import ../rules/notices
 import ../rules/rerun
 import ../rules/roads { Bridge }
 import ../rules/shift { Shift }
-import ../rules/standby { Move }
+import ../rules/standby { Effect, Move }
 import ../words
-import ./helpers { desk_at, send }
+import ./helpers { desk_at, previewed_gains, previewed_losses, run_until, send }
 
 with test_tabs
 
@@ -226,4 +227,86 @@ test "the replay shows what the desk did, with the bridges that were closed" {
 
 test "the meter is as full as the county is covered" {
   expect open_tab("/").attribute(css(".meter div"), "style")?.contains("width: 83.46") == true
+}
+
+// `control` is the part of it that's pointed at or given the focus.
+data Previewable { selector: Text, control: Text, effect: Effect }
+
+// Returns each card, each notice's Start now and each post that's on show, with what it would do.
+fn previewables(twin: Shift, picked: Int?) -> List<Previewable> {
+  var found = List<Previewable>()
+  for card in advice.suggestions(twin.network, twin.crews, twin.now) {
+    control = "[aria-label='Accept the move to {card.target.title}']"
+    found.push(Previewable {
+      selector: ".move:has({control})",
+      control,
+      effect: card.proposal.outlook.effect,
+    })
+  }
+
+  for notice in notices.notices(twin.network, twin.crews, twin.now) {
+    control = ".notice [aria-label^='Start now: Medic {notice.crew}']"
+    found.push(Previewable { selector: control, control, effect: Effect { lost: notice.places } })
+  }
+
+  crew = picked else return found
+  for to in county.posts.filter(post => post != twin.crew(crew).post)[..3] {
+    control = ".choice[aria-label^='Send to {to.title}']"
+    effect = standby.outlook_of(twin.network, twin.crews, [Move { crew, to }], twin.now).effect
+    found.push(Previewable { selector: control, control, effect })
+  }
+
+  found
+}
+
+// Asks the browser what has the pointer and the focus, and expects the map to show one of those.
+fn read_preview(tab: BrowserTab, shown: [Previewable]) {
+  var pointed = shown.filter(it => tab.count(css("{it.selector}:is(:hover, :focus-within)")) > 0)
+  if pointed.any(it => it.selector.starts_with(".choice")) {
+    pointed.retain(it => not it.selector.starts_with(".move"))
+  }
+
+  effects: List<Effect> = if pointed.is_empty() {
+    [Effect {}]
+  } else {
+    pointed.map(it => it.effect)
+  }
+
+  drawn = (tab.count(css(".arrow")), previewed_gains(tab), previewed_losses(tab))
+  expect effects.map(it => (it.moves.size, titles(it.gained), titles(it.lost))).has(drawn)
+}
+
+fn titles(places: [Place]) -> List<Text> { places.map(place => Text(place.title)).sorted() }
+
+test "wherever the pointer and the focus go as the clock runs, the map previews what has them" {
+  set_time_limit(120s)
+  (start, seed) = each((0, 1), (50, 2), (210, 3))
+  tab = desk_at(words.clock(start * 60))
+  var twin = rerun.opening(1), picked: Int? = none, rng = random.new(seed)
+  while twin.now < start * 60 { twin.step() }
+  for _ in 0..120 {
+    controls: List<Text> = previewables(twin, picked).map(it => it.control) + [".run"]
+    control = css(controls[rng.below(controls.size)])
+    free = twin.crews.filter(crew => crew.is_free())
+    match rng.below(8) {
+      0..=2 => tab.hover(control)
+      3..=5 => tab.focus(control)
+      6 if not free.is_empty() => {
+        crew = free[rng.below(free.size)].number
+        tab.press_in(css("[data-row='{crew}']"), "enter")
+        picked = if picked == crew { none } else { crew }
+      }
+      _ if picked is not none => {
+        tab.press("escape")
+        picked = none
+      }
+      else => for _ in 0..rng.below(10) {
+        for _ in 0..6 { twin.step() }
+        run_until(tab, words.clock(twin.now))
+        read_preview(tab, previewables(twin, picked))
+      }
+    }
+
+    read_preview(tab, previewables(twin, picked))
+  }
 }
