@@ -242,6 +242,9 @@ The ticket left these open.
 - **The road over the dam never closes,** so every call can be reached in the end.
 - **A busy hour** doubles the calls, and adds ten minutes at the hospital for each of its patients.
 - **Nothing is saved,** and starting another day discards a finished review without asking.
+- **The map previews** a card, a post or a "Start now" only while that has the pointer or the focus. If two
+  do, it shows the one that you turned to last, but a post comes before any card. Otherwise, while the clock
+  waits and no crew is picked, it draws just the top card's arrows.
 - **A place's tooltip keeps up with the county.** It stays open as the clock runs, even if an ambulance
   drives under the pointer, until you move off the place, press Escape, click or turn the wheel.
 - **The review samples coverage once a minute.** A gap lasts while any of a neighborhood is exposed.

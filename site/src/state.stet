@@ -49,13 +49,12 @@ var noticed = Set<Subject>()
 // This is the crew for which a post is being picked. The clock waits meanwhile, so it stays free.
 pub var picked: Int? = none
 
-// These are the target of the proposal, and the post on the map, that have the pointer or the
-// focus.
-var pointed_proposal: Place? = none
-var pointed_post: Place? = none
+// Each of these has a preview on the map. A crew's "Start now" is in its notice and in its menu.
+pub type Control = card(target: Place) | post(Place) | notice(crew: Int) | menu_item(crew: Int)
+pub type Means = pointer | focus
 
-// This is the crew whose "Start now" has the pointer or the focus.
-var pointed_break: Int? = none
+// These are what has the pointer and what has the focus, with the latest first.
+var pointed: List<(Means, Control)> = []
 
 pub live suggestions = if @today.is_over() {
   []
@@ -66,25 +65,25 @@ pub live suggestions = if @today.is_over() {
 pub live break_notices = notices.notices(@today.network, @today.crews, @today.now)
 pub live offers = @today.offers()
 
-// The map shows the break or the proposal that's pointed at. While the clock is held it falls back
-// on the best one, but draws only its arrows, which leave the gap itself in plain view.
+// The map shows what she pointed at last, but a post comes before any card. While the clock is held
+// it falls back on the best card, but draws only its arrows, which leave the gap in plain view.
 pub live preview = choose_preview()
 
 fn choose_preview() -> Effect {
-  if @pointed_break is some(crew) {
-    return Effect { lost: coverage.left_by(@today.network, @today.crews, @today.crew(crew)) }
+  has_post = @pointed.any(((_, control)) => control is :post(_))
+  for (_, control) in @pointed {
+    match control {
+      :notice(crew) | :menu_item(crew) =>
+        return Effect { lost: coverage.left_by(@today.network, @today.crews, @today.crew(crew)) }
+      :post(post) if @picked is some(crew) => return outlook_of(crew, post).effect
+      :card(target) if not has_post
+        and @suggestions.first_where(it => it.target == target) is some(shown) =>
+        return shown.proposal.outlook.effect
+      else => {}
+    }
   }
 
-  if @suggestions.first_where(it => it.target == @pointed_proposal) is some(shown) {
-    return shown.proposal.outlook.effect
-  }
-
-  if @picked is some(crew) {
-    post = @pointed_post else return Effect {}
-    return outlook_of(crew, post).effect
-  }
-
-  if @pace == :held and @suggestions.first() is some(best) {
+  if @picked is none and @pace == :held and @suggestions.first() is some(best) {
     return Effect { moves: best.proposal.moves }
   }
 
@@ -96,16 +95,15 @@ pub fn outlook_of(crew: Int, post: Place) -> Outlook {
   standby.outlook_of(@today.network, @today.crews, [Move { crew, to: post }], @today.now)
 }
 
-pub fn point_at_proposal(target: Place?) { @pointed_proposal = target }
+pub fn point_at(means: Means, control: Control?) {
+  @pointed.retain(((other, _)) => other != means)
+  if control is some(entered) { @pointed.insert(0, (means, entered)) }
+}
 
-pub fn point_at_post(post: Place?) { @pointed_post = post }
-
-pub fn point_at_break(crew: Int?) { @pointed_break = crew }
-
-// A button that's withdrawn never hears the pointer or the focus leave, so each "Start now" runs
-// this for as long as it's drawn.
-pub fn end_preview_on_exit(crew: Int) {
-  on_exit(() => if @pointed_break == crew { @pointed_break = none })
+// A control that's withdrawn never hears the pointer or the focus leave, so each runs this for as
+// long as it's drawn.
+pub fn end_preview_on_exit(control: Control) {
+  on_exit(() => @pointed.retain(((_, other)) => other != control))
   await sleep(forever)
 }
 
@@ -114,7 +112,6 @@ pub fn can_pick(crew: Int) -> Bool { @today.crew(crew).is_free() and not @today.
 // Picking the same crew again lets it go.
 pub fn pick(crew: Int?) {
   @picked = if crew is some(number) and can_pick(number) and crew != @picked { crew } else { none }
-  @pointed_post = none
 }
 
 pub fn send_picked(post: Place) {
@@ -151,7 +148,7 @@ pub fn send_nearer(offer: Offer) {
 }
 
 fn after_deciding() {
-  let_go()
+  @picked = none
   if @pace == :held and not (@stops_for_big_ones and has_big_move()) { run() }
   hold_for_new_notice()
 }
@@ -208,14 +205,9 @@ pub fn pause() {
 
 // The clock never runs behind the review.
 pub fn show(chosen: Screen) {
-  let_go()
+  @picked = none
   @screen = chosen
   if chosen == :review { pause() }
-}
-
-// Forgets whatever was picked or pointed at.
-fn let_go() {
-  (@picked, @pointed_proposal, @pointed_post, @pointed_break) = (none, none, none, none)
 }
 
 pub fn set_speed(chosen: Speed) { @speed = chosen }

@@ -10,7 +10,7 @@ pub view BreakNotice(notice: Notice) {
   live medic = words.medic(notice.crew)
   live names = coverage.exposures(notice.places).map(exposure => exposure.neighborhood.title)
 
-  task end_preview { await state.end_preview_on_exit(notice.crew) }
+  task end_preview { await state.end_preview_on_exit(:notice(notice.crew)) }
 
   // Another notice may take this one's place at once, and a double click mustn't answer that too.
   fn give(click: PointerEvent, order: BreakOrder) {
@@ -25,10 +25,10 @@ pub view BreakNotice(notice: Notice) {
         class="small"
         aria-label="Start now: {@medic}'s break"
         on.click={give(event, :start)}
-        on.pointerenter={state.point_at_break(notice.crew)}
-        on.pointerleave={state.point_at_break(none)}
-        on.focusin={state.point_at_break(notice.crew)}
-        on.focusout={state.point_at_break(none)}
+        on.pointerenter={state.point_at(:pointer, :notice(notice.crew))}
+        on.pointerleave={state.point_at(:pointer, none)}
+        on.focusin={state.point_at(:focus, :notice(notice.crew))}
+        on.focusout={state.point_at(:focus, none)}
       >
         {BreakOrder.start.title}
       </button>

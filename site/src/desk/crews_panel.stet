@@ -77,14 +77,14 @@ view BreakMenu(crew: Crew) {
 view StartItem(crew: Crew) {
   live cost = coverage.cost_of_break(state.today.network, state.today.crews, crew)
 
-  task end_preview { await state.end_preview_on_exit(crew.number) }
+  task end_preview { await state.end_preview_on_exit(:menu_item(crew.number)) }
 
   <menus.MenuItem
     on.click={state.order_break(crew.number, :start)}
-    on.pointerenter={state.point_at_break(crew.number)}
-    on.pointerleave={state.point_at_break(none)}
-    on.focusin={state.point_at_break(crew.number)}
-    on.focusout={state.point_at_break(none)}
+    on.pointerenter={state.point_at(:pointer, :menu_item(crew.number))}
+    on.pointerleave={state.point_at(:pointer, none)}
+    on.focusin={state.point_at(:focus, :menu_item(crew.number))}
+    on.focusout={state.point_at(:focus, none)}
   >
     "{BreakOrder.start.title} " <small class="cost">"costs {@cost.with_commas()} residents"</small>
   </menus.MenuItem>

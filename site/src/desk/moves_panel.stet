@@ -11,13 +11,7 @@ import ./break_notice { BreakNotice }
 import ./send_notice { SendNotice }
 
 pub view MovesPanel() {
-  // A card that's withdrawn from under the pointer never hears it leave, so the panel listens too.
-  <section
-    class="panel"
-    aria-label="Proposed moves"
-    tabindex="-1"
-    on.pointerleave={state.point_at_proposal(none)}
-  >
+  <section class="panel" aria-label="Proposed moves" tabindex="-1">
     <h2>
       "Proposed moves"
       <label>
@@ -58,13 +52,15 @@ view MoveCard(suggestion: Suggestion) {
   live outlook = @proposal.outlook
   live effect = @outlook.effect
 
+  task end_preview { await state.end_preview_on_exit(:card(suggestion.target)) }
+
   <article
     class="move"
     class.shown={state.preview.moves == @proposal.moves}
-    on.pointerenter={state.point_at_proposal(suggestion.target)}
-    on.pointerleave={state.point_at_proposal(none)}
-    on.focusin={state.point_at_proposal(suggestion.target)}
-    on.focusout={state.point_at_proposal(none)}
+    on.pointerenter={state.point_at(:pointer, :card(suggestion.target))}
+    on.pointerleave={state.point_at(:pointer, none)}
+    on.focusin={state.point_at(:focus, :card(suggestion.target))}
+    on.focusout={state.point_at(:focus, none)}
   >
     <header>
       <b class="gain">"{words.signed(@proposal.gain())} residents"</b>

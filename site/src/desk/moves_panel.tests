@@ -151,3 +151,15 @@ test "a card doesn't warn of a break that it brings forward" {
 test "a card starts a crew that's on the road from the junction that it will reach next" {
   expect desk_at("16:09").texts(css(".way"))[0] == "Near Union Street → Customs House"
 }
+
+test "of two cards the map shows the one that she turned to last, and then the other again" {
+  tab = open_tab("/")
+  tab.focus(relay)
+  tab.hover("Accept the move to West Circle")
+  expect tab.texts(css(".move.shown .gain")) == ["+7,500 residents"]
+  tab.hover(css(".clock"))
+  expect tab.texts(css(".move.shown .gain")) == ["+13,500 residents"]
+  tab.focus("Run")
+  expect tab.texts(css(".move.shown .gain")) == ["+14,200 residents"]
+  expect tab.count(css(".arrow")) == 1 and tab.count(css(".gained, .lost")) == 0
+}

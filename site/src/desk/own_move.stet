@@ -32,6 +32,8 @@ view PostChoice(crew: Crew, post: Place) {
   live drive = words.minutes(state.today.network.seconds(crew.position, post))
   live loses_break = advice.break_cost(state.today.network, crew, post, state.today.now) == :lost
 
+  task end_preview { await state.end_preview_on_exit(:post(post)) }
+
   <g
     class="choice"
     class.better={@gain > 0}
@@ -42,10 +44,10 @@ view PostChoice(crew: Crew, post: Place) {
     on.click={state.send_picked(post)}
     on.keydown.enter={state.send_picked(post)}
     on.keydown.space.prevent={state.send_picked(post)}
-    on.pointerenter={state.point_at_post(post)}
-    on.pointerleave={state.point_at_post(none)}
-    on.focusin={state.point_at_post(post)}
-    on.focusout={state.point_at_post(none)}
+    on.pointerenter={state.point_at(:pointer, :post(post))}
+    on.pointerleave={state.point_at(:pointer, none)}
+    on.focusin={state.point_at(:focus, :post(post))}
+    on.focusout={state.point_at(:focus, none)}
   >
     <circle r="15"/>
     <rect x="-34" y="-52" width="68" height="35" rx="6"/>
