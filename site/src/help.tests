@@ -55,3 +55,10 @@ test "the help opens at its start, even where it has to scroll" {
   tab.click("Help")
   expect tab.bounding_box(css("dialog h2")).y > 0.0
 }
+
+test "the help doesn't promise another crew to the call that a sent one leaves" {
+  tab = open_tab("/")
+  tab.click("Help")
+  expect tab.has_text(css("dialog"), "takes its turn in the queue")
+  expect not tab.has_text(css("dialog"), "gets another crew")
+}

@@ -8,6 +8,8 @@ with test_tabs
 
 fn offers(tab: BrowserTab) -> List<Text> { tab.texts(css(".offer b")) }
 
+fn warnings(tab: BrowserTab) -> List<Text> { tab.texts(css(".offer p")) }
+
 fn row(tab: BrowserTab, crew: Int) -> Text {
   tab.texts(css("[data-row='{crew}'] .lines *")).join(": ")
 }
@@ -180,4 +182,76 @@ test "a double click doesn't answer the notice that slides under it" {
   ]
   tab.double_click("Send Medic 4 to Net Lofts")
   expect offers(tab) == ["Medic 1 could reach Salt Pans 12 min 10 s sooner than Medic 5"]
+}
+
+test "a notice says how much longer the patient that its crew would leave would wait" {
+  set_time_limit(120s)
+  tab = desk_on(6, "17:42")
+  tab.click("Close Harbor Bridge")
+  expect offers(tab) == ["Medic 1 could reach West Quay 3 min sooner than Medic 6"]
+  expect warnings(tab)
+    == ["It would leave the routine call at Windmill, which would be reached 13 min 30 s later."]
+  sends = each(true, false)
+  if sends { tab.click("Send Medic 1 to West Quay") }
+  run_until(tab, "18:10")
+  expect last_call_at(tab, "Windmill").0 == if sends { "26:20" } else { "12:50" }
+}
+
+test "a free crew's notice has no such line" {
+  tab = desk_at("14:27")
+  tab.click("Close Harbor Bridge")
+  expect offers(tab) == [chandlers] and warnings(tab).is_empty()
+}
+
+// Opens this day at 14:00 with a busy hour, and a clock that's running and doesn't stop.
+fn busy_desk_on(day: Int) -> BrowserTab {
+  tab = desk_on(day - 1, "14:01")
+  for label in ["Review", "Start day {day}", "Abandon it", "Start a busy hour", "Run"] {
+    tab.click(label)
+  }
+
+  tab
+}
+
+test "the call that's left may be reached sooner, and its line keeps up with the clock" {
+  set_time_limit(120s)
+  tab = busy_desk_on(5)
+  (sent_at, waited) = each(("", "41:10"), ("14:56", "31:50"), ("15:01", "41:50"))
+  for (time, ending) in [("14:56", "9 min 20 s sooner"), ("15:01", "40 s later")] {
+    run_until(tab, time)
+    if time == "14:56" {
+      expect offers(tab).has("Medic 4 could reach Chandlers Row 12 min sooner than Medic 2")
+    }
+
+    expect warnings(tab)
+      == ["It would leave the routine call at The Dunes, which would be reached {ending}."]
+    if time == sent_at {
+      tab.click("Send Medic 4 to Chandlers Row")
+      break
+    }
+  }
+
+  run_until(tab, "15:40")
+  expect last_call_at(tab, "The Dunes").0 == waited
+}
+
+test "the line allows for a call that has to wait for a crew" {
+  set_time_limit(120s)
+  tab = busy_desk_on(4)
+  for hour in 15..=18 {
+    run_until(tab, "{hour}:00")
+    tab.click("Start a busy hour")
+  }
+
+  run_until(tab, "18:59")
+  tab.click("Close Harbor Bridge")
+  expect offers(tab).has("Medic 1 could reach Lighthouse 5 min 20 s sooner than Medic 4")
+  expect warnings(tab).has(
+    "It would leave the routine call at Cathedral Close, which would be reached 11 min 10 s later."
+  )
+  sends = each(true, false)
+  if sends { tab.click("Send Medic 1 to Lighthouse") }
+  expect tab.texts(css(".open-call small")).has("Cathedral Close, no crew yet") == sends
+  run_until(tab, "19:20")
+  expect last_call_at(tab, "Cathedral Close").0 == if sends { "24:00" } else { "12:50" }
 }
