@@ -7,6 +7,7 @@ import ../rules/advice
 import ../rules/county { Place }
 import ../rules/coverage
 import ../rules/dispatch
+import ../rules/helpers as model
 import ../rules/notices
 import ../rules/rerun
 import ../rules/roads { Bridge }
@@ -68,6 +69,15 @@ fn read_offers(tab: BrowserTab, twin: Shift) {
   expect tab.texts(css(".offer b")) == twin.offers().map(
     it => "Medic {it.crew} could reach {it.call.place.title} {words.span(it.saving)} sooner than Medic {it.relieved}"
   )
+  expect tab.texts(css(".offer p"))
+    == twin.offers().filter_map(it => model.expected_delay(twin, it)).map(((call, delay)) => {
+      (minutes, seconds) = (delay.abs() / 60, delay.abs() % 60)
+      var parts = List<Text>()
+      if minutes > 0 { parts.push("{minutes} min") }
+      if seconds > 0 { parts.push("{seconds} s") }
+      parts.push(if delay > 0 { "later" } else if delay < 0 { "sooner" } else { "just as soon" })
+      "It would leave the {call.urgency.name} call at {call.place.title}, which would be reached {parts.join(" ")}."
+    })
 }
 
 fn read_cards(tab: BrowserTab, twin: Shift) {
@@ -138,6 +148,31 @@ test "through a hard shift, the desk shows the coverage, calls and cards that th
   }
 
   expect rare_phrases.all(phrase => seen.has(phrase))
+}
+
+test "through a busy shift with bridges that come and go, each notice owns up to the call it'd leave" {
+  set_time_limit(120s)
+  tab = desk_at("14:00")
+  var twin = rerun.opening(1), rng = random.new(36), lines = List<Text>()
+  while twin.now < 6 * 3600 - 60 {
+    if not twin.is_busy() {
+      tab.click("Start a busy hour")
+      twin.obey(:busy_hour)
+    }
+
+    if rng.below(4) == 0 {
+      bridge = Bridge.all[rng.below(3)]
+      tab.press_in(css(".trouble button", showing: bridge.title), "enter")
+      twin.obey(:toggle(bridge))
+    }
+
+    for _ in 0..6 { twin.step() }
+    run_until(tab, words.clock(twin.now))
+    read_offers(tab, twin)
+    lines.append(tab.texts(css(".offer p")))
+  }
+
+  expect ["later.", "sooner.", "just as soon."].all(end => lines.any(line => line.ends_with(end)))
 }
 
 fn has_big_card(shift: Shift) -> Bool {

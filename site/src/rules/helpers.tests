@@ -3,11 +3,13 @@ import ./breaks { BreakOrder }
 import ./calls { Call }
 import ./county
 import ./crew { Crew }
+import ./dispatch
 import ./network { Network }
 import ./rerun
 import ./roads { Bridge }
 import ./shift { Shift }
 import ./standby { Move }
+import ./takeover { Offer }
 import ./work
 
 // Returns the call that the crew is driving to or looking after.
@@ -36,6 +38,27 @@ pub fn left_alone(network: Network, crew: Crew, now: Int) -> List<Int?> {
     :ahead => crew.breaks[i].opens + if crew.breaks[i].is_held { 45 * 60 } else { 0 }
     :lost(_, _) => none
   })
+}
+
+// Runs the crews on with no new calls, and no end to the shift, until one is treating this patient.
+fn treated_at(shift: Shift, call: Call) -> Int {
+  var crews = copy shift.crews, waiting = shift.open_calls(), time = shift.now
+  while waiting.has(call) {
+    time += 10
+    work.advance(shift.network, edit crews, time)
+    waiting.retain(it => not crews.any(crew => crew.duty is :treating(patient, _) and patient == it))
+    dispatch.assign(shift.network, edit crews, waiting, time)
+  }
+
+  time
+}
+
+// Returns the call that the offered crew is driving to, and how much longer Send would make it wait.
+pub fn expected_delay(shift: Shift, offer: Offer) -> (Call, Int)? {
+  left = try call_of(shift.crew(offer.crew))
+  var sent = copy shift
+  sent.obey(:take_over(offer.call.number, offer.crew))
+  (left, treated_at(sent, left) - treated_at(shift, left))
 }
 
 pub fn unmoved_until(day: Int, time: Int) -> Shift {
