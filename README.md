@@ -131,7 +131,7 @@ These are proved.
   without by just the time that was worked out.
 
 That time is for this call alone. If you send a crew that was driving to another, that one goes back in
-the queue, and may lose more time than this one gains.
+the queue, and may lose more time than this one gains. The notice gives that time too.
 
 That every offer gets its notice, in the queue's order, the choice between crews that are equally near,
 and where a crew goes once it's stood down are only tested. A test also checks that shifts without Send
@@ -154,18 +154,21 @@ and on the clock's steps, is checked at run time wherever it isn't proved. The c
 
 ## Sending a nearer crew
 
-**A question for the owner.** The ticket offers a crew that's on the road to "another call", and the
-brief says that a crew is diverted only to a more urgent one. The brief's rule is kept. So such a crew
-is offered only for a call that's strictly more urgent than its own, and otherwise the next nearest is,
-if it saves enough. Should Send be an exception to that rule?
+Send is no exception to the rule that a crew is diverted only to a more urgent call. A crew that's on the
+road to one is offered only for a call that's strictly more urgent than its own, and otherwise the next
+nearest is, if it saves enough.
 
 - **A notice** shows above the cards while another crew could reach a call over two minutes sooner than
   the one that's driving there. A call has one at most, and they're in the queue's order.
 - **The crew that's offered** is free, or driving to a less urgent call. It's never with a patient,
   restocking or on a break. Of several it's the nearest, then a free one, then the lowest number.
 - **Send** gives it the call at once. The crew that it relieves stands down: it's free where it is, and
-  goes on as any crew that comes free. A call that's left without a crew gets another at once, in the
-  usual way.
+  goes on as any crew that comes free. A call that's left without a crew takes its turn in the queue, so
+  it may have to wait for one.
+- **If the crew is driving to another call,** the notice says how much later or sooner that one would be
+  reached. The time compares Send with no Send, both left alone, even past 20:00 or if that call must first
+  wait for a crew. It speaks of that one call only. Other calls may gain or lose too, as when the one that's
+  left takes their crew or their turn, and the notice doesn't say so.
 - **The clock** stops as it does for a break's notice, once for each call, and Send runs it on as a break
   order does. The choices under "Managing breaks" go for these notices too.
 - **In the review,** only "Your moves" replays Send, and it doesn't count as a crew moved. The call's note

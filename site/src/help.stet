@@ -58,7 +58,8 @@ pub view Help() {
         <li>
           <b>"Send a nearer crew."</b>
           " A notice offers one that would reach a call over two minutes sooner, and stops the clock once for that call. "
-          "It's free, or on its way to a less urgent call, which then gets another crew. "
+          "It's free, or on its way to a less urgent call, which then takes its turn in the queue. "
+          "The notice says how much later or sooner that call would be reached. "
           "Send gives it the call, and the crew that it relieves stands down, free where it is."
         </li>
         <li>

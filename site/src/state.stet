@@ -73,12 +73,13 @@ fn choose_preview() -> Effect {
   has_post = @pointed.any(((_, control)) => control is :post(_))
   for (_, control) in @pointed {
     match control {
-      :notice(crew) | :menu_item(crew) =>
-        return Effect { lost: coverage.left_by(@today.network, @today.crews, @today.crew(crew)) }
+      :notice(crew) | :menu_item(crew) => return Effect {
+        lost: coverage.left_by(@today.network, @today.crews, @today.crew(crew)),
+      }
       :post(post) if @picked is some(crew) => return outlook_of(crew, post).effect
-      :card(target) if not has_post
-        and @suggestions.first_where(it => it.target == target) is some(shown) =>
-        return shown.proposal.outlook.effect
+      :card(target)
+        if not has_post and @suggestions.first_where(it => it.target == target) is some(shown) =>
+          return shown.proposal.outlook.effect
       else => {}
     }
   }

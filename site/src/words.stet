@@ -10,8 +10,9 @@ pub fn stopwatch(seconds: Int) -> Text { "{seconds / 60}:{(seconds % 60).zero_pa
 // This rounds up, so that nothing is promised sooner than it can happen.
 pub fn minutes(seconds: Int) -> Text { "{seconds.ceil_div(60)} min" }
 
-// This is exact, and leaves out the seconds if there are none.
+// This is exact, and leaves out the minutes or the seconds if there are none.
 pub fn span(seconds: Int) -> Text {
+  if seconds < 60 { return "{seconds} s" }
   if seconds % 60 == 0 { minutes(seconds) } else { "{seconds / 60} min {seconds % 60} s" }
 }
 
@@ -61,7 +62,7 @@ pub fn status_of(crew: Crew) -> Status {
 expect [0, 59, 3660, 21_600].map(clock) == ["14:00", "14:00", "15:01", "20:00"]
 expect [0, 65, 4000].map(stopwatch) == ["0:00", "1:05", "66:40"]
 expect [60, 70].map(minutes) == ["1 min", "2 min"]
-expect [130, 180, 3690].map(span) == ["2 min 10 s", "3 min", "61 min 30 s"]
+expect [40, 60, 130, 180, 3690].map(span) == ["40 s", "1 min", "2 min 10 s", "3 min", "61 min 30 s"]
 expect [0, 51_700, 103_399, 103_400].map(percent) == ["0.0%", "50.0%", "99.9%", "100%"]
 expect [-1200, 0, 1200].map(signed) == ["−1,200", "+0", "+1,200"]
 expect [1, 2, 3].map(count => listing(["A", "B", "C"][..count])) == ["A", "A and B", "A, B and C"]

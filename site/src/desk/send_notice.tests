@@ -1,4 +1,4 @@
-import test_tabs { BrowserTab, css, wait }
+import test_tabs { BrowserTab, css, role, wait }
 import ./helpers {
   break_line, desk_at, desk_on, is_waiting_at, last_call_at, order_break, run_until, send,
   turn_stops_on,
@@ -253,5 +253,8 @@ test "the line allows for a call that has to wait for a crew" {
   if sends { tab.click("Send Medic 1 to Lighthouse") }
   expect tab.texts(css(".open-call small")).has("Cathedral Close, no crew yet") == sends
   run_until(tab, "19:20")
+
+  // There have been so many calls that this one is on the list's second page.
+  for label in ["Review", role(:tab, "Calls"), "Next page"] { tab.click(label) }
   expect last_call_at(tab, "Cathedral Close").0 == if sends { "24:00" } else { "12:50" }
 }

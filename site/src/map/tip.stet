@@ -1,4 +1,5 @@
-// A place's tooltip. Stet's own keeps the words that it opened with, and these change with the county.
+// A place's tooltip. Stet's own keeps the words that it opened with, and these change with the
+// county.
 import widgets/floating
 import ../rules/county { Place }
 import ../rules/coverage
@@ -24,7 +25,9 @@ pub helper tip_state() {
     @pointed = place
   }
 
-  pub fn enter(entered: Place) { point_after(if @place is none { delay } else { 0ms }, entered) }
+  pub fn enter(entered: Place) {
+    point_after(if @place is none { delay } else { 0ms }, entered)
+  }
 
   pub fn leave() { point_after(grace, none) }
 

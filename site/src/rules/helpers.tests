@@ -46,14 +46,17 @@ fn treated_at(shift: Shift, call: Call) -> Int {
   while waiting.has(call) {
     time += 10
     work.advance(shift.network, edit crews, time)
-    waiting.retain(it => not crews.any(crew => crew.duty is :treating(patient, _) and patient == it))
+    waiting.retain(
+      it => not crews.any(crew => crew.duty is :treating(patient, _) and patient == it)
+    )
     dispatch.assign(shift.network, edit crews, waiting, time)
   }
 
   time
 }
 
-// Returns the call that the offered crew is driving to, and how much longer Send would make it wait.
+// Returns the call that the offered crew is driving to, and how much longer Send would make it
+// wait.
 pub fn expected_delay(shift: Shift, offer: Offer) -> (Call, Int)? {
   left = try call_of(shift.crew(offer.crew))
   var sent = copy shift

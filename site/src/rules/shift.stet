@@ -10,7 +10,7 @@ import ./dispatch { is_more_urgent }
 import ./network { Network, Position }
 import ./roads { Bridge, step_seconds }
 import ./standby { Move, covered_on_arrival }
-import ./takeover { Offer }
+import ./takeover { Delay, Offer }
 import ./work
 
 part proofs/shift
@@ -198,6 +198,31 @@ pub fn Shift.offers(self) -> List<Offer> {
   claim every offer in result { takeover.is_sound(@network, @crews, offer) }
 
   if @is_over() { [] } else { takeover.offers(@network, @crews, @open_calls()) }
+}
+
+// Says what Send would do to the call that the offered crew is driving to, if it has one.
+pub fn Shift.delay_from(self, offer: Offer) -> Delay? {
+  :responding(call) = @crews[offer.crew - 1].duty else return none
+  var sent = copy self
+  sent.obey(:take_over(offer.call.number, offer.crew))
+  Delay { call, seconds: foreseen_arrival(sent, call) - foreseen_arrival(self, call) }
+}
+
+// Returns when a call is reached if the shift is left alone. Every crew comes free in the end, and
+// the road over the dam never closes, so it always is.
+fn foreseen_arrival(shift: Shift, call: Call) -> Int {
+  var later = copy shift
+  loop {
+    if later.reached.get(call.number) is some(at) { return at }
+    later = after_quiet_step(later)
+  }
+}
+
+// This is a step in which no call comes in, and it goes on past the end of the shift.
+fn after_quiet_step(take shift: Shift) -> Shift {
+  shift.move_crews()
+  shift.send_crews()
+  shift
 }
 
 pub fn Shift.step(edit self) {

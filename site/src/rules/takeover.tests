@@ -4,7 +4,7 @@ import ./calls { Urgency }
 import ./county { Place }
 import ./crew { Duty }
 import ./findings { CrewChange }
-import ./helpers { call_of, unmoved_until }
+import ./helpers { call_of, expected_delay, unmoved_until }
 import ./network { Position }
 import ./rerun
 import ./roads { Bridge }
@@ -224,13 +224,25 @@ fn check_send(edit shift: Shift, offer: Offer) -> List<Text> {
     cases.push(if sent == shift.now + 10 { "on the spot" } else { "timed" })
   }
 
+  delay = before.delay_from(offer)
+  expect delay.map(it => (it.call, it.seconds)) == expected_delay(before, offer)
+  if delay is some(left)
+      and (reached_at(shift, left.call), reached_at(before, left.call))
+        is (some(sent), some(unsent)) {
+    expect sent - unsent == left.seconds
+    cases.push(if sent > unsent { "left for later" } else { "left, and no later" })
+  }
+
   if not before.crew(offer.crew).is_free() { cases.push("diverted") }
   if not shift.crew(offer.relieved).is_free() { cases.push("sent out again") }
   if shift.crew(offer.relieved).post != before.crew(offer.relieved).post { cases.push("new post") }
   cases
 }
 
-const rare_cases: List<Text> = ["timed", "on the spot", "diverted", "sent out again", "new post"]
+const rare_cases: List<Text> = [
+  "timed", "on the spot", "diverted", "sent out again", "new post", "left for later",
+  "left, and no later",
+]
 
 // Works a shift with random bridges, moves and busy hours, in which she often sends.
 fn check_restless_shift(day: Int, seed: u8) -> List<Text> {
@@ -285,4 +297,28 @@ test "a call that Send leaves without a crew can divert another, whose call gets
 
   // Medic 1 was stood down, so it doesn't count as diverted.
   expect calls.map(call => shift.diversions(call).map(change => change.crew)) == [[], [2], [3]]
+}
+
+// A bridge that closes in the last five minutes brings up offers that the shift won't see through.
+test "the delay to the call that's left is counted past the end of the shift" {
+  set_time_limit(120s)
+  var delays = List<Int>()
+  for day in 1..=20 {
+    var shift = rerun.opening(day)
+    while shift.now < 6 * 3600 - 5 * 60 {
+      shift.obey(:busy_hour)
+      shift.step()
+    }
+
+    for bridge in Bridge.all {
+      shift.obey(:toggle(bridge))
+      for offer in shift.offers() {
+        delay = shift.delay_from(offer)
+        expect delay.map(it => (it.call, it.seconds)) == expected_delay(shift, offer)
+        if delay is some(left) { delays.push(left.seconds) }
+      }
+    }
+  }
+
+  expect delays.any(seconds => seconds > 5 * 60)
 }
