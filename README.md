@@ -35,7 +35,7 @@ Several of the rules below share two limits.
   crew takes just that long. One test compares every pair of places with a plainer search, for every
   set of closed bridges.
 - **What the page foresees is proved only for a shift that's left alone.** That goes for a move's gain,
-  the time that Send saves and the time of a break. Left alone means that until then no call comes in,
+  the times that Send saves and costs, and the time of a break. Left alone means that until then no call comes in,
   no bridge closes or reopens, you give no other order, and the shift doesn't end. Otherwise a move can
   end up covering fewer people than no move would, and a patient can wait longer with Send than without.
 
@@ -131,10 +131,12 @@ These are proved.
   without by just the time that was worked out.
 
 That time is for this call alone. If you send a crew that was driving to another, that one goes back in
-the queue, and may lose more time than this one gains. The notice gives that time too.
+the queue, and may lose more time than this one gains. It's proved that a time is worked out for it exactly
+when the crew is driving to a call, and that, left alone, that call is reached later or sooner by just that
+time, even if it has to wait for a crew. A time that runs past 20:00 is only tested, against a plainer model.
 
-That every offer gets its notice, in the queue's order, the choice between crews that are equally near,
-and where a crew goes once it's stood down are only tested. A test also checks that shifts without Send
+That every offer gets its notice, in the queue's order, the notice's words, the choice between crews that
+are equally near, and where a crew goes once it's stood down are only tested. A test also checks that shifts without Send
 run and score as they did before it was added.
 
 ### What else is only tested

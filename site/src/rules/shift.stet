@@ -211,11 +211,27 @@ pub fn Shift.delay_from(self, offer: Offer) -> Delay? {
 // Returns when a call is reached if the shift is left alone. Every crew comes free in the end, and
 // the road over the dam never closes, so it always is.
 fn foreseen_arrival(shift: Shift, call: Call) -> Int {
+  proved require not shift.reached.has(call.number)
+  spec steps = (result - shift.now) / step_seconds
+  claim result > shift.now and result % step_seconds == 0
+  claim left_alone(shift, steps).reached.get(call.number) == result
+  claim every earlier in 0..steps { not left_alone(shift, earlier).reached.has(call.number) }
+
   var later = copy shift
   loop {
-    if later.reached.get(call.number) is some(at) { return at }
+    invariant later.now >= shift.now and not later.reached.has(call.number)
+    invariant identical(later, left_alone(shift, (later.now - shift.now) / step_seconds))
+    invariant every earlier in 0..=(later.now - shift.now) / step_seconds {
+      not left_alone(shift, earlier).reached.has(call.number)
+    }
+
     later = after_quiet_step(later)
+    if later.reached.get(call.number) is some(at) { return at }
   }
+}
+
+spec fn left_alone(shift: Shift, steps: Int) -> Shift {
+  if steps <= 0 { shift } else { after_quiet_step(left_alone(shift, steps - 1)) }
 }
 
 // This is a step in which no call comes in, and it goes on past the end of the shift.
@@ -263,6 +279,11 @@ pub fn Shift.step(edit self) {
       and (old self).has_crew_for_each_call()
       and @calls == old @calls {
     @crews == work.advanced(@network, old @crews, @now) and @has_crew_for_each_call()
+  }
+
+  // If no call comes in, the step is just the one that Send's notice supposes.
+  claim if not (old self).is_over() and @calls == old @calls {
+    identical(self, after_quiet_step(old self))
   }
 
   if @is_over() { return }

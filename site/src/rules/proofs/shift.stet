@@ -117,6 +117,44 @@ fn arrival(shift: Shift, i: Int, call: Call) -> Int? {
   }
 }
 
+// Runs a shift on with Send and without. The notice speaks of a call exactly if the offered crew is
+// driving to it. Unless a call comes in or the shift ends first, that one is reached later by just
+// the time that was shown.
+pub fn delays_as_shown(shift: Shift, offer: Offer) -> Bool {
+  proved require shift.offers().has(offer)
+  claim result
+
+  duty = shift.crews[offer.crew - 1].duty
+  said = shift.delay_from(offer) else return duty is :standby
+  if duty != :responding(said.call) { return false }
+  var sent = copy shift
+  sent.obey(:take_over(offer.call.number, offer.crew))
+  with_send = reached_at(sent, said.call) else return true
+  without = reached_at(shift, said.call) else return true
+  with_send - without == said.seconds
+}
+
+// Leaves a shift alone, and returns when a call is reached, whether or not it has a crew yet.
+fn reached_at(shift: Shift, call: Call) -> Int? {
+  proved require not shift.reached.has(call.number)
+  claim result is none or result == foreseen_arrival(shift, call)
+
+  foreseen = foreseen_arrival(shift, call)
+  var later = copy shift
+  loop {
+    invariant shift.now <= later.now < foreseen and later.calls == shift.calls
+    invariant identical(later, left_alone(shift, (later.now - shift.now) / step_seconds))
+    invariant not later.reached.has(call.number)
+
+    if later.is_over() { return none }
+    later.step()
+    if later.calls != shift.calls { return none }
+    prove identical(later, left_alone(shift, (later.now - shift.now) / step_seconds))
+    prove later.reached.has(call.number) == (later.now == foreseen)
+    if later.reached.get(call.number) is some(at) { return at }
+  }
+}
+
 // A step takes ten seconds off a drive, and the crew is there when none are left.
 fn drives_on_time(network: Network, position: Position, goal: Place) -> Bool {
   if position.is_at(goal) { return true }
