@@ -3,6 +3,7 @@ import ../desk/helpers {
   break_line, break_orders, desk_at, desk_on, last_call_at, order_break, pick, post_label,
   run_until, send,
 }
+import ../rules/county { Place }
 
 with test_tabs
 
@@ -384,4 +385,29 @@ test "a call's notes give its diversions and takeovers in order" {
   run_until(tab, "16:00")
   expect last_call_at(tab, "Market Square").1
     == "Medic 4 diverted at 15:14. Medic 2 took over at 15:15"
+}
+
+fn replay_of(tab: BrowserTab) -> List<Text> { tab.texts(css(".replay time, .replay .covered")) }
+
+test "Lowest counts the present step, and the replay opens on it" {
+  tab = open_tab("/")
+  tab.click("Run")
+  wait(10s)
+  expect tab.texts(css(".clock")) == ["14:12"] and tab.texts(css(".covered")) == ["70.5%"]
+  tab.click("Review")
+  expect tab.texts(css(".scores tbody td:nth-child(2)"))[..2] == ["83.4%", "83.4%"]
+  expect tab.texts(css(".scores tbody td:nth-child(3)"))[..2] == ["70.5%", "70.5%"]
+  expect replay_of(tab) == ["14:12:10", "70.5%"] and has_pin(tab, :net_lofts)
+}
+
+fn has_pin(tab: BrowserTab, place: Place) -> Bool {
+  tab.count(css(".call[transform='translate({place.x} {place.y})']")) == 1
+}
+
+test "Lowest counts a dip that's over within the minute" {
+  set_time_limit(120s)
+  tab = desk_on(36, "14:01")
+  wait(40s)
+  expect tab.texts(css(".scores tbody td:nth-child(3)"))[..2] == ["0.0%", "0.0%"]
+  expect replay_of(tab) == ["14:49:30", "0.0%"] and tab.count(css(".ambulance.free")) == 0
 }
