@@ -61,6 +61,32 @@ test "each run in a review is the shift that working that way would have given" 
   expect again.shift == advised and again.frames.map(frame => frame.covered) == advised_cover
 }
 
+// Her orders fall on any step, and so does the review. A step is seen once its orders are given.
+test "in each row, Lowest is the least that the desk would have shown in any step" (
+  day: u8,
+  policy: Policy,
+  turns: [(Bridge, u8); 4],
+  last: Bridge,
+) {
+  set_time_limit(120s)
+  var shift = opening(Int(day)), seen = List<Int>()
+  for (bridge, steps) in turns {
+    shift.obey(:toggle(bridge))
+    if policy == :as_worked { shift.obey(:for_break(Int(steps) % 8 + 1, :start)) }
+    for _ in 0..steps {
+      if policy != :no_moves and shift.now % 60 == 0 { accept_best(edit shift) }
+      seen.push(coverage.covered(shift.network, shift.crews))
+      shift.step()
+    }
+  }
+
+  shift.obey(:toggle(last))
+  seen.push(coverage.covered(shift.network, shift.crews))
+  if shift.now > 0 {
+    expect findings.score(rerun(shift, policy)).lowest == seen.min()
+  }
+}
+
 test "only her own run replays her break orders, in the order in which she gave them" {
   var shift = unmoved_until(1, 15 * 60)
   shift.obey(:moves([Move { crew: 1, to: :market }]))
