@@ -252,7 +252,11 @@ The ticket left these open.
   waits and no crew is picked, it draws just the top card's arrows.
 - **A place's tooltip keeps up with the county.** It stays open as the clock runs, even if an ambulance
   drives under the pointer, until you move off the place, press Escape, click or turn the wheel.
-- **The review samples coverage once a minute.** A gap lasts while any of a neighborhood is exposed.
+- **The review's "Lowest"** is the least of every ten-second step, up to and including the present one,
+  each as it stood after any orders given then. The replay opens on the first step that had yours, and its
+  time has seconds when it isn't on the minute.
+- **The average, the gaps, the timeline and the slider go by minutes.** A gap lasts while any of a
+  neighborhood is exposed.
   A list's replay button goes to the first sample from that moment on, so "15:14" may show 15:15.
 
 ## The code

@@ -5,6 +5,11 @@ import ./rules/crew { Crew }
 // The shift begins at 14:00.
 pub fn clock(seconds: Int) -> Text { "{14 + seconds / 3600}:{(seconds / 60 % 60).zero_pad(2)}" }
 
+// This has seconds if it isn't on the minute.
+pub fn exact_clock(seconds: Int) -> Text {
+  if seconds % 60 == 0 { clock(seconds) } else { "{clock(seconds)}:{(seconds % 60).zero_pad(2)}" }
+}
+
 pub fn stopwatch(seconds: Int) -> Text { "{seconds / 60}:{(seconds % 60).zero_pad(2)}" }
 
 // This rounds up, so that nothing is promised sooner than it can happen.
@@ -60,6 +65,7 @@ pub fn status_of(crew: Crew) -> Status {
 }
 
 expect [0, 59, 3660, 21_600].map(clock) == ["14:00", "14:00", "15:01", "20:00"]
+expect [0, 730, 21_600].map(exact_clock) == ["14:00", "14:12:10", "20:00"]
 expect [0, 65, 4000].map(stopwatch) == ["0:00", "1:05", "66:40"]
 expect [60, 70].map(minutes) == ["1 min", "2 min"]
 expect [40, 60, 130, 180, 3690].map(span) == ["40 s", "1 min", "2 min 10 s", "3 min", "61 min 30 s"]

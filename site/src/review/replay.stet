@@ -1,26 +1,28 @@
-// The map as it was at any minute of the shift.
+// The map as it was at any step of the shift.
 import ../desk/coverage_panel { CoveragePanel }
 import ../map/picture { CountyMap }
 import ../rules/network { Network }
-import ../rules/rerun { Frame }
+import ../rules/rerun { Run }
 import ../words
 
-pub view Replay(frames: [Frame], edit minute: Int) {
-  live frame = frames[@minute]
+// `time` is in seconds. The slider goes by minutes, and stands at `minute`.
+pub view Replay(run: Run, time: Int, minute: Int, on.slide: Int) {
+  live frame = run.frame_at(time)
   live closed = @frame.closed
   live network = Network(@closed)
 
   <aside class="replay">
     <label>
-      <span>"Replay " <time>{words.clock(@minute * 60)}</time></span>
+      <span>"Replay " <time>{words.exact_clock(time)}</time></span>
       <input
         type="range"
         id="replay"
         aria-label="Replay"
-        aria-valuetext={words.clock(@minute * 60)}
+        aria-valuetext={words.exact_clock(time)}
         min="0"
-        max={frames.size - 1}
-        value={edit @minute}
+        max={run.frames.size - 1}
+        value={minute}
+        on.input={on.slide(value)}
       />
     </label>
     <CountyMap network={@network} crews={@frame.crews} calls={@frame.calls}/>

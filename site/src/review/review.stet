@@ -2,7 +2,7 @@
 import widgets/tabs
 import ../state
 import ../rules/findings
-import ../rules/rerun { Policy, Run }
+import ../rules/rerun { Policy }
 import ../rules/shift { Shift }
 import ../words
 import ./lists { BreakList, CallList, GapList, TakenList }
@@ -33,12 +33,15 @@ pub view Review() {
 view Report(shift: Shift) {
   // The dispatcher's own run comes first.
   live runs = Policy.all.map(policy => rerun.rerun(shift, policy))
-  var minute = worst_minute(@runs[0])
+  var time = findings.lowest_at(@runs[0])
+
+  // If the present is on the minute, that minute has no frame yet.
+  live minute = min(@time / 60, @runs[0].frames.size - 1)
   var part = Part.timeline
 
   // On a phone the replay is further down the page, and the focus brings it into view.
   fn seek(to: Int) {
-    @minute = min(to, @runs[0].frames.size - 1)
+    @time = min(to, @runs[0].frames.size - 1) * 60
     Window.focus("replay")
   }
 
@@ -70,7 +73,7 @@ view Report(shift: Shift) {
         </tabs.Tabs>
         <tabs.Panel id="parts" class="part">
           match @part {
-            :timeline => <Timeline runs={@runs} minute={edit @minute}/>
+            :timeline => <Timeline runs={@runs} minute={@minute} on.slide={@time = value * 60}/>
             :gaps => <GapList run={@runs[0]} on.seek={seek(value)}/>
             :breaks => <BreakList run={@runs[0]} on.seek={seek(value)}/>
             :taken => <TakenList run={@runs[0]} on.seek={seek(value)}/>
@@ -79,11 +82,6 @@ view Report(shift: Shift) {
         </tabs.Panel>
       </section>
     </div>
-    <Replay frames={@runs[0].frames} minute={edit @minute}/>
+    <Replay run={@runs[0]} time={@time} minute={@minute} on.slide={@time = value * 60}/>
   </div>
-}
-
-fn worst_minute(run: Run) -> Int {
-  lowest = findings.score(run).lowest
-  run.frames.find_where(frame => frame.covered == lowest) else panic("some minute was the worst")
 }

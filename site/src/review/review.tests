@@ -14,7 +14,8 @@ test "there's nothing to review before the clock has run" {
 }
 
 // Accepts the three-minute move to West Circle, and opens the review just after 14:09. Those
-// ten minutes cover 86,300 residents, then 85,200, then 87,100, and then 93,800 seven times.
+// ten minutes cover 86,300 residents, then 85,200, then 87,100, and then 93,800 seven times. At
+// 14:01:10 it dips to 84,700.
 fn review_of_one_move() -> BrowserTab {
   tab = open_tab("/")
   tab.click("Accept the move to West Circle")
@@ -30,7 +31,7 @@ test "the review sets the shift beside the same one with no moves" {
   expect tab.texts(css(".scores tbody tr:nth-child(2) td"))
     == ["No moves", "83.4%", "83.4%", "1 of 1", "0", "0"]
   expect tab.texts(css(".scores tbody tr:nth-child(1) td"))
-    == ["Your moves", "88.5%", "82.3%", "1 of 1", "1", "0"]
+    == ["Your moves", "88.5%", "81.9%", "1 of 1", "1", "0"]
 }
 
 test "the replay shows the county as it was" {

@@ -8,13 +8,13 @@ import ./crew_lanes { CrewLanes }
 import ./lane { Axis, Lane }
 
 // `runs` has the dispatcher's own first.
-pub view Timeline(runs: [Run], edit minute: Int) {
+pub view Timeline(runs: [Run], minute: Int, on.slide: Int) {
   live frames = runs[0].frames
   live axis = Axis(@frames.size)
   var is_dragging = false
 
   fn seek(event: PointerEvent) {
-    @minute = (event.x / event.width * F64(@axis.span)).to_int_clamped(0, @frames.size - 1)
+    on.slide((event.x / event.width * F64(@axis.span)).to_int_clamped(0, @frames.size - 1))
   }
 
   <section class="timeline" aria-label="Timeline">
@@ -39,7 +39,7 @@ pub view Timeline(runs: [Run], edit minute: Int) {
       on.pointerup={@is_dragging = false}
       on.pointercancel={@is_dragging = false}
     >
-      <div class="cursor" style.left="{@axis.percent(@minute)}%"></div>
+      <div class="cursor" style.left="{@axis.percent(minute)}%"></div>
     </div>
   </section>
 }

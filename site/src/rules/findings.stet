@@ -1,9 +1,11 @@
-// What a review finds in a shift. Coverage is sampled at the start of each minute.
+// What a review finds in a shift. The lowest coverage is of every step, and the gaps and the
+// average go by the start of each minute.
 import ./breaks { Break, Loss }
 import ./calls { Call }
 import ./county { Neighborhood }
 import ./coverage
 import ./rerun { Frame, Policy, Run }
+import ./roads { step_seconds }
 import ./shift { Shift }
 
 // These are the minutes from `from` up to `to`, through which something had one value.
@@ -160,7 +162,7 @@ pub fn score(run: Run) -> Score {
   Score {
     policy: run.policy,
     average: covered.sum() / covered.size,
-    lowest: covered.min() else panic("there's a frame"),
+    lowest: lowest(run),
     timely,
     judged: run.shift.calls.count(call => is_timely(run.shift, call) is not none),
     moves: run.shift.orders.sum(((_, order)) => if order is :moves(moves) {
@@ -170,6 +172,13 @@ pub fn score(run: Run) -> Score {
     }),
     breaks_lost: lost_breaks(run.shift).size,
   }
+}
+
+fn lowest(run: Run) -> Int { run.covered.min() else panic("a run has at least one step") }
+
+// Returns the time of the first step that had the lowest coverage.
+pub fn lowest_at(run: Run) -> Int {
+  (run.covered.find(lowest(run)) else panic("the lowest is there")) * step_seconds
 }
 
 // Says whether help came within eight minutes of a call, or none if it's too soon to tell.

@@ -73,7 +73,8 @@ test "a score counts timely calls, moves and lost breaks" {
 
   shift.step()
   expect lost_breaks(shift) == [LostBreak { crew: 2, due_at: -2400, lost_at: 300, loss: :to_calls }]
-  expect score(Run { policy: :as_worked, shift, frames }) == Score {
+  covered = frames.map(frame => frame.covered)
+  expect score(Run { policy: :as_worked, shift, frames, covered }) == Score {
     policy: :as_worked,
     average: 103_400 - 6700 / 5,
     lowest: 103_400 - 3200,

@@ -6,7 +6,7 @@ import ./county { Place }
 import ./coverage
 import ./crew { Crew }
 import ./demand
-import ./roads { Bridge }
+import ./roads { Bridge, step_seconds }
 import ./shift { Shift }
 
 pub table Policy | title: Str {
@@ -15,7 +15,7 @@ pub table Policy | title: Str {
   top_proposal   | "Every top proposal"
 }
 
-// This is the county at the start of one minute.
+// This is the county at one step, after any orders given then.
 pub data Frame {
   crews: List<Crew>,
   calls: List<Call>,
@@ -25,8 +25,17 @@ pub data Frame {
   covered: Int,
 }
 
-// `shift` is how it ended, and there's a frame for each minute that it began.
-pub data Run { policy: Policy, shift: Shift, frames: List<Frame> }
+// `shift` is how it ended, and there's a frame for each minute that it began. `covered` has the
+// residents who were covered at every step, up to and including the last.
+pub data Run { policy: Policy, shift: Shift, frames: List<Frame>, covered: List<Int> }
+
+// Frames are only kept for minutes, so any other step is run up to again.
+pub fn Run.frame_at(self, time: Int) -> Frame {
+  require 0 <= time <= @shift.now and time % step_seconds == 0
+
+  if time % 60 == 0 and time < @shift.now { return @frames[time / 60] }
+  frame_of(rerun_until(@shift, :as_worked, time).shift)
+}
 
 pub fn opening(day: Int) -> Shift {
   claim every crew in result.crews { crew.breaks.size == 2 }
@@ -34,8 +43,10 @@ pub fn opening(day: Int) -> Shift {
   Shift(day, [demand.opening_call])
 }
 
-pub fn rerun(worked: Shift, policy: Policy) -> Run {
-  var again = opening(worked.day), frames = List<Frame>()
+pub fn rerun(worked: Shift, policy: Policy) -> Run { rerun_until(worked, policy, worked.now) }
+
+fn rerun_until(worked: Shift, policy: Policy, end: Int) -> Run {
+  var again = opening(worked.day), frames = List<Frame>(), covered = List<Int>()
   loop {
     for (at, order) in worked.orders {
       if at == again.now and (policy == :as_worked or order is :toggle(_) | :busy_hour) {
@@ -43,7 +54,9 @@ pub fn rerun(worked: Shift, policy: Policy) -> Run {
       }
     }
 
-    if again.now >= worked.now { return Run { policy, shift: again, frames } }
+    // A move changes nobody's cover until its crew drives, so this needn't wait for a proposal.
+    covered.push(coverage.covered(again.network, again.crews))
+    if again.now >= end { return Run { policy, shift: again, frames, covered } }
     if again.now % 60 == 0 {
       if policy == :top_proposal { accept_best(edit again) }
       frames.push(frame_of(again))

@@ -116,12 +116,12 @@ fn results(day: Int) -> List<Int> {
     + [shift.calls.sum(call => shift.waited(call))]
 }
 
-// These figures were recorded before there was a Send.
+// These figures were recorded before there was a Send, but for a Lowest that fell between minutes.
 test "without Send, a shift runs and scores as it always has" {
   set_time_limit(120s)
   (day, recorded) = each(
     (1, [76_031, 0, 19, 23, 2, 63_467, 0, 18, 0, 5, 83_490, 0, 21, 110, 4, 10_660]),
-    (2, [77_944, 19_700, 16, 25, 5, 65_999, 11_300, 15, 0, 1, 85_770, 33_700, 18, 87, 5, 6690]),
+    (2, [77_944, 19_400, 16, 25, 5, 65_999, 11_300, 15, 0, 1, 85_770, 33_700, 18, 87, 5, 6690]),
     (3, [63_465, 0, 17, 24, 5, 54_415, 0, 15, 0, 4, 71_160, 0, 17, 90, 5, 13_920]),
   )
   expect results(day) == recorded
