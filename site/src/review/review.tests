@@ -412,3 +412,29 @@ test "Lowest counts a dip that's over within the minute" {
   expect tab.texts(css(".scores tbody td:nth-child(3)"))[..2] == ["0.0%", "0.0%"]
   expect replay_of(tab) == ["14:49:30", "0.0%"] and tab.count(css(".ambulance.free")) == 0
 }
+
+test "a call's or a break's button replays the very step at which it happened" {
+  set_time_limit(120s)
+  tab = whole_shift()
+  expect replay_of(tab) == ["15:30:20", "0.0%"]
+  tab.click(role(:tab, "Calls"))
+  tab.click("Replay 15:03")
+  expect replay_of(tab)[0] == "15:03:50" and has_pin(tab, :market)
+  tab.click("Breaks taken")
+  tab.click("Replay 15:10")
+  expect replay_of(tab)[0] == "15:10:20" and tab.count(css(".resting[data-crew='1']")) == 1
+
+  // The slider and the timeline still go by minutes.
+  expect tab.value("Replay") == "70"
+  tab.press("right")
+  expect replay_of(tab)[0] == "15:11"
+}
+
+test "so does the button for a call that came in the shift's last minute" {
+  set_time_limit(120s)
+  tab = desk_on(6, "14:01")
+  wait(40s)
+  tab.click(role(:tab, "Calls"))
+  tab.click("Replay 19:59")
+  expect replay_of(tab) == ["19:59:20", "56.0%"] and has_pin(tab, :tannery)
+}
