@@ -13,7 +13,7 @@ You work a shift from 14:00 to 20:00, which takes a few minutes.
   that now or hold it. The clock stops before a costly one, as it does for a big move.
 - **Send a nearer crew** when a notice says that one could reach a call sooner. The clock stops for that too.
 - **Close a bridge or start a busy hour** to make it harder.
-- **Review** the gaps, the breaks lost and taken, and the calls, and replay any minute on the map. The
+- **Review** the gaps, the breaks lost and taken, and the calls, and replay any of it on the map. The
   review also runs the same calls again with no moves, and with every top proposal.
 
 Press `?` for the keys. Nothing is saved, so a reload starts day 1 again. The browser asks first,
@@ -257,7 +257,8 @@ The ticket left these open.
   time has seconds when it isn't on the minute.
 - **The average, the gaps, the timeline and the slider go by minutes.** A gap lasts while any of a
   neighborhood is exposed.
-  A list's replay button goes to the first sample from that moment on, so "15:14" may show 15:15.
+- **A replay button** for a call, a lost break or a break taken shows the very step at which that happened,
+  after any orders given then. Its label has only the minute, so "15:03" may show 15:03:50.
 
 ## The code
 

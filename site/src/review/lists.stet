@@ -1,4 +1,4 @@
-// The review's four lists. Each row has a button that moves the replay to a minute.
+// The review's four lists. Each row has a button that moves the replay to a time, in seconds.
 import fields
 import icons { Icon }
 import extra/data_table { Column, column }
@@ -173,12 +173,11 @@ pub view CallList(run: Run, on.seek: Int) {
   <data_table.Footer table={@table}/>
 }
 
-// `at` is in seconds, and `on.seek` gets the first whole minute from then on.
 view ReplayButton(at: Int, on.seek: Int) {
   <button
     class="small ghost"
     aria-label="Replay {words.clock(at)}"
-    on.click={on.seek(at.ceil_div(60))}
+    on.click={on.seek(at)}
   >
     <Icon name={icons.map}/>{words.clock(at)}
   </button>

@@ -41,7 +41,7 @@ view Report(shift: Shift) {
 
   // On a phone the replay is further down the page, and the focus brings it into view.
   fn seek(to: Int) {
-    @time = min(to, @runs[0].frames.size - 1) * 60
+    @time = to
     Window.focus("replay")
   }
 
