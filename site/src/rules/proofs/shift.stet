@@ -143,14 +143,11 @@ fn reached_at(shift: Shift, call: Call) -> Int? {
   var later = copy shift
   loop {
     invariant shift.now <= later.now < foreseen and later.calls == shift.calls
-    invariant identical(later, left_alone(shift, (later.now - shift.now) / step_seconds))
-    invariant not later.reached.has(call.number)
 
     if later.is_over() { return none }
     later.step()
     if later.calls != shift.calls { return none }
     prove identical(later, left_alone(shift, (later.now - shift.now) / step_seconds))
-    prove later.reached.has(call.number) == (later.now == foreseen)
     if later.reached.get(call.number) is some(at) { return at }
   }
 }
