@@ -438,3 +438,11 @@ test "so does the button for a call that came in the shift's last minute" {
   tab.click("Replay 19:59")
   expect replay_of(tab) == ["19:59:20", "56.0%"] and has_pin(tab, :tannery)
 }
+
+test "the slider stays where it is as the replay's seconds come and go" {
+  tab = review_of_one_move()
+  box = tab.bounding_box("Replay")
+  expect tab.texts(css(".replay time")) == ["14:01:10"]
+  tab.type("Replay", "5")
+  expect tab.texts(css(".replay time")) == ["14:05"] and tab.bounding_box("Replay") == box
+}
