@@ -35,9 +35,10 @@ Several of the rules below share two limits.
   crew takes just that long. One test compares every pair of places with a plainer search, for every
   set of closed bridges.
 - **What the page foresees is proved only for a shift that's left alone.** That goes for a move's gain,
-  the times that Send saves and costs, and the time of a break. Left alone means that until then no call comes in,
-  no bridge closes or reopens, you give no other order, and the shift doesn't end. Otherwise a move can
-  end up covering fewer people than no move would, and a patient can wait longer with Send than without.
+  the times that Send saves and costs, and the time of a break. Left alone means that until then no call
+  comes in, no bridge closes or reopens, you give no other order, and the shift doesn't end. Otherwise a
+  move can end up covering fewer people than no move would, and a patient can wait longer with Send than
+  without.
 
 ### Only crews free to respond count toward coverage, and each resident is counted once
 
@@ -136,8 +137,8 @@ when the crew is driving to a call, and that, left alone, that call is reached l
 time, even if it has to wait for a crew. A time that runs past 20:00 is only tested, against a plainer model.
 
 That every offer gets its notice, in the queue's order, the notice's words, the choice between crews that
-are equally near, and where a crew goes once it's stood down are only tested. A test also checks that shifts without Send
-run and score as they did before it was added.
+are equally near, and where a crew goes once it's stood down are only tested. A test also checks that
+three shifts without Send run and score as they did before it was added, but for Lowest.
 
 ### What else is only tested
 
@@ -149,7 +150,8 @@ run and score as they did before it was added.
 - **The review's figures.** Its reruns are compared with shifts that a test works by hand.
 - **All that's drawn or written,** including the radio's lines. Page tests read back the panels, the
   map, the chart and the lists. They compare them with figures that were worked out separately, with
-  a recorded day, or with the same shift run by the rules alone.
+  a recorded day, or with the same shift run by the rules alone. They read open tooltips and previews as
+  the clock runs and as the pointer and the focus move, and press the lists' replay buttons.
 
 That a shift begins with free crews, with crews and calls numbered from 1, and with its breaks in order
 and on the clock's steps, is checked at run time wherever it isn't proved. The claims are about code that finishes, and don't rule out a panic.
