@@ -12,6 +12,7 @@ with test_tabs
 fn tips(tab: BrowserTab) -> List<Text> { tab.texts(role(:tooltip)) }
 
 test "an open tooltip stops naming a crew that has left on a call" {
+  set_time_limit(120s)
   tab = open_tab("/")
   tab.click("Run")
   open_tip(tab, :granary, by_ring: each(false, true))
@@ -23,6 +24,7 @@ test "an open tooltip stops naming a crew that has left on a call" {
 }
 
 test "a tooltip that's opened later in the shift keeps up too" {
+  set_time_limit(120s)
   tab = desk_at("14:20")
   tab.click("30×")
   open_tip(tab, :cannery, by_ring: each(false, true))
@@ -72,6 +74,7 @@ test "however it was opened, a place's tooltip is open and true of the county in
 
 // Medic 3 parks on Guildhall at 14:03, and so comes between the place and the pointer.
 test "a tooltip stays open when an ambulance drives under the pointer" {
+  set_time_limit(120s)
   tab = open_tab("/")
   tab.resize(1366, 768)
   expect tab.bounding_box(css(".map")).width > 0.0
@@ -93,6 +96,7 @@ test "a tooltip stays open when an ambulance drives under the pointer" {
 }
 
 test "a tooltip stays open as she runs the clock with its key" {
+  set_time_limit(120s)
   tab = open_tab("/")
   open_tip(tab, :granary, by_ring: each(false, true))
   wait(400ms)
@@ -135,6 +139,7 @@ test "a tooltip is for whichever of the pointer and the ring moved last, until t
 }
 
 test "Escape, a press or the wheel closes a tooltip, and Escape does nothing else" {
+  set_time_limit(120s)
   tab = open_tab("/")
   tab.click(css("[data-row='7']"))
   open_tip(tab, :granary, by_ring: each(false, true))

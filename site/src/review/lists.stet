@@ -174,11 +174,7 @@ pub view CallList(run: Run, on.seek: Int) {
 }
 
 view ReplayButton(at: Int, on.seek: Int) {
-  <button
-    class="small ghost"
-    aria-label="Replay {words.clock(at)}"
-    on.click={on.seek(at)}
-  >
+  <button class="small ghost" aria-label="Replay {words.clock(at)}" on.click={on.seek(at)}>
     <Icon name={icons.map}/>{words.clock(at)}
   </button>
 }
