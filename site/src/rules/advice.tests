@@ -1,13 +1,11 @@
 import ./breaks { Break }
 import ./crew { Duty }
-import ./helpers { Action, left_alone, unmoved_until, worked }
+import ./helpers { Action, left_alone, open_roads, unmoved_until, worked }
 import ./network { Position }
 import ./rerun
 import ./roads { Bridge }
 import ./shift { Shift }
 import ./work
-
-const open_roads = Network()
 
 // Returns the crews at their stations, except that one has this duty.
 fn all_but(number: Int, duty: Duty) -> List<Crew> {

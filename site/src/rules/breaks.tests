@@ -4,15 +4,13 @@ import ./county { Place }
 import ./coverage
 import ./crew { Crew }
 import ./findings
-import ./helpers { left_alone, unmoved_until }
+import ./helpers { left_alone, open_roads, step_until, unmoved_until }
 import ./network { Network }
 import ./roads { Bridge }
 import ./shift { Order, Shift }
 import ./standby { Move }
 import ./takeover { Offer }
 import ./work
-
-const open_roads = Network()
 
 test "every crew is owed two breaks, whose windows close before the shift ends at 20:00" {
   expect shift.length == 6 * 3600
@@ -291,7 +289,7 @@ test "a release restores the usual rule from the next step" {
   )
   var today = unmoved_until(1, 220 * 60)
   today.obey(:for_break(3, :hold))
-  while today.now < released_at { today.step() }
+  step_until(edit today, released_at)
   today.obey(:for_break(3, :release))
   expect today.crew(3).is_free()
   while today.crew(3).is_free() { today.step() }

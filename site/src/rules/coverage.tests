@@ -1,7 +1,7 @@
 import ./calls { Call }
 import ./crew { Duty }
+import ./helpers { open_roads }
 
-const open_roads = Network()
 const fall = Call { number: 1, place: :market, urgency: :routine, received_at: 0 }
 
 test "the eight stations cover all 103,400 residents" {

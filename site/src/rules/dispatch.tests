@@ -1,13 +1,7 @@
 import ./breaks { Break }
 import ./county { Place }
-import ./helpers { call_of }
+import ./helpers { call_at, call_of, open_roads }
 import ./network { Position }
-
-const open_roads = Network()
-
-fn call_at(number: Int, place: Place, urgency: Urgency) -> Call {
-  Call { number, place, urgency, received_at: number * 60 }
-}
 
 fn on_duty(number: Int, place: Place, duty: Duty) -> Crew { Crew { ..Crew(number, place), duty } }
 

@@ -1,5 +1,6 @@
 import ./county { Place }
 import ./crew { Crew }
+import ./helpers { step_until, unmoved_until }
 import ./standby { Move }
 
 fn frame(gaps: [Place]) -> Frame {
@@ -54,9 +55,7 @@ test "a gap runs while anyone in its neighborhood is exposed, even to the end" {
 }
 
 test "the gaps of a real shift add up to all who weren't covered, once each" {
-  var shift = rerun.opening(1)
-  while not shift.is_over() { shift.step() }
-  run = rerun.rerun(shift, :as_worked)
+  run = rerun.rerun(unmoved_until(1, shift.length), :as_worked)
   expect gaps(run.frames).sum(gap => gap.resident_minutes)
     == run.frames.sum(frame => county.population - frame.covered)
 }
@@ -68,7 +67,7 @@ test "a score counts timely calls, moves and lost breaks" {
   owed = Crew { ..Crew(2, :quarry), breaks: [Break { opens: -2400 }] }
   var shift = Shift(1, [near, far], [Crew(1, :market), owed])
   shift.obey(:moves([Move { crew: 1, to: :campus }, Move { crew: 2, to: :market }]))
-  while shift.now < 480 { shift.step() }
+  step_until(edit shift, 480)
   expect is_timely(shift, near) == true and is_timely(shift, far) is none
 
   shift.step()

@@ -1,7 +1,7 @@
 import ./advice
 import ./breaks { BreakOrder }
-import ./calls { Call }
-import ./county
+import ./calls { Call, Urgency }
+import ./county { Place }
 import ./crew { Crew }
 import ./dispatch
 import ./network { Network }
@@ -11,6 +11,13 @@ import ./shift { Shift }
 import ./standby { Move }
 import ./takeover { Offer }
 import ./work
+
+pub const open_roads = Network()
+
+// Call 1 comes in as the shift begins, and each of the others a minute after the one before.
+pub fn call_at(number: Int, place: Place, urgency: Urgency) -> Call {
+  Call { number, place, urgency, received_at: (number - 1) * 60 }
+}
 
 // Returns the call that the crew is driving to or looking after.
 pub fn call_of(crew: Crew) -> Call? {
@@ -64,9 +71,14 @@ pub fn expected_delay(shift: Shift, offer: Offer) -> (Call, Int)? {
   (left, treated_at(sent, left) - treated_at(shift, left))
 }
 
+pub fn step_until(edit shift: Shift, time: Int) {
+  while shift.now < time { shift.step() }
+}
+
+// Returns a day as it stands at this time, if no order is given.
 pub fn unmoved_until(day: Int, time: Int) -> Shift {
   var shift = rerun.opening(day)
-  while shift.now < time { shift.step() }
+  step_until(edit shift, time)
   shift
 }
 

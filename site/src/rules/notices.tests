@@ -1,7 +1,5 @@
 import ./breaks { Break }
-import ./helpers { Action, left_alone, worked }
-
-const open_roads = Network()
+import ./helpers { Action, left_alone, open_roads, worked }
 
 fn due_at_1000(number: Int, post: Place) -> Crew {
   Crew { ..Crew(number, post), parked_for: 300, breaks: [Break { opens: 1000 }] }

@@ -1,6 +1,6 @@
 import ./breaks { BreakOrder }
 import ./findings
-import ./helpers { Action, unmoved_until, worked }
+import ./helpers { Action, step_until, unmoved_until, worked }
 import ./standby { Move }
 
 test "a shift that's run again ends as it did, and any policy meets the same calls" (
@@ -24,9 +24,8 @@ test "there's a frame for each minute that has begun" {
 
 test "over whole shifts, taking the top proposal covers more than never moving does" {
   set_time_limit(120s)
-  var shift = opening(each(1..=5))
-  while not shift.is_over() { shift.step() }
-  (unmoved, advised) = (rerun(shift, :no_moves), rerun(shift, :top_proposal))
+  ended = unmoved_until(each(1..=5), shift.length)
+  (unmoved, advised) = (rerun(ended, :no_moves), rerun(ended, :top_proposal))
   expect advised.shift.calls == unmoved.shift.calls
   expect advised.frames.sum(frame => frame.covered) > unmoved.frames.sum(frame => frame.covered)
   expect advised.shift.crews.all(crew => crew.breaks.all(rest => rest.outcome is not :ahead))
@@ -45,7 +44,7 @@ fn by_hand(edit shift: Shift, takes_advice: Bool) -> List<Int> {
     }
 
     covered.push(coverage.covered(shift.network, shift.crews))
-    for _ in 0..6 { shift.step() }
+    step_until(edit shift, shift.now + 60)
   }
 
   covered
@@ -92,7 +91,7 @@ test "only her own run replays her break orders, in the order in which she gave 
   shift.obey(:moves([Move { crew: 1, to: :market }]))
   shift.obey(:for_break(1, :start))
   expect shift.crew(1).post == :market and not shift.crew(1).is_free()
-  while shift.now < 3600 { shift.step() }
+  step_until(edit shift, 3600)
   expect rerun(shift, :as_worked).shift == shift
 
   policy = each(Policy.no_moves, Policy.top_proposal)
@@ -131,7 +130,7 @@ test "without Send, a shift runs and scores as it always has" {
 test "only her own run replays Send, and it isn't a crew moved" {
   var shift = unmoved_until(1, 75 * 60)
   shift.obey(:take_over(9, shift.offers()[0].crew))
-  while shift.now < 2 * 3600 { shift.step() }
+  step_until(edit shift, 2 * 3600)
   own = rerun(shift, :as_worked)
   expect shift.orders.size == 1 and own.shift == shift and findings.score(own).moves == 0
 

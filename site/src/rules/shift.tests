@@ -1,13 +1,5 @@
 import ./calls { Urgency }
-import ./helpers { call_of }
-
-fn run_until(edit shift: Shift, time: Int) {
-  while shift.now < time { shift.step() }
-}
-
-fn call_at(number: Int, place: Place, urgency: Urgency) -> Call {
-  Call { number, place, urgency, received_at: 0 }
-}
+import ./helpers { call_at, call_of, step_until }
 
 // Finds the first day whose first call has this urgency and comes in the first two minutes.
 fn day_opening_with(urgency: Urgency) -> Int {
@@ -24,7 +16,7 @@ test "a call that loses its crew is timed from when it first came in" {
   var shift = Shift(day_opening_with(:critical), [fall], [Crew(1, :quarry)])
   expect shift.crews[0].duty == :responding(fall)
 
-  run_until(edit shift, 120)
+  step_until(edit shift, 120)
   expect shift.crews[0].duty == :responding(shift.calls[1])
   expect shift.open_calls()[0] == fall and shift.waited(fall) == 120
   expect shift.diversions(fall).map(change => change.at) == [shift.calls[1].received_at]
@@ -33,7 +25,7 @@ test "a call that loses its crew is timed from when it first came in" {
 test "a call's wait stops when the crew gets there" {
   fall = call_at(1, :guildhall, :critical)
   var shift = Shift(1, [fall])
-  run_until(edit shift, 600)
+  step_until(edit shift, 600)
   expect shift.waited(fall) == 210 and not shift.open_calls().has(fall)
 }
 
@@ -58,7 +50,7 @@ test "a bridge that's toggled twice is open again" {
 test "a busy hour lasts an hour, even if it's asked for twice" {
   var shift = Shift(1)
   shift.obey(:busy_hour)
-  run_until(edit shift, 3590)
+  step_until(edit shift, 3590)
   shift.obey(:busy_hour)
   expect shift.is_busy()
   shift.step()
@@ -67,10 +59,10 @@ test "a busy hour lasts an hour, even if it's asked for twice" {
 
 test "a busy hour slows the handover of its own patients, and of none before or after" {
   var usual = Shift(each(1..=3)), busy = copy usual
-  run_until(edit busy, 3600)
+  step_until(edit busy, 3600)
   busy.obey(:busy_hour)
-  run_until(edit busy, length)
-  run_until(edit usual, length)
+  step_until(edit busy, length)
+  step_until(edit usual, length)
   expect busy.calls.size > usual.calls.size
   for call in usual.calls {
     delay = if 3600 < call.received_at < 7200 { 10 * 60 } else { 0 }
@@ -81,7 +73,7 @@ test "a busy hour slows the handover of its own patients, and of none before or 
 
 test "nothing changes once the shift is over" {
   var shift = Shift(1)
-  run_until(edit shift, length)
+  step_until(edit shift, length)
   ended = copy shift
   shift.step()
   shift.obey(:toggle(:mill))

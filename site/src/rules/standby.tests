@@ -1,4 +1,4 @@
-const open_roads = Network()
+import ./helpers { open_roads }
 
 test "a move is judged by where the crews end up" {
   crews = [Crew(1, :quarry)]

@@ -4,18 +4,12 @@ import ./calls { Urgency }
 import ./county { Place }
 import ./crew { Duty }
 import ./findings { CrewChange }
-import ./helpers { call_of, expected_delay, unmoved_until }
+import ./helpers { call_at, call_of, expected_delay, open_roads, unmoved_until }
 import ./network { Position }
 import ./rerun
 import ./roads { Bridge }
 import ./shift { Shift }
 import ./standby { Move }
-
-const open_roads = Network()
-
-fn call_at(number: Int, place: Place, urgency: Urgency) -> Call {
-  Call { number, place, urgency, received_at: number * 60 }
-}
 
 const stroke = call_at(1, :market, :urgent)
 const fall = call_at(2, :dairy, :routine)

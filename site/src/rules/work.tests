@@ -1,6 +1,5 @@
 import ./breaks { Break }
-
-const open_roads = Network()
+import ./helpers { open_roads }
 
 // Returns each time at which the first crew's duty changes during an hour and a half.
 fn changes(edit crews: List<Crew>) -> List<Int> {
