@@ -1,5 +1,5 @@
 import test_tabs { BrowserTab, css, open_tab, role, wait }
-import ./desk/helpers { spot }
+import ./desk/helpers { crew_row, desk_at, spot }
 import ./rules/county { Place }
 
 with test_tabs
@@ -41,8 +41,8 @@ test "the panels agree with the map as the shift begins" {
   expect tab.texts(css(".covered")) == ["83.4%"] and tab.is_visible("17,100 are beyond that, in")
   expect tab.texts(css(".exposures li")) == ["Old Town 14,200", "Ropewalk 2,900"]
   expect tab.is_visible("7 of 8 free")
-  expect tab.texts(css("[data-row='1'] .lines *")) == ["Standing by", "Quarry Gate"]
-  expect tab.texts(css("[data-row='3'] .lines *")) == ["Responding", "To Guildhall, 4 min"]
+  expect crew_row(tab, 1) == ["Standing by", "Quarry Gate"]
+  expect crew_row(tab, 3) == ["Responding", "To Guildhall, 4 min"]
   expect tab.texts(css(".open-call .lines *"))
     == ["Urgent: Chest pain", "Guildhall, Medic 3 in 4 min"]
 }
@@ -54,7 +54,7 @@ test "a call's wait grows until its crew is on scene" {
   expect tab.texts(css(".open-call time")) == ["2:10"]
   wait(1s)
   expect tab.is_visible("Nobody is waiting.")
-  expect tab.texts(css("[data-row='3'] .lines *")) == ["On scene", "Guildhall"]
+  expect crew_row(tab, 3) == ["On scene", "Guildhall"]
 }
 
 // From Barley End it's 170 seconds to West Circle, 220 to Brewery Yard and 240 to Guildhall.
@@ -99,12 +99,7 @@ test "the roads are shaded, and the gaps hatched, from where the free crews are"
 
 // The routine call at Market Square comes in at 15:11, and loses Medic 4 at 15:14.
 test "a call that has lost its crew keeps its clock, and waits behind more urgent ones" {
-  tab = open_tab("/")
-  tab.set_frame_rate(4)
-  tab.click("600×")
-  tab.click("Stop for big ones")
-  wait(7800ms)
-  expect tab.texts(css(".clock")) == ["15:18"]
+  tab = desk_at("15:18")
   expect tab.texts(css(".open-call b")) == ["Urgent: Suspected stroke", "Routine: Back pain"]
   expect tab.texts(css(".open-call time")) == ["4:00", "7:00"]
   expect tab.texts(css(".routine .diverted")) == ["Medic 4 was diverted at 15:14"]

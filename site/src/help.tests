@@ -1,4 +1,5 @@
 import test_tabs { css, open_tab, wait }
+import ./desk/helpers { pick }
 
 with test_tabs
 
@@ -18,7 +19,7 @@ test "each shortcut does what the help says" {
   tab.press("p")
   expect tab.is_visible("Pause")
   tab.press("p")
-  tab.click(css("[data-row='1']"))
+  pick(tab, 1)
   tab.press("escape")
   expect tab.count(css(".choice")) == 0
   tab.press("a")

@@ -1,7 +1,7 @@
 import test_tabs { css, open_blank_tab, open_tab, role, wait }
 import ./helpers {
-  break_line, break_menu, break_orders, desk_at, order_break, pick, post_label, previewed_losses,
-  run_until, send,
+  break_line, break_menu, break_orders, crew_row, desk_at, order_break, pick, post_label,
+  previewed_losses, radio, run_until, send,
 }
 
 with test_tabs
@@ -30,7 +30,7 @@ test "a break can be started from 30 minutes before it's due, at the cost that's
   expect tab.texts(css(".covered")) == ["70.5%"]
   order_break(tab, 1, "Start now")
   expect tab.texts(css(".covered")) == ["62.1%"] and break_orders(tab, 1).is_empty()
-  expect tab.texts(css(".radio li"))[0] == "14:15 Medic 1 is on a break until 14:30."
+  expect radio(tab)[0] == "14:15 Medic 1 is on a break until 14:30."
   run_until(tab, "14:30")
   expect tab.texts(css("[data-row='1'] b")) == ["Standing by"]
   expect break_line(tab, 1) == ["Break at 17:15"]
@@ -38,8 +38,7 @@ test "a break can be started from 30 minutes before it's due, at the cost that's
 
 test "pointing at Start now previews its cost, and the crew then rests where it is on the road" {
   tab = desk_at("16:09")
-  row = css("[data-row='4'] .lines *")
-  expect tab.texts(row) == ["Returning", "To Barley End, 9 min"]
+  expect crew_row(tab, 4) == ["Returning", "To Barley End, 9 min"]
   tab.click(break_menu(4))
   tab.hover("Start now costs 7,100 residents")
   expect previewed_losses(tab) == ["Tollhouse", "Weavers Court", "West Circle"]
@@ -48,9 +47,9 @@ test "pointing at Start now previews its cost, and the crew then rests where it 
   tab.click("Start now costs 7,100 residents")
   expect previewed_losses(tab).is_empty() and tab.texts(css(".covered")) == ["60.5%"]
   run_until(tab, "16:23")
-  expect tab.texts(row) == ["On a break", "Near Tollhouse, until 16:24"]
+  expect crew_row(tab, 4) == ["On a break", "Near Tollhouse, until 16:24"]
   run_until(tab, "16:24")
-  expect tab.texts(row) == ["Returning", "To Barley End, 9 min"]
+  expect crew_row(tab, 4) == ["Returning", "To Barley End, 9 min"]
 }
 
 // A call takes Medic 4 at 15:11.

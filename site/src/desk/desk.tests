@@ -15,7 +15,7 @@ import ../rules/roads { Bridge }
 import ../rules/shift { Shift }
 import ../rules/standby { Effect, Move }
 import ../words
-import ./helpers { desk_at, order_break, previewed_gains, previewed_losses, run_until, send }
+import ./helpers { desk_at, order_break, pick, previewed_gains, previewed_losses, run_until, send }
 
 with test_tabs
 
@@ -218,12 +218,11 @@ test "all through a shift, the clock stops for each new notice, and each big mov
 
 test "the figures on her own moves allow for closed bridges, and for crews on the road" {
   var (tab, twin) = hard_start()
-  tab.click(css("[data-row='5']"))
-  tab.press_in(css(".choice[aria-label^='Send to Market']"), "enter")
+  send(tab, 5, "Market Square")
   twin.obey(:moves([Move { crew: 5, to: :market }]))
   run_five_minutes(tab, edit twin)
   crew = twin.crew(each(2, 5))
-  tab.click(css("[data-row='{crew.number}']"))
+  pick(tab, crew.number)
 
   expect tab.texts(css(".choice text"))
     == county.posts.filter(post => post != crew.post).flat_map(post => {

@@ -2,9 +2,11 @@ import test_tabs { BrowserTab, css, open_tab, role, wait }
 import ../rules/county { Place }
 import ../words
 
-const times: List<Text> = List.filled_by(360, minute => words.clock(minute * 60))
+// These are the minutes from 14:00 to 20:00, both included.
+const times: List<Text> = List.filled_by(361, minute => words.clock(minute * 60))
 
-// Opens day 1, and runs it with no orders until a time such as "14:37".
+// Opens day 1, and runs it with no orders until a time such as "14:37". The clock is left running
+// at 600×, with "Stop for big ones" off.
 pub fn desk_at(time: Str) -> BrowserTab {
   tab = open_tab("/")
   tab.set_frame_rate(4)
@@ -44,6 +46,13 @@ pub fn turn_stops_on(tab: BrowserTab) {
 }
 
 pub fn pick(tab: BrowserTab, crew: Int) { tab.click(css("[data-row='{crew}']")) }
+
+// Returns what a crew's row says that it's doing, and where.
+pub fn crew_row(tab: BrowserTab, crew: Int) -> List<Text> {
+  tab.texts(css("[data-row='{crew}'] .lines *"))
+}
+
+pub fn radio(tab: BrowserTab) -> List<Text> { tab.texts(css(".radio li")) }
 
 // Returns what a crew's row says of its next break.
 pub fn break_line(tab: BrowserTab, crew: Int) -> List<Text> {

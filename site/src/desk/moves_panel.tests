@@ -1,14 +1,10 @@
 import test_tabs { BrowserTab, css, open_tab, wait }
-import ./helpers { desk_at }
+import ./helpers { crew_row, desk_at, run_until, send }
 
 with test_tabs
 
 const relay = "Accept the move to Market Square"
 const held = "The clock is waiting for you."
-
-fn crew_row(tab: BrowserTab, number: Int) -> List<Text> {
-  tab.texts(css("[data-row='{number}'] .lines *"))
-}
 
 test "each proposal says what it gains, who drives where and for how long" {
   tab = open_tab("/")
@@ -76,24 +72,20 @@ test "the clock waits again when the next call opens a big gap, unless it's told
 // At 14:53 Medics 3, 5 and 8 are proposed, and Medic 2 twice. Only Medic 2's break, at 15:00, is
 // near enough to suffer.
 test "a proposal says when it would make a crew's break late" {
-  tab = open_tab("/")
-  tab.set_frame_rate(4)
+  tab = desk_at("14:00")
   expect tab.count(css(".cost")) == 0
-  tab.click("600×")
-  tab.click("Stop for big ones")
-  wait(5300ms)
+  run_until(tab, "14:53")
   expect tab.texts(css(".cost"))
     == ["Medic 2 would get its break late.", "Medic 2 would get its break late."]
 }
 
 // At 15:49:50 a move that gains 11,000 first passes the check, though no crew has come or gone.
 test "the clock waits for a big move that turns up while the same crews are free" {
-  tab = open_tab("/")
-  tab.set_frame_rate(4)
-  tab.click("600×")
-  tab.click("Stop for big ones")
-  wait(10950ms)
-  expect tab.texts(css(".clock")) == ["15:49"] and tab.count(css(".move")) == 0
+  tab = desk_at("15:49")
+
+  // The cards that are on show as this minute begins have gone by 15:49:30.
+  wait(30s / 600)
+  expect tab.count(css(".move")) == 0
   tab.click("Stop for big ones")
   wait(2s)
   expect tab.is_visible(held) and tab.texts(css(".clock")) == ["15:49"]
@@ -106,8 +98,7 @@ test "with its stops turned off, the clock doesn't go on waiting for a second mo
   tab.click("Stop for big ones")
   wait(1s)
   for label in ["Review", "Try this day again", "Abandon it"] { tab.click(label) }
-  tab.click(css("[data-row='8']"))
-  tab.press_in(css(".choice[aria-label^='Send to Cider']"), "enter")
+  send(tab, 8, "Cider Press")
   expect tab.texts(css(".gain"))[0] == "+17,100 residents"
   expect tab.is_visible("Pause") and not tab.is_visible(held)
 }
@@ -116,8 +107,7 @@ test "the clock goes on waiting if a move of 8,000 is left, but not for one of 7
   (crew, left, waits) = each((1, "+8,000 residents", true), (8, "+7,800 residents", false))
   tab = open_tab("/")
   tab.click("Close Harbor Bridge")
-  tab.click(css("[data-row='{crew}']"))
-  tab.press_in(css(".choice[aria-label^='Send to Market']"), "enter")
+  send(tab, crew, "Market Square")
   expect tab.texts(css(".gain")).has(left) and tab.is_visible(held) == waits
 }
 

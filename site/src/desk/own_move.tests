@@ -1,5 +1,7 @@
 import test_tabs { css, open_tab, wait }
-import ./helpers { desk_at, pick, post_label, previewed_gains, previewed_losses, run_until }
+import ./helpers {
+  break_line, desk_at, pick, post_label, previewed_gains, previewed_losses, run_until,
+}
 
 with test_tabs
 
@@ -29,7 +31,7 @@ test "a move can be ordered with the keyboard" {
 // 1 already covers all around Quarry Gate.
 test "a move that would lose coverage says so" {
   tab = open_tab("/")
-  tab.click(css("[data-row='4']"))
+  pick(tab, 4)
   expect tab.texts(css(".choice[aria-label^='Send to Quarry'] .change")) == ["−13,400"]
 }
 
@@ -43,7 +45,7 @@ test "a busy crew can't be picked" {
 test "the clock waits while a post is being picked, and goes on when that's canceled" {
   tab = open_tab("/")
   tab.click("Run")
-  tab.click(css("[data-row='7']"))
+  pick(tab, 7)
   wait(2s)
   expect tab.texts(css(".clock")) == ["14:00"]
   tab.click(each("Cancel", css("[data-row='7']")))
@@ -53,21 +55,16 @@ test "the clock waits while a post is being picked, and goes on when that's canc
 
 test "accepting a proposal abandons a move that was half made" {
   tab = open_tab("/")
-  tab.click(css("[data-row='7']"))
+  pick(tab, 7)
   tab.click("Accept the move to Mill Lane")
   expect tab.count(css(".choice")) == 0 and tab.count(css(".crew.moving")) == 1
 }
 
 // Medic 1 has to settle by 15:30, so at 15:08 it can drive for 17 minutes.
 test "a post that's too far for the crew's break says so" {
-  tab = open_tab("/")
-  tab.set_frame_rate(4)
-  tab.click("600×")
-  tab.click("Stop for big ones")
-  wait(6800ms)
-  tab.click(css("[data-row='1']"))
-  expect tab.texts(css(".clock")) == ["15:08"]
-    and tab.texts(css("[data-row='1'] .due")) == ["Break at 15:10"]
+  tab = desk_at("15:08")
+  pick(tab, 1)
+  expect break_line(tab, 1) == ["Break at 15:10"]
   expect tab.texts(css(".choice[aria-label^='Send to Market'] text"))[1..] == ["17 min"]
   expect tab.texts(css(".choice[aria-label^='Send to Stadium'] text"))[1..]
     == ["18 min", "loses its break"]
@@ -78,7 +75,7 @@ test "a post that's too far for the crew's break says so" {
 test "a move's figure counts a crew that's on its way, and will be at its post by then" {
   tab = open_tab("/")
   tab.click("Accept the move to Mill Lane")
-  tab.click(css("[data-row='7']"))
+  pick(tab, 7)
   expect tab.texts(css(".choice[aria-label^='Send to Market'] .change")) == ["−700"]
 }
 

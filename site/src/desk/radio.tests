@@ -1,12 +1,13 @@
 import test_tabs { css, open_tab, wait }
 import ../rules/calls { Call }
+import ./helpers { desk_at, radio }
 
 test "the radio's newest report comes first" with test_tabs {
   tab = open_tab("/")
   expect tab.count(css(".briefing")) == 1
   tab.click("Run")
   wait(2500ms)
-  expect tab.texts(css(".radio li")) == [
+  expect radio(tab) == [
     "14:03 Medic 3 reaches Guildhall, 3:30 after the call.",
     "14:00 Medic 3 takes a call at Guildhall (urgent).",
   ]
@@ -22,12 +23,8 @@ test "a diversion names both calls" {
 // The call at Market Square comes in at 15:11:00, and loses its crews at 15:14 and 15:30. A third
 // gets there at 15:51:40.
 test "a call that has lost two crews is still timed from when it came in" with test_tabs {
-  tab = open_tab("/")
-  tab.set_frame_rate(4)
-  tab.click("600×")
-  tab.click("Stop for big ones")
-  wait(11300ms)
-  expect tab.texts(css(".radio li")).filter(line => line.contains("Market Square"))
+  tab = desk_at("15:53")
+  expect radio(tab).filter(line => line.contains("Market Square"))
     == ["15:51 Medic 7 reaches Market Square, 40:40 after the call."]
 }
 

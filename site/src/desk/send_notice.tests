@@ -1,7 +1,7 @@
 import test_tabs { BrowserTab, css, role, wait }
 import ./helpers {
-  break_line, desk_at, desk_on, is_waiting_at, last_call_at, order_break, run_until, send,
-  turn_stops_on,
+  break_line, crew_row, desk_at, desk_on, is_waiting_at, last_call_at, order_break, radio,
+  run_until, send, turn_stops_on,
 }
 
 with test_tabs
@@ -9,12 +9,6 @@ with test_tabs
 fn offers(tab: BrowserTab) -> List<Text> { tab.texts(css(".offer b")) }
 
 fn warnings(tab: BrowserTab) -> List<Text> { tab.texts(css(".offer p")) }
-
-fn row(tab: BrowserTab, crew: Int) -> Text {
-  tab.texts(css("[data-row='{crew}'] .lines *")).join(": ")
-}
-
-fn radio(tab: BrowserTab) -> List<Text> { tab.texts(css(".radio li")) }
 
 const chandlers = "Medic 4 could reach Chandlers Row 11 min 30 s sooner than Medic 6"
 
@@ -28,7 +22,7 @@ test "a closed bridge brings up a nearer crew, which Send puts in the other's pl
 
   tab.click("Send Medic 4 to Chandlers Row")
   expect offers(tab).is_empty() and tab.texts(css(".covered")) == ["49.5%"]
-  expect row(tab, 6).starts_with("Returning: To Customs House")
+  expect crew_row(tab, 6) == ["Returning", "To Customs House, 4 min"]
   expect break_line(tab, 6) == ["Break at 16:00"] and break_line(tab, 4) == ["Break by 16:15"]
   expect radio(tab)[..2]
     == ["14:27 Medic 6 is stood down.", "14:27 Medic 4 takes a call at Chandlers Row (urgent)."]
@@ -62,7 +56,7 @@ test "a crew that's stood down goes to a vacant post if its own has been taken" 
   expect offers(tab) == ["Medic 8 could reach East Quay 8 min 50 s sooner than Medic 6"]
   send(tab, 5, "Customs House")
   tab.click("Send Medic 8 to East Quay")
-  expect row(tab, 6).starts_with("Returning: To West Quay")
+  expect crew_row(tab, 6) == ["Returning", "To West Quay, 2 min"]
   run_until(tab, "15:10")
   expect last_call_at(tab, "East Quay").0 == "11:50"
 }
@@ -91,7 +85,7 @@ test "a crew can be sent from a less urgent call, which gets another at once" {
   tab.click("Close Harbor Bridge")
   expect offers(tab) == ["Medic 1 could reach West Quay 3 min sooner than Medic 6"]
   tab.click("Send Medic 1 to West Quay")
-  expect row(tab, 6).starts_with("Returning: To Customs House")
+  expect crew_row(tab, 6) == ["Returning", "To Customs House, 4 min"]
   expect radio(tab) == [
     "17:42 Medic 5 takes a call at Windmill (routine).",
     "17:42 Medic 6 is stood down.",

@@ -1,4 +1,5 @@
 import test_tabs { css, open_tab, wait }
+import ./helpers { desk_at, run_until }
 
 with test_tabs
 
@@ -25,13 +26,10 @@ test "a proposal is withdrawn once the bridges that it needs are closed" {
 }
 
 test "a busy hour can't be started again until it's over" {
-  tab = open_tab("/")
-  tab.set_frame_rate(4)
+  tab = desk_at("14:00")
   tab.click("Start a busy hour")
   expect tab.is_disabled("Busy until 15:00")
-  tab.click("600×")
-  tab.click("Stop for big ones")
-  wait(7s)
+  run_until(tab, "15:10")
   expect not tab.is_disabled("Start a busy hour")
 }
 

@@ -1,6 +1,6 @@
 import random
 import test_tabs { BrowserTab, becomes_true, css, open_tab, role, wait }
-import ../desk/helpers { desk_at, is_waiting_at, open_tip, run_until, spot }
+import ../desk/helpers { desk_at, is_waiting_at, open_tip, pick, run_until, spot }
 import ../rules/county { Place }
 import ../rules/rerun
 import ../rules/roads { Bridge }
@@ -141,7 +141,7 @@ test "a tooltip is for whichever of the pointer and the ring moved last, until t
 test "Escape, a press or the wheel closes a tooltip, and Escape does nothing else" {
   set_time_limit(120s)
   tab = open_tab("/")
-  tab.click(css("[data-row='7']"))
+  pick(tab, 7)
   open_tip(tab, :granary, by_ring: each(false, true))
   wait(400ms)
   expect tips(tab).size == 1

@@ -51,18 +51,9 @@ test "reviewing pauses the clock, and running it goes back to the desk" {
   expect tab.count(css(".desk")) == 1
 }
 
-fn whole_shift() -> BrowserTab {
-  tab = open_tab("/")
-  tab.set_frame_rate(4)
-  tab.click("600×")
-  tab.click("Stop for big ones")
-  wait(40s)
-  tab
-}
-
 test "the review opens by itself when the shift ends, and nothing more can be ordered" {
   set_time_limit(120s)
-  tab = whole_shift()
+  tab = desk_at("20:00")
   expect tab.texts(css(".clock")) == ["20:00"]
     and tab.texts(css(".report h2")) == ["The shift is over"]
   tab.click("Dispatch")
@@ -150,7 +141,7 @@ test "the lists of breaks and calls show a quiet start" {
 // ninth call loses two crews to more urgent ones.
 test "a whole shift's lost breaks and diversions are listed, and agree with the timeline" {
   set_time_limit(120s)
-  tab = whole_shift()
+  tab = desk_at("20:00")
   expect tab.texts(css(".lane.tall .figure"))
     == ["", "", "1 lost", "1 lost", "", "1 lost", "", "1 lost"]
   expect tab.attribute(css("[data-lane='Medic 3'] .missed"), "x") == "75"
@@ -230,7 +221,7 @@ test "a shift that isn't over is only abandoned if she's sure" {
 
 test "the next day starts without a question once the shift is over" {
   set_time_limit(120s)
-  tab = whole_shift()
+  tab = desk_at("20:00")
   tab.click("Start day 2")
   wait(2s)
   expect tab.is_visible("Wendle County, day 2") and tab.texts(css(".clock")) == ["14:00"]
@@ -271,7 +262,7 @@ test "her break orders count in her own score alone, and not as crews moved" {
   set_time_limit(120s)
   tab = desk_at("16:09")
   order_break(tab, 4, "Start now")
-  wait(30s)
+  run_until(tab, "20:00")
   expect tab.texts(css(".scores tbody td:nth-child(2)")) == ["65.6%", "66.3%", "86.3%"]
   expect tab.texts(css(".scores tbody td:nth-child(5)"))[..2] == ["0", "0"]
   expect tab.texts(css(".scores tbody td:nth-child(6)")) == ["3", "4", "7"]
@@ -371,7 +362,7 @@ test "Send counts in her own score alone, not as a crew moved, and is in the cal
   expect last_call_at(tab, "Chandlers Row") == ("10:20", "Medic 4 took over at 14:27")
 
   tab.click("Run")
-  wait(40s)
+  run_until(tab, "20:00")
   expect tab.is_visible("The shift is over")
   expect tab.texts(css(".scores tbody td:nth-child(2)"))[..2] == ["64.6%", "64.0%"]
   expect tab.texts(css(".scores tbody td:nth-child(4)"))[..2] == ["16 of 24", "14 of 24"]
@@ -407,15 +398,14 @@ fn has_pin(tab: BrowserTab, place: Place) -> Bool {
 
 test "Lowest counts a dip that's over within the minute" {
   set_time_limit(120s)
-  tab = desk_on(36, "14:01")
-  wait(40s)
+  tab = desk_on(36, "20:00")
   expect tab.texts(css(".scores tbody td:nth-child(3)"))[..2] == ["0.0%", "0.0%"]
   expect replay_of(tab) == ["14:49:30", "0.0%"] and tab.count(css(".ambulance.free")) == 0
 }
 
 test "a call's or a break's button replays the very step at which it happened" {
   set_time_limit(120s)
-  tab = whole_shift()
+  tab = desk_at("20:00")
   expect replay_of(tab) == ["15:30:20", "0.0%"]
   tab.click(role(:tab, "Calls"))
   tab.click("Replay 15:03")
@@ -432,8 +422,7 @@ test "a call's or a break's button replays the very step at which it happened" {
 
 test "so does the button for a call that came in the shift's last minute" {
   set_time_limit(120s)
-  tab = desk_on(6, "14:01")
-  wait(40s)
+  tab = desk_on(6, "20:00")
   tab.click(role(:tab, "Calls"))
   tab.click("Replay 19:59")
   expect replay_of(tab) == ["19:59:20", "56.0%"] and has_pin(tab, :tannery)
