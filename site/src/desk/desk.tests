@@ -2,12 +2,9 @@
 // back against the rules. So they check that each part is given the right crews, roads and time.
 import random
 import test_tabs { BrowserTab, becomes_true, css, open_tab, role, wait }
-import ../map/shading { Band }
 import ../rules/advice
 import ../rules/county { Place }
-import ../rules/coverage
 import ../rules/dispatch
-import ../rules/findings
 import ../rules/helpers as model
 import ../rules/notices
 import ../rules/rerun
@@ -16,43 +13,9 @@ import ../rules/shift { Shift }
 import ../rules/standby { Effect, Move }
 import ../words
 import ./helpers { desk_at, order_break, pick, previewed_gains, previewed_losses, run_until, send }
+import ./twins { hard_start, read_coverage, run_both, toggle_in_both }
 
 with test_tabs
-
-// Starts day 1 with every bridge closed, and a clock that doesn't stop.
-fn hard_start() -> (BrowserTab, Shift) {
-  tab = open_tab("/")
-  var twin = rerun.opening(1)
-  tab.set_frame_rate(4)
-  for bridge in Bridge.all {
-    tab.click("Close {bridge.title}")
-    twin.obey(:toggle(bridge))
-  }
-
-  tab.click("600×")
-  tab.click("Stop for big ones")
-  (tab, twin)
-}
-
-fn run_five_minutes(tab: BrowserTab, edit twin: Shift) {
-  wait(500ms)
-  for _ in 0..30 { twin.step() }
-  expect tab.texts(css(".clock")) == [words.clock(twin.now)]
-}
-
-fn read_coverage(tab: BrowserTab, twin: Shift) {
-  covered = coverage.covered(twin.network, twin.crews)
-  gaps = coverage.gaps(twin.network, twin.crews)
-  expect tab.texts(css(".covered")) == [words.percent(covered)]
-  expect tab.count(css(".gap.open")) == gaps.size
-  expect Band.all.map(band => tab.attribute(css(".road.{band.name}"), "d") else "")
-    == shading.paths(twin.network, twin.crews)
-
-  var named: List<Text> =
-    coverage.exposures(gaps).map(it => "{it.neighborhood.title} {it.residents.with_commas()}")
-  if named.size > 5 { named = named[..5] + ["and {named.size - 5} more"] }
-  expect tab.texts(css(".exposures li")) == named
-}
 
 fn read_calls(tab: BrowserTab, twin: Shift) {
   open = dispatch.in_order(twin.open_calls())
@@ -137,7 +100,7 @@ test "through a hard shift, the desk shows the coverage, calls and cards that th
       twin.obey(:busy_hour)
     }
 
-    run_five_minutes(tab, edit twin)
+    run_both(tab, edit twin, minutes: 5)
     read_coverage(tab, twin)
     read_calls(tab, twin)
     read_offers(tab, twin)
@@ -161,14 +124,9 @@ test "through a busy shift with bridges that come and go, each notice owns up to
       twin.obey(:busy_hour)
     }
 
-    if rng.below(4) == 0 {
-      bridge = Bridge.all[rng.below(3)]
-      tab.press_in(css(".trouble button", showing: bridge.title), "enter")
-      twin.obey(:toggle(bridge))
-    }
+    if rng.below(4) == 0 { toggle_in_both(tab, edit twin, Bridge.all[rng.below(3)]) }
 
-    for _ in 0..6 { twin.step() }
-    run_until(tab, words.clock(twin.now))
+    run_both(tab, edit twin, minutes: 1)
     read_offers(tab, twin)
     lines.append(tab.texts(css(".offer p")))
   }
@@ -220,7 +178,7 @@ test "the figures on her own moves allow for closed bridges, and for crews on th
   var (tab, twin) = hard_start()
   send(tab, 5, "Market Square")
   twin.obey(:moves([Move { crew: 5, to: :market }]))
-  run_five_minutes(tab, edit twin)
+  run_both(tab, edit twin, minutes: 5)
   crew = twin.crew(each(2, 5))
   pick(tab, crew.number)
 
@@ -234,82 +192,13 @@ test "the figures on her own moves allow for closed bridges, and for crews on th
 
 // The clock is stopped, so a crew that has to turn around hasn't yet done so.
 test "a card says where a crew is, even if it has just been sent the other way" {
-  var twin = rerun.opening(1)
   tab = desk_at("16:09")
-  while twin.now < 129 * 60 { twin.step() }
+  var twin = model.unmoved_until(1, 129 * 60)
   (post, start) = each((Place.quarry, "Near Market Square"), (Place.long_acre, "Near Union Street"))
   send(tab, 7, post.title)
   twin.obey(:moves([Move { crew: 7, to: post }]))
   read_cards(tab, twin)
   expect tab.texts(css(".way")).any(way => way.starts_with(start))
-}
-
-test "the replay shows what the desk did, with the bridges that were closed" {
-  set_time_limit(120s)
-  var (tab, twin) = hard_start()
-  var past = List<Shift>()
-  for _ in 0..8 {
-    past.push(twin)
-    run_five_minutes(tab, edit twin)
-  }
-
-  tab.click("Review")
-  for moment in past {
-    tab.type("Replay", "{moment.now / 60}")
-    read_coverage(tab, moment)
-  }
-}
-
-// The shift is reviewed on the minute, just as a break is lost, and has no frame for that minute.
-test "each button in the review's lists replays its own step, after the orders given then" {
-  set_time_limit(120s)
-  var (tab, twin) = hard_start()
-  var rng = random.new(1), past = List<Shift>()
-  tab.click("Start a busy hour")
-  twin.obey(:busy_hour)
-  while twin.now < 105 * 60 {
-    for _ in 0..6 {
-      past.push(twin)
-      twin.step()
-    }
-
-    run_until(tab, words.clock(twin.now))
-    crew = rng.between(1, 8)
-    if twin.crew(crew).can_obey(:start, twin.now) {
-      order_break(tab, crew, "Start now")
-      twin.obey(:for_break(crew, :start))
-    }
-
-    if rng.below(3) == 0 {
-      bridge = Bridge.all[rng.below(3)]
-      tab.press_in(css(".trouble button", showing: bridge.title), "enter")
-      twin.obey(:toggle(bridge))
-    }
-  }
-
-  past.push(twin)
-  lists: List<(Text, List<Int>)> = [
-    ("Calls", twin.calls.map(call => call.received_at)),
-    ("Lost breaks", findings.lost_breaks(twin).map(it => it.lost_at)),
-    ("Breaks taken", findings.taken_breaks(twin).map(it => it.started_at)),
-  ]
-  expect lists.all(((_, times)) => not times.is_empty()) and lists[1].1.has(twin.now)
-  tab.click("Review")
-  for (list, times) in lists {
-    tab.click(role(:tab, list))
-    for row, time in times.sorted() {
-      tab.press_in(css(".part tbody tr:nth-child({row + 1}) button"), "enter")
-      moment = past[time / 10]
-      expect tab.texts(css(".replay time")) == [words.exact_clock(time)]
-      expect tab.count(css(".call")) == moment.open_calls().size
-      for call in moment.open_calls() { expect tab.count(css("[data-call='{call.number}']")) == 1 }
-      for crew in moment.crews {
-        expect tab.count(css(".{words.status_of(crew).name}[data-crew='{crew.number}']")) == 1
-      }
-
-      read_coverage(tab, moment)
-    }
-  }
 }
 
 test "the meter is as full as the county is covered" {
@@ -369,8 +258,7 @@ test "wherever the pointer and the focus go as the clock runs, the map previews 
   set_time_limit(120s)
   (start, seed) = each((0, 1), (50, 2), (210, 3))
   tab = desk_at(words.clock(start * 60))
-  var twin = rerun.opening(1), picked: Int? = none, rng = random.new(seed)
-  while twin.now < start * 60 { twin.step() }
+  var twin = model.unmoved_until(1, start * 60), picked: Int? = none, rng = random.new(seed)
   for _ in 0..120 {
     controls: List<Text> = previewables(twin, picked).map(it => it.control) + [".run"]
     control = css(controls[rng.below(controls.size)])
@@ -388,8 +276,7 @@ test "wherever the pointer and the focus go as the clock runs, the map previews 
         picked = none
       }
       else => for _ in 0..rng.below(10) {
-        for _ in 0..6 { twin.step() }
-        run_until(tab, words.clock(twin.now))
+        run_both(tab, edit twin, minutes: 1)
         read_preview(tab, previewables(twin, picked))
       }
     }

@@ -1,7 +1,9 @@
 import random
 import test_tabs { BrowserTab, becomes_true, css, open_tab, role, wait }
 import ../desk/helpers { desk_at, is_waiting_at, open_tip, pick, run_until, spot }
+import ../desk/twins { run_both, toggle_in_both }
 import ../rules/county { Place }
+import ../rules/helpers as model
 import ../rules/rerun
 import ../rules/roads { Bridge }
 import ../rules/shift { Shift }
@@ -56,17 +58,14 @@ test "however it was opened, a place's tooltip is open and true of the county in
   tab = desk_at("14:00")
   var twin = rerun.opening(1), rng = random.new(1)
   for _ in 0..5 {
-    bridge = Bridge.all[rng.below(3)]
-    tab.press_in(css(".trouble button", showing: bridge.title), "enter")
-    twin.obey(:toggle(bridge))
+    toggle_in_both(tab, edit twin, Bridge.all[rng.below(3)])
     clear =
       Place.all.filter(it => twin.crews.all(crew => twin.network.seconds(crew.position, it) > 120))
     place = clear[rng.below(clear.size)]
     tab.press("escape")
     open_tip(tab, place, by_ring)
     for minute in 1..=15 {
-      for _ in 0..6 { twin.step() }
-      run_until(tab, words.clock(twin.now))
+      run_both(tab, edit twin, minutes: 1)
       if by_ring or minute > 3 { expect tips(tab) == [truth_about(twin, place)] }
     }
   }
@@ -83,8 +82,7 @@ test "a tooltip stays open when an ambulance drives under the pointer" {
   expect becomes_true(7s, () => tab.count(css(".ambulance:hover")) == 1)
   wait(10s)
   expect is_waiting_at(tab, "14:12") and tab.count(css(".ambulance:hover")) == 1
-  var twin = rerun.opening(1)
-  while twin.now < 12 * 60 + 10 { twin.step() }
+  twin = model.unmoved_until(1, 12 * 60 + 10)
   expect tips(tab) == [truth_about(twin, :guildhall)]
 
   tab.hover(css("[data-crew='3']"))
