@@ -48,7 +48,7 @@ test "a notice's Start now previews the cost, until the notice goes" {
   expect tab.texts(css("[data-row='3'] b")) == ["Standing by"] and previewed_losses(tab).is_empty()
 }
 
-test "a double click doesn't answer the notice that slides under it" {
+test "a double click on Hold doesn't answer the notice that slides under it" {
   set_time_limit(120s)
   tab = desk_at("17:40")
   tab.click("Pause")

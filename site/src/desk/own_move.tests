@@ -90,7 +90,7 @@ test "a move's figure allows for the crews that will come free before it's done"
   expect post_label(tab, post)[0] == gain
 }
 
-test "and so does its preview" {
+test "a move's preview allows for the crews that will come free before it's done" {
   tab = desk_at("14:37")
   pick(tab, 2)
   tab.focus(css(".choice[aria-label^='Send to Mill Lane']"))

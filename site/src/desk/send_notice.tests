@@ -166,7 +166,7 @@ test "a notice that came while she had paused never stops the clock, and Send do
   expect tab.texts(css(".clock")) == [time] and not is_waiting_at(tab, time)
 }
 
-test "a double click doesn't answer the notice that slides under it" {
+test "a double click on Send doesn't answer the notice that slides under it" {
   set_time_limit(120s)
   tab = desk_on(22, "15:45")
   tab.click("Pause")
@@ -191,7 +191,7 @@ test "a notice says how much longer the patient that its crew would leave would 
   expect last_call_at(tab, "Windmill").0 == if sends { "26:20" } else { "12:50" }
 }
 
-test "a free crew's notice has no such line" {
+test "a free crew's notice says nothing of leaving a call" {
   tab = desk_at("14:27")
   tab.click("Close Harbor Bridge")
   expect offers(tab) == [chandlers] and warnings(tab).is_empty()
@@ -229,7 +229,7 @@ test "the call that's left may be reached sooner, and its line keeps up with the
   expect last_call_at(tab, "The Dunes").0 == waited
 }
 
-test "the line allows for a call that has to wait for a crew" {
+test "a notice's delay allows for the call that's left having to wait for a crew" {
   set_time_limit(120s)
   tab = busy_desk_on(4)
   for hour in 15..=18 {

@@ -41,4 +41,3 @@ pub fn read_coverage(tab: BrowserTab, twin: Shift) {
   if named.size > 5 { named = named[..5] + ["and {named.size - 5} more"] }
   expect tab.texts(css(".exposures li")) == named
 }
-

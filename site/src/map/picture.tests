@@ -25,7 +25,7 @@ test "an open tooltip stops naming a crew that has left on a call" {
   expect tips(tab) == ["Granary, Barley Flats: 800 residents. Medic 1 is 15:20 away."]
 }
 
-test "a tooltip that's opened later in the shift keeps up too" {
+test "a tooltip that's opened partway through a shift keeps up with the crews" {
   set_time_limit(120s)
   tab = desk_at("14:20")
   tab.click("30×")

@@ -414,13 +414,13 @@ test "a call's or a break's button replays the very step at which it happened" {
   tab.click("Replay 15:10")
   expect replay_of(tab)[0] == "15:10:20" and tab.count(css(".resting[data-crew='1']")) == 1
 
-  // The slider and the timeline still go by minutes.
+  // The slider goes by minutes, even when the replay is between two.
   expect tab.value("Replay") == "70"
   tab.press("right")
   expect replay_of(tab)[0] == "15:11"
 }
 
-test "so does the button for a call that came in the shift's last minute" {
+test "the button for a call that came in the shift's last minute replays that very step" {
   set_time_limit(120s)
   tab = desk_on(6, "20:00")
   tab.click(role(:tab, "Calls"))

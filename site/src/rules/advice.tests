@@ -237,7 +237,10 @@ test "all through a shift, each card gains what it says, unless a call comes in"
   expect upsets.count(upset => upset is :crew_came_free | :break_began) >= 10
 }
 
-test "and so it does after any orders" (day: u8, actions: [(Action, u8); 8]) {
+test "after any orders, each card gains what it says, unless a call comes in" (
+  day: u8,
+  actions: [(Action, u8); 8],
+) {
   set_time_limit(120s)
   for count in 1..=8 { _ = check_cards(worked(Int(day), actions[..count])) }
 }

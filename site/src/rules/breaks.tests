@@ -202,7 +202,7 @@ test "through a restless shift, breaks are taken, lost and blamed just as the RE
 }
 
 // A closed bridge is to blame in only about one shift in eight.
-test "such shifts lose breaks for every reason" {
+test "between them, 20 restless days lose breaks for every reason" {
   set_time_limit(120s)
   reasons = [false, true]
     .flat_map(

@@ -115,8 +115,8 @@ fn results(day: Int) -> List<Int> {
     + [shift.calls.sum(call => shift.waited(call))]
 }
 
-// These figures were recorded before there was a Send, but for a Lowest that fell between minutes.
-test "without Send, a shift runs and scores as it always has" {
+// These figures were recorded from the program, so they catch a change that wasn't meant.
+test "a shift with every kind of order but Send gets its recorded scores" {
   set_time_limit(120s)
   (day, recorded) = each(
     (1, [76_031, 0, 19, 23, 2, 63_467, 0, 18, 0, 5, 83_490, 0, 21, 110, 4, 10_660]),

@@ -83,7 +83,7 @@ test "each call has one offer, and they're in the queue's order" {
   expect found.map(offer => (offer.call.number, offer.crew)) == [(3, 4), (1, 4), (2, 5)]
 }
 
-// The ticket counts 46. For one more, a crew that can't be diverted is nearer than the free one.
+// For one of these calls the nearest crew can't be diverted, so the free one is the next nearest.
 test "over 30 days with no moves, a free crew is offered for 47 calls" {
   set_time_limit(120s)
   var seen = Set<(Int, Int)>()
@@ -272,7 +272,7 @@ test "through a restless shift, each offer is the README's, and saves just what 
   _ = check_restless_shift(Int(day), seed)
 }
 
-test "such shifts have every kind of Send" {
+test "between them, 20 restless days have every kind of Send" {
   set_time_limit(120s)
   cases = List.filled_by(20, day => check_restless_shift(day, u8(day))).flat_map(it => it)
   expect rare_cases.filter(rare => not cases.has(rare)) == []
