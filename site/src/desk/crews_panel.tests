@@ -128,3 +128,18 @@ test "typing R in a break's menu finds Release, and doesn't open the review" {
   for key in ["r", "enter"] { tab.press(key) }
   expect break_line(tab, 1) == ["Break at 14:45"]
 }
+
+test "a crew's row and the radio follow its patient to the hospital, until it's free again" {
+  tab = desk_at("14:16")
+  expect crew_row(tab, 3) == ["Transporting", "To St. Bride's, 4 min"]
+  expect radio(tab).has("14:15 Medic 3 is taking its patient to St. Bride's.")
+  run_until(tab, "14:20")
+  expect crew_row(tab, 3) == ["At hospital", "St. Bride's"]
+  expect radio(tab).has("14:19 Medic 3 is waiting to hand over at the hospital.")
+  run_until(tab, "14:35")
+  expect crew_row(tab, 3) == ["Restocking", "St. Bride's, until 14:40"]
+  expect radio(tab).has("14:34 Medic 3 has handed over, and is restocking.")
+  run_until(tab, "14:41")
+  expect crew_row(tab, 3) == ["Returning", "To Market Square, 7 min"]
+  expect radio(tab).has("14:40 Medic 3 is free again.")
+}

@@ -153,3 +153,15 @@ test "of two cards the map shows the one that she turned to last, and then the o
   expect tab.texts(css(".move.shown .gain")) == ["+14,200 residents"]
   expect tab.count(css(".arrow")) == 1 and tab.count(css(".gained, .lost")) == 0
 }
+
+test "when there's no card, the panel says why" {
+  set_time_limit(120s)
+  status = css(".prompt p")
+  tab = desk_at("15:31")
+  expect tab.texts(status) == ["No crew is free to move."]
+  run_until(tab, "15:53")
+  expect tab.texts(status) == ["No move is worth proposing just now."]
+  run_until(tab, "20:00")
+  tab.click("Dispatch")
+  expect tab.texts(status) == ["The shift is over."]
+}

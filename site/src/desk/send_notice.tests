@@ -156,6 +156,22 @@ test "Send stops a running clock for a big move, as any crew that comes or goes 
   expect is_waiting_at(tab, "14:27")
 }
 
+test "Send doesn't stop the clock for a big move that she ran past, if the same crews are free" {
+  set_time_limit(180s)
+  free_crews = css(".crew .disc.free")
+  tab = desk_on(35, "19:20")
+  tab.click("Close Harbor Bridge")
+  turn_stops_on(tab)
+  were_free = tab.texts(free_crews)
+  expect tab.texts(css(".gain")).has("+17,900 residents")
+
+  tab.click("Send Medic 2 to West Circle")
+  expect radio(tab).has("19:20 Medic 6 is stood down.")
+  expect radio(tab)[0].starts_with("19:20 Medic 6 takes a call at Cathedral Close")
+  expect tab.texts(free_crews) == were_free and tab.texts(css(".gain")).has("+17,900 residents")
+  expect tab.is_visible("Pause") and tab.texts(css(".clock")) == ["19:20"]
+}
+
 test "a notice that came while she had paused never stops the clock, and Send doesn't run it" {
   tab = desk_at("14:27")
   for label in ["Pause", "Stop for big ones", "Close Harbor Bridge"] { tab.click(label) }

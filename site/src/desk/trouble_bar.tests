@@ -45,3 +45,21 @@ test "closing a bridge holds the clock if there's a big move to consider" {
   tab.click("Close Harbor Bridge")
   expect tab.is_visible("The clock is waiting for you.")
 }
+
+test "a busy hour that would outlast the shift is shown as ending with it" {
+  set_time_limit(120s)
+  tab = desk_at("19:30")
+  tab.click("Start a busy hour")
+  expect tab.is_disabled("Busy until 20:00")
+}
+
+test "a double click that starts the next day doesn't close the bridge that comes up under it" {
+  set_time_limit(180s)
+  tab = desk_at("20:00")
+  tab.resize(1366, 768)
+  expect tab.bounding_box("Start day 2").width > 0.0
+  tab.double_click("Start day 2")
+  expect tab.texts(css(".trouble button:hover")) == ["Close Harbor Bridge"]
+  expect tab.is_visible("Wendle County, day 2") and tab.texts(css(".clock")) == ["14:00"]
+  expect tab.count(css(".bridge.closed")) == 0 and tab.is_enabled("Start a busy hour")
+}

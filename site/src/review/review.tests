@@ -160,6 +160,23 @@ test "a whole shift's lost breaks and diversions are listed, and agree with the 
     == ["40:40", "Medic 4 diverted at 15:14. Medic 8 diverted at 15:30"]
 }
 
+test "a whole shift's calls sort by their waits, and its gaps come 25 to a page, worst first" {
+  set_time_limit(120s)
+  waits = css(".part tbody td:nth-child(3)")
+  tab = desk_at("20:00")
+  tab.click(role(:tab, "Calls"))
+  tab.click("Waited")
+  rising = tab.texts(waits)
+  expect rising[..3] == ["0:10", "3:00", "3:30"] and rising[rising.size - 2..] == ["15:30", "40:40"]
+  tab.click("Waited")
+  expect tab.texts(waits)[..3] == ["40:40", "15:30", "13:40"]
+
+  tab.click(role(:tab, "Gaps"))
+  expect tab.has_text(css(".part"), "1–25 of 98")
+  expect tab.texts(css(".part tbody tr:first-child td"))
+    == ["Dockside", "14:24", "86", "9,000", "699,400", "14:24"]
+}
+
 // Runs the clock to this time, and returns the review's row for the break that's lost then.
 fn break_lost_at(tab: BrowserTab, time: Str) -> List<Text> {
   run_until(tab, time)
