@@ -115,7 +115,7 @@ pub fn pick(crew: Int?) {
   @picked = if crew is some(number) and can_pick(number) and crew != @picked { crew } else { none }
 }
 
-pub fn send_picked(post: Place) {
+pub fn move_picked(post: Place) {
   crew = @picked else return
   @today.obey(:moves([Move { crew, to: post }]))
   after_deciding()
@@ -140,7 +140,7 @@ pub fn order_break(crew: Int, order: BreakOrder) {
   hold_for_big_move()
 }
 
-pub fn send_nearer(offer: Offer) {
+pub fn take_over(offer: Offer) {
   were_free = free_crews()
   @today.obey(:take_over(offer.call.number, offer.crew))
   if free_crews() != were_free { @has_turned_down = false }

@@ -1,8 +1,5 @@
 import test_tabs { css, open_blank_tab, open_tab, role, wait }
-import ./helpers {
-  break_line, break_menu, break_orders, crew_row, desk_at, order_break, pick, post_label,
-  previewed_losses, radio, run_until, send,
-}
+import ./helpers { break_line, break_menu, break_orders, crew_row, desk_at, move_crew, order_break, pick, post_label, previewed_losses, radio, run_until }
 
 with test_tabs
 

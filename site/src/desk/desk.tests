@@ -12,7 +12,7 @@ import ../rules/roads { Bridge }
 import ../rules/shift { Shift }
 import ../rules/standby { Effect, Move }
 import ../words
-import ./helpers { desk_at, order_break, pick, previewed_gains, previewed_losses, run_until, send }
+import ./helpers { desk_at, move_crew, order_break, pick, previewed_gains, previewed_losses, run_until }
 import ./twins { hard_start, read_coverage, run_both, toggle_in_both }
 
 with test_tabs
@@ -176,7 +176,7 @@ test "all through a shift, the clock stops for each new notice, and each big mov
 
 test "the figures on her own moves allow for closed bridges, and for crews on the road" {
   var (tab, twin) = hard_start()
-  send(tab, 5, "Market Square")
+  move_crew(tab, 5, "Market Square")
   twin.obey(:moves([Move { crew: 5, to: :market }]))
   run_both(tab, edit twin, minutes: 5)
   crew = twin.crew(each(2, 5))
@@ -195,7 +195,7 @@ test "a card says where a crew is, even if it has just been sent the other way" 
   tab = desk_at("16:09")
   var twin = model.unmoved_until(1, 129 * 60)
   (post, start) = each((Place.quarry, "Near Market Square"), (Place.long_acre, "Near Union Street"))
-  send(tab, 7, post.title)
+  move_crew(tab, 7, post.title)
   twin.obey(:moves([Move { crew: 7, to: post }]))
   read_cards(tab, twin)
   expect tab.texts(css(".way")).any(way => way.starts_with(start))

@@ -88,7 +88,7 @@ fn previewed(tab: BrowserTab, change: Str) -> List<Text> {
     .sorted()
 }
 
-pub fn send(tab: BrowserTab, crew: Int, post: Str) {
+pub fn move_crew(tab: BrowserTab, crew: Int, post: Str) {
   pick(tab, crew)
   tab.press_in(css(".choice[aria-label^='Send to {post}']"), "enter")
 }

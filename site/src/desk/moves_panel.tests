@@ -1,5 +1,5 @@
 import test_tabs { BrowserTab, css, open_tab, wait }
-import ./helpers { crew_row, desk_at, run_until, send }
+import ./helpers { crew_row, desk_at, move_crew, run_until }
 
 with test_tabs
 
@@ -98,7 +98,7 @@ test "with its stops turned off, the clock doesn't go on waiting for a second mo
   tab.click("Stop for big ones")
   wait(1s)
   for label in ["Review", "Try this day again", "Abandon it"] { tab.click(label) }
-  send(tab, 8, "Cider Press")
+  move_crew(tab, 8, "Cider Press")
   expect tab.texts(css(".gain"))[0] == "+17,100 residents"
   expect tab.is_visible("Pause") and not tab.is_visible(held)
 }
@@ -107,7 +107,7 @@ test "the clock goes on waiting if a move of 8,000 is left, but not for one of 7
   (crew, left, waits) = each((1, "+8,000 residents", true), (8, "+7,800 residents", false))
   tab = open_tab("/")
   tab.click("Close Harbor Bridge")
-  send(tab, crew, "Market Square")
+  move_crew(tab, crew, "Market Square")
   expect tab.texts(css(".gain")).has(left) and tab.is_visible(held) == waits
 }
 

@@ -41,9 +41,9 @@ view PostChoice(crew: Crew, post: Place) {
     role="button"
     tabindex="0"
     aria-label="Send to {post.title}: {words.signed(@gain)} residents, {@drive}{if @loses_break { ", loses its break" } else { "" }}"
-    on.click={state.send_picked(post)}
-    on.keydown.enter={state.send_picked(post)}
-    on.keydown.space.prevent={state.send_picked(post)}
+    on.click={state.move_picked(post)}
+    on.keydown.enter={state.move_picked(post)}
+    on.keydown.space.prevent={state.move_picked(post)}
     on.pointerenter={state.point_at(:pointer, :post(post))}
     on.pointerleave={state.point_at(:pointer, none)}
     on.focusin={state.point_at(:focus, :post(post))}

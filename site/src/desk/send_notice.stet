@@ -11,7 +11,7 @@ pub view SendNotice(offer: Offer) {
 
   // Another notice may take this one's place at once, and a double click mustn't answer that too.
   fn send(click: PointerEvent) {
-    if click.click_count < 2 { state.send_nearer(offer) }
+    if click.click_count < 2 { state.take_over(offer) }
   }
 
   <article class="offer">

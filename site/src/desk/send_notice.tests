@@ -1,8 +1,5 @@
 import test_tabs { BrowserTab, css, role, wait }
-import ./helpers {
-  break_line, crew_row, desk_at, desk_on, is_waiting_at, last_call_at, order_break, radio,
-  run_until, send, turn_stops_on,
-}
+import ./helpers { break_line, crew_row, desk_at, desk_on, is_waiting_at, last_call_at, move_crew, order_break, radio, run_until, turn_stops_on }
 
 with test_tabs
 
@@ -54,7 +51,7 @@ test "a crew that's stood down goes to a vacant post if its own has been taken" 
   tab = desk_at("14:51")
   tab.click("Close Harbor Bridge")
   expect offers(tab) == ["Medic 8 could reach East Quay 8 min 50 s sooner than Medic 6"]
-  send(tab, 5, "Customs House")
+  move_crew(tab, 5, "Customs House")
   tab.click("Send Medic 8 to East Quay")
   expect crew_row(tab, 6) == ["Returning", "To West Quay, 2 min"]
   run_until(tab, "15:10")

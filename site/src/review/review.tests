@@ -1,8 +1,5 @@
 import test_tabs { BrowserTab, css, in_row, open_tab, role, wait }
-import ../desk/helpers {
-  break_line, break_orders, desk_at, desk_on, last_call_at, order_break, pick, post_label,
-  run_until, send,
-}
+import ../desk/helpers { break_line, break_orders, desk_at, desk_on, last_call_at, move_crew, order_break, pick, post_label, run_until }
 import ../rules/county { Place }
 
 with test_tabs
@@ -187,7 +184,7 @@ fn break_lost_at(tab: BrowserTab, time: Str) -> List<Text> {
 
 test "a move isn't blamed for a break that a call had already put out of reach" {
   tab = desk_at("15:59")
-  send(tab, 3, "Mill Lane")
+  move_crew(tab, 3, "Mill Lane")
   expect break_lost_at(tab, "16:00") == ["Medic 3", "15:15", "Out on a call", "16:00"]
 }
 
@@ -202,9 +199,9 @@ test "a move is blamed for a break that it put out of reach, even if a call come
   pick(tab, 1)
   expect post_label(tab, post).has("loses its break") == (post == "Market Square")
   tab.click("Cancel")
-  send(tab, 1, post)
+  move_crew(tab, 1, post)
   run_until(tab, "15:11")
-  if is_called_back { send(tab, 1, "Quarry Gate") }
+  if is_called_back { move_crew(tab, 1, "Quarry Gate") }
   run_until(tab, "15:15")
   expect tab.texts(css("[data-row='1'] b")) == ["Responding"]
   expect break_lost_at(tab, "15:30") == ["Medic 1", "14:45", reason, "15:30"]
@@ -336,7 +333,7 @@ test "a move warns that it loses a held break, and is blamed for it" {
   pick(tab, 1)
   expect post_label(tab, "Market Square").has("loses its break")
   tab.click("Cancel")
-  send(tab, 1, "Market Square")
+  move_crew(tab, 1, "Market Square")
   run_until(tab, "15:15")
   expect tab.texts(css("[data-row='1'] b")) == ["Responding"]
   expect break_lost_at(tab, "15:30") == ["Medic 1", "14:45", "On a standby move", "15:30"]

@@ -147,7 +147,7 @@ pub fn Crew.obey(edit self, order: BreakOrder, now: Int) {
 }
 
 // A crew that's resting loses its break.
-pub fn Crew.send_to(edit self, network: Network, call: Call, now: Int) {
+pub fn Crew.respond_to(edit self, network: Network, call: Call, now: Int) {
   claim @duty == :responding(call)
   claim breaks.spares_moves(old @breaks, @breaks)
   claim breaks.start_fairly(old @breaks, @breaks, false, now)

@@ -33,8 +33,8 @@ pub spec fn stays_put(was: Crew, crew: Crew) -> Bool {
     and crew.parked_for == was.parked_for
 }
 
-// The crew that's sent is at least as near as a free one that isn't. To be diverted it has to be
-// over two minutes nearer, and to lose its break over four.
+// The crew that's dispatched is at least as near as a free one that isn't. To be diverted it has to
+// be over two minutes nearer, and to lose its break over four.
 pub spec fn beats(network: Network, sent: Crew, free: Crew, call: Call) -> Bool {
   lead = network.seconds(free.position, call.place) - network.seconds(sent.position, call.place)
   match sent.duty {
@@ -98,7 +98,7 @@ spec fn could_divert(crews: [Crew], call: Call) -> Bool {
 }
 
 // Returns the seconds that count against a crew when one is chosen for this call, or none if the
-// crew can't be sent at all.
+// crew can't be dispatched at all.
 fn handicap(crew: Crew, call: Call) -> Int? {
   match crew.duty {
     :standby => 0
@@ -108,7 +108,7 @@ fn handicap(crew: Crew, call: Call) -> Int? {
   }
 }
 
-// Returns the position in `crews` of the one to send. A free crew wins a tie.
+// Returns the position in `crews` of the one to dispatch. A free crew wins a tie.
 fn choose(network: Network, crews: [Crew], call: Call) -> Int? {
   claim if result is some(i) {
     0 <= i < crews.size and is_fair(crews[i].duty, :responding(call))
@@ -138,7 +138,7 @@ fn choose(network: Network, crews: [Crew], call: Call) -> Int? {
   chosen
 }
 
-// Sends a crew to each open call that has none, most urgent first and then oldest first. A call
+// Gives a crew to each open call that has none, most urgent first and then oldest first. A call
 // that loses its crew comes later in that order, so it gets another at once if one is free.
 pub fn assign(network: Network, edit crews: [Crew], open_calls: [Call], now: Int) {
   claim every i in 0..crews.size { is_fair(old crews[i].duty, crews[i].duty) }
@@ -189,7 +189,7 @@ pub fn assign(network: Network, edit crews: [Crew], open_calls: [Call], now: Int
     prove every earlier in queue[..done] { not is_more_urgent(call.urgency, earlier.urgency) }
 
     if crews.any(crew => crew.is_responding_to(call)) { continue }
-    if choose(network, crews, call) is some(i) { crews[i].send_to(network, call, now) }
+    if choose(network, crews, call) is some(i) { crews[i].respond_to(network, call, now) }
   }
 }
 

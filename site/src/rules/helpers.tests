@@ -86,7 +86,7 @@ pub type Action =
   | accept
   | toggle(Bridge)
   | busy_hour
-  | send(crew: u8, post: u8)
+  | move(crew: u8, post: u8)
   | for_break(crew: u8, BreakOrder)
   | take_over
 
@@ -115,7 +115,7 @@ pub fn worked(day: Int, actions: [(Action, u8)]) -> Shift {
 
         if shift.offers() is [offer, ..] { shift.obey(:take_over(offer.call.number, offer.crew)) }
       }
-      :send(crew, post) => {
+      :move(crew, post) => {
         to = county.posts[Int(post) % county.posts.size]
         shift.obey(:moves([Move { crew: Int(crew) % 8 + 1, to }]))
       }

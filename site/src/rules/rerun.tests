@@ -104,7 +104,7 @@ fn results(day: Int) -> List<Int> {
     0 => (:accept, 60)
     1 => (:toggle(Bridge.all[i / 6 % 3]), 60)
     2 => (:for_break(u8(i), BreakOrder.all[i / 6 % 3]), 60)
-    3 => (:send(u8(i / 6), u8(i)), 60)
+    3 => (:move(u8(i / 6), u8(i)), 60)
     4 if i == 16 => (:busy_hour, 60)
     else => (:accept, 60)
   })

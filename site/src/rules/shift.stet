@@ -165,7 +165,7 @@ pub fn Shift.new(
     and every i, crew in result.crews { crew.breaks.size == crews[i].breaks.size }
 
   var shift = Shift { day, crews, calls }
-  shift.send_crews()
+  shift.dispatch_crews()
   shift
 }
 
@@ -236,8 +236,8 @@ spec fn left_alone(shift: Shift, steps: Int) -> Shift {
 
 // This is a step in which no call comes in, and it goes on past the end of the shift.
 fn after_quiet_step(take shift: Shift) -> Shift {
-  shift.move_crews()
-  shift.send_crews()
+  shift.advance_crews()
+  shift.dispatch_crews()
   shift
 }
 
@@ -287,14 +287,14 @@ pub fn Shift.step(edit self) {
   }
 
   if @is_over() { return }
-  @move_crews()
+  @advance_crews()
   if demand.call_at(@day, @now, @is_busy(), @calls.size + 1) is some(call) { @calls.push(call) }
 
   // This comes last, so that a crew that's needed for a waiting call is never shown as free.
-  @send_crews()
+  @dispatch_crews()
 }
 
-fn Shift.send_crews(edit self) {
+fn Shift.dispatch_crews(edit self) {
   claim identical(self, Shift { ..old self, crews: @crews, journal: @journal })
   claim every i in 0..@crews.size { dispatch.is_fair(old @crews[i].duty, @crews[i].duty) }
   claim every i in 0..@crews.size { dispatch.stays_put(old @crews[i], @crews[i]) }
@@ -326,7 +326,7 @@ fn Shift.send_crews(edit self) {
 }
 
 // The clock moves on here too, since no crew may move without it.
-fn Shift.move_crews(edit self) {
+fn Shift.advance_crews(edit self) {
   claim identical(self, Shift {
     ..old self,
     now: @now,
@@ -468,7 +468,7 @@ pub fn Shift.obey(edit self, order: Order) {
       offer = @offers().first_where(it => it.call.number == call and it.crew == crew) else return
       prove every other in @offers() { other.call.number != call or other.call == offer.call }
       @relieve(offer)
-      @send_crews()
+      @dispatch_crews()
       prove if (old self).is_triaged() { @crews[crew - 1].duty == :responding(offer.call) }
     }
     :toggle(bridge) => {
@@ -501,7 +501,7 @@ fn Shift.relieve(edit self, offer: Offer) {
 
   (sent, relieved) = (offer.crew - 1, offer.relieved - 1)
   (call, was) = (offer.call, copy @crews[sent].duty)
-  @crews[sent].send_to(@network, call, @now)
+  @crews[sent].respond_to(@network, call, @now)
   work.stand_down(@network, edit @crews, relieved)
   @journal.push(Change { at: @now, crew: offer.crew, was, duty: :responding(call) })
   @journal.push(Change { at: @now, crew: offer.relieved, was: :responding(call), duty: :standby })
