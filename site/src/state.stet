@@ -7,13 +7,11 @@ import ./rules/breaks { BreakOrder }
 import ./rules/county { Place }
 import ./rules/coverage
 import ./rules/notices
+import ./rules/pacing { Event, Pacing, Subject }
 import ./rules/rerun
 import ./rules/roads { Bridge, step_seconds }
 import ./rules/standby { Effect, Move, Outlook }
 import ./rules/takeover { Offer }
-
-// The clock stops for a move that would cover this many more residents.
-const big_gain = 8000
 
 // A speed's rate is the number of the county's seconds that pass in a real one.
 pub table Speed | title: Str | rate: F64 {
@@ -21,9 +19,6 @@ pub table Speed | title: Str | rate: F64 {
   steady        | "90×"      | 90.0
   fast          | "600×"     | 600.0
 }
-
-// A clock that's held has stopped by itself, and starts again once the dispatcher has decided.
-pub type Pace = paused | running | held
 
 pub table Screen | title: Str {
   desk           | "Dispatch"
@@ -33,18 +28,10 @@ pub table Screen | title: Str {
 pub var today = rerun.opening(1)
 pub var screen = Screen.desk
 pub var speed = Speed.steady
-pub var pace = Pace.held
-pub var stops_for_big_ones = true
 
-// This is true once she has started the clock with a big move on show. It isn't held again until a
-// crew comes or goes, or a bridge closes or reopens.
-var has_turned_down = false
-
-// A notice is about a break, or about a call that a nearer crew could take.
-type Subject = rest(crew: Int, due_at: Int) | call(number: Int)
-
-// These are the breaks and the calls that have had a notice.
-var noticed = Set<Subject>()
+var clock = Pacing(stops_for_big_ones: true)
+pub live pace = @clock.pace
+pub live stops_for_big_ones = @clock.stops_for_big_ones
 
 // This is the crew for which a post is being picked. The clock waits meanwhile, so it stays free.
 pub var picked: Int? = none
@@ -65,7 +52,7 @@ pub live suggestions = if @today.is_over() {
 pub live break_notices = notices.notices(@today.network, @today.crews, @today.now)
 pub live offers = @today.offers()
 
-// The map shows what she pointed at last, but a post comes before any card. While the clock is held
+// The map shows what she pointed at last, but a post comes before any card. While the clock waits
 // it falls back on the best card, but draws only its arrows, which leave the gap in plain view.
 pub live preview = choose_preview()
 
@@ -84,7 +71,7 @@ fn choose_preview() -> Effect {
     }
   }
 
-  if @picked is none and @pace == :held and @suggestions.first() is some(best) {
+  if @picked is none and @pace == :waiting and @suggestions.first() is some(best) {
     return Effect { moves: best.proposal.moves }
   }
 
@@ -118,12 +105,12 @@ pub fn pick(crew: Int?) {
 pub fn move_picked(post: Place) {
   crew = @picked else return
   @today.obey(:moves([Move { crew, to: post }]))
-  after_deciding()
+  after(:move)
 }
 
 pub fn accept(moves: [Move]) {
   if @today.accept(moves) {
-    after_deciding()
+    after(:move)
   } else {
     toasts.show("That move would no longer help.")
   }
@@ -135,74 +122,39 @@ pub fn accept_best() {
 
 pub fn order_break(crew: Int, order: BreakOrder) {
   @today.obey(:for_break(crew, order))
-  if order == :start { @has_turned_down = false }
-  after_deciding()
-  hold_for_big_move()
+  after(:break_order)
 }
 
 pub fn take_over(offer: Offer) {
-  were_free = free_crews()
   @today.obey(:take_over(offer.call.number, offer.crew))
-  if free_crews() != were_free { @has_turned_down = false }
-  after_deciding()
-  hold_for_big_move()
+  after(:take_over)
 }
-
-fn after_deciding() {
-  @picked = none
-  if @pace == :held and not (@stops_for_big_ones and has_big_move()) { run() }
-  hold_for_new_notice()
-}
-
-fn free_crews() -> List<Bool> { @today.crews.map(crew => crew.is_free()) }
-
-fn has_big_move() -> Bool { @suggestions.any(it => it.proposal.gain() >= big_gain) }
 
 pub fn toggle_bridge(bridge: Bridge) {
   @today.obey(:toggle(bridge))
-  @has_turned_down = false
-  hold_for_big_move()
-  hold_for_new_notice()
+  after(:bridge)
 }
 
 pub fn start_busy_hour() { @today.obey(:busy_hour) }
 
-fn hold_for_big_move() {
-  if @pace == :running and @stops_for_big_ones and not @has_turned_down and has_big_move() {
-    @pace = :held
-  }
-}
-
-// A notice is only new once, even if it first appears while the clock isn't to be stopped.
-fn hold_for_new_notice() {
+fn after(event: Event) {
+  if event.is_decision { @picked = none }
   subjects = @break_notices.map(notice => Subject.rest(notice.crew, notice.due_at))
     + @offers.map(offer => Subject.call(offer.call.number))
-  for subject in subjects {
-    if @noticed.has(subject) { continue }
-    @noticed.add(subject)
-    if @pace == :running and @stops_for_big_ones { @pace = :held }
-  }
+  @clock.follow(event, @today, subjects, has_big_move)
 }
 
-fn run() {
-  @pace = :running
-  @has_turned_down = has_big_move()
-}
+fn has_big_move() -> Bool { @suggestions.any(pacing.is_big) }
 
-pub fn set_stops_for_big_ones(is_on: Bool) {
-  @stops_for_big_ones = is_on
-  if @pace == :held and not is_on { run() }
-}
+pub fn set_stops_for_big_ones(is_on: Bool) { @clock.set_stops(is_on, @today, has_big_move()) }
 
 pub fn toggle_clock() {
   if @today.is_over() { return }
   show(:desk)
-  if @pace == :running { pause() } else { run() }
+  if @pace == :running { pause() } else { @clock.run(@today, has_big_move()) }
 }
 
-pub fn pause() {
-  if @pace == :running { @pace = :paused }
-}
+pub fn pause() { @clock.pause() }
 
 // The clock never runs behind the review.
 pub fn show(chosen: Screen) {
@@ -227,8 +179,7 @@ pub action start_day(day: Int) {
   }
 
   @today = rerun.opening(day)
-  @noticed = Set()
-  @pace = :held
+  @clock = Pacing(@stops_for_big_ones)
   show(:desk)
 }
 
@@ -257,10 +208,7 @@ task run_clock {
 }
 
 fn step() {
-  were_free = free_crews()
   @today.step()
-  if free_crews() != were_free { @has_turned_down = false }
-  hold_for_big_move()
-  hold_for_new_notice()
+  after(:step)
   if @today.is_over() { show(:review) }
 }

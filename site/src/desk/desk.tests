@@ -12,7 +12,9 @@ import ../rules/roads { Bridge }
 import ../rules/shift { Shift }
 import ../rules/standby { Effect, Move }
 import ../words
-import ./helpers { desk_at, move_crew, order_break, pick, previewed_gains, previewed_losses, run_until }
+import ./helpers {
+  desk_at, move_crew, order_break, pick, previewed_gains, previewed_losses, run_until,
+}
 import ./twins { hard_start, read_coverage, run_both, toggle_in_both }
 
 with test_tabs

@@ -3,7 +3,7 @@ h2 label { display: flex; align-items: center; gap: .45rem; color: var(--muted-f
 .panel h2 { align-items: center }
 
 .prompt { display: flex; align-items: center; justify-content: space-between; height: 1.9rem; color: var(--muted-foreground) }
-.prompt.held { color: var(--late); font-weight: 600 }
+.prompt.asking { color: var(--late); font-weight: 600 }
 
 .move { display: grid; gap: .25rem; padding: .5rem .6rem; border: 1px solid var(--border); border-radius: 8px; background: var(--card) }
 .move.shown { border-color: var(--quick) }

@@ -24,9 +24,9 @@ pub view MovesPanel() {
         />
       </label>
     </h2>
-    <div class="prompt" class.held={state.pace == :held}>
+    <div class="prompt" class.asking={state.pace == :waiting}>
       <p role="status">{prompt()}</p>
-      if state.pace == :held {
+      if state.pace == :waiting {
         <button class="small" on.click={state.toggle_clock()}>"Not now"</button>
       }
     </div>
@@ -38,7 +38,7 @@ pub view MovesPanel() {
 
 fn prompt() -> Text {
   if state.today.is_over() { return "The shift is over." }
-  if state.pace == :held { return "The clock is waiting for you." }
+  if state.pace == :waiting { return "The clock is waiting for you." }
   if not state.suggestions.is_empty() { return "Pick one. Point at it to see it on the map." }
   if state.today.crews.any(crew => crew.is_free()) {
     "No move is worth proposing just now."

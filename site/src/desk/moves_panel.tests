@@ -4,7 +4,7 @@ import ./helpers { crew_row, desk_at, move_crew, run_until }
 with test_tabs
 
 const relay = "Accept the move to Market Square"
-const held = "The clock is waiting for you."
+const waiting = "The clock is waiting for you."
 
 test "each proposal says what it gains, who drives where and for how long" {
   tab = open_tab("/")
@@ -36,11 +36,11 @@ test "pointing at a proposal shows its routes, and what it covers and exposes" {
 
 test "an accepted move brings the coverage that it promised" {
   tab = open_tab("/")
-  expect tab.is_visible(held)
+  expect tab.is_visible(waiting)
   expect tab.texts(css(".outcome"))[2] == "At 14:02: 83.4% without this move, 90.7% with it"
   tab.click("Accept the move to West Circle")
   expect crew_row(tab, 4) == ["Moving up", "To West Circle, 3 min"]
-  if tab.is_visible(held) { tab.click("Not now") }
+  if tab.is_visible(waiting) { tab.click("Not now") }
   wait(2100ms)
   expect crew_row(tab, 4) == ["Standing by", "West Circle"]
   expect tab.texts(css(".covered")) == ["90.7%"]
@@ -51,7 +51,7 @@ test "accepting a relay sends both crews, and starts the clock" {
   tab.click(relay)
   expect crew_row(tab, 5) == ["Moving up", "To Market Square, 12 min"]
   expect crew_row(tab, 7) == ["Moving up", "To Campus Gate, 10 min"]
-  expect tab.is_visible("Pause") and not tab.is_visible(held)
+  expect tab.is_visible("Pause") and not tab.is_visible(waiting)
 }
 
 test "a double click doesn't accept the card that slides under it" {
@@ -65,7 +65,7 @@ test "the clock waits again when the next call opens a big gap, unless it's told
   tab = open_tab("/")
   tab.click(if stops { "Not now" } else { "Stop for big ones" })
   wait(10100ms)
-  expect tab.is_visible(held) == stops
+  expect tab.is_visible(waiting) == stops
   expect tab.texts(css(".clock")) == [if stops { "14:12" } else { "14:15" }]
 }
 
@@ -88,11 +88,11 @@ test "the clock waits for a big move that turns up while the same crews are free
   expect tab.count(css(".move")) == 0
   tab.click("Stop for big ones")
   wait(2s)
-  expect tab.is_visible(held) and tab.texts(css(".clock")) == ["15:49"]
+  expect tab.is_visible(waiting) and tab.texts(css(".clock")) == ["15:49"]
   expect tab.texts(css(".gain"))[0] == "+11,000 residents"
 }
 
-// A day always begins with the clock held.
+// A day always begins with the clock waiting.
 test "with its stops turned off, the clock doesn't go on waiting for a second move" {
   tab = open_tab("/")
   tab.click("Stop for big ones")
@@ -100,7 +100,7 @@ test "with its stops turned off, the clock doesn't go on waiting for a second mo
   for label in ["Review", "Try this day again", "Abandon it"] { tab.click(label) }
   move_crew(tab, 8, "Cider Press")
   expect tab.texts(css(".gain"))[0] == "+17,100 residents"
-  expect tab.is_visible("Pause") and not tab.is_visible(held)
+  expect tab.is_visible("Pause") and not tab.is_visible(waiting)
 }
 
 test "the clock goes on waiting if a move of 8,000 is left, but not for one of 7,800" {
@@ -108,7 +108,7 @@ test "the clock goes on waiting if a move of 8,000 is left, but not for one of 7
   tab = open_tab("/")
   tab.click("Close Harbor Bridge")
   move_crew(tab, crew, "Market Square")
-  expect tab.texts(css(".gain")).has(left) and tab.is_visible(held) == waits
+  expect tab.texts(css(".gain")).has(left) and tab.is_visible(waiting) == waits
 }
 
 // Medic 3 is about to come free, and will cover most of what Medic 2 would from Mill Lane.

@@ -1,5 +1,8 @@
 import test_tabs { BrowserTab, css, role, wait }
-import ./helpers { break_line, crew_row, desk_at, desk_on, is_waiting_at, last_call_at, move_crew, order_break, radio, run_until, turn_stops_on }
+import ./helpers {
+  break_line, crew_row, desk_at, desk_on, is_waiting_at, last_call_at, move_crew, order_break,
+  radio, run_until, turn_stops_on,
+}
 
 with test_tabs
 

@@ -39,7 +39,7 @@ test "a double click closes a bridge, and doesn't reopen it" {
   expect tab.is_visible("Reopen Mill Bridge")
 }
 
-test "closing a bridge holds the clock if there's a big move to consider" {
+test "closing a bridge stops the clock if there's a big move to consider" {
   tab = open_tab("/")
   tab.click("Run")
   tab.click("Close Harbor Bridge")
