@@ -5,12 +5,11 @@ import widgets/toasts
 import ./rules/advice
 import ./rules/breaks { BreakOrder }
 import ./rules/county { Place }
-import ./rules/coverage
 import ./rules/notices
 import ./rules/pacing { Event, Pacing, Subject }
 import ./rules/rerun
 import ./rules/roads { Bridge, step_seconds }
-import ./rules/standby { Effect, Move, Outlook }
+import ./rules/standby { Move, Outlook }
 import ./rules/takeover { Offer }
 
 // A speed's rate is the number of the county's seconds that pass in a real one.
@@ -36,13 +35,6 @@ pub live stops_for_big_ones = @clock.stops_for_big_ones
 // This is the crew for which a post is being picked. The clock waits meanwhile, so it stays free.
 pub var picked: Int? = none
 
-// Each of these has a preview on the map. A crew's "Start now" is in its notice and in its menu.
-pub type Control = card(target: Place) | post(Place) | notice(crew: Int) | menu_item(crew: Int)
-pub type Means = pointer | focus
-
-// These are what has the pointer and what has the focus, with the latest first.
-var pointed: List<(Means, Control)> = []
-
 pub live suggestions = if @today.is_over() {
   []
 } else {
@@ -52,47 +44,9 @@ pub live suggestions = if @today.is_over() {
 pub live break_notices = notices.notices(@today.network, @today.crews, @today.now)
 pub live offers = @today.offers()
 
-// The map shows what she pointed at last, but a post comes before any card. While the clock waits
-// it falls back on the best card, but draws only its arrows, which leave the gap in plain view.
-pub live preview = choose_preview()
-
-fn choose_preview() -> Effect {
-  has_post = @pointed.any(((_, control)) => control is :post(_))
-  for (_, control) in @pointed {
-    match control {
-      :notice(crew) | :menu_item(crew) => return Effect {
-        lost: coverage.left_by(@today.network, @today.crews, @today.crew(crew)),
-      }
-      :post(post) if @picked is some(crew) => return outlook_of(crew, post).effect
-      :card(target)
-        if not has_post and @suggestions.first_where(it => it.target == target) is some(shown) =>
-          return shown.proposal.outlook.effect
-      else => {}
-    }
-  }
-
-  if @picked is none and @pace == :waiting and @suggestions.first() is some(best) {
-    return Effect { moves: best.proposal.moves }
-  }
-
-  Effect {}
-}
-
 // Returns what a move of her own would do.
 pub fn outlook_of(crew: Int, post: Place) -> Outlook {
   standby.outlook_of(@today.network, @today.crews, [Move { crew, to: post }], @today.now)
-}
-
-pub fn point_at(means: Means, control: Control?) {
-  @pointed.retain(((other, _)) => other != means)
-  if control is some(entered) { @pointed.insert(0, (means, entered)) }
-}
-
-// A control that's withdrawn never hears the pointer or the focus leave, so each runs this for as
-// long as it's drawn.
-pub fn end_preview_on_exit(control: Control) {
-  on_exit(() => @pointed.retain(((_, other)) => other != control))
-  await sleep(forever)
 }
 
 pub fn can_pick(crew: Int) -> Bool { @today.crew(crew).is_free() and not @today.is_over() }

@@ -5,12 +5,11 @@ import ../rules/coverage
 import ../rules/notices { Notice }
 import ../words
 import ../state
+import ./preview { Previewed }
 
 pub view BreakNotice(notice: Notice) {
   live medic = words.medic(notice.crew)
   live names = coverage.exposures(notice.places).map(exposure => exposure.neighborhood.title)
-
-  task end_preview { await state.end_preview_on_exit(:notice(notice.crew)) }
 
   // Another notice may take this one's place at once, and a double click mustn't answer that too.
   fn give(click: PointerEvent, order: BreakOrder) {
@@ -21,17 +20,15 @@ pub view BreakNotice(notice: Notice) {
     <b><Icon name={icons.coffee}/>"{@medic} starts its break at {words.clock(notice.starts_at)}"</b>
     <p>"It costs {notice.cost.with_commas()} residents, in {words.listing(@names)}."</p>
     <footer>
-      <button
-        class="small"
-        aria-label="Start now: {@medic}'s break"
-        on.click={give(event, :start)}
-        on.pointerenter={state.point_at(:pointer, :notice(notice.crew))}
-        on.pointerleave={state.point_at(:pointer, none)}
-        on.focusin={state.point_at(:focus, :notice(notice.crew))}
-        on.focusout={state.point_at(:focus, none)}
-      >
-        {BreakOrder.start.title}
-      </button>
+      <Previewed control={:notice(notice.crew)}>
+        <button
+          class="small"
+          aria-label="Start now: {@medic}'s break"
+          on.click={give(event, :start)}
+        >
+          {BreakOrder.start.title}
+        </button>
+      </Previewed>
       <button class="small" aria-label="Hold {@medic}'s break" on.click={give(event, :hold)}>
         {BreakOrder.hold.title}
       </button>

@@ -10,6 +10,7 @@ import ../rules/network { Network }
 import ../rules/work
 import ../words
 import ../state
+import ./preview { Previewed }
 
 pub view CrewsPanel() {
   live crews = state.today.crews
@@ -77,17 +78,12 @@ view BreakMenu(crew: Crew) {
 view StartItem(crew: Crew) {
   live cost = coverage.cost_of_break(state.today.network, state.today.crews, crew)
 
-  task end_preview { await state.end_preview_on_exit(:menu_item(crew.number)) }
-
-  <menus.MenuItem
-    on.click={state.order_break(crew.number, :start)}
-    on.pointerenter={state.point_at(:pointer, :menu_item(crew.number))}
-    on.pointerleave={state.point_at(:pointer, none)}
-    on.focusin={state.point_at(:focus, :menu_item(crew.number))}
-    on.focusout={state.point_at(:focus, none)}
-  >
-    "{BreakOrder.start.title} " <small class="cost">"costs {@cost.with_commas()} residents"</small>
-  </menus.MenuItem>
+  <Previewed control={:menu_item(crew.number)}>
+    <menus.MenuItem on.click={state.order_break(crew.number, :start)}>
+      "{BreakOrder.start.title} "
+      <small class="cost">"costs {@cost.with_commas()} residents"</small>
+    </menus.MenuItem>
+  </Previewed>
 }
 
 fn break_time(crew: Crew, rest: Break, network: Network, now: Int) -> Text {

@@ -1,5 +1,8 @@
 import test_tabs { css, open_blank_tab, open_tab, role, wait }
-import ./helpers { break_line, break_menu, break_orders, crew_row, desk_at, move_crew, order_break, pick, post_label, previewed_losses, radio, run_until }
+import ./helpers {
+  break_line, break_menu, break_orders, crew_row, desk_at, move_crew, order_break, pick, post_label,
+  previewed_losses, radio, run_until,
+}
 
 with test_tabs
 

@@ -6,6 +6,7 @@ import ./coverage_panel { CoveragePanel }
 import ./crews_panel { CrewsPanel }
 import ./moves_panel { MovesPanel }
 import ./own_move { Instructions, PostChoices }
+import ./preview
 import ./radio { Radio }
 import ../state
 import ./trouble_bar { TroubleBar }
@@ -26,7 +27,7 @@ pub view Desk() {
         network={state.today.network}
         crews={state.today.crews}
         calls={state.today.open_calls()}
-        preview={state.preview}
+        preview={preview.effect}
         on.pick={state.pick(value)}
       >
         if state.picked is some(number) { <PostChoices crew={state.today.crew(number)}/> }

@@ -8,6 +8,7 @@ import ../rules/standby { Move }
 import ../words
 import ../state
 import ./break_notice { BreakNotice }
+import ./preview { Previewed }
 import ./send_notice { SendNotice }
 
 pub view MovesPanel() {
@@ -52,42 +53,35 @@ view MoveCard(suggestion: Suggestion) {
   live outlook = @proposal.outlook
   live effect = @outlook.effect
 
-  task end_preview { await state.end_preview_on_exit(:card(suggestion.target)) }
-
-  <article
-    class="move"
-    class.shown={state.preview.moves == @proposal.moves}
-    on.pointerenter={state.point_at(:pointer, :card(suggestion.target))}
-    on.pointerleave={state.point_at(:pointer, none)}
-    on.focusin={state.point_at(:focus, :card(suggestion.target))}
-    on.focusout={state.point_at(:focus, none)}
-  >
-    <header>
-      <b class="gain">"{words.signed(@proposal.gain())} residents"</b>
-      <button
-        class="small"
-        aria-label="Accept the move to {suggestion.target.title}"
-        on.click={accept(event, @proposal.moves)}
-      >
-        "Accept"
-      </button>
-    </header>
-    <p class="outcome">
-      "At {words.clock(@outlook.done_at)}: {words.percent(@outlook.without)} without this move, {words.percent(@outlook.with_moves)} with it"
-    </p>
-    for move in @proposal.moves key move.crew { <Leg move={move}/> }
-    <p class="effect">
-      <span class="gains">"Gains in {neighborhoods(@effect.gained)}."</span>
-      if not @effect.lost.is_empty() {
-        " " <span class="losses">"Losses in {neighborhoods(@effect.lost)}."</span>
-      }
-    </p>
-    if suggestion.alone is some(alone) {
-      <p class="relay">
-        "Two crews spare {words.medic(@proposal.moves[1].crew)} a {words.minutes(alone)} drive."
+  <Previewed control={:card(suggestion.target)}>
+    <article class="move" class.shown={preview.effect.moves == @proposal.moves}>
+      <header>
+        <b class="gain">"{words.signed(@proposal.gain())} residents"</b>
+        <button
+          class="small"
+          aria-label="Accept the move to {suggestion.target.title}"
+          on.click={accept(event, @proposal.moves)}
+        >
+          "Accept"
+        </button>
+      </header>
+      <p class="outcome">
+        "At {words.clock(@outlook.done_at)}: {words.percent(@outlook.without)} without this move, {words.percent(@outlook.with_moves)} with it"
       </p>
-    }
-  </article>
+      for move in @proposal.moves key move.crew { <Leg move={move}/> }
+      <p class="effect">
+        <span class="gains">"Gains in {neighborhoods(@effect.gained)}."</span>
+        if not @effect.lost.is_empty() {
+          " " <span class="losses">"Losses in {neighborhoods(@effect.lost)}."</span>
+        }
+      </p>
+      if suggestion.alone is some(alone) {
+        <p class="relay">
+          "Two crews spare {words.medic(@proposal.moves[1].crew)} a {words.minutes(alone)} drive."
+        </p>
+      }
+    </article>
+  </Previewed>
 }
 
 // Another card takes this one's place at once, and a double click mustn't accept that too.

@@ -5,6 +5,7 @@ import ../rules/county { Place }
 import ../rules/crew { Crew }
 import ../words
 import ../state
+import ./preview { Previewed }
 
 pub view Instructions(crew: Crew) {
   <div class="instructions">
@@ -32,27 +33,23 @@ view PostChoice(crew: Crew, post: Place) {
   live drive = words.minutes(state.today.network.seconds(crew.position, post))
   live loses_break = advice.break_cost(state.today.network, crew, post, state.today.now) == :lost
 
-  task end_preview { await state.end_preview_on_exit(:post(post)) }
-
-  <g
-    class="choice"
-    class.better={@gain > 0}
-    transform="translate({post.x} {post.y})"
-    role="button"
-    tabindex="0"
-    aria-label="Send to {post.title}: {words.signed(@gain)} residents, {@drive}{if @loses_break { ", loses its break" } else { "" }}"
-    on.click={state.move_picked(post)}
-    on.keydown.enter={state.move_picked(post)}
-    on.keydown.space.prevent={state.move_picked(post)}
-    on.pointerenter={state.point_at(:pointer, :post(post))}
-    on.pointerleave={state.point_at(:pointer, none)}
-    on.focusin={state.point_at(:focus, :post(post))}
-    on.focusout={state.point_at(:focus, none)}
-  >
-    <circle r="15"/>
-    <rect x="-34" y="-52" width="68" height="35" rx="6"/>
-    <text class="change" y="-36">{words.signed(@gain)}</text>
-    <text y="-22">{@drive}</text>
-    if @loses_break { <text class="cost" y="-57">"loses its break"</text> }
-  </g>
+  <Previewed control={:post(post)}>
+    <g
+      class="choice"
+      class.better={@gain > 0}
+      transform="translate({post.x} {post.y})"
+      role="button"
+      tabindex="0"
+      aria-label="Send to {post.title}: {words.signed(@gain)} residents, {@drive}{if @loses_break { ", loses its break" } else { "" }}"
+      on.click={state.move_picked(post)}
+      on.keydown.enter={state.move_picked(post)}
+      on.keydown.space.prevent={state.move_picked(post)}
+    >
+      <circle r="15"/>
+      <rect x="-34" y="-52" width="68" height="35" rx="6"/>
+      <text class="change" y="-36">{words.signed(@gain)}</text>
+      <text y="-22">{@drive}</text>
+      if @loses_break { <text class="cost" y="-57">"loses its break"</text> }
+    </g>
+  </Previewed>
 }

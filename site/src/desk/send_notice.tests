@@ -17,7 +17,7 @@ test "a closed bridge brings up a nearer crew, which Send puts in the other's pl
   expect offers(tab).is_empty()
   tab.click("Close Harbor Bridge")
   expect offers(tab) == [chandlers] and tab.texts(css(".offer button")) == ["Send"]
-  expect tab.count(css(".offer ~ .move")) == tab.count(css(".move")) > 0
+  expect tab.count(css(".offer ~ * .move")) == tab.count(css(".move")) > 0
   expect tab.texts(css(".covered")) == ["47.9%"]
 
   tab.click("Send Medic 4 to Chandlers Row")
