@@ -63,11 +63,7 @@ pub fn move_picked(post: Place) {
 }
 
 pub fn accept(moves: [Move]) {
-  if @today.accept(moves) {
-    after(:move)
-  } else {
-    toasts.show("That move would no longer help.")
-  }
+  if @today.accept(moves) { after(:move) } else { toasts.show("That move would no longer help.") }
 }
 
 pub fn accept_best() {

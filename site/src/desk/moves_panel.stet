@@ -8,6 +8,7 @@ import ../rules/standby { Move }
 import ../words
 import ../state
 import ./break_notice { BreakNotice }
+import ./order_button { OrderButton }
 import ./preview { Previewed }
 import ./send_notice { SendNotice }
 
@@ -57,13 +58,13 @@ view MoveCard(suggestion: Suggestion) {
     <article class="move" class.shown={preview.effect.moves == @proposal.moves}>
       <header>
         <b class="gain">"{words.signed(@proposal.gain())} residents"</b>
-        <button
+        <OrderButton
           class="small"
           aria-label="Accept the move to {suggestion.target.title}"
-          on.click={accept(event, @proposal.moves)}
+          on.order={state.accept(@proposal.moves)}
         >
           "Accept"
-        </button>
+        </OrderButton>
       </header>
       <p class="outcome">
         "At {words.clock(@outlook.done_at)}: {words.percent(@outlook.without)} without this move, {words.percent(@outlook.with_moves)} with it"
@@ -82,11 +83,6 @@ view MoveCard(suggestion: Suggestion) {
       }
     </article>
   </Previewed>
-}
-
-// Another card takes this one's place at once, and a double click mustn't accept that too.
-fn accept(click: PointerEvent, moves: [Move]) {
-  if click.click_count < 2 { state.accept(moves) }
 }
 
 view Leg(move: Move) {

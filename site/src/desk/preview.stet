@@ -24,8 +24,9 @@ fn choose_effect() -> Effect {
       }
       :post(post) if state.picked is some(crew) => return state.outlook_of(crew, post).effect
       :card(target)
-        if not has_post and state.suggestions.first_where(it => it.target == target) is some(shown) =>
-          return shown.proposal.outlook.effect
+        if not has_post
+          and state.suggestions.first_where(it => it.target == target) is some(shown) =>
+            return shown.proposal.outlook.effect
       else => {}
     }
   }

@@ -4,6 +4,7 @@ import ../rules/roads { Bridge }
 import ../rules/shift
 import ../words
 import ../state
+import ./order_button { OrderButton }
 
 pub view TroubleBar() {
   live is_over = state.today.is_over()
@@ -12,21 +13,21 @@ pub view TroubleBar() {
   <div class="trouble" role="group" aria-label="Make it harder">
     for bridge in Bridge.all {
       is_closed = state.today.network.closed.has(bridge)
-      <button
+      <OrderButton
         class="small"
         class.on={is_closed}
         disabled={@is_over}
-        on.click={if is_single(event) { state.toggle_bridge(bridge) }}
+        on.order={state.toggle_bridge(bridge)}
       >
         <Icon name={icons.construction}/>
         if is_closed { "Reopen {bridge.title}" } else { "Close {bridge.title}" }
-      </button>
+      </OrderButton>
     }
-    <button
+    <OrderButton
       class="small"
       class.on={@is_busy}
       disabled={@is_over or @is_busy}
-      on.click={if is_single(event) { state.start_busy_hour() }}
+      on.order={state.start_busy_hour()}
     >
       <Icon name={icons.siren}/>
       if @is_busy {
@@ -34,10 +35,6 @@ pub view TroubleBar() {
       } else {
         "Start a busy hour"
       }
-    </button>
+    </OrderButton>
   </div>
 }
-
-// These buttons appear where those that start a new day were, so the second half of a double click
-// can land on one. It would also reopen a bridge that the first half had closed.
-fn is_single(click: PointerEvent) -> Bool { click.click_count < 2 }

@@ -1,5 +1,8 @@
 import test_tabs { BrowserTab, css, in_row, open_tab, role, wait }
-import ../desk/helpers { break_line, break_orders, desk_at, desk_on, last_call_at, move_crew, order_break, pick, post_label, run_until }
+import ../desk/helpers {
+  break_line, break_orders, desk_at, desk_on, last_call_at, move_crew, order_break, pick,
+  post_label, run_until,
+}
 import ../rules/county { Place }
 
 with test_tabs
