@@ -1,5 +1,5 @@
 // The latest few things that the crews have reported.
-import ../rules/shift { Change }
+import ../rules/journal { Change }
 import ../words
 import ../state
 

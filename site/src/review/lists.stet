@@ -133,7 +133,7 @@ data CallRow {
 CallRow is fields.Fields
 
 fn call_row(shift: Shift, call: Call) -> CallRow {
-  var notes: List<Text> = findings.crew_changes(shift, call)
+  var notes: List<Text> = shift.crew_changes(call)
     .map(change => "{words.medic(change.crew)} {change.handoff.note} at {words.clock(change.at)}")
   if not shift.reached.has(call.number) { notes.push("Still waiting") }
   CallRow {

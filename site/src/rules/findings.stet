@@ -113,35 +113,6 @@ fn timing_of(rest: Break) -> Timing {
   if rest.was_held_back { :held } else { :usual }
 }
 
-// A call changes hands when its crew is diverted from it, or a nearer one takes over.
-pub table Handoff | note: Str {
-  diverted        | "diverted"
-  took_over       | "took over"
-}
-
-pub data CrewChange { at: Int, crew: Int, handoff: Handoff }
-
-// Returns each time that a call changed hands, in order.
-pub fn crew_changes(shift: Shift, call: Call) -> List<CrewChange> {
-  var found = List<CrewChange>()
-  for i, change in shift.journal {
-    if change.was != :responding(call) { continue }
-    match change.duty {
-      :responding(_) =>
-        found.push(CrewChange { at: change.at, crew: change.crew, handoff: :diverted })
-      // The journal has the crew that took over just before the one that stood down.
-      :standby => found.push(CrewChange {
-        at: change.at,
-        crew: shift.journal[i - 1].crew,
-        handoff: :took_over,
-      })
-      else => {}
-    }
-  }
-
-  found
-}
-
 // `average` and `lowest` are residents covered. A call is `judged` once it has been reached or has
 // waited too long, and `moves` counts each crew of a relay.
 pub data Score {

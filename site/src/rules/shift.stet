@@ -7,6 +7,7 @@ import ./coverage { cost_of_break, covered }
 import ./crew { Crew, Duty, rests_fairly }
 import ./demand
 import ./dispatch { is_more_urgent }
+import ./journal { Change, CrewChange, changes }
 import ./network { Network, Position }
 import ./roads { Bridge, step_seconds }
 import ./standby { Move, covered_on_arrival }
@@ -17,9 +18,6 @@ part proofs/shift
 
 pub const length = 6 * 3600
 pub const busy_length = 3600
-
-// The journal has one of these for each time that a crew's duty changed.
-pub data Change { at: Int, crew: Int, was: Duty, duty: Duty }
 
 // These are the things that the dispatcher can do. Toggling a bridge closes it or reopens it.
 pub type Order =
@@ -188,9 +186,13 @@ pub fn Shift.waited(self, call: Call) -> Int {
   (@reached.get(call.number) else @now) - call.received_at
 }
 
-// Returns each time that a crew was taken off this call.
-pub fn Shift.diversions(self, call: Call) -> List<Change> {
-  @journal.filter(change => change.was == :responding(call) and change.duty is :responding(_))
+// Returns each time that a call changed hands, in order.
+pub fn Shift.crew_changes(self, call: Call) -> List<CrewChange> {
+  @journal.filter_map(change => change.crew_change(call))
+}
+
+pub fn Shift.diversions(self, call: Call) -> List<CrewChange> {
+  @crew_changes(call).filter(change => change.handoff == :diverted)
 }
 
 // Returns the nearer crews that she can send now.
@@ -371,24 +373,6 @@ fn Shift.advance_crews(edit self) {
   }
 }
 
-fn changes(before: [Crew], after: [Crew], at: Int) -> List<Change> {
-  claim every change in result {
-    change.at == at and any i, crew in after {
-      change == Change { at, crew: crew.number, was: before[i].duty, duty: crew.duty }
-        and change.was != change.duty
-    }
-  }
-
-  var found = List<Change>()
-  for i, crew in after {
-    if crew.duty != before[i].duty {
-      found.push(Change { at, crew: crew.number, was: before[i].duty, duty: crew.duty })
-    }
-  }
-
-  found
-}
-
 // Orders moves that were proposed. They're tested again, in case a crew has been called away or a
 // bridge has closed since. Returns false if they no longer help.
 pub fn Shift.accept(edit self, moves: [Move]) -> Bool {
@@ -482,8 +466,7 @@ pub fn Shift.obey(edit self, order: Order) {
   @orders.push((@now, order))
 }
 
-// The new crew goes first, so it no longer holds a post that the other might return to. It comes
-// first in the journal too, where the review looks for it.
+// The new crew goes first, so it no longer holds a post that the other might return to.
 fn Shift.relieve(edit self, offer: Offer) {
   proved require takeover.is_sound(@network, @crews, offer)
   claim identical(self, Shift { ..old self, crews: @crews, journal: @journal })
@@ -504,5 +487,11 @@ fn Shift.relieve(edit self, offer: Offer) {
   @crews[sent].respond_to(@network, call, @now)
   work.stand_down(@network, edit @crews, relieved)
   @journal.push(Change { at: @now, crew: offer.crew, was, duty: :responding(call) })
-  @journal.push(Change { at: @now, crew: offer.relieved, was: :responding(call), duty: :standby })
+  @journal.push(Change {
+    at: @now,
+    crew: offer.relieved,
+    was: :responding(call),
+    duty: :standby,
+    relieved_by: offer.crew,
+  })
 }

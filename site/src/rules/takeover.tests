@@ -3,8 +3,8 @@ import ./breaks { Break }
 import ./calls { Urgency }
 import ./county { Place }
 import ./crew { Duty }
-import ./findings { CrewChange }
 import ./helpers { call_at, call_of, expected_delay, open_roads, unmoved_until }
+import ./journal { CrewChange }
 import ./network { Position }
 import ./rerun
 import ./roads { Bridge }
@@ -203,8 +203,8 @@ fn check_send(edit shift: Shift, offer: Offer) -> List<Text> {
     }
   }
 
-  expect findings.crew_changes(shift, offer.call)
-    == findings.crew_changes(before, offer.call)
+  expect shift.crew_changes(offer.call)
+    == before.crew_changes(offer.call)
       + [CrewChange { at: shift.now, crew: offer.crew, handoff: :took_over }]
 
   // The radio shows three lines, and this has to be among them.
