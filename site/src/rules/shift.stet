@@ -11,21 +11,13 @@ import ./journal { Change, CrewChange, changes }
 import ./network { Network, Position }
 import ./roads { Bridge, step_seconds }
 import ./standby { Move, covered_on_arrival }
-import ./takeover { Delay, Offer }
+import ./takeover { Offer }
 import ./work
 
-part proofs/shift
+part shift/orders, shift/send, proofs/shift
 
 pub const length = 6 * 3600
 pub const busy_length = 3600
-
-// These are the things that the dispatcher can do. Toggling a bridge closes it or reopens it.
-pub type Order =
-  | moves(List<Move>)
-  | for_break(crew: Int, BreakOrder)
-  | take_over(call: Int, crew: Int)
-  | toggle(Bridge)
-  | busy_hour
 
 pub type Shift {
   pub readonly day: Int,
@@ -195,54 +187,6 @@ pub fn Shift.diversions(self, call: Call) -> List<CrewChange> {
   @crew_changes(call).filter(change => change.handoff == :diverted)
 }
 
-// Returns the nearer crews that she can send now.
-pub fn Shift.offers(self) -> List<Offer> {
-  claim every offer in result { takeover.is_sound(@network, @crews, offer) }
-
-  if @is_over() { [] } else { takeover.offers(@network, @crews, @open_calls()) }
-}
-
-// Says what Send would do to the call that the offered crew is driving to, if it has one.
-pub fn Shift.delay_from(self, offer: Offer) -> Delay? {
-  :responding(call) = @crews[offer.crew - 1].duty else return none
-  var sent = copy self
-  sent.obey(:take_over(offer.call.number, offer.crew))
-  Delay { call, seconds: foreseen_arrival(sent, call) - foreseen_arrival(self, call) }
-}
-
-// Returns when a call is reached if the shift is left alone. Every crew comes free in the end, and
-// the road over the dam never closes, so it always is.
-fn foreseen_arrival(shift: Shift, call: Call) -> Int {
-  proved require not shift.reached.has(call.number)
-  spec steps = (result - shift.now) / step_seconds
-  claim result > shift.now and result % step_seconds == 0
-  claim left_alone(shift, steps).reached.get(call.number) == result
-  claim every earlier in 0..steps { not left_alone(shift, earlier).reached.has(call.number) }
-
-  var later = copy shift
-  loop {
-    invariant later.now >= shift.now and not later.reached.has(call.number)
-    invariant identical(later, left_alone(shift, (later.now - shift.now) / step_seconds))
-    invariant every earlier in 0..=(later.now - shift.now) / step_seconds {
-      not left_alone(shift, earlier).reached.has(call.number)
-    }
-
-    later = after_quiet_step(later)
-    if later.reached.get(call.number) is some(at) { return at }
-  }
-}
-
-spec fn left_alone(shift: Shift, steps: Int) -> Shift {
-  if steps <= 0 { shift } else { after_quiet_step(left_alone(shift, steps - 1)) }
-}
-
-// This is a step in which no call comes in, and it goes on past the end of the shift.
-fn after_quiet_step(take shift: Shift) -> Shift {
-  shift.advance_crews()
-  shift.dispatch_crews()
-  shift
-}
-
 pub fn Shift.step(edit self) {
   claim (old self).is_over() or @now == old @now + step_seconds
 
@@ -371,127 +315,4 @@ fn Shift.advance_crews(edit self) {
       @reached[call.number] = @now
     }
   }
-}
-
-// Orders moves that were proposed. They're tested again, in case a crew has been called away or a
-// bridge has closed since. Returns false if they no longer help.
-pub fn Shift.accept(edit self, moves: [Move]) -> Bool {
-  claim result
-    == (not (old self).is_over()
-      and standby.are_free(old @crews, moves)
-      and standby.increases_coverage(old @network, old @crews, moves, @now))
-  claim if result {
-    @crews == standby.ordered(@network, old @crews, moves, @now)
-      and covered_on_arrival(@network, @crews) > covered_on_arrival(@network, old @crews)
-  } else {
-    identical(self, old self)
-  }
-
-  claim identical(self, Shift { ..old self, crews: @crews, orders: @orders })
-  claim if (old self).is_triaged() { @is_triaged() }
-
-  if @is_over() or standby.propose(@network, @crews, moves, @now) is none { return false }
-  @obey(:moves(copy moves))
-  true
-}
-
-// Moves that are given here are the dispatcher's own, and may be bad ones. Only a free crew goes.
-// An order for a break does nothing unless its crew can obey it, and nor does an order to take over
-// a call unless that's on offer.
-pub fn Shift.obey(edit self, order: Order) {
-  claim if dispatch.are_served(old @crews, (old self).open_calls()) {
-    dispatch.are_served(@crews, @open_calls())
-  }
-
-  claim if (old self).is_triaged() { @is_triaged() }
-
-  // After Send, the call has exactly one crew driving to it, and that's the one that was offered.
-  claim every offer in (old self).offers() {
-    if order == :take_over(offer.call.number, offer.crew) and (old self).is_triaged() {
-      every crew in @crews {
-        (crew.duty == :responding(offer.call)) == (crew.number == offer.crew)
-      }
-    }
-  }
-
-  claim if order is :moves(moves) and not @is_over() {
-    @crews == standby.ordered(@network, old @crews, moves, @now)
-      and identical(self, Shift { ..old self, crews: @crews, orders: @orders })
-  }
-
-  // Starting a break by hand lowers coverage at once by exactly its cost.
-  claim every i, was in old @crews {
-    if order == :for_break(was.number, :start) and was.can_obey(:start, @now) and not @is_over() {
-      @crews[i].duty == :resting(@now + 15 * 60)
-        and covered(@network, @crews)
-          == covered(@network, old @crews) - cost_of_break(@network, old @crews, was)
-    }
-  }
-
-  // Holding or releasing a break never takes it, or any other, out of reach.
-  claim if order is :for_break(_, :hold | :release) {
-    every i, was in old @crews {
-      every j, rest in was.breaks {
-        @crews[i].can_reach(@network, @crews[i].breaks[j], @now)
-          == was.can_reach(@network, rest, @now)
-      }
-    }
-  }
-
-  if @is_over() or (order is :busy_hour and @is_busy()) { return }
-  match order {
-    :moves(moves) => @crews = standby.ordered(@network, @crews, moves, @now)
-    :for_break(number, told) => {
-      i = @crews.find_where(crew => crew.number == number and crew.can_obey(told, @now)) else return
-      before = copy @crews
-      @crews[i].obey(told, @now)
-      proof if told == :start { coverage.falls_by_cost(@network, before, @crews, i) }
-      @journal.append(changes(before, @crews, @now))
-    }
-    :take_over(call, crew) => {
-      offer = @offers().first_where(it => it.call.number == call and it.crew == crew) else return
-      prove every other in @offers() { other.call.number != call or other.call == offer.call }
-      @relieve(offer)
-      @dispatch_crews()
-      prove if (old self).is_triaged() { @crews[crew - 1].duty == :responding(offer.call) }
-    }
-    :toggle(bridge) => {
-      toggled = @network.toggled(bridge)
-      @crews = @crews.map(crew => crew.rerouted(@network, toggled, @now))
-      @network = toggled
-    }
-    :busy_hour => @busy_until = @now + busy_length
-  }
-
-  @orders.push((@now, order))
-}
-
-// The new crew goes first, so it no longer holds a post that the other might return to.
-fn Shift.relieve(edit self, offer: Offer) {
-  proved require takeover.is_sound(@network, @crews, offer)
-  claim identical(self, Shift { ..old self, crews: @crews, journal: @journal })
-  claim @crews.size == (old @crews).size and every i, was in old @crews {
-    if was.number == offer.crew {
-      @crews[i].duty == :responding(offer.call)
-    } else if was.number == offer.relieved {
-      @crews[i].duty is :standby
-    } else {
-      @crews[i] == was
-    }
-  }
-
-  claim if (old self).is_triaged() { dispatch.is_secure(@crews, @open_calls(), offer.call) }
-
-  (sent, relieved) = (offer.crew - 1, offer.relieved - 1)
-  (call, was) = (offer.call, copy @crews[sent].duty)
-  @crews[sent].respond_to(@network, call, @now)
-  work.stand_down(@network, edit @crews, relieved)
-  @journal.push(Change { at: @now, crew: offer.crew, was, duty: :responding(call) })
-  @journal.push(Change {
-    at: @now,
-    crew: offer.relieved,
-    was: :responding(call),
-    duty: :standby,
-    relieved_by: offer.crew,
-  })
 }

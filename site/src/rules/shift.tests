@@ -128,9 +128,10 @@ test "through a hard shift, no call waits while a crew is free, and none has two
   expect diversions > 0 and diversions == shift.calls.sum(call => shift.diversions(call).size)
 }
 
-// The proof about Send says nothing where `arrival` gives up, so it mustn't do that without cause.
+// The proof about Send says nothing where `reached_by_own_crew` gives up, so it mustn't do that
+// without cause.
 test "the arrival that's proved is found for a crew on the road, and for one on the spot" {
   (place, seconds) = each((Place.guildhall, 210), (Place.market, 10))
   call = call_at(1, place, :routine)
-  expect arrival(Shift(1, [call], [Crew(1, :market)]), 0, call) == seconds
+  expect reached_by_own_crew(Shift(1, [call], [Crew(1, :market)]), 0, call) == seconds
 }

@@ -11,10 +11,6 @@ const margin = 120
 // `crew` would reach the call `saving` seconds sooner than `relieved`, which is driving there.
 pub data Offer { call: Call, crew: Int, relieved: Int, saving: Int }
 
-// Send would take a crew off this call, and add `seconds` to its wait. That may be less than
-// nothing.
-pub data Delay { call: Call, seconds: Int }
-
 pub spec fn may_take(crew: Crew, call: Call) -> Bool {
   crew.duty is :standby
     or (crew.duty is :responding(first) and is_more_urgent(call.urgency, first.urgency))

@@ -80,13 +80,14 @@ pub fn arrives_sooner(shift: Shift, offer: Offer) -> Bool {
 
   var sent = copy shift
   sent.obey(:take_over(offer.call.number, offer.crew))
-  with_send = arrival(sent, offer.crew - 1, offer.call) else return true
-  without = arrival(shift, offer.relieved - 1, offer.call) else return true
+  with_send = reached_by_own_crew(sent, offer.crew - 1, offer.call) else return true
+  without = reached_by_own_crew(shift, offer.relieved - 1, offer.call) else return true
   without - with_send == offer.saving
 }
 
-// Leaves a shift alone, and returns when the call that this crew is driving to is reached.
-fn arrival(shift: Shift, i: Int, call: Call) -> Int? {
+// Leaves a shift alone, and returns when the call that this crew is driving to is reached. That's
+// after just the crew's driving time.
+fn reached_by_own_crew(shift: Shift, i: Int, call: Call) -> Int? {
   proved require shift.is_triaged()
   proved require 0 <= i < shift.crews.size and shift.crews[i].duty == :responding(call)
   claim if result is some(at) {
@@ -129,13 +130,14 @@ pub fn delays_as_shown(shift: Shift, offer: Offer) -> Bool {
   if duty != :responding(said.call) { return false }
   var sent = copy shift
   sent.obey(:take_over(offer.call.number, offer.crew))
-  with_send = reached_at(sent, said.call) else return true
-  without = reached_at(shift, said.call) else return true
+  with_send = reached_by_any_crew(sent, said.call) else return true
+  without = reached_by_any_crew(shift, said.call) else return true
   with_send - without == said.seconds
 }
 
 // Leaves a shift alone, and returns when a call is reached, whether or not it has a crew yet.
-fn reached_at(shift: Shift, call: Call) -> Int? {
+// That's just when Send's forecast said.
+fn reached_by_any_crew(shift: Shift, call: Call) -> Int? {
   proved require not shift.reached.has(call.number)
   claim result is none or result == foreseen_arrival(shift, call)
 
