@@ -14,11 +14,11 @@ GapRow is fields.Fields
 fn gap_row(gap: Gap) -> GapRow {
   GapRow {
     neighborhood: gap.neighborhood.title,
-    from: gap.from * 60,
-    minutes: gap.to - gap.from,
+    from: gap.opened_at,
+    minutes: gap.minutes,
     most: gap.most_exposed,
     total: gap.resident_minutes,
-    worst: gap.worst_minute * 60,
+    worst: gap.worst_at,
   }
 }
 

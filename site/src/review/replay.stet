@@ -8,6 +8,9 @@ import ../words
 // `time` is in seconds. The slider goes by minutes, and stands at `minute`.
 pub view Replay(run: Run, time: Int, minute: Int, on.slide: Int) {
   live frame = run.frame_at(time)
+
+  // A network is slow to build. With `closed` as a live value of its own, that's only done when the
+  // bridges change, and not for every frame.
   live closed = @frame.closed
   live network = Network(@closed)
 

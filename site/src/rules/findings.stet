@@ -1,5 +1,6 @@
 // What a review finds in a shift. The lowest coverage is of every step, and the gaps and the
-// average go by the start of each minute.
+// average go by the start of each minute. Every finding's times are in seconds, and count from the
+// start of the shift.
 import ./breaks { Break, Loss }
 import ./calls { Call }
 import ./county { Neighborhood }
@@ -30,13 +31,12 @@ pub fn exposure(frames: [Frame], neighborhood: Neighborhood) -> List<Int> {
   frames.map(frame => coverage.exposed_in(neighborhood, frame.gaps))
 }
 
-// A gap lasts for as long as any of a neighborhood's residents are exposed. Its times are in
-// minutes.
+// A gap lasts for as long as any of a neighborhood's residents are exposed.
 pub data Gap {
   neighborhood: Neighborhood,
-  from: Int,
-  to: Int,
-  worst_minute: Int,
+  opened_at: Int,
+  worst_at: Int,
+  minutes: Int,
   most_exposed: Int,
   resident_minutes: Int,
 }
@@ -54,9 +54,9 @@ fn gaps_in(neighborhood: Neighborhood, exposed: [Int]) -> List<Gap> {
     worst_minute = spell.from + (during.find(most_exposed) else panic("the largest is there"))
     found.push(Gap {
       neighborhood,
-      from: spell.from,
-      to: spell.to,
-      worst_minute,
+      opened_at: spell.from * 60,
+      worst_at: worst_minute * 60,
+      minutes: during.size,
       most_exposed,
       resident_minutes: during.sum(),
     })
@@ -128,11 +128,11 @@ pub data Score {
 pub fn score(run: Run) -> Score {
   require not run.frames.is_empty()
 
-  covered = run.frames.map(frame => frame.covered)
+  covered_by_minute = run.frames.map(frame => frame.covered)
   timely = run.shift.calls.count(call => is_timely(run.shift, call) == true)
   Score {
     policy: run.policy,
-    average: covered.sum() / covered.size,
+    average: covered_by_minute.sum() / covered_by_minute.size,
     lowest: lowest(run),
     timely,
     judged: run.shift.calls.count(call => is_timely(run.shift, call) is not none),
@@ -145,11 +145,13 @@ pub fn score(run: Run) -> Score {
   }
 }
 
-fn lowest(run: Run) -> Int { run.covered.min() else panic("a run has at least one step") }
+fn lowest(run: Run) -> Int {
+  run.covered_by_step.min() else panic("a run has at least one step")
+}
 
 // Returns the time of the first step that had the lowest coverage.
 pub fn lowest_at(run: Run) -> Int {
-  (run.covered.find(lowest(run)) else panic("the lowest is there")) * step_seconds
+  (run.covered_by_step.find(lowest(run)) else panic("the lowest is there")) * step_seconds
 }
 
 // Says whether help came within eight minutes of a call, or none if it's too soon to tell.

@@ -28,25 +28,25 @@ test "a gap runs while anyone in its neighborhood is exposed, even to the end" {
   expect gaps(frames) == [
     Gap {
       neighborhood: :oxley,
-      from: 0,
-      to: 3,
-      worst_minute: 1,
+      opened_at: 0,
+      worst_at: 60,
+      minutes: 3,
       most_exposed: 2200,
       resident_minutes: 4400,
     },
     Gap {
       neighborhood: :oxley,
-      from: 4,
-      to: 5,
-      worst_minute: 4,
+      opened_at: 240,
+      worst_at: 240,
+      minutes: 1,
       most_exposed: 1300,
       resident_minutes: 1300,
     },
     Gap {
       neighborhood: :gull_point,
-      from: 1,
-      to: 2,
-      worst_minute: 1,
+      opened_at: 60,
+      worst_at: 60,
+      minutes: 1,
       most_exposed: 1000,
       resident_minutes: 1000,
     },
@@ -72,8 +72,8 @@ test "a score counts timely calls, moves and lost breaks" {
 
   shift.step()
   expect lost_breaks(shift) == [LostBreak { crew: 2, due_at: -2400, lost_at: 300, loss: :to_calls }]
-  covered = frames.map(frame => frame.covered)
-  expect score(Run { policy: :as_worked, shift, frames, covered }) == Score {
+  covered_by_step = frames.map(frame => frame.covered)
+  expect score(Run { policy: :as_worked, shift, frames, covered_by_step }) == Score {
     policy: :as_worked,
     average: 103_400 - 6700 / 5,
     lowest: 103_400 - 3200,

@@ -25,11 +25,12 @@ pub data Frame {
   covered: Int,
 }
 
-// `shift` is how it ended, and there's a frame for each minute that it began. `covered` has the
-// residents who were covered at every step, up to and including the last.
-pub data Run { policy: Policy, shift: Shift, frames: List<Frame>, covered: List<Int> }
+// `shift` is how it ended, and there's a frame for each minute that it began. `covered_by_step` has
+// the residents who were covered at every step, up to and including the last.
+pub data Run { policy: Policy, shift: Shift, frames: List<Frame>, covered_by_step: List<Int> }
 
-// Frames are only kept for minutes, so any other step is run up to again.
+// Frames are only kept for minutes, so any other step is run up to again. Whatever the policy did
+// is among its shift's orders, so running that as worked repeats it, with no search for moves.
 pub fn Run.frame_at(self, time: Int) -> Frame {
   require 0 <= time <= @shift.now and time % step_seconds == 0
 
@@ -46,7 +47,7 @@ pub fn opening(day: Int) -> Shift {
 pub fn rerun(worked: Shift, policy: Policy) -> Run { rerun_until(worked, policy, worked.now) }
 
 fn rerun_until(worked: Shift, policy: Policy, end: Int) -> Run {
-  var again = opening(worked.day), frames = List<Frame>(), covered = List<Int>()
+  var again = opening(worked.day), frames = List<Frame>(), covered_by_step = List<Int>()
   loop {
     for (at, order) in worked.orders {
       if at == again.now and (policy == :as_worked or order is :toggle(_) | :busy_hour) {
@@ -55,8 +56,8 @@ fn rerun_until(worked: Shift, policy: Policy, end: Int) -> Run {
     }
 
     // A move changes nobody's cover until its crew drives, so this needn't wait for a proposal.
-    covered.push(coverage.covered(again.network, again.crews))
-    if again.now >= end { return Run { policy, shift: again, frames, covered } }
+    covered_by_step.push(coverage.covered(again.network, again.crews))
+    if again.now >= end { return Run { policy, shift: again, frames, covered_by_step } }
     if again.now % 60 == 0 {
       if policy == :top_proposal { accept_best(edit again) }
       frames.push(frame_of(again))

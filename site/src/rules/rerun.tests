@@ -22,6 +22,13 @@ test "there's a frame for each minute that has begun" {
   expect counts == [0, 1, 1, 2]
 }
 
+test "a frame between minutes is of its own run, whatever the policy" {
+  (policy, time) = (each(Policy.all), 5 * 60 + 30)
+  run = rerun(worked(1, [(:move(3, 0), 60)]), policy)
+  stopped_then = rerun(worked(1, [(:move(3, 0), u8(time / step_seconds))]), policy)
+  expect run.frame_at(time) == frame_of(stopped_then.shift)
+}
+
 test "over whole shifts, taking the top proposal covers more than never moving does" {
   set_time_limit(120s)
   ended = unmoved_until(each(1..=5), shift.length)
