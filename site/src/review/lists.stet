@@ -54,66 +54,65 @@ pub view GapList(run: Run, on.seek: Int) {
   <data_table.Footer table={@table}/>
 }
 
-data BreakRow { crew: Text, due: Int, reason: Text, lost: Int }
+// `at` is when the break was lost or started.
+data BreakRow { crew: Text, due: Int, note: Text, at: Int }
 BreakRow is fields.Fields
 
-fn break_row(lost: LostBreak) -> BreakRow {
+fn break_columns(note_title: Str, at_title: Str) -> List<Column> {
+  [
+    column("crew", "Crew"),
+    column("due", "Due from"),
+    column("note", note_title),
+    column("at", at_title),
+  ]
+}
+
+fn lost_row(lost: LostBreak) -> BreakRow {
   BreakRow {
     crew: words.medic(lost.crew),
     due: lost.due_at,
-    reason: lost.loss.reason,
-    lost: lost.lost_at,
+    note: lost.loss.reason,
+    at: lost.lost_at,
   }
 }
 
-const break_columns: List<Column> = [
-  column("crew", "Crew"), column("due", "Due from"), column("reason", "Why it was lost"),
-  column("lost", "Lost at"),
-]
-
-pub view BreakList(run: Run, on.seek: Int) {
-  live rows = findings.lost_breaks(run.shift).map(break_row)
-  live table =
-    data_table.table(@rows, row => "{row.crew} {row.due}", break_columns, default_sort: "lost")
-
-  <data_table.Table table={@table} label="Lost breaks" empty="No crew has lost a break.">
-    view cell(row, field) {
-      match field {
-        "due" => "{words.clock(row.due)}"
-        "lost" => <ReplayButton at={row.lost} on.seek={on.seek(value)}/>
-        else => "{@table.cell_text(row, field)}"
-      }
-    }
-  </data_table.Table>
+pub view LostBreakList(run: Run, on.seek: Int) {
+  <BreakTable
+    label="Lost breaks"
+    empty="No crew has lost a break."
+    columns={break_columns("Why it was lost", "Lost at")}
+    rows={findings.lost_breaks(run.shift).map(lost_row)}
+    on.seek={on.seek(value)}
+  />
 }
 
-data TakenRow { crew: Text, due: Int, note: Text, started: Int }
-TakenRow is fields.Fields
-
-fn taken_row(taken: TakenBreak) -> TakenRow {
-  TakenRow {
+fn taken_row(taken: TakenBreak) -> BreakRow {
+  BreakRow {
     crew: words.medic(taken.crew),
     due: taken.due_at,
     note: taken.timing.note,
-    started: taken.started_at,
+    at: taken.started_at,
   }
 }
 
-const taken_columns: List<Column> = [
-  column("crew", "Crew"), column("due", "Due from"), column("note", "Notes"),
-  column("started", "Started at"),
-]
+pub view TakenBreakList(run: Run, on.seek: Int) {
+  <BreakTable
+    label="Breaks taken"
+    empty="No crew has taken a break."
+    columns={break_columns("Notes", "Started at")}
+    rows={findings.taken_breaks(run.shift).map(taken_row)}
+    on.seek={on.seek(value)}
+  />
+}
 
-pub view TakenList(run: Run, on.seek: Int) {
-  live rows = findings.taken_breaks(run.shift).map(taken_row)
-  live table =
-    data_table.table(@rows, row => "{row.crew} {row.due}", taken_columns, default_sort: "started")
+view BreakTable(label: Str, empty: Str, columns: [Column], rows: List<BreakRow>, on.seek: Int) {
+  live table = data_table.table(rows, row => "{row.crew} {row.due}", columns, default_sort: "at")
 
-  <data_table.Table table={@table} label="Breaks taken" empty="No crew has taken a break.">
+  <data_table.Table table={@table} label={label} empty={empty}>
     view cell(row, field) {
       match field {
         "due" => "{words.clock(row.due)}"
-        "started" => <ReplayButton at={row.started} on.seek={on.seek(value)}/>
+        "at" => <ReplayButton at={row.at} on.seek={on.seek(value)}/>
         else => "{@table.cell_text(row, field)}"
       }
     }

@@ -5,7 +5,7 @@ import ../rules/findings
 import ../rules/rerun { Policy }
 import ../rules/shift { Shift }
 import ../words
-import ./lists { BreakList, CallList, GapList, TakenList }
+import ./lists { CallList, GapList, LostBreakList, TakenBreakList }
 import ./replay { Replay }
 import ./scores { Scores }
 import ./timeline { Timeline }
@@ -13,7 +13,7 @@ import ./timeline { Timeline }
 table Part | title: Str {
   timeline | "Timeline"
   gaps     | "Gaps"
-  breaks   | "Lost breaks"
+  lost     | "Lost breaks"
   taken    | "Breaks taken"
   calls    | "Calls"
 }
@@ -75,8 +75,8 @@ view Report(shift: Shift) {
           match @part {
             :timeline => <Timeline runs={@runs} minute={@minute} on.slide={@time = value * 60}/>
             :gaps => <GapList run={@runs[0]} on.seek={seek(value)}/>
-            :breaks => <BreakList run={@runs[0]} on.seek={seek(value)}/>
-            :taken => <TakenList run={@runs[0]} on.seek={seek(value)}/>
+            :lost => <LostBreakList run={@runs[0]} on.seek={seek(value)}/>
+            :taken => <TakenBreakList run={@runs[0]} on.seek={seek(value)}/>
             :calls => <CallList run={@runs[0]} on.seek={seek(value)}/>
           }
         </tabs.Panel>
