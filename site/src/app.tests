@@ -1,8 +1,29 @@
-import test_tabs { BrowserTab, css, open_tab, role, wait }
-import ./desk/helpers { crew_row, desk_at, spot }
+import test_tabs { BrowserTab, becomes_true, css, open_tab, role, wait }
+import ./desk/helpers { crew_row, desk_at, is_waiting_at, radio, spot }
 import ./rules/county { Place }
 
 with test_tabs
+
+test "the README's example from day 1 runs as shown" {
+  figures = css(".clock, .covered")
+  tab = open_tab("/")
+  expect radio(tab)[0] == "14:00 Medic 3 takes a call at Guildhall (urgent)."
+  expect tab.texts(figures) == ["14:00", "83.4%"] and tab.is_visible("17,100 are beyond that, in")
+  expect tab.texts(css(".gain, .leg .disc, .way"))[..3]
+    == ["+14,200 residents", "2", "Larch Green → Mill Lane"]
+
+  tab.click("Accept the move to Mill Lane")
+  expect becomes_true(10s, () => tab.texts(figures) == ["14:08", "97.1%"])
+  expect becomes_true(10s, () => is_waiting_at(tab, "14:12"))
+  expect radio(tab)[0] == "14:12 Medic 4 takes a call at Net Lofts (critical)."
+  expect tab.texts(css(".covered, .gain"))[..2] == ["84.2%", "+10,600 residents"]
+
+  tab.click("Review")
+  expect tab.texts(css(".scores tbody td:nth-child(2)"))[..2] == ["90.2%", "83.4%"]
+  expect tab.texts(css(".scores tbody td:nth-child(3)"))[..2] == ["83.4%", "70.5%"]
+  tab.click("Run")
+  expect tab.count(css(".desk")) == 1 and tab.is_visible("Pause")
+}
 
 test "the map names the neighborhoods that the first call leaves exposed" {
   tab = open_tab("/")
