@@ -32,7 +32,7 @@ var clock = Pacing(stops_for_big_ones: true)
 pub live pace = @clock.pace
 pub live stops_for_big_ones = @clock.stops_for_big_ones
 
-// This is the crew for which a post is being picked. The clock waits meanwhile, so it stays free.
+// This is the crew for which a post is being picked. No time passes meanwhile, so it stays free.
 pub var picked: Int? = none
 
 pub live suggestions = if @today.is_over() {
