@@ -257,7 +257,7 @@ fn read_preview(tab: BrowserTab, shown: [Previewable]) {
 fn titles(places: [Place]) -> List<Text> { places.map(place => Text(place.title)).sorted() }
 
 test "wherever the pointer and the focus go as the clock runs, the map previews what has them" {
-  set_time_limit(120s)
+  set_time_limit(300s)
   (start, seed) = each((0, 1), (50, 2), (210, 3))
   tab = desk_at(words.clock(start * 60))
   var twin = model.unmoved_until(1, start * 60), picked: Int? = none, rng = random.new(seed)

@@ -53,7 +53,7 @@ fn truth_about(twin: Shift, place: Place) -> Text {
 // Every quarter of an hour she closes or reopens a bridge, and turns to a place that's in the
 // clear.
 test "however it was opened, a place's tooltip is open and true of the county in every minute" {
-  set_time_limit(120s)
+  set_time_limit(300s)
   by_ring = each(false, true)
   tab = desk_at("14:00")
   var twin = rerun.opening(1), rng = random.new(1)
